@@ -35,6 +35,11 @@
     }
   },
   "site": {
-    "density_kg_m3": 1025
+    "density_kg_m3": 1025,
+    "temperature_c": 8,
+    "hub_height_m": 15,
+    "shear": [[2, 0.75], [6, 0.88], [10, 0.94], [15, 1], [20, 1.04], [30, 1.1]],
+    "turbulence_intensity": 0.08,
+    "eddy_length_m": 25
   }
 }

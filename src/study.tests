@@ -26,3 +26,10 @@ test "a damaged study is read or refused, and never crashes the reader" (
     return
   }
 }
+
+test "the shear has to reach over the whole rotor" {
+  expect refusal(`"hub_height_m": 15`, `"hub_height_m": 9`).contains("site.shear must cover")
+  expect refusal(`"hub_height_m": 15`, `"hub_height_m": 23`).contains("site.shear must cover")
+  expect refusal(`"hub_height_m": 15`, `"hub_height_m": 22`) == "accepted"
+  expect refusal("[15, 1]", "[15, 0]").contains("above 0 at the hub")
+}
