@@ -1,0 +1,122 @@
+// The supervisory controller, which decides when to generate and when to brake.
+import ./quantity { Finite, NonNegative, Positive }
+
+pub table Fault | words: Str {
+  grid_loss     | "grid loss"
+  overspeed     | "overspeed"
+}
+
+pub type Mode =
+  | parked
+  | generating
+  | stopping  // A normal stop, because the current is too slow or too fast.
+  | emergency_stop(Fault)
+  | locked_out(Fault)  // At rest after a fault, until the reset conditions are met.
+
+pub fn Mode.is_faulted(self) -> Bool { self is :emergency_stop(_) | :locked_out(_) }
+pub fn Mode.calls_for_brake(self) -> Bool { self is not :generating }
+
+pub fn Mode.words(self) -> Text {
+  match self {
+    :parked => "parked"
+    :generating => "generating"
+    :stopping => "stopping"
+    :emergency_stop(fault) => "emergency stop ({fault.words})"
+    :locked_out(fault) => "locked out ({fault.words})"
+  }
+}
+
+// All of these must hold at once before a fault clears.
+pub data Reset { grid_up_s: NonNegative, at_rest_s: NonNegative, brake_at_most_c: Finite }
+
+// The averaged currents in which to generate. The turbine starts only when the current is inside
+// them by the margin, so that it doesn't stop and start with every eddy.
+pub data Window { cut_in: F64, cut_out: F64, margin: F64 }
+
+pub const any_current = Window { cut_in: -F64.infinity(), cut_out: F64.infinity(), margin: 0.0 }
+
+pub data Rules { window: Window, trip_rpm: Positive, standstill_rpm: Positive, reset: Reset }
+
+pub data Readings {
+  now: F64,
+  is_grid_up: Bool,
+  rotor_rpm: F64,
+  generator_rpm: F64,
+  brake_c: F64,
+  averaged_current: F64,
+}
+
+pub type Controller {
+  pub readonly mode: Mode,
+
+  // When each condition's present unbroken run began, or none if it doesn't hold.
+  grid_up_since: F64? = none,
+  at_rest_since: F64? = none,
+}
+
+pub fn Controller.parked() -> Controller { Controller { mode: :parked } }
+pub fn Controller.generating() -> Controller { Controller { mode: :generating } }
+
+pub fn Controller.step(edit self, rules: Rules, readings: Readings) {
+  @grid_up_since = if readings.is_grid_up { @grid_up_since else readings.now } else { none }
+  @at_rest_since = if is_at_rest(rules, readings) { @at_rest_since else readings.now } else { none }
+  @mode = @next_mode(rules, readings)
+}
+
+fn Controller.next_mode(self, rules: Rules, readings: Readings) -> Mode {
+  if not @mode.is_faulted() and fault(rules, readings) is some(cause) {
+    return :emergency_stop(cause)
+  }
+
+  match @mode {
+    :parked => if may_start(rules, readings) { :generating } else { :parked }
+    :generating => if must_stop(rules.window, readings.averaged_current) {
+      :stopping
+    } else {
+      :generating
+    }
+    :stopping => if is_at_rest(rules, readings) { :parked } else { :stopping }
+    :emergency_stop(cause) => if is_at_rest(rules, readings) { :locked_out(cause) } else { @mode }
+    :locked_out(cause) => if readings.generator_rpm.abs() > rules.standstill_rpm {
+      :emergency_stop(cause)  // The brake is slipping.
+    } else if @may_reset(rules.reset, readings) {
+      :parked
+    } else {
+      @mode
+    }
+  }
+}
+
+fn fault(rules: Rules, readings: Readings) -> Fault? {
+  if not readings.is_grid_up {
+    :grid_loss
+  } else if readings.rotor_rpm.abs() >= rules.trip_rpm {
+    :overspeed
+  } else {
+    none
+  }
+}
+
+fn is_at_rest(rules: Rules, readings: Readings) -> Bool {
+  readings.rotor_rpm.abs() <= rules.standstill_rpm
+    and readings.generator_rpm.abs() <= rules.standstill_rpm
+}
+
+// A normal stop heats the brake too, and the grid could drop just after the next start.
+fn may_start(rules: Rules, readings: Readings) -> Bool {
+  window = rules.window
+  window.cut_in + window.margin <= readings.averaged_current <= window.cut_out - window.margin
+    and readings.brake_c <= rules.reset.brake_at_most_c
+}
+
+fn must_stop(window: Window, current: F64) -> Bool {
+  not (window.cut_in <= current <= window.cut_out)
+}
+
+fn Controller.may_reset(self, reset: Reset, readings: Readings) -> Bool {
+  @grid_up_since is some(up)
+    and readings.now - up >= reset.grid_up_s
+    and @at_rest_since is some(still)
+    and readings.now - still >= reset.at_rest_s
+    and readings.brake_c <= reset.brake_at_most_c
+}
