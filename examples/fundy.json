@@ -41,5 +41,49 @@
     "shear": [[2, 0.75], [6, 0.88], [10, 0.94], [15, 1], [20, 1.04], [30, 1.1]],
     "turbulence_intensity": 0.08,
     "eddy_length_m": 25
-  }
+  },
+  "drivetrain": {
+    "rotor_inertia_t_m2": 400,
+    "generator_inertia_t_m2": 150,
+    "shaft_stiffness_knm_per_rad": 30000,
+    "shaft_damping_knm_s_per_rad": 300
+  },
+  "generator": { "max_torque_knm": 1100, "max_power_kw": 1800, "efficiency": 0.94 },
+  "brake": {
+    "torque_knm": 2400,
+    "delay_s": 0.3,
+    "heat_capacity_kj_per_k": 60,
+    "cooling_kw_per_k": 0.25,
+    "fade": [[0, 1], [200, 1], [300, 0.9], [400, 0.7], [600, 0.4]]
+  },
+  "controller": {
+    "cut_in_m_s": 1,
+    "restart_margin_m_s": 0.15,
+    "averaging_s": 60,
+    "standstill_rpm": 0.5,
+    "reset": { "grid_up_s": 20, "at_rest_s": 10, "brake_at_most_c": 120 }
+  },
+  "settings": [
+    {
+      "name": "balanced",
+      "torque_gain_knm_per_rpm2": 2.17, "hold_rpm": 18, "hold_gain_knm_per_rpm": 100,
+      "trip_rpm": 32, "brake_pressure": 0.85, "brake_ramp_s": 1
+    },
+    {
+      "name": "soft-brake",
+      "torque_gain_knm_per_rpm2": 2.17, "hold_rpm": 18, "hold_gain_knm_per_rpm": 100,
+      "trip_rpm": 32, "brake_pressure": 0.6, "brake_ramp_s": 3
+    },
+    {
+      "name": "hard-brake",
+      "torque_gain_knm_per_rpm2": 2.17, "hold_rpm": 18, "hold_gain_knm_per_rpm": 100,
+      "trip_rpm": 32, "brake_pressure": 1, "brake_ramp_s": 0
+    },
+    {
+      "name": "fast-rotor",
+      "torque_gain_knm_per_rpm2": 1.24, "hold_rpm": 24, "hold_gain_knm_per_rpm": 100,
+      "trip_rpm": 32, "brake_pressure": 0.85, "brake_ramp_s": 1
+    }
+  ],
+  "time_step_s": 0.01
 }

@@ -1,4 +1,4 @@
-// The kinds of number that a study holds. None of them can be infinite or NaN.
+// The kinds of value that a study holds. None of its numbers can be infinite or NaN.
 //
 // The physics is done in tonnes, metres and seconds, so that forces come out in kN, torques in
 // kN·m, power in kW and energy in kJ, as a study gives them.
@@ -9,6 +9,15 @@ pub type Positive = F64 where it.is_finite() and it > 0.0, "must be above 0"
 pub type NonNegative = F64 where it.is_finite() and it >= 0.0, "must be 0 or more"
 pub type Share = F64 where 0.0 < it <= 1.0, "must be above 0 and at most 1"
 
+// A current that's printed as a result is a whole number of cm/s, so rounding can't overstate it.
+pub type Speed = Decimal(2)
+pub type Current = Speed where 0 < it <= 100, "must be from 0.01 to 100"
+
+pub type Name = Text
+  where not it.is_blank() and not it.chars.any(c => c.is_unsafe_to_print()),
+    "must be printable, and not blank"
+
+pub fn to_float(current: Current) -> F64 { F64(current.units) / 100.0 }
 pub fn to_rpm(radians_per_second: F64) -> F64 { radians_per_second * (60.0 / tau) }
 pub fn from_rpm(rpm: F64) -> F64 { rpm * (tau / 60.0) }
 

@@ -1,11 +1,40 @@
 // A study is all that a developer supplies, read from one JSON file.
 import json { Json }
 import scan
+import ./brake
+import ./controller
+import ./drivetrain
 import ./lookup
+import ./quantity { Current, Name, NonNegative, Positive }
 import ./rotor { Rotor }
+import ./setting { Generator, Setting }
 import ./water
 
-pub data Study { rotor: rotor.Design, site: water.Site }
+// The parts of the controller that every setting shares.
+pub data Supervision {
+  cut_in_m_s: Current,
+  restart_margin_m_s: NonNegative,
+  averaging_s: NonNegative,  // The time constant of the filter on the hub's current meter.
+  standstill_rpm: Positive,
+  reset: controller.Reset,
+}
+
+pub type Settings = List<Setting>
+  where not it.is_empty() and are_distinct(it.map(setting => setting.name)),
+    "needs one or more, each with its own name"
+
+fn are_distinct(names: [Name]) -> Bool { Set.of(names).size == names.size }
+
+pub data Study {
+  rotor: rotor.Design,
+  site: water.Site,
+  drivetrain: drivetrain.Design,
+  generator: Generator,
+  brake: brake.Design,
+  controller: Supervision,
+  settings: Settings,
+  time_step_s: Positive,
+}
   where lookup.start(site.shear) <= site.hub_height_m - rotor.tip_radius_m
       and site.hub_height_m + rotor.tip_radius_m <= lookup.end(site.shear),
     "site.shear must cover every height that the blades sweep",

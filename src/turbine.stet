@@ -1,0 +1,182 @@
+// The whole turbine in its water, a step at a time.
+import ./brake { Brake }
+import ./controller { Controller, Mode, Readings, Rules, Window }
+import ./drivetrain { Motion, Torques }
+import ./quantity { from_rpm, to_rpm }
+import ./rotor { Rotor, Wake }
+import ./setting { Setting }
+import ./study { Study }
+import ./water { Flow }
+
+// The turbine at the start of a step, and the forces on it during that step.
+pub data Sample {
+  time_s: F64,
+  mode: Mode,
+  current_m_s: F64,
+  rotor_rpm: F64,
+  generator_rpm: F64,
+  twist_deg: F64,
+  water_knm: F64,
+  shaft_knm: F64,
+  generator_knm: F64,
+  brake_knm: F64,
+  brake_c: F64,
+  thrust_kn: F64,
+  root_bending_knm: F64,
+  power_kw: F64,
+}
+
+pub type Turbine {
+  study: read Study,
+  setting: read Setting,
+  rules: Rules,
+  rotor: Rotor,
+  flow: Flow,
+  wake: Wake,
+  motion: Motion,
+  brake: Brake,
+  controller: Controller,
+  averaged_current: F64,
+  steps: Int = 0,
+}
+
+// At rest with a cold brake on, in a mean current of `current`.
+pub fn Turbine.parked(
+  study: Study,
+  setting: Setting,
+  window: Window,
+  current: F64,
+  seed: Int,
+) -> Turbine {
+  rotor = study.build_rotor()
+  steady = rotor.steady(current, 0.0)
+  Turbine {
+    study,
+    setting,
+    rules: Rules {
+      window,
+      trip_rpm: setting.trip_rpm,
+      standstill_rpm: study.controller.standstill_rpm,
+      reset: study.controller.reset,
+    },
+    flow: Flow(study.site, rotor.radius, seed),
+    rotor,
+    wake: steady.wake,
+    motion: Motion { twist: steady.loads.torque / study.drivetrain.shaft_stiffness_knm_per_rad },
+    brake: Brake.applied(study.site.temperature_c),
+    controller: Controller.parked(),
+    averaged_current: current,
+  }
+}
+
+// Up to speed, and in the worst state that the controller allows: its brake is as warm as a start
+// permits, and no gust makes it cut out.
+pub fn Turbine.generating(study: Study, setting: Setting, current: F64, seed: Int) -> Turbine {
+  var turbine = Turbine.parked(study, setting, controller.any_current, current, seed)
+  speed = turbine.balanced_speed(current)
+  steady = turbine.rotor.steady(current, speed)
+  turbine.wake = steady.wake
+  turbine.motion = Motion {
+    rotor_speed: speed,
+    generator_speed: speed,
+    twist: steady.loads.torque / study.drivetrain.shaft_stiffness_knm_per_rad,
+  }
+
+  turbine.brake = Brake.released(study.controller.reset.brake_at_most_c)
+  turbine.controller = Controller.generating()
+  turbine
+}
+
+// The speed at which the generator balances the water, or the trip speed if it can't hold the rotor
+// below that. A stalling rotor may balance at several speeds, and this looks for the fastest.
+fn Turbine.balanced_speed(self, current: F64) -> F64 {
+  trip = from_rpm(@setting.trip_rpm)
+  var low = trip, high = trip
+  for stride in reverse 0..32 {
+    if @gains_speed(current, low) { break }
+    high = low
+    low = trip * F64(stride) / 32.0
+  }
+
+  for _ in 0..12 {
+    middle = (low + high) / 2.0
+    if @gains_speed(current, middle) { low = middle } else { high = middle }
+  }
+
+  high
+}
+
+fn Turbine.gains_speed(self, current: F64, speed: F64) -> Bool {
+  @rotor.steady(current, speed).loads.torque
+    > @setting.generator_torque(@study.generator, to_rpm(speed))
+}
+
+pub fn Turbine.now(self) -> F64 { F64(@steps) * @study.time_step_s }
+pub fn Turbine.step_end(self) -> F64 { F64(@steps + 1) * @study.time_step_s }
+
+pub fn Turbine.step(edit self, mean_current: F64, is_grid_up: Bool) -> Sample {
+  seconds = @study.time_step_s
+  now = @now()
+  current = @flow.hub_current(mean_current)
+  @averaged_current += (current - @averaged_current) * seconds
+    / (@study.controller.averaging_s + seconds)
+  readings = Readings {
+    now,
+    is_grid_up,
+    rotor_rpm: to_rpm(@motion.rotor_speed),
+    generator_rpm: to_rpm(@motion.generator_speed),
+    brake_c: @brake.temperature,
+    averaged_current: @averaged_current,
+  }
+
+  @controller.step(@rules, readings)
+
+  mode = @controller.mode
+  applied = @brake.command(@study.brake, mode.calls_for_brake(), now, @setting.brake_ramp_s)
+  loads = @rotor.step(
+    edit @wake,
+    @motion.rotor_speed,
+    @motion.azimuth,
+    seconds,
+    place => @flow.current_at(place, mean_current),
+  )
+  torques = Torques {
+    water: loads.torque,
+    generator: generator_share(mode, applied)
+      * @setting.generator_torque(@study.generator, readings.generator_rpm),
+    grip: applied * @setting.brake_pressure * @brake.grip(@study.brake),
+  }
+
+  before = @motion
+  work = @motion.step(@study.drivetrain, torques, seconds)
+  @brake.warm(@study.brake, work.brake_heat, @study.site.temperature_c, seconds)
+  @flow.advance(mean_current * seconds)
+  @steps += 1
+
+  Sample {
+    time_s: now,
+    mode,
+    current_m_s: current,
+    rotor_rpm: readings.rotor_rpm,
+    generator_rpm: readings.generator_rpm,
+    twist_deg: before.twist.to_degrees(),
+    water_knm: loads.torque,
+    shaft_knm: before.shaft_torque(@study.drivetrain),
+    generator_knm: torques.generator,
+    brake_knm: work.brake_torque,
+    brake_c: readings.brake_c,
+    thrust_kn: loads.thrust,
+    root_bending_knm: loads.root_bending,
+    power_kw: work.generator_input / seconds * @study.generator.efficiency,
+  }
+}
+
+// In a normal stop the generator hands its load to the brake as that comes on. A fault drops the
+// load at once.
+fn generator_share(mode: Mode, brake_applied: F64) -> F64 {
+  match mode {
+    :generating => 1.0
+    :stopping => 1.0 - brake_applied
+    :parked | :emergency_stop(_) | :locked_out(_) => 0.0
+  }
+}

@@ -1,0 +1,71 @@
+import ./fixtures { example }
+
+fn calm_example() -> Study {
+  study = example()
+  Study {
+    ..study,
+    site: water.Site { ..study.site, turbulence_intensity: 0.0, shear: [(0.0, 1.0), (30.0, 1.0)] },
+  }
+}
+
+test "in calm water, a generating turbine stays at the power curve's operating point" {
+  study = calm_example()
+  var turbine = Turbine.generating(study, study.settings[0], 2.0, 1)
+  for _ in 0..1000 {
+    sample = turbine.step(2.0, true)
+
+    // A gain of 2.17 holds a tip speed ratio of 5, where the power coefficient is 0.469.
+    expect sample.rotor_rpm.is_near(to_rpm(5.0 * 2.0 / 8.0), 0.02)
+    expect sample.power_kw.is_near(0.469 * 0.5 * 1.025 * 201.06 * 8.0 * 0.94, 1.0)
+  }
+}
+
+test "a parked turbine starts by itself, and reaches the same speed" {
+  study = calm_example()
+  var turbine = Turbine.parked(study, study.settings[0], controller.any_current, 2.0, 1)
+  for _ in 0..6000 { _ = turbine.step(2.0, true) }
+  expect turbine.step(2.0, true).rotor_rpm.is_near(to_rpm(1.25), 0.02)
+}
+
+test "with no grid and next to no brake, the rotor reaches its runaway speed" {
+  study = calm_example()
+  setting = Setting { ..study.settings[0], brake_pressure: 1e-9 }
+  var turbine = Turbine.generating(study, setting, 2.0, 1)
+  for _ in 0..4000 { expect turbine.step(2.0, false).power_kw == 0.0 }
+
+  // The power curve crosses zero at a tip speed ratio of 12.13.
+  expect turbine.step(2.0, false).rotor_rpm.is_near(to_rpm(12.13 * 2.0 / 8.0), 0.1)
+}
+
+test "through a grid loss, the water's work is all accounted for" {
+  current = each(1.5, 3.0)
+  base = example()
+  study = Study {
+    ..base,
+    time_step_s: 0.002,
+    brake: brake.Design { ..base.brake, cooling_kw_per_k: 0.0 },
+  }
+
+  var turbine = Turbine.generating(study, study.settings[each(0, 1)], current, 1)
+  start = stored_energy(study, turbine.step(current, true))
+  var work = 0.0, delivered = 0.0, damped = 0.0
+  while turbine.now() < 20.0 {
+    sample = turbine.step(current, turbine.now() < 3.0)
+    work += sample.water_knm * from_rpm(sample.rotor_rpm) * 0.002
+    delivered += sample.power_kw / study.generator.efficiency * 0.002
+    damped += study.drivetrain.shaft_damping_knm_s_per_rad
+      * from_rpm(sample.rotor_rpm - sample.generator_rpm).powi(2) * 0.002
+  }
+
+  last = turbine.step(current, false)
+  expect last.mode == :locked_out(:grid_loss)
+  expect (stored_energy(study, last) - start + delivered + damped).is_near(work, 0.003 * work)
+}
+
+// The spin, the shaft's twist and the brake's heat, in kJ.
+fn stored_energy(study: Study, sample: Sample) -> F64 {
+  0.5 * study.drivetrain.rotor_inertia_t_m2 * from_rpm(sample.rotor_rpm).powi(2)
+    + 0.5 * study.drivetrain.generator_inertia_t_m2 * from_rpm(sample.generator_rpm).powi(2)
+    + 0.5 * study.drivetrain.shaft_stiffness_knm_per_rad * sample.twist_deg.to_radians().powi(2)
+    + study.brake.heat_capacity_kj_per_k * sample.brake_c
+}
