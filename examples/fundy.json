@@ -63,6 +63,7 @@
     "standstill_rpm": 0.5,
     "reset": { "grid_up_s": 20, "at_rest_s": 10, "brake_at_most_c": 120 }
   },
+  "limits": { "speed_rpm": 36, "shaft_torque_knm": 2400, "brake_c": 350 },
   "settings": [
     {
       "name": "balanced",
@@ -85,5 +86,20 @@
       "trip_rpm": 32, "brake_pressure": 0.85, "brake_ramp_s": 1
     }
   ],
+  "grid_losses": [
+    { "name": "blackout", "duration_s": 40, "outages": [{ "at_s": 15, "lasts_s": 600 }] },
+    {
+      "name": "gust",
+      "duration_s": 40,
+      "outages": [{ "at_s": 14, "lasts_s": 600 }],
+      "gust": { "at_s": 10, "lasts_s": 10, "rise": 0.15 }
+    },
+    {
+      "name": "reclose",
+      "duration_s": 60,
+      "outages": [{ "at_s": 5, "lasts_s": 0.3 }, { "at_s": 6, "lasts_s": 2 }, { "at_s": 35, "lasts_s": 1 }]
+    }
+  ],
+  "seeds": [1, 2, 3],
   "time_step_s": 0.01
 }

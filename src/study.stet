@@ -4,7 +4,9 @@ import scan
 import ./brake
 import ./controller
 import ./drivetrain
+import ./grid_loss { GridLoss }
 import ./lookup
+import ./outcome { Limits }
 import ./quantity { Current, Name, NonNegative, Positive }
 import ./rotor { Rotor }
 import ./setting { Generator, Setting }
@@ -23,6 +25,12 @@ pub type Settings = List<Setting>
   where not it.is_empty() and are_distinct(it.map(setting => setting.name)),
     "needs one or more, each with its own name"
 
+pub type GridLosses = List<GridLoss>
+  where not it.is_empty() and are_distinct(it.map(loss => loss.name)),
+    "needs one or more, each with its own name"
+
+pub type Seeds = List<Int> where not it.is_empty(), "needs one or more"
+
 fn are_distinct(names: [Name]) -> Bool { Set.of(names).size == names.size }
 
 pub data Study {
@@ -32,7 +40,10 @@ pub data Study {
   generator: Generator,
   brake: brake.Design,
   controller: Supervision,
+  limits: Limits,
   settings: Settings,
+  grid_losses: GridLosses,
+  seeds: Seeds,  // Each grid loss is tried in the turbulence from each of these.
   time_step_s: Positive,
 }
   where lookup.start(site.shear) <= site.hub_height_m - rotor.tip_radius_m

@@ -1,0 +1,85 @@
+import ./controller { Mode }
+import ./fixtures { example }
+
+fn script(duration_s: Positive, outages: [(NonNegative, Positive)]) -> GridLoss {
+  GridLoss {
+    name: "test",
+    duration_s,
+    outages: outages.map(((at_s, lasts_s)) => Outage { at_s, lasts_s }),
+    gust: none,
+  }
+}
+
+fn trial(study: Study, loss: GridLoss, current: Current) -> Outcome {
+  loss.run(study, study.settings[0], current, 1, _ => {})
+}
+
+test "a lost grid speeds the rotor up, the brake stops it, and it restarts after the reset" {
+  study = example()
+  var changes = List<(Mode, F64)>(), speed_at_loss = 0.0
+  outcome = script(70.0, [(2.0, 5.0)]).run(study, study.settings[0], 2.0, 1, sample => {
+    if changes.last()?.0 != sample.mode { changes.push((sample.mode, sample.time_s)) }
+    if sample.time_s < 2.0 { speed_at_loss = sample.rotor_rpm }
+    if sample.mode is not :generating { expect sample.power_kw == 0.0 }
+  })
+
+  expect changes.map(change => change.0)
+    == [:generating, :emergency_stop(:grid_loss), :locked_out(:grid_loss), :parked, :generating]
+  expect changes[1].1.is_near(2.0, 0.011)
+  expect changes[3].1 >= 27.0  // The grid is back at 7 s, and has to stay up for 20 s.
+  expect outcome.peaks.speed_rpm > speed_at_loss + 1.0
+  expect outcome.survived(study.limits)
+}
+
+test "the peaks are those of the steps" {
+  study = example()
+  var speed = 0.0, torque = 0.0, heat = 0.0
+  outcome = script(10.0, [(2.0, 20.0)]).run(study, study.settings[2], 3.0, 1, sample => {
+    speed = max(speed, max(sample.rotor_rpm, sample.generator_rpm))
+    torque = max(torque, sample.shaft_knm.abs())
+    heat = max(heat, sample.brake_c)
+  })
+
+  expect (outcome.peaks.speed_rpm, outcome.peaks.shaft_knm, outcome.peaks.brake_c)
+    == (speed, torque, heat)
+}
+
+test "an outage shorter than a step still trips the turbine" {
+  study = example()
+  at_s = each(0.0, 1.0, 1.004)
+  expect trial(study, script(at_s + 0.5, [(at_s, 1e-20)]), 2.0).is_still_braking
+}
+
+test "a trial that didn't test the loss to its end isn't survived" {
+  study = example()
+  expect trial(study, script(2.5, [(2.0, 5.0)]), 2.0).problems(study.limits) == [:still_braking]
+
+  nervous = Setting { ..study.settings[0], trip_rpm: 10.0 }
+  outcome = script(10.0, [(2.0, 5.0)]).run(study, nervous, 2.0, 1, _ => {})
+  expect outcome.problems(study.limits) == [:tripped_early]
+}
+
+test "a current that the brake can't hold runs the rotor away, and cooks the brake" {
+  study = example()
+  expect trial(study, script(30.0, [(0.0, 30.0)]), 5.5).problems(study.limits)
+    == [:too_fast, :too_hot, :still_braking]
+}
+
+test "a gust at the moment of the loss raises the peaks" {
+  study = example()
+  plain = script(12.0, [(4.0, 20.0)])
+  gusty = GridLoss { ..plain, gust: Gust { at_s: 1.0, lasts_s: 8.0, rise: 0.2 } }
+  expect [1.0, 5.0, 9.0].map(now => gusty.swell(now)) == [1.0, 1.2, 1.0]
+  expect trial(study, gusty, 2.5).peaks.speed_rpm > 1.1 * trial(study, plain, 2.5).peaks.speed_rpm
+}
+
+test "a step ten times finer moves the peaks by under 2%" {
+  study = example()
+  setting = study.settings[each(0..4)]
+  loss = script(12.0, [(2.0, 20.0)])
+  coarse = loss.run(study, setting, 3.0, 1, _ => {}).peaks
+  fine = loss.run(Study { ..study, time_step_s: 0.001 }, setting, 3.0, 1, _ => {}).peaks
+  expect coarse.speed_rpm.is_near(fine.speed_rpm, 0.02 * fine.speed_rpm)
+  expect coarse.shaft_knm.is_near(fine.shaft_knm, 0.02 * fine.shaft_knm)
+  expect coarse.brake_c.is_near(fine.brake_c, 0.02 * fine.brake_c)
+}

@@ -1,0 +1,76 @@
+// What a run of the turbine came to, and whether that's acceptable.
+import ./quantity { Finite, Positive }
+import ./turbine { Sample }
+
+pub data Limits { speed_rpm: Positive, shaft_torque_knm: Positive, brake_c: Finite }
+
+// Each peak is a size, whatever the direction. `max` keeps a NaN, so a step that broke down can't
+// be hidden by the steps after it.
+pub data Peaks {
+  speed_rpm: F64 = 0.0,  // Of either end of the shaft.
+  shaft_knm: F64 = 0.0,
+  brake_c: F64 = -F64.infinity(),
+  thrust_kn: F64 = 0.0,
+  root_bending_knm: F64 = 0.0,
+}
+
+pub fn Peaks.record(edit self, sample: Sample) {
+  self = @merged(Peaks {
+    speed_rpm: max(sample.rotor_rpm.abs(), sample.generator_rpm.abs()),
+    shaft_knm: sample.shaft_knm.abs(),
+    brake_c: sample.brake_c,
+    thrust_kn: sample.thrust_kn.abs(),
+    root_bending_knm: sample.root_bending_knm.abs(),
+  })
+}
+
+pub fn Peaks.merged(self, other: Peaks) -> Peaks {
+  Peaks {
+    speed_rpm: max(@speed_rpm, other.speed_rpm),
+    shaft_knm: max(@shaft_knm, other.shaft_knm),
+    brake_c: max(@brake_c, other.brake_c),
+    thrust_kn: max(@thrust_kn, other.thrust_kn),
+    root_bending_knm: max(@root_bending_knm, other.root_bending_knm),
+  }
+}
+
+pub fn Peaks.are_within(self, limits: Limits) -> Bool {
+  @speed_rpm <= limits.speed_rpm
+    and @shaft_knm <= limits.shaft_torque_knm
+    and @brake_c <= limits.brake_c
+}
+
+pub data Outcome {
+  peaks: Peaks = Peaks {},
+  energy_kwh: F64 = 0.0,
+  tripped_early: Bool = false,     // It stopped generating before a scripted loss could test it.
+  is_still_braking: Bool = false,  // A script ended in the middle of an emergency stop.
+}
+
+pub fn Outcome.record(edit self, sample: Sample, seconds: F64) {
+  @peaks.record(sample)
+  @energy_kwh += sample.power_kw * seconds / 3600.0
+}
+
+pub type Problem = diverged | too_fast | too_much_torque | too_hot | tripped_early | still_braking
+
+// The turbine survived if this is empty.
+pub fn Outcome.problems(self, limits: Limits) -> List<Problem> {
+  peaks = @peaks
+  if not (peaks.speed_rpm.is_finite()
+      and peaks.shaft_knm.is_finite()
+      and peaks.brake_c.is_finite()
+      and @energy_kwh.is_finite()) {
+    return [:diverged]
+  }
+
+  var problems = List<Problem>()
+  if peaks.speed_rpm > limits.speed_rpm { problems.push(:too_fast) }
+  if peaks.shaft_knm > limits.shaft_torque_knm { problems.push(:too_much_torque) }
+  if peaks.brake_c > limits.brake_c { problems.push(:too_hot) }
+  if @tripped_early { problems.push(:tripped_early) }
+  if @is_still_braking { problems.push(:still_braking) }
+  problems
+}
+
+pub fn Outcome.survived(self, limits: Limits) -> Bool { @problems(limits).is_empty() }
