@@ -101,5 +101,23 @@
     }
   ],
   "seeds": [1, 2, 3],
+  "tides": [
+    {
+      "name": "spring",
+      "seed": 11,
+      "current": [
+        [0, 0.0], [1860, 1.01], [3720, 1.95], [5580, 2.76], [7440, 3.38], [9300, 3.77], [11160, 3.9],
+        [13020, 3.77], [14880, 3.38], [16740, 2.76], [18600, 1.95], [20460, 1.01], [22320, 0.0]
+      ]
+    },
+    {
+      "name": "neap",
+      "seed": 12,
+      "current": [
+        [0, 0.0], [1860, 0.67], [3720, 1.3], [5580, 1.84], [7440, 2.25], [9300, 2.51], [11160, 2.6],
+        [13020, 2.51], [14880, 2.25], [16740, 1.84], [18600, 1.3], [20460, 0.67], [22320, 0.0]
+      ]
+    }
+  ],
   "time_step_s": 0.01
 }

@@ -15,3 +15,11 @@ pub fn example_with(part: Str, replacement: Str) -> Text {
 pub fn example() -> Study {
   study.parse(example_text()) catch e { panic("{e.message}") }
 }
+
+// The example, in water that's the same everywhere.
+pub fn calm_example() -> Study {
+  var calm = example()
+  calm.site.turbulence_intensity = 0.0
+  calm.site.shear = [(0.0, 1.0), (30.0, 1.0)]
+  calm
+}

@@ -215,6 +215,7 @@ pub data Steady { loads: Loads, wake: Wake }
 pub fn Rotor.steady(self, current: F64, speed: F64) -> Steady {
   seconds = 0.5 * @wake_response_time(current, speed)
   var wake = @still_wake(), loads = Loads {}
+  if seconds == F64.infinity() { return Steady { loads, wake } }  // Nothing is moving.
   for _ in 0..4000 {
     before = copy wake
     loads = @step(edit wake, speed, 0.0, seconds, _ => current)

@@ -10,6 +10,7 @@ import ./outcome { Limits }
 import ./quantity { Current, Name, NonNegative, Positive }
 import ./rotor { Rotor }
 import ./setting { Generator, Setting }
+import ./tide { Tide }
 import ./water
 
 // The parts of the controller that every setting shares.
@@ -29,6 +30,10 @@ pub type GridLosses = List<GridLoss>
   where not it.is_empty() and are_distinct(it.map(loss => loss.name)),
     "needs one or more, each with its own name"
 
+pub type Tides = List<Tide>
+  where not it.is_empty() and are_distinct(it.map(tide => tide.name)),
+    "needs one or more, each with its own name"
+
 pub type Seeds = List<Int> where not it.is_empty(), "needs one or more"
 
 fn are_distinct(names: [Name]) -> Bool { Set.of(names).size == names.size }
@@ -44,6 +49,7 @@ pub data Study {
   settings: Settings,
   grid_losses: GridLosses,
   seeds: Seeds,  // Each grid loss is tried in the turbulence from each of these.
+  tides: Tides,
   time_step_s: Positive,
 }
   where lookup.start(site.shear) <= site.hub_height_m - rotor.tip_radius_m

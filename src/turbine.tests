@@ -1,12 +1,4 @@
-import ./fixtures { example }
-
-fn calm_example() -> Study {
-  study = example()
-  Study {
-    ..study,
-    site: water.Site { ..study.site, turbulence_intensity: 0.0, shear: [(0.0, 1.0), (30.0, 1.0)] },
-  }
-}
+import ./fixtures { calm_example, example }
 
 test "in calm water, a generating turbine stays at the power curve's operating point" {
   study = calm_example()

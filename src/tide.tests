@@ -1,0 +1,42 @@
+import ./controller { Mode }
+import ./fixtures { calm_example }
+
+fn tide(current: Table) -> Tide { Tide { name: "test", seed: 1, current } }
+
+test "the turbine cuts in, cuts out over the peak, and comes back as the tide falls" {
+  var study = calm_example()
+  study.controller.averaging_s = 0.0
+  var modes = List<Mode>(), currents = List<F64>()
+  outcome = tide([(0.0, 0.0), (150.0, 3.0), (300.0, 0.0)])
+    .run(study, study.settings[0], 2.5, sample => {
+      if modes.last() != sample.mode {
+        modes.push(sample.mode)
+        if sample.mode is not :parked { currents.push(sample.current_m_s.round_to(2)) }
+      }
+    })
+
+  expect modes == [:parked, :generating, :stopping, :parked, :generating, :stopping, :parked]
+  expect currents == [1.15, 2.5, 2.35, 1.0]
+  expect outcome.survived(study.limits)
+}
+
+test "the energy is the steady power times the time, less the start" {
+  study = calm_example()
+  outcome = tide([(0.0, 2.0), (360.0, 2.0)]).run(study, study.settings[0], 3.0, _ => {})
+  steady_kwh = 0.469 * 0.5 * 1.025 * 201.06 * 8.0 * 0.94 / 10.0
+  expect 0.97 * steady_kwh < outcome.energy_kwh < steady_kwh
+}
+
+test "nothing is captured in slack water, or above the cut-out" {
+  study = calm_example()
+  current = each(0.0, 0.5, 3.5)
+  outcome = tide([(0.0, current), (20.0, current)]).run(study, study.settings[0], 3.0, _ => {})
+  expect outcome.energy_kwh == 0.0 and outcome.survived(study.limits)
+}
+
+test "a run ends at the step that breaks a limit" {
+  var study = calm_example()
+  study.limits.speed_rpm = 10.0
+  outcome = tide([(0.0, 2.0), (100.0, 2.0)]).run(study, study.settings[0], 3.0, _ => {})
+  expect outcome.problems(study.limits) == [:too_fast] and outcome.peaks.speed_rpm < 10.2
+}
