@@ -64,6 +64,7 @@
     "reset": { "grid_up_s": 20, "at_rest_s": 10, "brake_at_most_c": 120 }
   },
   "limits": { "speed_rpm": 36, "shaft_torque_knm": 2400, "brake_c": 350 },
+  "cut_out": { "lowest_m_s": 2.5, "highest_m_s": 4.5, "step_m_s": 0.1 },
   "settings": [
     {
       "name": "balanced",

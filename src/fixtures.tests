@@ -1,5 +1,8 @@
 // The example study, which tests vary.
+import ./grid_loss { GridLoss, Gust, Outage }
+import ./search
 import ./study { Study }
+import ./tide { Tide }
 
 const example_bytes: [u8] = embed "../examples/fundy.json"
 
@@ -22,4 +25,25 @@ pub fn calm_example() -> Study {
   calm.site.turbulence_intensity = 0.0
   calm.site.shear = [(0.0, 1.0), (30.0, 1.0)]
   calm
+}
+
+// The example, cut down to run in a moment: three currents, two short scripts and a fast tide.
+pub fn quick_example() -> Study {
+  var quick = example()
+  quick.controller.cut_in_m_s = 2.0
+  quick.controller.averaging_s = 1.0
+  quick.cut_out = search.Range { lowest_m_s: 3.0, highest_m_s: 4.0, step_m_s: 1.0 }
+  quick.seeds = [1, 2]
+  outages: List<Outage> = [Outage { at_s: 2.0, lasts_s: 60.0 }]
+  quick.grid_losses = [
+    GridLoss { name: "blackout", duration_s: 12.0, outages, gust: none },
+    GridLoss {
+      name: "gust",
+      duration_s: 12.0,
+      outages,
+      gust: Gust { at_s: 0.0, lasts_s: 6.0, rise: 0.1 },
+    },
+  ]
+  quick.tides = [Tide { name: "flood", seed: 1, current: [(0.0, 2.5), (30.0, 2.8)] }]
+  quick
 }

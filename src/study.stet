@@ -9,6 +9,7 @@ import ./lookup
 import ./outcome { Limits }
 import ./quantity { Current, Name, NonNegative, Positive }
 import ./rotor { Rotor }
+import ./search
 import ./setting { Generator, Setting }
 import ./tide { Tide }
 import ./water
@@ -46,6 +47,7 @@ pub data Study {
   brake: brake.Design,
   controller: Supervision,
   limits: Limits,
+  cut_out: search.Range,
   settings: Settings,
   grid_losses: GridLosses,
   seeds: Seeds,  // Each grid loss is tried in the turbulence from each of these.
@@ -55,7 +57,8 @@ pub data Study {
   where lookup.start(site.shear) <= site.hub_height_m - rotor.tip_radius_m
       and site.hub_height_m + rotor.tip_radius_m <= lookup.end(site.shear),
     "site.shear must cover every height that the blades sweep",
-    rotor.tip_radius_m < site.hub_height_m, "the blades would hit the seabed"
+    rotor.tip_radius_m < site.hub_height_m, "the blades would hit the seabed",
+    controller.cut_in_m_s < cut_out.lowest_m_s, "cut_out.lowest_m_s must be above the cut-in"
 
 Study is Json
 
@@ -70,3 +73,6 @@ pub fn parse(source: Str) -> Study {
 }
 
 pub fn Study.build_rotor(self) -> Rotor { Rotor(@rotor, @site.density_kg_m3) }
+
+// The mean currents at which the grid losses are tried.
+pub fn Study.currents(self) -> List<Current> { @cut_out.currents(@controller.cut_in_m_s) }

@@ -1,0 +1,88 @@
+import ./fixtures { quick_example }
+import ./outcome { Limits, Peaks }
+import ./tide { Tide }
+
+test "the currents run from the cut-in to the top of the range, and include its bottom" {
+  range = Range { lowest_m_s: 1.7, highest_m_s: 2.2, step_m_s: 0.5 }
+  expect range.currents(0.8) == [0.8, 1.0, 1.5, 1.7, 2.0, 2.2]
+}
+
+// Whether a cut-out is safe, straight from the rule's words.
+fn is_safe(study: Study, setting: Setting, cut_out: Current) -> Bool {
+  var outcomes = study.tides.map(tide => tide.run(study, setting, cut_out, _ => {}))
+  for current in study.currents().filter(current => current <= cut_out) {
+    for loss in study.grid_losses {
+      for seed in study.seeds {
+        outcomes.push(loss.run(study, setting, current, seed, _ => {}))
+      }
+    }
+  }
+
+  outcomes.all(
+    run => run.peaks.speed_rpm <= study.limits.speed_rpm
+      and run.peaks.shaft_knm <= study.limits.shaft_torque_knm
+      and run.peaks.brake_c <= study.limits.brake_c
+      and not run.tripped_early
+      and not run.is_still_braking
+  )
+}
+
+test "the cut-out is the highest safe one, whichever limit sets it" {
+  var study = quick_example()
+  study.cut_out = Range { lowest_m_s: 2.5, highest_m_s: 3.5, step_m_s: 0.5 }
+  study.limits = each(
+    Limits { speed_rpm: 99.0, shaft_torque_knm: 9000.0, brake_c: 600.0 },
+    Limits { speed_rpm: 26.0, shaft_torque_knm: 9000.0, brake_c: 600.0 },
+    Limits { speed_rpm: 99.0, shaft_torque_knm: 1500.0, brake_c: 600.0 },
+    Limits { speed_rpm: 99.0, shaft_torque_knm: 9000.0, brake_c: 220.0 },
+  )
+  setting = study.settings[0]
+  acceptable: List<Current> = [2.5, 3.0, 3.5]
+  assessment = assess(study, setting)
+  expect assessment.rating?.cut_out
+    == acceptable.last_where(cut_out => is_safe(study, setting, cut_out))
+  expect (assessment.obstacle is none) == (assessment.rating?.cut_out == 3.5)
+}
+
+test "a rating has the energy of all the tides, and the peaks of every run up to the cut-out" {
+  var study = quick_example()
+  study.tides.push(Tide { name: "ebb", seed: 2, current: [(0.0, 2.4), (20.0, 2.4)] })
+  setting = study.settings[0]
+  rating = try assess(study, setting).rating
+  tides = try_tides(study, setting, 3.0)
+  runs = tides + try_grid_losses(study, setting, 2.0) + try_grid_losses(study, setting, 3.0)
+  expect rating.cut_out == 3.0
+  expect rating.energy_kwh == tides[0].outcome.energy_kwh + tides[1].outcome.energy_kwh
+  expect rating.peaks.brake_c == runs.map(trial => trial.outcome.peaks.brake_c).max()
+  expect rating.peaks.thrust_kn == runs.map(trial => trial.outcome.peaks.thrust_kn).max()
+}
+
+test "a tide that outruns the current meter lowers the cut-out" {
+  var study = quick_example()
+  study.cut_out = Range { lowest_m_s: 2.2, highest_m_s: 3.0, step_m_s: 1.0 }
+  study.controller.averaging_s = 10.0
+  study.tides = [
+    Tide { name: "bore", seed: 1, current: [(0.0, 2.5), (20.0, 2.5), (25.0, 4.3), (60.0, 4.3)] },
+  ]
+  assessment = assess(study, study.settings[0])
+  expect assessment.rating?.cut_out == 2.2
+  expect assessment.obstacle is some(Trial { run: :tide(0), current, .. }) and current == 3.0
+}
+
+fn rated(energy_kwh: F64?) -> Assessment {
+  Assessment {
+    rating: energy_kwh.map(energy => Rating { cut_out: 3.0, energy_kwh: energy, peaks: Peaks {} }),
+    obstacle: none,
+  }
+}
+
+expect recommend([rated(none), rated(5.0), rated(7.0), rated(7.0), rated(none)]) == 2
+expect recommend([rated(none), rated(0.0)]) == 1
+expect recommend([rated(none)]) is none
+
+test "a setting's result doesn't depend on the others, or on their order" {
+  study = quick_example()
+  forward = compare(study).assessments
+  expect compare(Study { ..study, settings: study.settings.reversed() }).assessments
+    == forward.reversed()
+}
