@@ -23,3 +23,13 @@ pub fn from_rpm(rpm: F64) -> F64 { rpm * (tau / 60.0) }
 
 expect to_rpm(tau).is_near(60.0, 1e-12)
 expect from_rpm(30.0).is_near(tau / 2.0, 1e-12)
+
+// Four significant figures or more, so that a tank model's numbers read as well as a full-size
+// one's.
+pub fn significant(value: F64) -> Text {
+  if value == 0.0 or not value.is_finite() { return "{value}" }
+  value.to_fixed((3.0 - value.abs().log10().floor()).to_int_clamped(0, 12))
+}
+
+expect [0.0, 0.012345, -2.5, 19.996, 123456.7].map(significant)
+  == ["0", "0.01235", "-2.500", "20.00", "123457"]

@@ -1,6 +1,6 @@
 // Words and tables for the results.
 import unicode
-import ./quantity { to_rpm }
+import ./quantity { significant, to_rpm }
 import ./study { Study }
 
 // The coefficients don't depend on the current, since the foils' tables don't.
@@ -27,13 +27,3 @@ pub fn power_curve(study: Study) -> Text {
 
   unicode.format_table(rows, [:right, :right, :right, :right])
 }
-
-// Four significant figures or more, so that a tank model's numbers read as well as a full-size
-// one's.
-fn significant(value: F64) -> Text {
-  if value == 0.0 or not value.is_finite() { return "{value}" }
-  value.to_fixed((3.0 - value.abs().log10().floor()).to_int_clamped(0, 12))
-}
-
-expect [0.0, 0.012345, -2.5, 19.996, 123456.7].map(significant)
-  == ["0", "0.01235", "-2.500", "20.00", "123457"]

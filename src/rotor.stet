@@ -206,6 +206,12 @@ pub fn Rotor.wake_response_time(self, current: F64, speed: F64) -> F64 {
   @wake_depth() / (4.0 * current + stiffest)
 }
 
+// About the most that the water's torque can change for each rad/s, with that same lift slope.
+pub fn Rotor.steepest_slope(self, current: F64) -> F64 {
+  pi * @density * F64(@blades) * current
+    * @strips.sum(strip => strip.chord * strip.width * strip.radius * strip.radius)
+}
+
 pub fn Rotor.still_wake(self) -> Wake { Wake { rings: List.filled(@strips.size, Ring {}) } }
 
 pub data Steady { loads: Loads, wake: Wake }

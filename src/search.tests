@@ -59,13 +59,13 @@ test "a rating has the energy of all the tides, and the peaks of every run up to
 
 test "a tide that outruns the current meter lowers the cut-out" {
   var study = quick_example()
-  study.cut_out = Range { lowest_m_s: 2.2, highest_m_s: 3.0, step_m_s: 1.0 }
+  study.cut_out = Range { lowest_m_s: 2.4, highest_m_s: 3.0, step_m_s: 1.0 }
   study.controller.averaging_s = 10.0
   study.tides = [
     Tide { name: "bore", seed: 1, current: [(0.0, 2.5), (20.0, 2.5), (25.0, 4.3), (60.0, 4.3)] },
   ]
   assessment = assess(study, study.settings[0])
-  expect assessment.rating?.cut_out == 2.2
+  expect assessment.rating?.cut_out == 2.4
   expect assessment.obstacle is some(Trial { run: :tide(0), current, .. }) and current == 3.0
 }
 

@@ -7,11 +7,12 @@ import ./drivetrain
 import ./grid_loss { GridLoss }
 import ./lookup
 import ./outcome { Limits }
-import ./quantity { Current, Name, NonNegative, Positive }
+import ./quantity { Current, Name, NonNegative, Positive, significant, to_float }
 import ./rotor { Rotor }
 import ./search
 import ./setting { Generator, Setting }
 import ./tide { Tide }
+import ./time_step
 import ./water
 
 // The parts of the controller that every setting shares.
@@ -58,18 +59,37 @@ pub data Study {
       and site.hub_height_m + rotor.tip_radius_m <= lookup.end(site.shear),
     "site.shear must cover every height that the blades sweep",
     rotor.tip_radius_m < site.hub_height_m, "the blades would hit the seabed",
-    controller.cut_in_m_s < cut_out.lowest_m_s, "cut_out.lowest_m_s must be above the cut-in"
+    controller.cut_in_m_s < cut_out.lowest_m_s, "cut_out.lowest_m_s must be above the cut-in",
+    2.0 * controller.restart_margin_m_s
+      < to_float(cut_out.lowest_m_s) - to_float(controller.cut_in_m_s),
+    "controller.restart_margin_m_s leaves no current to start in, below cut_out.lowest_m_s",
+    site.temperature_c < controller.reset.brake_at_most_c <= limits.brake_c,
+    "controller.reset.brake_at_most_c must be above the water's temperature, and within limits.brake_c",
+    lookup.start(brake.fade) <= site.temperature_c and limits.brake_c <= lookup.end(brake.fade),
+    "brake.fade must cover every temperature from the water's to limits.brake_c",
+    settings.all(setting => controller.standstill_rpm < setting.trip_rpm),
+    "controller.standstill_rpm must be below every trip_rpm"
 
 Study is Json
 
 pub data Invalid { message: Text }
 
 pub fn parse(source: Str) -> Study {
-  json.decode_strict<Study>(source, accepts_non_finite: false) catch e {
+  study = json.decode_strict<Study>(source, accepts_non_finite: false) catch e {
     line = if e.offset is some(offset) { "line {scan.position(source, offset).line}: " } else { "" }
     path = if e.path.is_empty() { "" } else { "{e.path}: " }
     fail Invalid { message: "{line}{path}{e.reason}" }
   }
+
+  bound = time_step.longest(study)
+  if not (study.time_step_s <= bound.seconds) {
+    // Shaved by 1%, so that the rounded figure is still short enough.
+    fail Invalid {
+      message: "time_step_s: too long to follow {bound.reason}; use {significant(0.99 * bound.seconds)} or less",
+    }
+  }
+
+  study
 }
 
 pub fn Study.build_rotor(self) -> Rotor { Rotor(@rotor, @site.density_kg_m3) }

@@ -33,3 +33,38 @@ test "the shear has to reach over the whole rotor" {
   expect refusal(`"hub_height_m": 15`, `"hub_height_m": 22`) == "accepted"
   expect refusal("[15, 1]", "[15, 0]").contains("above 0 at the hub")
 }
+
+test "parts that don't fit together are refused" {
+  for (part, replacement, message) in [
+    (`"lowest_m_s": 2.5`, `"lowest_m_s": 1`, "must be above the cut-in"),
+    (`"lowest_m_s": 2.5`, `"lowest_m_s": 1.2`, "leaves no current to start in"),
+    (`"lowest_m_s": 2.5`, `"lowest_m_s": 5`, "above highest_m_s"),
+    (`"step_m_s": 0.1`, `"step_m_s": 0`, "cut_out.step_m_s"),
+    (`"step_m_s": 0.1`, `"step_m_s": 0.015`, "cut_out.step_m_s"),
+    (`"brake_at_most_c": 120`, `"brake_at_most_c": 8`, "above the water's temperature"),
+    (`"brake_c": 350`, `"brake_c": 601`, "brake.fade must cover"),
+    (`"standstill_rpm": 0.5`, `"standstill_rpm": 50`, "below every trip_rpm"),
+    (`"soft-brake"`, `"balanced"`, "each with its own name"),
+    (`"soft-brake"`, `"soft\u001b"`, "must be printable"),
+    (`"seeds": [1, 2, 3]`, `"seeds": []`, "seeds: needs one or more"),
+    (`"at_s": 15`, `"at_s": 40`, "starts after the script ends"),
+    (`"at_s": 35`, `"at_s": 1`, "in order of time"),
+    ("[0, 0.0]", "[5, 0.0]", "starts at time 0"),
+  ] {
+    expect refusal(part, replacement).contains(message)
+  }
+}
+
+test "a time step that's too long is refused, with one that will do" {
+  expect refusal(`"time_step_s": 0.01`, `"time_step_s": 0.1`)
+    == "time_step_s: too long to follow the shaft's ringing; use 0.01500 or less"
+  for (part, replacement, reason) in [
+    (`"time_step_s": 0.01`, `"time_step_s": 0.015`, "accepted"),
+    (`"speed_rpm": 36`, `"speed_rpm": 200`, "a blade's turn"),
+    (`"eddy_length_m": 25`, `"eddy_length_m": 0.5`, "a passing eddy"),
+    (`"density_kg_m3": 1025`, `"density_kg_m3": 102500`, "the water's pull"),
+    (`"hold_gain_knm_per_rpm": 100`, `"hold_gain_knm_per_rpm": 900`, "gains in balanced"),
+  ] {
+    expect refusal(part, replacement).contains(reason)
+  }
+}
