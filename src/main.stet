@@ -3,14 +3,17 @@ import cli
 import io
 import system
 import ./report
+import ./search
 import ./study { Study }
 
 // Tests a tidal turbine's control settings and emergency brake against losses of the grid.
 type Command =
-  | curve(study: cli.File)  // print the rotor's steady power curve
+  | compare(study: cli.File)  // find each setting's cut-out, and recommend one
+  | curve(study: cli.File)    // print the rotor's steady power curve
 
 Command is cli.Cli
 
+const exit_unsafe: u8 = 1
 const exit_bad_input: u8 = 2
 const exit_lost_output: u8 = 3
 
@@ -29,12 +32,20 @@ fn print(text: Str) {
   }
 }
 
+fn compare(loaded: Study) -> u8 {
+  compared = search.compare(loaded)
+  print(report.comparison(loaded, compared))
+  if compared.recommended is none { exit_unsafe } else { 0 }
+}
+
 fn run(command: Command) -> u8 {
   match command {
-    :curve(file) => print(report.power_curve(read_study(file)))
+    :compare(file) => compare(read_study(file))
+    :curve(file) => {
+      print(report.power_curve(read_study(file)))
+      0
+    }
   }
-
-  0
 }
 
 fn main() -> u8 {

@@ -1,6 +1,7 @@
 // These tests run the real main on a simulated machine.
+import json
 import server/scenarios { CommandResult, run_command }
-import ./fixtures { example_text }
+import ./fixtures { example_text, quick_example }
 
 fn with_study(source: Str, scene: fn()) {
   scenarios.run(main, autostart: false, files: [("study.json", source)], scene)
@@ -26,5 +27,50 @@ test "a study that can't be read exits with 2" with scenarios {
     }
 
     expect run_command("").exit_code == 2
+  })
+}
+
+test "compare rates each setting, and recommends one" with scenarios {
+  with_study(json.encode(quick_example()), () => {
+    expect run_command("compare study.json") == CommandResult {
+      stdout: """
+        Setting      Cut-out  Energy  Speed  Shaft  Brake  Thrust  Blade root
+                         m/s     kWh    rpm    kNm     °C      kN         kNm
+        balanced        3.00   6.064  25.40   1874  187.3    1097        1893
+        soft-brake      3.00   6.064  31.67   1278  244.2    1298        2173
+        hard-brake  rejected
+        fast-rotor      3.00   6.052  28.09   1844  195.0    1110        1942
+        (limit)                       36.00   2400  350.0
+
+        What rules out a higher cut-out
+        balanced: grid loss "blackout" at 4.00 m/s, seed 1: speed 39.74 > 36 rpm; tripped on overspeed before the grid was lost
+        soft-brake: grid loss "blackout" at 4.00 m/s, seed 1: speed 44.63 > 36 rpm; brake 657.8 > 350 °C; tripped on overspeed before the grid was lost; still braking when the script ended
+        hard-brake: grid loss "blackout" at 2.00 m/s, seed 1: shaft torque 3194 > 2400 kNm
+        fast-rotor: grid loss "blackout" at 4.00 m/s, seed 1: speed 39.74 > 36 rpm; tripped on overspeed before the grid was lost
+
+        Recommended: balanced, with a cut-out of 3.00 m/s.
+
+        """,
+    }
+  })
+}
+
+test "compare exits with 1 if no setting is safe" with scenarios {
+  var weak = quick_example()
+  weak.brake.torque_knm = 300.0
+  with_study(json.encode(weak), () => {
+    result = run_command("compare study.json")
+    expect result.exit_code == 1
+    expect result.stdout.count("rejected") == 4 and not result.stdout.contains("Recommended")
+    expect result.stdout.ends_with(
+      "No setting is recommended: none is safe with a cut-out of 3.00 m/s or more.\n"
+    )
+  })
+}
+
+test "a simulation that breaks down is named, and not recommended" with scenarios {
+  with_study(json.encode(quick_example()).replace("[4,0.79,", "[4,1e300,"), () => {
+    result = run_command("compare study.json")
+    expect result.exit_code == 1 and result.stdout.count("the simulation diverged") == 4
   })
 }

@@ -1,6 +1,8 @@
 // Words and tables for the results.
 import unicode
+import ./outcome { Limits, Outcome, Peaks, Problem }
 import ./quantity { significant, to_rpm }
+import ./search { Comparison, Trial }
 import ./study { Study }
 
 // The coefficients don't depend on the current, since the foils' tables don't.
@@ -27,3 +29,87 @@ pub fn power_curve(study: Study) -> Text {
 
   unicode.format_table(rows, [:right, :right, :right, :right])
 }
+
+pub fn comparison(study: Study, compared: Comparison) -> Text {
+  var rows: List<List<Text>> = [
+    ["Setting", "Cut-out", "Energy", "Speed", "Shaft", "Brake", "Thrust", "Blade root"],
+    ["", "m/s", "kWh", "rpm", "kNm", "°C", "kN", "kNm"],
+  ]
+  var reasons = ""
+  for at, assessment in compared.assessments {
+    name = study.settings[at].name
+    if assessment.rating is some(rating) {
+      figures = [
+        rating.energy_kwh,
+        rating.peaks.speed_rpm,
+        rating.peaks.shaft_knm,
+        rating.peaks.brake_c,
+        rating.peaks.thrust_kn,
+        rating.peaks.root_bending_knm,
+      ]
+      rows.push(["{name}", "{rating.cut_out}"] + figures.map(significant))
+    } else {
+      rows.push([name, "rejected"])
+    }
+
+    reasons.add("{name}: {describe_obstacle(study, assessment.obstacle)}\n")
+  }
+
+  limits = study.limits
+  rows.push([
+    "(limit)",
+    "",
+    "",
+    significant(limits.speed_rpm),
+    significant(limits.shaft_torque_knm),
+    significant(limits.brake_c),
+  ])
+  table =
+    unicode.format_table(rows, [:left, :right, :right, :right, :right, :right, :right, :right])
+  "{table}\nWhat rules out a higher cut-out\n{reasons}\n{recommendation(study, compared)}\n"
+}
+
+fn recommendation(study: Study, compared: Comparison) -> Text {
+  at = compared.recommended
+    else return "No setting is recommended: none is safe with a cut-out of {study.cut_out.lowest_m_s} m/s or more."
+  rating = compared.assessments[at].rating else panic("a recommended setting has a rating")
+  "Recommended: {study.settings[at].name}, with a cut-out of {rating.cut_out} m/s."
+}
+
+fn describe_obstacle(study: Study, obstacle: Trial?) -> Text {
+  trial = obstacle else return "nothing was tried above {study.cut_out.highest_m_s} m/s"
+  problems = describe_problems(trial.outcome, study.limits)
+  match trial.run {
+    :grid_loss(loss, seed) =>
+      "grid loss \"{study.grid_losses[loss].name}\" at {trial.current} m/s, seed {seed}: {problems}"
+    :tide(tide) => "tide \"{study.tides[tide].name}\" with a cut-out of {trial.current} m/s was cut short: {problems}"
+  }
+}
+
+fn describe_problems(outcome: Outcome, limits: Limits) -> Text {
+  outcome.problems(limits)
+    .map(problem => describe_problem(problem, outcome.peaks, limits))
+    .join("; ")
+}
+
+fn describe_problem(problem: Problem, peaks: Peaks, limits: Limits) -> Text {
+  match problem {
+    :diverged => "the simulation diverged, so check the inputs or shorten time_step_s"
+    :too_fast => "speed {excess(peaks.speed_rpm, limits.speed_rpm)} rpm"
+    :too_much_torque => "shaft torque {excess(peaks.shaft_knm, limits.shaft_torque_knm)} kNm"
+    :too_hot => "brake {excess(peaks.brake_c, limits.brake_c)} °C"
+    :tripped_early => "tripped on overspeed before the grid was lost"
+    :still_braking => "still braking when the script ended"
+  }
+}
+
+// A peak that's only just over its limit gets all of its digits, or it would look equal.
+fn excess(peak: F64, limit: F64) -> Text {
+  if significant(peak) == significant(limit) {
+    "{peak} > {limit}"
+  } else {
+    "{significant(peak)} > {limit}"
+  }
+}
+
+expect excess(36.52, 36.0) == "36.52 > 36" and excess(36.0001, 36.0) == "36.0001 > 36"
