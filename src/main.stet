@@ -2,34 +2,121 @@
 import cli
 import io
 import system
+import ./outcome { Limits, Outcome }
+import ./quantity { Current }
 import ./report
 import ./search
 import ./study { Study }
+import ./turbine { Sample }
 
 // Tests a tidal turbine's control settings and emergency brake against losses of the grid.
 type Command =
-  | compare(study: cli.File)  // find each setting's cut-out, and recommend one
-  | curve(study: cli.File)    // print the rotor's steady power curve
+  | compare(study: cli.File)              // find each setting's cut-out, and recommend one
+  | trial(study: cli.File, TrialOptions)  // run one setting through one grid loss
+  | tide(study: cli.File, TideOptions)    // run one setting through one tide
+  | curve(study: cli.File)                // print the rotor's steady power curve
+
+data TrialOptions {
+  setting: Text,     // the setting's name
+  loss: Text,        // the grid loss's name
+  current: Current,  // the mean current, in m/s
+  seed: Int?,        // the turbulence's seed, if not the study's first
+  csv: Stride?,      // print every Nth step as CSV, in place of the summary
+}
+
+data TideOptions {
+  setting: Text,     // the setting's name
+  tide: Text,        // the tide's name
+  cut_out: Current,  // the current at which to stop generating, in m/s
+  csv: Stride?,      // print every Nth step as CSV, in place of the summary
+}
+
+type Stride = Int where it >= 1, "must be 1 or more"
 
 Command is cli.Cli
+
+TrialOptions is cli.Cli {
+  setting as "--setting NAME", loss as "--loss NAME", current as "--current SPEED", csv as "--csv N"
+}
+
+TideOptions is cli.Cli {
+  setting as "--setting NAME", tide as "--tide NAME", cut_out as "--cut-out SPEED", csv as "--csv N"
+}
 
 const exit_unsafe: u8 = 1
 const exit_bad_input: u8 = 2
 const exit_lost_output: u8 = 3
 
-data Stop { exit_code: u8, message: Text }
+data BadInput { message: Text }
 
-fn bad_input(message: Str) -> Stop { Stop { exit_code: exit_bad_input, message } }
+fn bad_input(message: Str) -> BadInput { BadInput { message } }
 
 fn read_study(file: cli.File) -> Study {
   source = io.read_text(file.path()) catch e { fail bad_input(e.unquoted()) }
   study.parse(source) catch e { fail bad_input("{file.text()}: {e.message}") }
 }
 
-fn print(text: Str) {
-  io.with_stdout(add => add(text)) catch e {
-    fail Stop { exit_code: exit_lost_output, message: "the output is incomplete: {e}" }
+fn find_name(kind: Str, names: [Text], wanted: Str) -> Int {
+  names.find_where(name => name == wanted)
+    else fail bad_input("there's no {kind} named \"{wanted}\"; the study has {names.join(", ")}")
+}
+
+fn print(text: Str) { io.with_stdout(add => add(text)) }
+
+// Prints a run as it goes if `csv` is given, and otherwise sums it up when it's over.
+fn show_run(
+  csv: Stride?,
+  limits: Limits,
+  simulate: fn(fn(Sample) fails io.Error) -> Outcome fails io.Error,
+) -> u8 {
+  var result = Outcome {}
+  if csv is some(stride) {
+    var steps = 0
+    io.with_stdout(add => {
+      add(report.csv_header)
+      result = simulate(sample => {
+        if steps % stride == 0 { add(report.csv_row(sample)) }
+        steps += 1
+      })
+    })
+  } else {
+    var changes = List<Sample>()
+    result = simulate(sample => report.note_change(edit changes, sample))
+    print(report.run_summary(changes, result, limits))
   }
+
+  if result.survived(limits) { 0 } else { exit_unsafe }
+}
+
+fn trial(loaded: Study, options: TrialOptions) -> u8 {
+  setting =
+    loaded.settings[find_name("setting", loaded.settings.map(each => each.name), options.setting)]
+  loss = loaded.grid_losses[
+    find_name("grid loss", loaded.grid_losses.map(each => each.name), options.loss)
+  ]
+
+  // The time step has only been checked up to that current.
+  if options.current > loaded.cut_out.highest_m_s {
+    fail bad_input("--current is above the study's cut_out.highest_m_s")
+  }
+
+  seed = options.seed else loaded.seeds[0]
+  show_run(
+    options.csv,
+    loaded.limits,
+    watch => loss.run(loaded, setting, options.current, seed, watch),
+  )
+}
+
+fn tide(loaded: Study, options: TideOptions) -> u8 {
+  setting =
+    loaded.settings[find_name("setting", loaded.settings.map(each => each.name), options.setting)]
+  profile = loaded.tides[find_name("tide", loaded.tides.map(each => each.name), options.tide)]
+  show_run(
+    options.csv,
+    loaded.limits,
+    watch => profile.run(loaded, setting, options.cut_out, watch),
+  )
 }
 
 fn compare(loaded: Study) -> u8 {
@@ -41,6 +128,8 @@ fn compare(loaded: Study) -> u8 {
 fn run(command: Command) -> u8 {
   match command {
     :compare(file) => compare(read_study(file))
+    :trial(file, options) => trial(read_study(file), options)
+    :tide(file, options) => tide(read_study(file), options)
     :curve(file) => {
       print(report.power_curve(read_study(file)))
       0
@@ -50,7 +139,12 @@ fn run(command: Command) -> u8 {
 
 fn main() -> u8 {
   command = cli.read<Command>("rotor-trials") catch e { return cli.report(e) }
-  run(command) catch stop {
-    io.report(stop.exit_code, "rotor-trials: {system.unquoted_line(stop.message)}")
+  run(command) catch e {
+    match e {
+      BadInput(bad) =>
+        io.report(exit_bad_input, "rotor-trials: {system.unquoted_line(bad.message)}")
+      io.Error(lost) =>
+        io.report(exit_lost_output, "rotor-trials: the output is incomplete: {lost}")
+    }
   }
 }

@@ -1,4 +1,5 @@
 // These tests run the real main on a simulated machine.
+import csv
 import json
 import server/scenarios { CommandResult, run_command }
 import ./fixtures { example_text, quick_example }
@@ -72,5 +73,65 @@ test "a simulation that breaks down is named, and not recommended" with scenario
   with_study(json.encode(quick_example()).replace("[4,0.79,", "[4,1e300,"), () => {
     result = run_command("compare study.json")
     expect result.exit_code == 1 and result.stdout.count("the simulation diverged") == 4
+  })
+}
+
+test "trial lists the modes and peaks, and exits with 1 for a failure" with scenarios {
+  with_study(example_text(), () => {
+    expect run_command("trial study.json --setting soft-brake --loss gust --current 3 --seed 3")
+      == CommandResult {
+        exit_code: 1,
+        stdout: """
+          Time s  Mode                        Current m/s  Speed rpm  Brake °C
+            0.00  generating                         3.10      17.91     120.0
+           14.00  emergency stop (grid loss)         3.46      22.15     113.7
+           19.09  locked out (grid loss)             3.25       0.36     292.0
+
+          Peak speed               37.77  rpm  limit 36
+          Peak shaft torque         1194  kNm  limit 2400
+          Peak brake temperature   292.0  °C   limit 350
+          Peak thrust               1630  kN
+          Peak blade root bending   2661  kNm
+          Energy                   5.329  kWh
+
+          Failed: speed 37.77 > 36 rpm.
+
+          """,
+      }
+  })
+}
+
+test "--csv prints every Nth step, with a cell for each column" with scenarios {
+  with_study(example_text(), () => {
+    result = run_command("trial study.json --setting balanced --loss gust --current 3 --csv 50")
+    rows = csv.rows(result.stdout, ',')
+    expect result.exit_code == 0 and rows.size == 82 and rows.all(row => row.size == 14)
+    expect rows[32].join(",")
+      == "15.5,emergency stop (grid loss),3.472,18.09,18.45,3.437,904.5,1788,0,2040,172.6,877.8,1238,0"
+  })
+}
+
+test "tide runs with the cut-out that it's given" with scenarios {
+  with_study(json.encode(quick_example()), () => {
+    running = run_command("tide study.json --setting balanced --tide flood --cut-out 3")
+    expect running.exit_code == 0 and running.stdout.contains("6.064  kWh")
+    expect not run_command("tide study.json --setting balanced --tide flood --cut-out 2.1").stdout
+      .contains("generating")
+  })
+}
+
+test "a name or a current that isn't in the study exits with 2" with scenarios {
+  with_study(example_text(), () => {
+    for (arguments, message) in [
+      ("trial study.json --setting x --loss gust --current 3", "no setting named \"x\""),
+      ("trial study.json --setting balanced --loss x --current 3", "has blackout, gust, reclose"),
+      ("trial study.json --setting balanced --loss gust --current 4.51", "--current is above"),
+      ("trial study.json --setting balanced --loss gust --current 0", "must be from 0.01"),
+      ("tide study.json --setting balanced --tide x --cut-out 3", "no tide named"),
+      ("tide study.json --setting balanced --tide neap --cut-out 3 --csv 0", "must be 1 or more"),
+    ] {
+      result = run_command(arguments)
+      expect result.exit_code == 2 and result.stdout == "" and result.stderr.contains(message)
+    }
   })
 }

@@ -4,6 +4,7 @@ import ./outcome { Limits, Outcome, Peaks, Problem }
 import ./quantity { significant, to_rpm }
 import ./search { Comparison, Trial }
 import ./study { Study }
+import ./turbine { Sample }
 
 // The coefficients don't depend on the current, since the foils' tables don't.
 pub fn power_curve(study: Study) -> Text {
@@ -113,3 +114,64 @@ fn excess(peak: F64, limit: F64) -> Text {
 }
 
 expect excess(36.52, 36.0) == "36.52 > 36" and excess(36.0001, 36.0) == "36.0001 > 36"
+
+// Adds the sample to `changes` if it's the first in its mode.
+pub fn note_change(edit changes: List<Sample>, sample: Sample) {
+  if changes.last()?.mode != sample.mode { changes.push(sample) }
+}
+
+// One run: each change of mode, the peaks, and the verdict.
+pub fn run_summary(changes: [Sample], outcome: Outcome, limits: Limits) -> Text {
+  var timeline: List<List<Text>> = [["Time s", "Mode", "Current m/s", "Speed rpm", "Brake °C"]]
+  for sample in changes {
+    timeline.push([
+      sample.time_s.to_fixed(2),
+      sample.mode.words(),
+      sample.current_m_s.to_fixed(2),
+      sample.rotor_rpm.to_fixed(2),
+      sample.brake_c.to_fixed(1),
+    ])
+  }
+
+  peaks = outcome.peaks
+  totals: List<List<Text>> = [
+    ["Peak speed", significant(peaks.speed_rpm), "rpm", "limit {limits.speed_rpm}"],
+    ["Peak shaft torque", significant(peaks.shaft_knm), "kNm", "limit {limits.shaft_torque_knm}"],
+    ["Peak brake temperature", significant(peaks.brake_c), "°C", "limit {limits.brake_c}"],
+    ["Peak thrust", significant(peaks.thrust_kn), "kN"],
+    ["Peak blade root bending", significant(peaks.root_bending_knm), "kNm"],
+    ["Energy", significant(outcome.energy_kwh), "kWh"],
+  ]
+  verdict: Text = if outcome.survived(limits) {
+    "Survived."
+  } else {
+    "Failed: {describe_problems(outcome, limits)}."
+  }
+
+  [
+    unicode.format_table(timeline, [:right, :left, :right, :right, :right]),
+    unicode.format_table(totals, [:left, :right]),
+    "{verdict}\n",
+  ].join("\n")
+}
+
+pub const csv_header = "time_s,mode,current_m_s,rotor_rpm,generator_rpm,twist_deg,water_knm,shaft_knm,generator_knm,brake_knm,brake_c,thrust_kn,root_bending_knm,power_kw\n"
+
+// No cell can hold a comma or a quote, so none is quoted.
+pub fn csv_row(sample: Sample) -> Text {
+  values = [
+    sample.current_m_s,
+    sample.rotor_rpm,
+    sample.generator_rpm,
+    sample.twist_deg,
+    sample.water_knm,
+    sample.shaft_knm,
+    sample.generator_knm,
+    sample.brake_knm,
+    sample.brake_c,
+    sample.thrust_kn,
+    sample.root_bending_knm,
+    sample.power_kw,
+  ]
+  "{sample.time_s.round_to(9)},{sample.mode.words()},{values.map(significant).join(",")}\n"
+}
