@@ -43,6 +43,7 @@ pub fn Peaks.are_within(self, limits: Limits) -> Bool {
 pub data Outcome {
   peaks: Peaks = Peaks {},
   energy_kwh: F64 = 0.0,
+  generated_up_to: F64 = 0.0,      // The fastest mean current that a tide found it generating in.
   tripped_early: Bool = false,     // It stopped generating before a scripted loss could test it.
   is_still_braking: Bool = false,  // A script ended in the middle of an emergency stop.
 }

@@ -2,7 +2,7 @@
 import unicode
 import ./outcome { Limits, Outcome, Peaks, Problem }
 import ./quantity { significant, to_rpm }
-import ./search { Comparison, Trial }
+import ./search { Comparison, Obstacle, Trial }
 import ./study { Study }
 import ./turbine { Sample }
 
@@ -77,13 +77,22 @@ fn recommendation(study: Study, compared: Comparison) -> Text {
   "Recommended: {study.settings[at].name}, with a cut-out of {rating.cut_out} m/s."
 }
 
-fn describe_obstacle(study: Study, obstacle: Trial?) -> Text {
-  trial = obstacle else return "nothing was tried above {study.cut_out.highest_m_s} m/s"
-  problems = describe_problems(trial.outcome, study.limits)
+fn describe_obstacle(study: Study, obstacle: Obstacle?) -> Text {
+  found = obstacle else return "nothing was tried above {study.cut_out.highest_m_s} m/s"
+  match found {
+    :failed(trial) => {
+      ending: Str = if trial.run is :tide(_) { " was cut short" } else { "" }
+      "{describe_run(study, trial)}{ending}: {describe_problems(trial.outcome, study.limits)}"
+    }
+    :overran(trial, survived_up_to) => "{describe_run(study, trial)}: generated at {significant(trial.outcome.generated_up_to)} m/s, but grid losses were only survived up to {survived_up_to}"
+  }
+}
+
+fn describe_run(study: Study, trial: Trial) -> Text {
   match trial.run {
     :grid_loss(loss, seed) =>
-      "grid loss \"{study.grid_losses[loss].name}\" at {trial.current} m/s, seed {seed}: {problems}"
-    :tide(tide) => "tide \"{study.tides[tide].name}\" with a cut-out of {trial.current} m/s was cut short: {problems}"
+      "grid loss \"{study.grid_losses[loss].name}\" at {trial.current} m/s, seed {seed}"
+    :tide(tide) => "tide \"{study.tides[tide].name}\" with a cut-out of {trial.current} m/s"
   }
 }
 

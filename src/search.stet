@@ -1,7 +1,7 @@
 // Finds the current at which a setting has to stop generating.
 import parallel
 import ./outcome { Outcome }
-import ./quantity { Current }
+import ./quantity { Current, to_float }
 import ./setting { Setting }
 import ./study { Study }
 
@@ -34,9 +34,14 @@ pub data Trial { run: Run, current: Current, outcome: Outcome }
 // A cut-out that a setting has passed everything at.
 pub data Rating { cut_out: Current, energy_kwh: F64, peaks: outcome.Peaks }
 
-// `obstacle` is the failure that ruled out the next cut-out up, or else the lowest one. There's
+pub type Obstacle =
+  | failed(Trial)
+  // It generated where a grid loss might not be survived.
+  | overran(Trial, survived_up_to: Current)
+
+// `obstacle` is what ruled out the next cut-out up, or else the lowest one. There's
 // none if the setting passed at the top of the range.
-pub data Assessment { rating: Rating?, obstacle: Trial? }
+pub data Assessment { rating: Rating?, obstacle: Obstacle? }
 
 fn try_grid_losses(study: Study, setting: Setting, current: Current) -> List<Trial> {
   var trials = List<Trial>()
@@ -86,29 +91,47 @@ fn climb(study: Study, setting: Setting) -> (List<Rung>, Trial?) {
   (rungs, none)
 }
 
-// The controller cuts out on a lagging average, so a cut-out that survives the grid losses may
-// still break a limit in a tide. Then the next one down is tried.
+// The controller cuts out on a lagging average of a turbulent current. So in a tide it may break a
+// limit, or go on generating in faster water than its cut-out. Then the next one down is tried.
 pub fn assess(study: Study, setting: Setting) -> Assessment {
   (rungs, failure) = climb(study, setting)
-  var obstacle = failure
+  var obstacle = failure.map(trial => Obstacle.failed(trial))
   for rung in reverse rungs {
     if rung.current < study.cut_out.lowest_m_s { break }
     tides = try_tides(study, setting, rung.current)
-    if first_failure(study, tides) is some(broken) {
-      obstacle = broken
+    if tide_obstacle(study, tides, rungs[rungs.size - 1].current) is some(found) {
+      obstacle = found
       continue
     }
 
-    rating = Rating {
-      cut_out: rung.current,
-      energy_kwh: tides.sum(tide => tide.outcome.energy_kwh),
-      peaks: highest_peaks(rung.peaks, tides),
-    }
-
-    return Assessment { rating, obstacle }
+    return Assessment { rating: rate(rung.current, rungs, tides), obstacle }
   }
 
   Assessment { rating: none, obstacle }
+}
+
+fn tide_obstacle(study: Study, tides: [Trial], survived_up_to: Current) -> Obstacle? {
+  if first_failure(study, tides) is some(broken) { return :failed(broken) }
+  :overran(
+    try tides.first_where(tide => not generates_within(tide, survived_up_to)),
+    survived_up_to,
+  )
+}
+
+fn generates_within(tide: Trial, current: Current) -> Bool {
+  tide.outcome.generated_up_to <= to_float(current)
+}
+
+// The peaks include the grid losses at every current that the tides found it generating in.
+fn rate(cut_out: Current, rungs: [Rung], tides: [Trial]) -> Rating {
+  top = rungs.first_where(
+    rung => rung.current >= cut_out and tides.all(tide => generates_within(tide, rung.current))
+  ) else panic("the tides stayed within the rungs")
+  Rating {
+    cut_out,
+    energy_kwh: tides.sum(tide => tide.outcome.energy_kwh),
+    peaks: highest_peaks(top.peaks, tides),
+  }
 }
 
 // The position of the rated setting with the most energy. A tie goes to the one that's listed

@@ -1,5 +1,6 @@
 import ./fixtures { quick_example }
 import ./outcome { Limits, Peaks }
+import ./quantity { Speed }
 import ./tide { Tide }
 
 test "the currents run from the cut-in to the top of the range, and include its bottom" {
@@ -66,7 +67,31 @@ test "a tide that outruns the current meter lowers the cut-out" {
   ]
   assessment = assess(study, study.settings[0])
   expect assessment.rating?.cut_out == 2.4
-  expect assessment.obstacle is some(Trial { run: :tide(0), current, .. }) and current == 3.0
+  expect assessment.obstacle is some(:failed(Trial { run: :tide(0), current, .. }))
+    and current == 3.0
+}
+
+test "a slow meter can't leave it generating in water where a grid loss would wreck it" {
+  var study = quick_example()
+  study.cut_out = Range { lowest_m_s: 2.5, highest_m_s: 4.0, step_m_s: 0.25 }
+  study.site.turbulence_intensity = 0.0
+  study.controller.averaging_s = 20.0
+  study.tides = [Tide { name: "flood", seed: 1, current: [(0.0, 2.2), (120.0, 4.0)] }]
+  setting = study.settings[1]
+  assessment = assess(study, setting)
+  rating = try assessment.rating
+  expect assessment.obstacle is some(:overran(_, _))
+
+  // Drop the grid in the fastest water that it generates in.
+  var fastest = 0.0
+  _ = study.tides[0].run(study, setting, rating.cut_out, sample => {
+    if sample.mode is :generating { fastest = max(fastest, sample.current_m_s) }
+  })
+
+  current = try Current.of(try Speed.from_float(fastest, :up))
+  worst = study.grid_losses[1].run(study, setting, current, 1, _ => {})
+  expect current > rating.cut_out and worst.survived(study.limits)
+  expect worst.peaks.speed_rpm <= rating.peaks.speed_rpm
 }
 
 fn rated(energy_kwh: F64?) -> Assessment {

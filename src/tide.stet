@@ -29,7 +29,9 @@ pub fn Tide.run<E>(
   var turbine = Turbine.parked(study, setting, window, lookup.value_at(@current, 0.0), @seed)
   var outcome = Outcome {}
   while turbine.now() <= lookup.end(@current) {
-    sample = turbine.step(lookup.value_at(@current, turbine.now()), true)
+    mean = lookup.value_at(@current, turbine.now())
+    sample = turbine.step(mean, true)
+    if sample.mode is :generating { outcome.generated_up_to = max(outcome.generated_up_to, mean) }
     outcome.record(sample, study.time_step_s)
     watch(sample)
     if not outcome.peaks.are_within(study.limits) { break }
