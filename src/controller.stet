@@ -14,7 +14,12 @@ pub type Mode =
   | locked_out(Fault)  // At rest after a fault, until the reset conditions are met.
 
 pub fn Mode.is_faulted(self) -> Bool { self is :emergency_stop(_) | :locked_out(_) }
-pub fn Mode.calls_for_brake(self) -> Bool { self is not :generating }
+
+pub fn Mode.calls_for_brake(self) -> Bool {
+  claim if self is :emergency_stop(_) | :locked_out(_) { result }
+
+  self is not :generating
+}
 
 pub fn Mode.words(self) -> Text {
   match self {
@@ -58,6 +63,46 @@ pub fn Controller.parked() -> Controller { Controller { mode: :parked } }
 pub fn Controller.generating() -> Controller { Controller { mode: :generating } }
 
 pub fn Controller.step(edit self, rules: Rules, readings: Readings) {
+  spec was = old @mode
+  spec is_still = readings.rotor_rpm.abs() <= rules.standstill_rpm
+    and readings.generator_rpm.abs() <= rules.standstill_rpm
+
+  // Losing the grid or overspeeding is always a fault.
+  claim if not readings.is_grid_up
+      or readings.rotor_rpm.abs() >= rules.trip_rpm > rules.standstill_rpm {
+    @mode is :emergency_stop(_) | :locked_out(_)
+  }
+
+  // Any break in a condition starts its wait again.
+  claim identical(
+    @grid_up_since,
+    if readings.is_grid_up { some((old @grid_up_since) else readings.now) } else { none },
+  )
+  claim identical(
+    @at_rest_since,
+    if is_still { some((old @at_rest_since) else readings.now) } else { none },
+  )
+
+  // A fault clears exactly when it's locked out and all of the reset conditions are met.
+  claim if was is :emergency_stop(_) | :locked_out(_) {
+    (@mode is not :emergency_stop(_) | :locked_out(_))
+      == (was is :locked_out(_)
+        and @grid_up_since is some(up)
+        and readings.now - up >= rules.reset.grid_up_s
+        and @at_rest_since is some(still)
+        and readings.now - still >= rules.reset.at_rest_s
+        and readings.brake_c <= rules.reset.brake_at_most_c)
+  }
+
+  // It starts only from parked and with a cool brake, and never runs beyond its cut-out.
+  claim if @mode is :generating and was is not :generating {
+    was is :parked and readings.brake_c <= rules.reset.brake_at_most_c
+  }
+
+  claim if @mode is :generating and rules.window.margin >= 0.0 {
+    readings.averaged_current <= rules.window.cut_out
+  }
+
   @grid_up_since = if readings.is_grid_up { @grid_up_since else readings.now } else { none }
   @at_rest_since = if is_at_rest(rules, readings) { @at_rest_since else readings.now } else { none }
   @mode = @next_mode(rules, readings)

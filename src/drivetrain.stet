@@ -31,6 +31,8 @@ pub fn Motion.shaft_torque(self, design: Design) -> F64 {
 
 // Friction takes up to `loss` from a speed. It can hold the shaft, but never drives it.
 fn after_friction(speed: F64, loss: F64) -> F64 {
+  claim if loss >= 0.0 and speed.is_finite() { min(speed, 0.0) <= result <= max(speed, 0.0) }
+
   if speed.abs() <= loss { 0.0 } else if speed > 0.0 { speed - loss } else { speed + loss }
 }
 

@@ -15,6 +15,16 @@ pub data Peaks {
 }
 
 pub fn Peaks.record(edit self, sample: Sample) {
+  // A step that's over a limit, or is NaN, is never missed and never forgotten.
+  claim every limits: Limits {
+    @are_within(limits)
+      == ((old self).are_within(limits)
+        and sample.rotor_rpm.abs() <= limits.speed_rpm
+        and sample.generator_rpm.abs() <= limits.speed_rpm
+        and sample.shaft_knm.abs() <= limits.shaft_torque_knm
+        and sample.brake_c <= limits.brake_c)
+  }
+
   self = @merged(Peaks {
     speed_rpm: max(sample.rotor_rpm.abs(), sample.generator_rpm.abs()),
     shaft_knm: sample.shaft_knm.abs(),
@@ -74,4 +84,17 @@ pub fn Outcome.problems(self, limits: Limits) -> List<Problem> {
   problems
 }
 
-pub fn Outcome.survived(self, limits: Limits) -> Bool { @problems(limits).is_empty() }
+pub fn Outcome.survived(self, limits: Limits) -> Bool {
+  claim result == is_survival(self, limits)
+
+  @problems(limits).is_empty()
+}
+
+pub spec fn is_survival(outcome: Outcome, limits: Limits) -> Bool {
+  -F64.infinity() < outcome.peaks.speed_rpm <= limits.speed_rpm
+    and -F64.infinity() < outcome.peaks.shaft_knm <= limits.shaft_torque_knm
+    and -F64.infinity() < outcome.peaks.brake_c <= limits.brake_c
+    and outcome.energy_kwh.is_finite()
+    and not outcome.tripped_early
+    and not outcome.is_still_braking
+}
