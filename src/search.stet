@@ -1,6 +1,6 @@
 // Finds the current at which a setting has to stop generating.
 import parallel
-import ./outcome { Outcome }
+import ./outcome { Outcome, is_survival }
 import ./quantity { Current, to_float }
 import ./setting { Setting }
 import ./study { Study }
@@ -11,8 +11,25 @@ pub data Range { lowest_m_s: Current, highest_m_s: Current, step_m_s: Current }
 
 // The currents to try, rising: the cut-in, each multiple of the step, and both ends of the range.
 pub fn Range.currents(self, cut_in: Current) -> List<Current> {
+  claim is_rising(result)
+  claim every current: Current {
+    if cut_in <= current <= @highest_m_s
+        and (current == cut_in or current.units % @step_m_s.units == 0) {
+      result.has(current)
+    }
+  }
+
   var currents = List<Current>()
-  for units in cut_in.units..=@highest_m_s.units {
+  for units in cut_in.units..@highest_m_s.units + 1 {
+    invariant is_rising(currents) and every earlier in currents { earlier.units < units }
+    invariant every done: Current {
+      if cut_in <= done
+          and done.units < units
+          and (done == cut_in or done.units % @step_m_s.units == 0) {
+        currents.has(done)
+      }
+    }
+
     current = Current.units(units)
     if current == cut_in
         or current == @lowest_m_s
@@ -23,6 +40,12 @@ pub fn Range.currents(self, cut_in: Current) -> List<Current> {
   }
 
   currents
+}
+
+spec fn is_rising(currents: [Current]) -> Bool {
+  every i in 0..currents.size {
+    every j in 0..i { currents[j] < currents[i] }
+  }
 }
 
 // A run, by its script's or its tide's position in the study.
@@ -43,13 +66,58 @@ pub type Obstacle =
 // none if the setting passed at the top of the range.
 pub data Assessment { rating: Rating?, obstacle: Obstacle? }
 
+fn run_loss(study: Study, setting: Setting, loss: Int, current: Current, seed: Int) -> Outcome {
+  study.grid_losses[loss].run(study, setting, current, seed, _ => {})
+}
+
+fn run_tide(study: Study, setting: Setting, tide: Int, cut_out: Current) -> Outcome {
+  study.tides[tide].run(study, setting, cut_out, _ => {})
+}
+
+spec fn survives_grid_losses(study: Study, setting: Setting, current: Current) -> Bool {
+  every loss in 0..study.grid_losses.size {
+    every seed in study.seeds {
+      is_survival(run_loss(study, setting, loss, current, seed), study.limits)
+    }
+  }
+}
+
+spec fn survives_tides(study: Study, setting: Setting, cut_out: Current) -> Bool {
+  every tide in 0..study.tides.size {
+    is_survival(run_tide(study, setting, tide, cut_out), study.limits)
+  }
+}
+
+spec fn all_survived(study: Study, trials: [Trial]) -> Bool {
+  every trial in trials { is_survival(trial.outcome, study.limits) }
+}
+
+spec fn is_safe_cut_out(study: Study, setting: Setting, cut_out: Current) -> Bool {
+  study.cut_out.lowest_m_s <= cut_out
+    and study.currents().has(cut_out)
+    and survives_tides(study, setting, cut_out)
+    and every current in study.currents() {
+      if current <= cut_out { survives_grid_losses(study, setting, current) }
+    }
+}
+
 fn try_grid_losses(study: Study, setting: Setting, current: Current) -> List<Trial> {
+  claim if all_survived(study, result) { survives_grid_losses(study, setting, current) }
+
   var trials = List<Trial>()
-  for at, loss in study.grid_losses {
+  for loss in 0..study.grid_losses.size {
+    invariant if all_survived(study, trials) {
+      every done in 0..loss {
+        every seed in study.seeds {
+          is_survival(run_loss(study, setting, done, current, seed), study.limits)
+        }
+      }
+    }
+
     trials.append(parallel.map(study.seeds, seed => Trial {
-      run: :grid_loss(at, seed),
+      run: :grid_loss(loss, seed),
       current,
-      outcome: loss.run(study, setting, current, seed, _ => {}),
+      outcome: run_loss(study, setting, loss, current, seed),
     }))
   }
 
@@ -57,14 +125,18 @@ fn try_grid_losses(study: Study, setting: Setting, current: Current) -> List<Tri
 }
 
 fn try_tides(study: Study, setting: Setting, cut_out: Current) -> List<Trial> {
-  parallel.filled_by(study.tides.size, at => Trial {
-    run: :tide(at),
+  claim if all_survived(study, result) { survives_tides(study, setting, cut_out) }
+
+  parallel.filled_by(study.tides.size, tide => Trial {
+    run: :tide(tide),
     current: cut_out,
-    outcome: study.tides[at].run(study, setting, cut_out, _ => {}),
+    outcome: run_tide(study, setting, tide, cut_out),
   })
 }
 
 fn first_failure(study: Study, trials: [Trial]) -> Trial? {
+  claim (result is none) == all_survived(study, trials)
+
   trials.first_where(trial => not trial.outcome.survived(study.limits))
 }
 
@@ -77,11 +149,23 @@ fn highest_peaks(so_far: outcome.Peaks, trials: [Trial]) -> outcome.Peaks {
 // A current at which every grid loss was survived, and the peaks at it and all the currents below.
 type Rung { current: Current, peaks: outcome.Peaks }
 
+// The rungs are the study's currents from the bottom, with none skipped.
+spec fn are_survived(study: Study, setting: Setting, rungs: [Rung]) -> Bool {
+  rungs.size <= study.currents().size and every at in 0..rungs.size {
+    rungs[at].current == study.currents()[at]
+      and survives_grid_losses(study, setting, rungs[at].current)
+  }
+}
+
 // Climbs until a grid loss isn't survived. It doesn't bisect, since stall and turbulence can let a
 // setting pass at one current and fail at a slower one, which every tide goes through.
 fn climb(study: Study, setting: Setting) -> (List<Rung>, Trial?) {
+  claim are_survived(study, setting, result.0)
+
   var rungs = List<Rung>(), peaks = outcome.Peaks {}
-  for current in study.currents() {
+  for at, current in study.currents() {
+    invariant rungs.size == at and are_survived(study, setting, rungs)
+
     trials = try_grid_losses(study, setting, current)
     if first_failure(study, trials) is some(failure) { return (rungs, failure) }
     peaks = highest_peaks(peaks, trials)
@@ -94,6 +178,8 @@ fn climb(study: Study, setting: Setting) -> (List<Rung>, Trial?) {
 // The controller cuts out on a lagging average of a turbulent current. So in a tide it may break a
 // limit, or go on generating in faster water than its cut-out. Then the next one down is tried.
 pub fn assess(study: Study, setting: Setting) -> Assessment {
+  claim if result.rating is some(rating) { is_safe_cut_out(study, setting, rating.cut_out) }
+
   (rungs, failure) = climb(study, setting)
   var obstacle = failure.map(trial => Obstacle.failed(trial))
   for rung in reverse rungs {
@@ -134,11 +220,27 @@ fn rate(cut_out: Current, rungs: [Rung], tides: [Trial]) -> Rating {
   }
 }
 
+spec fn is_best(assessments: [Assessment], choice: Int?) -> Bool {
+  at = choice else return every other in assessments { other.rating is none }
+  0 <= at < assessments.size
+    and assessments[at].rating is some(chosen)
+    and every other in assessments {
+      if other.rating is some(rival) { not (rival.energy_kwh > chosen.energy_kwh) }
+    }
+}
+
 // The position of the rated setting with the most energy. A tie goes to the one that's listed
 // first.
 pub fn recommend(assessments: [Assessment]) -> Int? {
+  claim is_best(assessments, result)
+
   var best: Int? = none, most = 0.0
   for at, assessment in assessments {
+    invariant is_best(assessments[..at], best)
+    invariant if best is some(chosen) {
+      assessments[chosen].rating is some(its) and identical(its.energy_kwh, most)
+    }
+
     rating = assessment.rating else continue
     if best is none or rating.energy_kwh > most {
       best = at
@@ -152,6 +254,13 @@ pub fn recommend(assessments: [Assessment]) -> Int? {
 pub data Comparison { assessments: List<Assessment>, recommended: Int? }
 
 pub fn compare(study: Study) -> Comparison {
+  claim is_best(result.assessments, result.recommended)
+  claim if result.recommended is some(at) {
+    at < study.settings.size
+      and result.assessments[at].rating is some(rating)
+      and is_safe_cut_out(study, study.settings[at], rating.cut_out)
+  }
+
   assessments = parallel.map(study.settings, setting => assess(study, setting))
   Comparison { recommended: recommend(assessments), assessments }
 }
