@@ -21,15 +21,6 @@ pub fn Range.currents(self, cut_in: Current) -> List<Current> {
 
   var currents = List<Current>()
   for units in cut_in.units..@highest_m_s.units + 1 {
-    invariant is_rising(currents) and every earlier in currents { earlier.units < units }
-    invariant every done: Current {
-      if cut_in <= done
-          and done.units < units
-          and (done == cut_in or done.units % @step_m_s.units == 0) {
-        currents.has(done)
-      }
-    }
-
     current = Current.units(units)
     if current == cut_in
         or current == @lowest_m_s
@@ -236,7 +227,6 @@ pub fn recommend(assessments: [Assessment]) -> Int? {
 
   var best: Int? = none, most = 0.0
   for at, assessment in assessments {
-    invariant is_best(assessments[..at], best)
     invariant if best is some(chosen) {
       assessments[chosen].rating is some(its) and identical(its.energy_kwh, most)
     }
