@@ -87,15 +87,16 @@ pub fn Turbine.generating(study: Study, setting: Setting, current: F64, seed: In
   turbine
 }
 
-// The speed at which the generator balances the water, or the trip speed if it can't hold the rotor
-// below that. A stalling rotor may balance at several speeds, and this looks for the fastest.
+// The speed at which the generator balances the water. A stalling rotor may balance at several
+// speeds, and this looks for the fastest. If the generator can't hold the rotor below its trip
+// speed or its speed limit, it's the lower of those.
 fn Turbine.balanced_speed(self, current: F64) -> F64 {
-  trip = from_rpm(@setting.trip_rpm)
-  var low = trip, high = trip
+  top = from_rpm(min(@setting.trip_rpm, @study.limits.speed_rpm))
+  var low = top, high = top
   for stride in reverse 0..32 {
     if @gains_speed(current, low) { break }
     high = low
-    low = trip * F64(stride) / 32.0
+    low = top * F64(stride) / 32.0
   }
 
   for _ in 0..12 {

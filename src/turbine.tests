@@ -61,3 +61,10 @@ fn stored_energy(study: Study, sample: Sample) -> F64 {
     + 0.5 * study.drivetrain.shaft_stiffness_knm_per_rad * sample.twist_deg.to_radians().powi(2)
     + study.brake.heat_capacity_kj_per_k * sample.brake_c
 }
+
+test "a trip speed that's out of reach doesn't change where a trial starts" {
+  study = calm_example()
+  untripped = Setting { ..study.settings[0], trip_rpm: 1e9 }
+  var turbine = Turbine.generating(study, untripped, 2.0, 1)
+  expect turbine.step(2.0, true).rotor_rpm.is_near(to_rpm(1.25), 0.02)
+}
