@@ -16,3 +16,17 @@ SPEC.md is a short brief. These are the readings taken, each on the safe side.
 5. No peak is understated: a load at any step counts, and a simulation that broke down never passes.
 6. Energy doesn't come from nowhere: the water's work ends up as electricity, heat, spin or shaft twist.
 7. The same study always gives the same answer, and every setting meets the same water.
+
+## Other rules
+- The modes are parked, generating, stopping, emergency stop and locked out. The faults are grid loss and overspeed, and the first cause is the one that's shown.
+- A fault drops the generator's load at once. In a normal stop, the generator hands its load to the brake as that ramps up.
+- A locked-out turbine whose brake slips goes back to an emergency stop.
+- Every start needs a brake that's no hotter than the reset temperature, even after a normal stop.
+- A grid loss trial starts at the balanced speed with the brake at that temperature, and ignores the cut-in and the cut-out.
+- An outage counts for every time step that it touches.
+- A tide starts parked with a cold brake, and its grid never drops. It ends at the first step that breaks a limit, so the peak that's shown for it is only where it got to.
+- An overspeed trip in a tide doesn't fail the setting if it stays within the limits. It only costs energy.
+- A peak that equals its limit passes. The speed limit applies to both ends of the shaft, and the torque limit in both directions. Thrust and blade root bending are reported, and have no limit.
+- The currents tried are the cut-in, the multiples of the step, and both ends of the cut-out range. `trial` refuses a current above that range, since the time step wasn't checked for it.
+- A tie in energy goes to the setting that's listed first.
+- Above its last row, the fade table holds its last value. That's only reached after the heat limit is broken.
