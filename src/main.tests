@@ -2,7 +2,8 @@
 import csv
 import json
 import server/scenarios { CommandResult, run_command }
-import ./fixtures { example_text, quick_example }
+import ./fixtures { example, example_text, quick_example }
+import ./tide { Tide }
 
 fn with_study(source: Str, scene: fn()) {
   scenarios.run(main, autostart: false, files: [("study.json", source)], scene)
@@ -133,5 +134,145 @@ test "a name or a current that isn't in the study exits with 2" with scenarios {
       result = run_command(arguments)
       expect result.exit_code == 2 and result.stdout == "" and result.stderr.contains(message)
     }
+  })
+}
+
+// The example with one script and one seed, and a tide that's so short that the meter lags it.
+fn short_tide_study(lowest_m_s: Current, highest_m_s: Current, settings: [Str]) -> Text {
+  var short = example()
+  short.cut_out = search.Range { lowest_m_s, highest_m_s, step_m_s: 0.1 }
+  short.settings = short.settings.filter(setting => settings.any(name => name == setting.name))
+  short.grid_losses = short.grid_losses.filter(loss => loss.name == "gust")
+  short.seeds = [1]
+  short.tides = [Tide { name: "short", seed: 1, current: [(0.0, 1.5), (300.0, 3.2), (600.0, 1.5)] }]
+  json.encode(short)
+}
+
+test "a cut-out stands if the grid losses above the range are survived" with scenarios {
+  with_study(short_tide_study(2.5, 2.5, ["balanced", "soft-brake"]), () => {
+    expect run_command("compare study.json") == CommandResult {
+      stdout: """
+        Setting     Cut-out  Energy  Speed  Shaft  Brake  Thrust  Blade root
+                        m/s     kWh    rpm    kNm     °C      kN         kNm
+        balanced       2.50   36.24  26.15   1821  179.5    1120        1817
+        soft-brake     2.50   36.41  30.85   1242  225.0    1165        1925
+        (limit)                      36.00   2400  350.0
+
+        What rules out a higher cut-out
+        balanced: no cut-out was tried above 2.50 m/s
+        soft-brake: no cut-out was tried above 2.50 m/s
+
+        Recommended: soft-brake, with a cut-out of 2.50 m/s.
+
+        """,
+    }
+  })
+}
+
+test "a grid loss that fails above the range lowers the cut-out" with scenarios {
+  with_study(short_tide_study(2.5, 2.9, ["balanced", "soft-brake"]), () => {
+    expect run_command("compare study.json") == CommandResult {
+      stdout: """
+        Setting     Cut-out  Energy  Speed  Shaft  Brake  Thrust  Blade root
+                        m/s     kWh    rpm    kNm     °C      kN         kNm
+        balanced       2.90   81.79  35.31   1836  230.1    1517        2375
+        soft-brake     2.60   49.69  34.32   1242  243.1    1344        2145
+        (limit)                      36.00   2400  350.0
+
+        What rules out a higher cut-out
+        balanced: no cut-out was tried above 2.90 m/s
+        soft-brake: tide "short" with a cut-out of 2.70 m/s: generated at 3.010 m/s, but grid losses were only survived up to 3.00
+
+        Recommended: balanced, with a cut-out of 2.90 m/s.
+
+        """,
+    }
+  })
+}
+
+test "a grid loss that fails above the range can reject a setting" with scenarios {
+  with_study(short_tide_study(2.8, 2.8, ["soft-brake"]), () => {
+    expect run_command("compare study.json") == CommandResult {
+      exit_code: 1,
+      stdout: """
+        Setting      Cut-out  Energy  Speed  Shaft  Brake  Thrust  Blade root
+                         m/s     kWh    rpm    kNm     °C      kN         kNm
+        soft-brake  rejected
+        (limit)                       36.00   2400  350.0
+
+        What rules out a higher cut-out
+        soft-brake: tide "short" with a cut-out of 2.80 m/s: generated at 3.065 m/s, but grid losses were only survived up to 3.00
+
+        No setting is recommended: none is safe with a cut-out of 2.80 m/s or more.
+
+        """,
+    }
+  })
+}
+
+test "the top of the range needn't be a multiple of the step" with scenarios {
+  with_study(short_tide_study(2.5, 2.55, ["balanced"]), () => {
+    expect run_command("compare study.json") == CommandResult {
+      stdout: """
+        Setting   Cut-out  Energy  Speed  Shaft  Brake  Thrust  Blade root
+                      m/s     kWh    rpm    kNm     °C      kN         kNm
+        balanced     2.55   43.61  27.13   1821  187.1    1146        1839
+        (limit)                    36.00   2400  350.0
+
+        What rules out a higher cut-out
+        balanced: no cut-out was tried above 2.55 m/s
+
+        Recommended: balanced, with a cut-out of 2.55 m/s.
+
+        """,
+    }
+  })
+}
+
+test "a range that's wider than the tide is ended by the grid losses" with scenarios {
+  with_study(short_tide_study(2.5, 4.5, ["balanced", "soft-brake"]), () => {
+    expect run_command("compare study.json") == CommandResult {
+      stdout: """
+        Setting     Cut-out  Energy  Speed  Shaft  Brake  Thrust  Blade root
+                        m/s     kWh    rpm    kNm     °C      kN         kNm
+        balanced       3.20   106.9  35.31   1836  230.1    1517        2375
+        soft-brake     2.60   49.69  34.32   1242  243.1    1344        2145
+        (limit)                      36.00   2400  350.0
+
+        What rules out a higher cut-out
+        balanced: grid loss "gust" at 3.30 m/s, seed 1: speed 38.42 > 36 rpm; tripped on overspeed before the grid was lost
+        soft-brake: tide "short" with a cut-out of 2.70 m/s: generated at 3.010 m/s, but grid losses were only survived up to 3.00
+
+        Recommended: balanced, with a cut-out of 3.20 m/s.
+
+        """,
+    }
+  })
+}
+
+test "trial accepts currents up to the tides' fastest, above the range" with scenarios {
+  with_study(short_tide_study(2.5, 2.5, ["balanced", "soft-brake"]), () => {
+    expect run_command("trial study.json --setting balanced --loss gust --current 3.2")
+      == CommandResult {
+        stdout: """
+          Time s  Mode                        Current m/s  Speed rpm  Brake °C
+            0.00  generating                         3.31      18.61     120.0
+           14.00  emergency stop (grid loss)         3.70      27.94     113.7
+           16.46  locked out (grid loss)             3.30       0.31     230.1
+
+          Peak speed               35.31  rpm  limit 36
+          Peak shaft torque         1804  kNm  limit 2400
+          Peak brake temperature   230.1  °C   limit 350
+          Peak thrust               1517  kN
+          Peak blade root bending   2375  kNm
+          Energy                   6.230  kWh
+
+          Survived.
+
+          """,
+      }
+
+    above = run_command("trial study.json --setting balanced --loss gust --current 3.21")
+    expect above.exit_code == 2 and above.stdout == "" and above.stderr.contains("--current")
   })
 }
