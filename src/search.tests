@@ -1,6 +1,6 @@
 import ./fixtures { quick_example }
 import ./outcome { Limits, Peaks }
-import ./quantity { Speed }
+import ./quantity { Name, Speed }
 import ./tide { Tide }
 
 test "the currents run from the cut-in to the top of the range, and include its bottom" {
@@ -110,4 +110,96 @@ test "a setting's result doesn't depend on the others, or on their order" {
   forward = compare(study).assessments
   expect compare(Study { ..study, settings: study.settings.reversed() }).assessments
     == forward.reversed()
+}
+
+type Step = Current where it == 0.2 or it == 0.25 or it == 0.4
+type NearCutOut = Current where 2.4 <= it <= 3.6
+type Lag = Int where 0 <= it <= 12
+
+// A study in which tides may outrun the meter, and grid losses start to fail near the range.
+data Sketch {
+  ends: (NearCutOut, NearCutOut),
+  step: Step,
+  crests: (NearCutOut, NearCutOut),
+  lag_s: Lag,
+  has_soft_brake: Bool,
+}
+
+fn Sketch.study(self) -> Study {
+  var study = quick_example()
+  study.cut_out = Range {
+    lowest_m_s: min(@ends.0, @ends.1),
+    highest_m_s: max(@ends.0, @ends.1),
+    step_m_s: @step,
+  }
+
+  study.controller.averaging_s = F64(@lag_s)
+  study.settings = [study.settings[if @has_soft_brake { 1 } else { 0 }]]
+  study.grid_losses = [study.grid_losses[1]]
+  study.seeds = [1]
+  study.time_step_s = 0.015
+  study.tides = [short_tide("flood", @crests.0), short_tide("ebb", @crests.1)]
+  study
+}
+
+fn short_tide(name: Name, crest: Current) -> Tide {
+  Tide { name, seed: 1, current: [(0.0, 2.2), (8.0, 2.2), (20.0, to_float(crest)), (24.0, 2.2)] }
+}
+
+// The rating, straight from the rule's words. The range only says which cut-outs to try, and the
+// grid losses go on for as far as the tides find it generating.
+fn plain_rating(study: Study, setting: Setting) -> Rating? {
+  range = study.cut_out
+  cut_in = study.controller.cut_in_m_s
+  currents = List
+    .filled_by(500, at => Current.units(cut_in.units + at))
+    .filter(
+      current => [cut_in, range.lowest_m_s, range.highest_m_s].has(current)
+        or current.units % range.step_m_s.units == 0
+    )
+  for cut_out in reverse currents {
+    if not (range.lowest_m_s <= cut_out <= range.highest_m_s) { continue }
+    tides = study.tides.map(tide => tide.run(study, setting, cut_out, _ => {}))
+    var runs = copy tides
+    for current in currents {
+      for loss in study.grid_losses {
+        for seed in study.seeds {
+          runs.push(loss.run(study, setting, current, seed, _ => {}))
+        }
+      }
+
+      if not runs.all(run => run.survived(study.limits)) { break }
+      if current >= cut_out and tides.all(tide => tide.generated_up_to <= to_float(current)) {
+        var peaks = Peaks {}
+        for run in runs { peaks = peaks.merged(run.peaks) }
+        return Rating { cut_out, energy_kwh: tides.sum(tide => tide.energy_kwh), peaks }
+      }
+    }
+  }
+
+  none
+}
+
+test "a setting gets the highest cut-out in the range that's safe, whatever the range" (
+  sketch: Sketch,
+) {
+  study = sketch.study()
+  expect assess(study, study.settings[0]).rating == plain_rating(study, study.settings[0])
+}
+
+test "narrowing the range around a setting's cut-out doesn't change its rating" (sketch: Sketch) {
+  var study = sketch.study()
+  step = sketch.step.units
+  lowest_m_s = Current.units(240.round_up(step))
+  study.cut_out = Range { lowest_m_s, highest_m_s: 4.0, step_m_s: sketch.step }
+  wide = assess(study, study.settings[0]).rating else return
+
+  // The sketch's ends are moved out as far as it takes to hold the cut-out, and onto the steps.
+  study.cut_out = Range {
+    lowest_m_s: min(Current.units(sketch.ends.0.units.round_up(step)), wide.cut_out),
+    highest_m_s: max(Current.units(sketch.ends.1.units / step * step), wide.cut_out),
+    step_m_s: sketch.step,
+  }
+
+  expect assess(study, study.settings[0]).rating == wide
 }
