@@ -3,7 +3,7 @@
 ## Open questions
 SPEC.md is a short brief. These are the readings taken, each on the safe side.
 
-- **At what current is a scripted grid loss tried?** At every current that the setting would generate in: from the cut-in to its cut-out, in the study's steps. So a weak setting gets a low cut-out, and is rejected if that's below the lowest that the study accepts.
+- **At what current is a scripted grid loss tried?** At every current that the setting would generate in: from the cut-in to its cut-out, and on to the fastest that a tide finds it generating in, in the study's steps. So a weak setting gets a low cut-out, and is rejected if that's below the lowest that the study accepts.
 - **Is it survival if the rotor wasn't generating when the grid dropped, or is still braking when the script ends?** No. The first didn't test the loss, and in the second the brake's peak heat isn't known yet.
 - **What are a fault's reset conditions?** The grid has been back for a set time, the rotor has been at rest for a set time, and the brake has cooled to a set temperature. The study gives all three.
 - **Do the blades pitch?** No. The brief names only generator control and a brake.
@@ -16,6 +16,8 @@ SPEC.md is a short brief. These are the readings taken, each on the safe side.
 5. No peak is understated: a load at any step counts, and a simulation that broke down never passes.
 6. Energy doesn't come from nowhere: the water's work ends up as electricity, heat, spin or shaft twist.
 7. The same study always gives the same answer, and every setting meets the same water.
+8. No setting gets a cut-out outside the range, or one at which a tide finds it generating in a faster mean current than it survived every grid loss in, with no step below skipped.
+9. The range limits the cut-out alone. Where its ends are multiples of the step, narrowing it around a setting's cut-out leaves the setting's cut-out, energy and peaks as they were.
 
 ## Other rules
 - The modes are parked, generating, stopping, emergency stop and locked out. The faults are grid loss and overspeed, and the first cause is the one that's shown.
@@ -27,6 +29,7 @@ SPEC.md is a short brief. These are the readings taken, each on the safe side.
 - A tide starts parked with a cold brake, and its grid never drops. It ends at the first step that breaks a limit, so the peak that's shown for it is only where it got to.
 - An overspeed trip in a tide doesn't fail the setting if it stays within the limits. It only costs energy.
 - A peak that equals its limit passes. The speed limit applies to both ends of the shaft, and the torque limit in both directions. Thrust and blade root bending are reported, and have no limit.
-- The currents tried are the cut-in, the multiples of the step, and both ends of the cut-out range. `trial` refuses a current above that range, since the time step wasn't checked for it.
+- The currents tried are the cut-in, the multiples of the step, and both ends of the cut-out range. A grid loss is never tried above 100 m/s, which is the most that `--current` takes, however fast a tide is.
+- When a grid loss fails above the range, the reason that's shown is the first tide that generated above the last current survived, and not that grid loss.
 - A tie in energy goes to the setting that's listed first.
 - Above its last row, the fade table holds its last value. That's only reached after the heat limit is broken.

@@ -96,8 +96,9 @@ fn trial(loaded: Study, options: TrialOptions) -> u8 {
   ]
 
   // The time step has only been checked up to that current.
-  if options.current > loaded.cut_out.highest_m_s {
-    fail bad_input("--current is above the study's cut_out.highest_m_s")
+  fastest = loaded.fastest_trial()
+  if options.current > fastest {
+    fail bad_input("--current is above {fastest} m/s, the fastest that the study may try")
   }
 
   seed = options.seed else loaded.seeds[0]

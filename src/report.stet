@@ -78,7 +78,7 @@ fn recommendation(study: Study, compared: Comparison) -> Text {
 }
 
 fn describe_obstacle(study: Study, obstacle: Obstacle?) -> Text {
-  found = obstacle else return "nothing was tried above {study.cut_out.highest_m_s} m/s"
+  found = obstacle else return "no cut-out was tried above {study.cut_out.highest_m_s} m/s"
   match found {
     :failed(trial) => {
       ending: Str = if trial.run is :tide(_) { " was cut short" } else { "" }

@@ -1,7 +1,7 @@
 // Finds the current at which a setting has to stop generating.
 import parallel
 import ./outcome { Outcome, is_survival }
-import ./quantity { Current, to_float }
+import ./quantity { Current, max_current, to_float }
 import ./setting { Setting }
 import ./study { Study }
 
@@ -10,7 +10,8 @@ pub data Range { lowest_m_s: Current, highest_m_s: Current, step_m_s: Current }
   where lowest_m_s <= highest_m_s, "has lowest_m_s above highest_m_s"
 
 // The currents to try, rising: the cut-in, each multiple of the step, and both ends of the range.
-pub fn Range.currents(self, cut_in: Current) -> List<Current> {
+// They go on above the range until one is as fast as `fastest_tide`.
+pub fn Range.currents(self, cut_in: Current, fastest_tide: F64) -> List<Current> {
   claim is_rising(result)
   claim every current: Current {
     if cut_in <= current <= @highest_m_s
@@ -20,13 +21,14 @@ pub fn Range.currents(self, cut_in: Current) -> List<Current> {
   }
 
   var currents = List<Current>()
-  for units in cut_in.units..@highest_m_s.units + 1 {
+  for units in cut_in.units..max_current.units + 1 {
     current = Current.units(units)
     if current == cut_in
         or current == @lowest_m_s
         or current == @highest_m_s
         or units % @step_m_s.units == 0 {
       currents.push(current)
+      if current >= @highest_m_s and to_float(current) >= fastest_tide { break }
     }
   }
 
@@ -148,62 +150,77 @@ spec fn are_survived(study: Study, setting: Setting, rungs: [Rung]) -> Bool {
   }
 }
 
-// Climbs until a grid loss isn't survived. It doesn't bisect, since stall and turbulence can let a
-// setting pass at one current and fail at a slower one, which every tide goes through.
-fn climb(study: Study, setting: Setting) -> (List<Rung>, Trial?) {
-  claim are_survived(study, setting, result.0)
+// How far up the study's currents a setting has been tried, and the grid loss that stopped it.
+type Ladder { rungs: List<Rung> = [], failure: Trial? = none }
 
-  var rungs = List<Rung>(), peaks = outcome.Peaks {}
+// Returns the lowest rung that's at or above the cut-out, and every current that the tides found it
+// generating in. It climbs no further than that, and returns none if a grid loss isn't survived on
+// the way. It doesn't bisect, since stall and turbulence can let a setting pass at one current and
+// fail at a slower one, which every tide goes through.
+fn Ladder.climb(
+  edit self,
+  study: Study,
+  setting: Setting,
+  cut_out: Current,
+  tides: [Trial],
+) -> Rung? {
+  claim if are_survived(study, setting, old @rungs) { are_survived(study, setting, @rungs) }
+
   for at, current in study.currents() {
-    invariant rungs.size == at and are_survived(study, setting, rungs)
+    if at == @rungs.size {
+      if @failure is not none { return none }
+      trials = try_grid_losses(study, setting, current)
+      @failure = first_failure(study, trials)
+      if @failure is not none { return none }
+      below = @rungs.last()?.peaks else outcome.Peaks {}
+      @rungs.push(Rung { current, peaks: highest_peaks(below, trials) })
+    }
 
-    trials = try_grid_losses(study, setting, current)
-    if first_failure(study, trials) is some(failure) { return (rungs, failure) }
-    peaks = highest_peaks(peaks, trials)
-    rungs.push(Rung { current, peaks })
+    if current >= cut_out and tides.all(tide => generates_within(tide, current)) {
+      return @rungs[at]
+    }
   }
 
-  (rungs, none)
+  none
 }
 
 // The controller cuts out on a lagging average of a turbulent current. So in a tide it may break a
-// limit, or go on generating in faster water than its cut-out. Then the next one down is tried.
+// limit, or go on generating in faster water than its cut-out, and even than the top of the range.
+// The grid losses have to be survived there too, or the next cut-out down is tried.
 pub fn assess(study: Study, setting: Setting) -> Assessment {
   claim if result.rating is some(rating) { is_safe_cut_out(study, setting, rating.cut_out) }
 
-  (rungs, failure) = climb(study, setting)
-  var obstacle = failure.map(trial => Obstacle.failed(trial))
-  for rung in reverse rungs {
-    if rung.current < study.cut_out.lowest_m_s { break }
-    tides = try_tides(study, setting, rung.current)
-    if tide_obstacle(study, tides, rungs[rungs.size - 1].current) is some(found) {
-      obstacle = found
-      continue
+  var ladder = Ladder {}
+  _ = ladder.climb(study, setting, study.cut_out.highest_m_s, [])
+  cut_outs = ladder.rungs.map(rung => rung.current)
+  var obstacle = ladder.failure.map(trial => Obstacle.failed(trial))
+  for cut_out in reverse cut_outs {
+    if cut_out < study.cut_out.lowest_m_s { break }
+    tides = try_tides(study, setting, cut_out)
+    if first_failure(study, tides) is some(broken) {
+      obstacle = :failed(broken)
+    } else if ladder.climb(study, setting, cut_out, tides) is some(top) {
+      return Assessment { rating: rate(cut_out, top, tides), obstacle }
+    } else {
+      obstacle = overrun(tides, ladder.rungs[ladder.rungs.size - 1].current)
     }
-
-    return Assessment { rating: rate(rung.current, rungs, tides), obstacle }
   }
 
   Assessment { rating: none, obstacle }
 }
 
-fn tide_obstacle(study: Study, tides: [Trial], survived_up_to: Current) -> Obstacle? {
-  if first_failure(study, tides) is some(broken) { return :failed(broken) }
-  :overran(
-    try tides.first_where(tide => not generates_within(tide, survived_up_to)),
-    survived_up_to,
-  )
+fn overrun(tides: [Trial], survived_up_to: Current) -> Obstacle {
+  tide = tides.first_where(tide => not generates_within(tide, survived_up_to))
+    else panic("a tide went above the rungs")
+  :overran(tide, survived_up_to)
 }
 
 fn generates_within(tide: Trial, current: Current) -> Bool {
   tide.outcome.generated_up_to <= to_float(current)
 }
 
-// The peaks include the grid losses at every current that the tides found it generating in.
-fn rate(cut_out: Current, rungs: [Rung], tides: [Trial]) -> Rating {
-  top = rungs.first_where(
-    rung => rung.current >= cut_out and tides.all(tide => generates_within(tide, rung.current))
-  ) else panic("the tides stayed within the rungs")
+// The peaks include the grid losses up to `top`.
+fn rate(cut_out: Current, top: Rung, tides: [Trial]) -> Rating {
   Rating {
     cut_out,
     energy_kwh: tides.sum(tide => tide.outcome.energy_kwh),

@@ -5,7 +5,22 @@ import ./tide { Tide }
 
 test "the currents run from the cut-in to the top of the range, and include its bottom" {
   range = Range { lowest_m_s: 1.7, highest_m_s: 2.2, step_m_s: 0.5 }
-  expect range.currents(0.8) == [0.8, 1.0, 1.5, 1.7, 2.0, 2.2]
+  expect range.currents(0.8, each(0.0, 2.1, 2.2)) == [0.8, 1.0, 1.5, 1.7, 2.0, 2.2]
+}
+
+test "above the range, the currents go on in steps until they reach the fastest tide" {
+  range = Range { lowest_m_s: 2.0, highest_m_s: 2.2, step_m_s: 0.5 }
+  expect range.currents(1.5, each(2.201, 2.5)) == [1.5, 2.0, 2.2, 2.5]
+  expect range.currents(1.5, 2.501) == [1.5, 2.0, 2.2, 2.5, 3.0]
+  expect range.currents(1.5, 1e300).last() == 100
+}
+
+test "a tide that's a multiple of the step isn't rounded up to the next" {
+  range = Range { lowest_m_s: 0.02, highest_m_s: 0.02, step_m_s: 0.01 }
+  for units in 2..600 {
+    current = Current.units(units)
+    expect range.currents(0.01, try "{current}".to_float()).last() == current
+  }
 }
 
 // Whether a cut-out is safe, straight from the rule's words.
@@ -92,6 +107,32 @@ test "a slow meter can't leave it generating in water where a grid loss would wr
   worst = study.grid_losses[1].run(study, setting, current, 1, _ => {})
   expect current > rating.cut_out and worst.survived(study.limits)
   expect worst.peaks.speed_rpm <= rating.peaks.speed_rpm
+}
+
+test "no grid loss is run above the first step that a tide's generating needs" {
+  var study = quick_example()
+  study.cut_out = Range { lowest_m_s: 2.4, highest_m_s: 2.4, step_m_s: 0.25 }
+  study.tides = [short_tide("flood", 3.6)]
+  tide = Trial { run: :tide(0), current: 2.4, outcome: Outcome { generated_up_to: 2.6 } }
+  var ladder = Ladder {}
+  expect ladder.climb(study, study.settings[0], 2.4, [tide])?.current == 2.75
+  expect ladder.rungs.map(rung => rung.current) == [2.0, 2.25, 2.4, 2.5, 2.75]
+}
+
+test "an overrun names the tide that went past the grid losses, and not one that they covered" {
+  study = Sketch {
+    ends: (2.6, 2.6),
+    step: 0.2,
+    crests: (2.7, 3.6),
+    lag_s: 12,
+    has_soft_brake: true,
+  }.study()
+
+  expect assess(study, study.settings[0]).obstacle
+      is some(:overran(Trial { run: :tide(1), .. }, survived_up_to))
+    and survived_up_to == 3.2
+  expect first_failure(study, try_grid_losses(study, study.settings[0], 3.2)) is none
+  expect first_failure(study, try_grid_losses(study, study.settings[0], 3.4)) is not none
 }
 
 fn rated(energy_kwh: F64?) -> Assessment {

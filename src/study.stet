@@ -94,5 +94,21 @@ pub fn parse(source: Str) -> Study {
 
 pub fn Study.build_rotor(self) -> Rotor { Rotor(@rotor, @site.density_kg_m3) }
 
-// The mean currents at which the grid losses are tried.
-pub fn Study.currents(self) -> List<Current> { @cut_out.currents(@controller.cut_in_m_s) }
+// The mean currents at which the grid losses may be tried.
+pub fn Study.currents(self) -> List<Current> {
+  @cut_out.currents(@controller.cut_in_m_s, @fastest_tide())
+}
+
+pub fn Study.fastest_trial(self) -> Current {
+  @currents().last() else panic("the cut-in is always tried")
+}
+
+// The fastest mean current in any tide.
+pub fn Study.fastest_tide(self) -> F64 {
+  var fastest = 0.0
+  for tide in @tides {
+    for (_, current) in tide.current { fastest = max(fastest, current) }
+  }
+
+  fastest
+}

@@ -1,4 +1,4 @@
-import ./fixtures { example_text, example_with }
+import ./fixtures { example, example_text, example_with }
 
 fn refusal(part: Str, replacement: Str) -> Text {
   _ = parse(example_with(part, replacement)) catch e { return e.message }
@@ -67,4 +67,23 @@ test "a time step that's too long is refused, with one that will do" {
   ] {
     expect refusal(part, replacement).contains(reason)
   }
+}
+
+test "the time step has to suit a gust on the fastest current that may be tried" {
+  var study = example()
+  study.site.eddy_length_m = 0.45
+  study.cut_out.highest_m_s = 2.5
+
+  // The spring tide's 3.9 m/s is 4.485 in the gust, and a step may last for a tenth of an eddy.
+  expect parse(json.encode(study)).fastest_trial() == 3.9
+
+  // In these steps it's rounded up to 4 m/s, which is 4.6 in the gust.
+  study.cut_out.step_m_s = 0.5
+  expect parse(json.encode(study)) fails Invalid {
+    message: "time_step_s: too long to follow a passing eddy; use 0.009685 or less",
+  }
+}
+
+test "a tide that's faster than any current that can be tried still limits the time step" {
+  expect refusal("[11160, 3.9]", each("[11160, 101]", "[11160, 1e30]")).starts_with("time_step_s: ")
 }

@@ -34,13 +34,10 @@ pub fn longest(study: Study) -> Bound {
 
 // The fastest mean current that any run meets.
 fn fastest_current(study: Study) -> F64 {
-  var fastest = 0.0
+  trial = to_float(study.fastest_trial())
+  var fastest = study.fastest_tide()
   for loss in study.grid_losses {
-    fastest = max(fastest, to_float(study.cut_out.highest_m_s) * (1.0 + (loss.gust?.rise else 0.0)))
-  }
-
-  for tide in study.tides {
-    for (_, current) in tide.current { fastest = max(fastest, current) }
+    fastest = max(fastest, trial * (1.0 + (loss.gust?.rise else 0.0)))
   }
 
   fastest
