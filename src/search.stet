@@ -14,14 +14,21 @@ pub data Range { lowest_m_s: Current, highest_m_s: Current, step_m_s: Current }
 pub fn Range.currents(self, cut_in: Current, fastest_tide: F64) -> List<Current> {
   claim is_rising(result)
   claim every current: Current {
-    if cut_in <= current <= @highest_m_s
+    if cut_in <= current
+        and (current <= @highest_m_s or any top in result { current <= top })
         and (current == cut_in or current.units % @step_m_s.units == 0) {
       result.has(current)
     }
   }
 
+  claim if cut_in <= @highest_m_s { result.has(@highest_m_s) }
+
   var currents = List<Current>()
   for units in cut_in.units..max_current.units + 1 {
+    invariant if cut_in <= @highest_m_s and @highest_m_s.units < units {
+      currents.has(@highest_m_s)
+    }
+
     current = Current.units(units)
     if current == cut_in
         or current == @lowest_m_s
@@ -85,12 +92,27 @@ spec fn all_survived(study: Study, trials: [Trial]) -> Bool {
   every trial in trials { is_survival(trial.outcome, study.limits) }
 }
 
+// Every grid loss is survived at `top`, and at each of the study's currents below it.
+spec fn survives_up_to(study: Study, setting: Setting, top: Current) -> Bool {
+  every current in study.currents() {
+    if current <= top { survives_grid_losses(study, setting, current) }
+  }
+}
+
+spec fn generates_up_to(study: Study, setting: Setting, cut_out: Current, top: Current) -> Bool {
+  every tide in 0..study.tides.size {
+    run_tide(study, setting, tide, cut_out).generated_up_to <= to_float(top)
+  }
+}
+
 spec fn is_safe_cut_out(study: Study, setting: Setting, cut_out: Current) -> Bool {
-  study.cut_out.lowest_m_s <= cut_out
+  study.cut_out.lowest_m_s <= cut_out <= study.cut_out.highest_m_s
     and study.currents().has(cut_out)
     and survives_tides(study, setting, cut_out)
-    and every current in study.currents() {
-      if current <= cut_out { survives_grid_losses(study, setting, current) }
+    and any top in study.currents() {
+      cut_out <= top
+        and generates_up_to(study, setting, cut_out, top)
+        and survives_up_to(study, setting, top)
     }
 }
 
@@ -119,6 +141,11 @@ fn try_grid_losses(study: Study, setting: Setting, current: Current) -> List<Tri
 
 fn try_tides(study: Study, setting: Setting, cut_out: Current) -> List<Trial> {
   claim if all_survived(study, result) { survives_tides(study, setting, cut_out) }
+  claim every top: Current {
+    if every tide in result { generates_within(tide, top) } {
+      generates_up_to(study, setting, cut_out, top)
+    }
+  }
 
   parallel.filled_by(study.tides.size, tide => Trial {
     run: :tide(tide),
@@ -164,7 +191,19 @@ fn Ladder.climb(
   cut_out: Current,
   tides: [Trial],
 ) -> Rung? {
-  claim if are_survived(study, setting, old @rungs) { are_survived(study, setting, @rungs) }
+  proved require are_survived(study, setting, @rungs)
+  claim are_survived(study, setting, @rungs)
+  claim if result is some(top) {
+    study.currents().has(top.current)
+      and cut_out <= top.current
+      and survives_up_to(study, setting, top.current)
+      and every tide in tides { generates_within(tide, top.current) }
+  }
+
+  // With no tide to follow, it stays within the range.
+  claim if (old @rungs).is_empty() and tides.is_empty() and cut_out == study.cut_out.highest_m_s {
+    every rung in @rungs { rung.current <= cut_out }
+  }
 
   for at, current in study.currents() {
     if at == @rungs.size {
