@@ -23,6 +23,13 @@ pub fn Range.currents(self, cut_in: Current, fastest_tide: F64) -> List<Current>
 
   claim if cut_in <= @highest_m_s { result.has(@highest_m_s) }
 
+  // A step is only left out if a current that's tried is already as fast as the tides.
+  claim every current: Current {
+    if cut_in <= current and current.units % @step_m_s.units == 0 {
+      result.has(current) or any top in result { fastest_tide <= to_float(top) }
+    }
+  }
+
   var currents = List<Current>()
   for units in cut_in.units..max_current.units + 1 {
     invariant if cut_in <= @highest_m_s and @highest_m_s.units < units {
@@ -117,10 +124,11 @@ spec fn is_safe_cut_out(study: Study, setting: Setting, cut_out: Current) -> Boo
 }
 
 fn try_grid_losses(study: Study, setting: Setting, current: Current) -> List<Trial> {
-  claim if all_survived(study, result) { survives_grid_losses(study, setting, current) }
+  claim all_survived(study, result) == survives_grid_losses(study, setting, current)
 
   var trials = List<Trial>()
   for loss in 0..study.grid_losses.size {
+    invariant if survives_grid_losses(study, setting, current) { all_survived(study, trials) }
     invariant if all_survived(study, trials) {
       every done in 0..loss {
         every seed in study.seeds {
@@ -140,11 +148,10 @@ fn try_grid_losses(study: Study, setting: Setting, current: Current) -> List<Tri
 }
 
 fn try_tides(study: Study, setting: Setting, cut_out: Current) -> List<Trial> {
-  claim if all_survived(study, result) { survives_tides(study, setting, cut_out) }
+  claim all_survived(study, result) == survives_tides(study, setting, cut_out)
   claim every top: Current {
-    if every tide in result { generates_within(tide, top) } {
-      generates_up_to(study, setting, cut_out, top)
-    }
+    (every tide in result { generates_within(tide, top) })
+      == generates_up_to(study, setting, cut_out, top)
   }
 
   parallel.filled_by(study.tides.size, tide => Trial {
@@ -180,6 +187,15 @@ spec fn are_survived(study: Study, setting: Setting, rungs: [Rung]) -> Bool {
 // How far up the study's currents a setting has been tried, and the grid loss that stopped it.
 type Ladder { rungs: List<Rung> = [], failure: Trial? = none }
 
+// Its rungs were survived, and a failure is at the next current up.
+spec fn Ladder.is_right(self, study: Study, setting: Setting) -> Bool {
+  are_survived(study, setting, @rungs)
+    and if @failure is not none {
+      @rungs.size < study.currents().size
+        and not survives_grid_losses(study, setting, study.currents()[@rungs.size])
+    }
+}
+
 // Returns the lowest rung that's at or above the cut-out, and every current that the tides found it
 // generating in. It climbs no further than that, and returns none if a grid loss isn't survived on
 // the way. It doesn't bisect, since stall and turbulence can let a setting pass at one current and
@@ -191,13 +207,27 @@ fn Ladder.climb(
   cut_out: Current,
   tides: [Trial],
 ) -> Rung? {
-  proved require are_survived(study, setting, @rungs)
-  claim are_survived(study, setting, @rungs)
+  proved require @is_right(study, setting)
+  claim @is_right(study, setting)
   claim if result is some(top) {
     study.currents().has(top.current)
       and cut_out <= top.current
       and survives_up_to(study, setting, top.current)
       and every tide in tides { generates_within(tide, top.current) }
+  }
+
+  // It has reached every current up to the cut-out that could be reached, and only gives up if no
+  // current will do.
+  claim every at, current in study.currents() {
+    if current <= cut_out and survives_up_to(study, setting, current) { at < @rungs.size }
+  }
+
+  claim if result is none {
+    every top in study.currents() {
+      if cut_out <= top and every tide in tides { generates_within(tide, top) } {
+        not survives_up_to(study, setting, top)
+      }
+    }
   }
 
   // With no tide to follow, it stays within the range.
@@ -228,6 +258,13 @@ fn Ladder.climb(
 // The grid losses have to be survived there too, or the next cut-out down is tried.
 pub fn assess(study: Study, setting: Setting) -> Assessment {
   claim if result.rating is some(rating) { is_safe_cut_out(study, setting, rating.cut_out) }
+
+  // No safe cut-out is passed over.
+  claim every safe in study.currents() {
+    if is_safe_cut_out(study, setting, safe) {
+      result.rating is some(rating) and safe <= rating.cut_out
+    }
+  }
 
   var ladder = Ladder {}
   _ = ladder.climb(study, setting, study.cut_out.highest_m_s, [])
