@@ -135,6 +135,17 @@ test "an overrun names the tide that went past the grid losses, and not one that
   expect first_failure(study, try_grid_losses(study, study.settings[0], 3.4)) is not none
 }
 
+test "a tide that ends at its fastest, on a step, needs no grid loss above that step" {
+  var study = quick_example()
+  study.controller.cut_in_m_s = 0.5
+  study.controller.averaging_s = 10.0
+  study.cut_out = Range { lowest_m_s: 2.9, highest_m_s: 2.9, step_m_s: 1.45 }
+  study.tides = [Tide { name: "flood", seed: 1, current: [(0.0, 0.7), (20.0, 2.9)] }]
+  assessment = assess(study, study.settings[0])
+  expect assessment.obstacle is none
+  expect assessment.rating?.cut_out == 2.9
+}
+
 fn rated(energy_kwh: F64?) -> Assessment {
   Assessment {
     rating: energy_kwh.map(energy => Rating { cut_out: 3.0, energy_kwh: energy, peaks: Peaks {} }),
