@@ -49,6 +49,17 @@ test "a table is read between its rows, and holds its end values beyond them" {
   }
 }
 
+test "a table gives exactly its rows' values, and never overshoots between them" (
+  first: u8,
+  second: u8,
+  through: u8,
+) {
+  (from, to) = (F64(first) / 10.0, F64(second) / 10.0)
+  rows: Table = [(0.0, from), (255.0, to)]
+  expect value_at(rows, 0.0) == from and value_at(rows, 255.0) == to
+  expect min(from, to) <= value_at(rows, F64(through)) <= max(from, to)
+}
+
 test "a table must have two rows or more, in order" {
   expect Table.of([(0.0, 1.0)]) is none
   expect Table.of([(0.0, 1.0), (0.0, 2.0)]) is none
