@@ -28,7 +28,9 @@ pub fn blend(from: F64, to: F64, share: F64) -> F64 { from + (to - from) * share
 
 pub fn value_at(rows: Table, position: F64) -> F64 {
   (at, share) = locate(rows, position, row => row.0)
-  blend(rows[at].1, rows[at + 1].1, share)
+
+  // Blending all the way can round to just past the row, and so make a tide faster than its table.
+  if share == 1.0 { rows[at + 1].1 } else { blend(rows[at].1, rows[at + 1].1, share) }
 }
 
 pub fn start(rows: Table) -> F64 { rows[0].0 }
