@@ -123,6 +123,14 @@ spec fn is_safe_cut_out(study: Study, setting: Setting, cut_out: Current) -> Boo
     }
 }
 
+// The rating's cut-out is safe, and no safe one is passed over.
+spec fn is_highest_safe(study: Study, setting: Setting, rating: Rating?) -> Bool {
+  (if rating is some(given) { is_safe_cut_out(study, setting, given.cut_out) })
+    and every safe in study.currents() {
+      if is_safe_cut_out(study, setting, safe) { rating is some(given) and safe <= given.cut_out }
+    }
+}
+
 fn try_grid_losses(study: Study, setting: Setting, current: Current) -> List<Trial> {
   claim all_survived(study, result) == survives_grid_losses(study, setting, current)
 
@@ -196,10 +204,10 @@ spec fn Ladder.is_right(self, study: Study, setting: Setting) -> Bool {
     }
 }
 
-// Returns the lowest rung that's at or above the cut-out, and every current that the tides found it
-// generating in. It climbs no further than that, and returns none if a grid loss isn't survived on
-// the way. It doesn't bisect, since stall and turbulence can let a setting pass at one current and
-// fail at a slower one, which every tide goes through.
+// Returns the lowest rung that's at or above both the cut-out and every current that the tides
+// found it generating in. It climbs no further than that, and returns none if a grid loss isn't
+// survived on the way. It doesn't bisect, since stall and turbulence can let a setting pass at one
+// current and fail at a slower one, which every tide goes through.
 fn Ladder.climb(
   edit self,
   study: Study,
@@ -254,17 +262,10 @@ fn Ladder.climb(
 }
 
 // The controller cuts out on a lagging average of a turbulent current. So in a tide it may break a
-// limit, or go on generating in faster water than its cut-out, and even than the top of the range.
+// limit, or go on generating in faster water than its cut-out, even above the top of the range.
 // The grid losses have to be survived there too, or the next cut-out down is tried.
 pub fn assess(study: Study, setting: Setting) -> Assessment {
-  claim if result.rating is some(rating) { is_safe_cut_out(study, setting, rating.cut_out) }
-
-  // No safe cut-out is passed over.
-  claim every safe in study.currents() {
-    if is_safe_cut_out(study, setting, safe) {
-      result.rating is some(rating) and safe <= rating.cut_out
-    }
-  }
+  claim is_highest_safe(study, setting, result.rating)
 
   var ladder = Ladder {}
   _ = ladder.climb(study, setting, study.cut_out.highest_m_s, [])
@@ -342,6 +343,11 @@ pub fn compare(study: Study) -> Comparison {
     at < study.settings.size
       and result.assessments[at].rating is some(rating)
       and is_safe_cut_out(study, study.settings[at], rating.cut_out)
+  }
+
+  claim result.assessments.size == study.settings.size
+  claim every at, assessment in result.assessments {
+    is_highest_safe(study, study.settings[at], assessment.rating)
   }
 
   assessments = parallel.map(study.settings, setting => assess(study, setting))
