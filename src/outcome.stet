@@ -56,11 +56,13 @@ pub data Outcome {
   generated_up_to: F64 = 0.0,      // The fastest mean current that a tide found it generating in.
   tripped_early: Bool = false,     // It stopped generating before a scripted loss could test it.
   is_still_braking: Bool = false,  // A script ended in the middle of an emergency stop.
+  has_diverged: Bool = false,      // Some number at some step was infinite or NaN.
 }
 
 pub fn Outcome.record(edit self, sample: Sample, seconds: F64) {
   @peaks.record(sample)
   @energy_kwh += sample.power_kw * seconds / 3600.0
+  if not sample.is_finite() { @has_diverged = true }
 }
 
 pub type Problem = diverged | too_fast | too_much_torque | too_hot | tripped_early | still_braking
@@ -68,10 +70,11 @@ pub type Problem = diverged | too_fast | too_much_torque | too_hot | tripped_ear
 // The turbine survived if this is empty.
 pub fn Outcome.problems(self, limits: Limits) -> List<Problem> {
   peaks = @peaks
-  if not (peaks.speed_rpm.is_finite()
-      and peaks.shaft_knm.is_finite()
-      and peaks.brake_c.is_finite()
-      and @energy_kwh.is_finite()) {
+  if @has_diverged
+      or not (peaks.speed_rpm.is_finite()
+        and peaks.shaft_knm.is_finite()
+        and peaks.brake_c.is_finite()
+        and @energy_kwh.is_finite()) {
     return [:diverged]
   }
 
@@ -95,6 +98,7 @@ pub spec fn is_survival(outcome: Outcome, limits: Limits) -> Bool {
     and -F64.infinity() < outcome.peaks.shaft_knm <= limits.shaft_torque_knm
     and -F64.infinity() < outcome.peaks.brake_c <= limits.brake_c
     and outcome.energy_kwh.is_finite()
+    and not outcome.has_diverged
     and not outcome.tripped_early
     and not outcome.is_still_braking
 }

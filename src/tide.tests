@@ -40,3 +40,12 @@ test "a run ends at the step that breaks a limit" {
   outcome = tide([(0.0, 2.0), (100.0, 2.0)]).run(study, study.settings[0], 3.0, _ => {})
   expect outcome.problems(study.limits) == [:too_fast] and outcome.peaks.speed_rpm < 10.2
 }
+
+// The last step's forces move nothing that's recorded, so only they can show that it broke down.
+test "a run whose forces overflow at its last step has diverged" {
+  var study = calm_example()
+  (lift, drag) = each((1.7e308, 1.0), (1.0, 1.7e308))
+  study.rotor.foils["thin"] = [(-180.0, lift, drag), (180.0, lift, drag)]
+  outcome = tide([(0.0, 0.0), (0.01, 3.0)]).run(study, study.settings[0], 3.0, _ => {})
+  expect outcome.problems(study.limits) == [:diverged]
+}

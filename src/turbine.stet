@@ -26,6 +26,23 @@ pub data Sample {
   power_kw: F64,
 }
 
+// False if the simulation has broken down.
+pub fn Sample.is_finite(self) -> Bool {
+  @time_s.is_finite()
+    and @current_m_s.is_finite()
+    and @rotor_rpm.is_finite()
+    and @generator_rpm.is_finite()
+    and @twist_deg.is_finite()
+    and @water_knm.is_finite()
+    and @shaft_knm.is_finite()
+    and @generator_knm.is_finite()
+    and @brake_knm.is_finite()
+    and @brake_c.is_finite()
+    and @thrust_kn.is_finite()
+    and @root_bending_knm.is_finite()
+    and @power_kw.is_finite()
+}
+
 pub type Turbine {
   study: read Study,
   setting: read Setting,
