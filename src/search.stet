@@ -131,6 +131,11 @@ spec fn is_highest_safe(study: Study, setting: Setting, rating: Rating?) -> Bool
     }
 }
 
+// What the tides capture with this cut-out, added up in the study's order.
+spec fn energy_at(study: Study, setting: Setting, cut_out: Current) -> F64 {
+  range_list(0, study.tides.size).sum(tide => run_tide(study, setting, tide, cut_out).energy_kwh)
+}
+
 fn try_grid_losses(study: Study, setting: Setting, current: Current) -> List<Trial> {
   claim all_survived(study, result) == survives_grid_losses(study, setting, current)
 
@@ -162,6 +167,8 @@ fn try_tides(study: Study, setting: Setting, cut_out: Current) -> List<Trial> {
       == generates_up_to(study, setting, cut_out, top)
   }
 
+  claim identical(total_energy(result), energy_at(study, setting, cut_out))
+
   parallel.filled_by(study.tides.size, tide => Trial {
     run: :tide(tide),
     current: cut_out,
@@ -179,6 +186,12 @@ fn highest_peaks(so_far: outcome.Peaks, trials: [Trial]) -> outcome.Peaks {
   var peaks = so_far
   for trial in trials { peaks = peaks.merged(trial.outcome.peaks) }
   peaks
+}
+
+fn total_energy(trials: [Trial]) -> F64 {
+  claim if every trial in trials { trial.outcome.energy_kwh.is_finite() } { not result.is_nan() }
+
+  trials.sum(trial => trial.outcome.energy_kwh)
 }
 
 // A current at which every grid loss was survived, and the peaks at it and all the currents below.
@@ -266,6 +279,9 @@ fn Ladder.climb(
 // The grid losses have to be survived there too, or the next cut-out down is tried.
 pub fn assess(study: Study, setting: Setting) -> Assessment {
   claim is_highest_safe(study, setting, result.rating)
+  claim if result.rating is some(rating) {
+    rating.energy_kwh == energy_at(study, setting, rating.cut_out)
+  }
 
   var ladder = Ladder {}
   _ = ladder.climb(study, setting, study.cut_out.highest_m_s, [])
@@ -298,25 +314,30 @@ fn generates_within(tide: Trial, current: Current) -> Bool {
 
 // The peaks include the grid losses up to `top`.
 fn rate(cut_out: Current, top: Rung, tides: [Trial]) -> Rating {
-  Rating {
-    cut_out,
-    energy_kwh: tides.sum(tide => tide.outcome.energy_kwh),
-    peaks: highest_peaks(top.peaks, tides),
-  }
+  Rating { cut_out, energy_kwh: total_energy(tides), peaks: highest_peaks(top.peaks, tides) }
 }
 
+// No rated setting has more energy, and none that's listed earlier has as much.
 spec fn is_best(assessments: [Assessment], choice: Int?) -> Bool {
   at = choice else return every other in assessments { other.rating is none }
   0 <= at < assessments.size
     and assessments[at].rating is some(chosen)
-    and every other in assessments {
-      if other.rating is some(rival) { not (rival.energy_kwh > chosen.energy_kwh) }
+    and every place, other in assessments {
+      if other.rating is some(rival) {
+        rival.energy_kwh <= chosen.energy_kwh
+          and if place < at { rival.energy_kwh < chosen.energy_kwh }
+      }
     }
 }
 
 // The position of the rated setting with the most energy. A tie goes to the one that's listed
 // first.
 pub fn recommend(assessments: [Assessment]) -> Int? {
+  // A NaN that came first would never be beaten.
+  proved require every assessment in assessments {
+    if assessment.rating is some(rating) { not rating.energy_kwh.is_nan() }
+  }
+
   claim is_best(assessments, result)
 
   var best: Int? = none, most = 0.0
@@ -348,6 +369,12 @@ pub fn compare(study: Study) -> Comparison {
   claim result.assessments.size == study.settings.size
   claim every at, assessment in result.assessments {
     is_highest_safe(study, study.settings[at], assessment.rating)
+  }
+
+  claim every at, assessment in result.assessments {
+    if assessment.rating is some(rating) {
+      rating.energy_kwh == energy_at(study, study.settings[at], rating.cut_out)
+    }
   }
 
   assessments = parallel.map(study.settings, setting => assess(study, setting))
