@@ -34,7 +34,21 @@ pub fn Peaks.record(edit self, sample: Sample) {
   })
 }
 
+// Two sets of peaks that are under just the same ceilings are equal. So a claim about every ceiling
+// says that peaks are neither understated nor overstated. A NaN is under none.
+pub spec fn Peaks.are_under(self, ceiling: Peaks) -> Bool {
+  @speed_rpm <= ceiling.speed_rpm
+    and @shaft_knm <= ceiling.shaft_knm
+    and @brake_c <= ceiling.brake_c
+    and @thrust_kn <= ceiling.thrust_kn
+    and @root_bending_knm <= ceiling.root_bending_knm
+}
+
 pub fn Peaks.merged(self, other: Peaks) -> Peaks {
+  claim every ceiling: Peaks {
+    result.are_under(ceiling) == (@are_under(ceiling) and other.are_under(ceiling))
+  }
+
   Peaks {
     speed_rpm: max(@speed_rpm, other.speed_rpm),
     shaft_knm: max(@shaft_knm, other.shaft_knm),

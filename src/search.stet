@@ -1,6 +1,6 @@
 // Finds the current at which a setting has to stop generating.
 import parallel
-import ./outcome { Outcome, is_survival }
+import ./outcome { Outcome, Peaks, is_survival }
 import ./quantity { Current, max_current, to_float }
 import ./setting { Setting }
 import ./study { Study }
@@ -62,7 +62,7 @@ pub type Run = grid_loss(loss: Int, seed: Int) | tide(Int)
 pub data Trial { run: Run, current: Current, outcome: Outcome }
 
 // A cut-out that a setting has passed everything at.
-pub data Rating { cut_out: Current, energy_kwh: F64, peaks: outcome.Peaks }
+pub data Rating { cut_out: Current, energy_kwh: F64, peaks: Peaks }
 
 pub type Obstacle =
   | failed(Trial)
@@ -82,6 +82,7 @@ fn run_tide(study: Study, setting: Setting, tide: Int, cut_out: Current) -> Outc
 }
 
 spec fn survives_grid_losses(study: Study, setting: Setting, current: Current) -> Bool {
+  opaque
   every loss in 0..study.grid_losses.size {
     every seed in study.seeds {
       is_survival(run_loss(study, setting, loss, current, seed), study.limits)
@@ -107,6 +108,7 @@ spec fn survives_up_to(study: Study, setting: Setting, top: Current) -> Bool {
 }
 
 spec fn generates_up_to(study: Study, setting: Setting, cut_out: Current, top: Current) -> Bool {
+  opaque
   every tide in 0..study.tides.size {
     run_tide(study, setting, tide, cut_out).generated_up_to <= to_float(top)
   }
@@ -136,8 +138,72 @@ spec fn energy_at(study: Study, setting: Setting, cut_out: Current) -> F64 {
   range_list(0, study.tides.size).sum(tide => run_tide(study, setting, tide, cut_out).energy_kwh)
 }
 
+spec fn all_under(trials: [Trial], ceiling: Peaks) -> Bool {
+  every trial in trials { trial.outcome.peaks.are_under(ceiling) }
+}
+
+spec fn losses_under(study: Study, setting: Setting, current: Current, ceiling: Peaks) -> Bool {
+  opaque
+  every loss in 0..study.grid_losses.size {
+    every seed in study.seeds {
+      run_loss(study, setting, loss, current, seed).peaks.are_under(ceiling)
+    }
+  }
+}
+
+spec fn tides_under(study: Study, setting: Setting, cut_out: Current, ceiling: Peaks) -> Bool {
+  opaque
+  every tide in 0..study.tides.size {
+    run_tide(study, setting, tide, cut_out).peaks.are_under(ceiling)
+  }
+}
+
+// These are the peaks of all the grid losses at `top`, and at the study's currents below it.
+spec fn are_peaks_up_to(study: Study, setting: Setting, top: Current, peaks: Peaks) -> Bool {
+  opaque
+  every ceiling: Peaks {
+    peaks.are_under(ceiling) == losses_under_up_to(study, setting, top, ceiling)
+  }
+}
+
+spec fn losses_under_up_to(study: Study, setting: Setting, top: Current, ceiling: Peaks) -> Bool {
+  opaque
+  Peaks {}.are_under(ceiling) and every current in study.currents() {
+    if current <= top { losses_under(study, setting, current, ceiling) }
+  }
+}
+
+// The lowest of the study's currents that's at or above the cut-out and all of the generating.
+spec fn is_top(study: Study, setting: Setting, cut_out: Current, top: Current) -> Bool {
+  opaque
+  cut_out <= top
+    and generates_up_to(study, setting, cut_out, top)
+    and every lower in study.currents() {
+      if cut_out <= lower < top { not generates_up_to(study, setting, cut_out, lower) }
+    }
+}
+
+// The peaks are just those of the tides at its cut-out, and of the grid losses up to `top`.
+spec fn are_rated_peaks(study: Study, setting: Setting, rating: Rating, top: Current) -> Bool {
+  opaque
+  every ceiling: Peaks {
+    rating.peaks.are_under(ceiling)
+      == (losses_under_up_to(study, setting, top, ceiling)
+        and tides_under(study, setting, rating.cut_out, ceiling))
+  }
+}
+
+spec fn has_right_peaks(study: Study, setting: Setting, rating: Rating) -> Bool {
+  any top in study.currents() {
+    is_top(study, setting, rating.cut_out, top) and are_rated_peaks(study, setting, rating, top)
+  }
+}
+
 fn try_grid_losses(study: Study, setting: Setting, current: Current) -> List<Trial> {
   claim all_survived(study, result) == survives_grid_losses(study, setting, current)
+  claim every ceiling: Peaks {
+    all_under(result, ceiling) == losses_under(study, setting, current, ceiling)
+  }
 
   var trials = List<Trial>()
   for loss in 0..study.grid_losses.size {
@@ -146,6 +212,14 @@ fn try_grid_losses(study: Study, setting: Setting, current: Current) -> List<Tri
       every done in 0..loss {
         every seed in study.seeds {
           is_survival(run_loss(study, setting, done, current, seed), study.limits)
+        }
+      }
+    }
+
+    invariant every ceiling: Peaks {
+      all_under(trials, ceiling) == every done in 0..loss {
+        every seed in study.seeds {
+          run_loss(study, setting, done, current, seed).peaks.are_under(ceiling)
         }
       }
     }
@@ -167,6 +241,10 @@ fn try_tides(study: Study, setting: Setting, cut_out: Current) -> List<Trial> {
       == generates_up_to(study, setting, cut_out, top)
   }
 
+  claim every ceiling: Peaks {
+    all_under(result, ceiling) == tides_under(study, setting, cut_out, ceiling)
+  }
+
   claim identical(total_energy(result), energy_at(study, setting, cut_out))
 
   parallel.filled_by(study.tides.size, tide => Trial {
@@ -182,9 +260,20 @@ fn first_failure(study: Study, trials: [Trial]) -> Trial? {
   trials.first_where(trial => not trial.outcome.survived(study.limits))
 }
 
-fn highest_peaks(so_far: outcome.Peaks, trials: [Trial]) -> outcome.Peaks {
+fn highest_peaks(so_far: Peaks, trials: [Trial]) -> Peaks {
+  claim every ceiling: Peaks {
+    result.are_under(ceiling) == (so_far.are_under(ceiling) and all_under(trials, ceiling))
+  }
+
   var peaks = so_far
-  for trial in trials { peaks = peaks.merged(trial.outcome.peaks) }
+  for at, trial in trials {
+    invariant every ceiling: Peaks {
+      peaks.are_under(ceiling) == (so_far.are_under(ceiling) and all_under(trials[..at], ceiling))
+    }
+
+    peaks = peaks.merged(trial.outcome.peaks)
+  }
+
   peaks
 }
 
@@ -195,14 +284,28 @@ fn total_energy(trials: [Trial]) -> F64 {
 }
 
 // A current at which every grid loss was survived, and the peaks at it and all the currents below.
-type Rung { current: Current, peaks: outcome.Peaks }
+type Rung { current: Current, peaks: Peaks }
 
 // The rungs are the study's currents from the bottom, with none skipped.
 spec fn are_survived(study: Study, setting: Setting, rungs: [Rung]) -> Bool {
   rungs.size <= study.currents().size and every at in 0..rungs.size {
     rungs[at].current == study.currents()[at]
       and survives_grid_losses(study, setting, rungs[at].current)
+      and are_peaks_up_to(study, setting, rungs[at].current, rungs[at].peaks)
   }
+}
+
+// A rung's peaks are those of the rung below, and of the grid losses at its own current.
+proof fn one_rung_up(study: Study, setting: Setting, at: Int, ceiling: Peaks) {
+  require 0 <= at < study.currents().size
+
+  claim losses_under_up_to(study, setting, study.currents()[at], ceiling)
+    == (losses_under(study, setting, study.currents()[at], ceiling)
+      and if at == 0 {
+        Peaks {}.are_under(ceiling)
+      } else {
+        losses_under_up_to(study, setting, study.currents()[at - 1], ceiling)
+      })
 }
 
 // How far up the study's currents a setting has been tried, and the grid loss that stopped it.
@@ -237,6 +340,15 @@ fn Ladder.climb(
       and every tide in tides { generates_within(tide, top.current) }
   }
 
+  claim if result is some(top) { are_peaks_up_to(study, setting, top.current, top.peaks) }
+  claim if result is some(top) {
+    every lower in study.currents() {
+      if cut_out <= lower < top.current {
+        not every tide in tides { generates_within(tide, lower) }
+      }
+    }
+  }
+
   // It has reached every current up to the cut-out that could be reached, and only gives up if no
   // current will do.
   claim every at, current in study.currents() {
@@ -257,13 +369,23 @@ fn Ladder.climb(
   }
 
   for at, current in study.currents() {
+    invariant @is_right(study, setting) and at <= @rungs.size
+
     if at == @rungs.size {
       if @failure is not none { return none }
       trials = try_grid_losses(study, setting, current)
       @failure = first_failure(study, trials)
       if @failure is not none { return none }
-      below = @rungs.last()?.peaks else outcome.Peaks {}
-      @rungs.push(Rung { current, peaks: highest_peaks(below, trials) })
+      below = @rungs.last()?.peaks else Peaks {}
+      peaks = highest_peaks(below, trials)
+      prove every ceiling: Peaks {
+        peaks.are_under(ceiling) == losses_under_up_to(study, setting, current, ceiling)
+      } by {
+        one_rung_up(study, setting, at, ceiling)
+      }
+
+      prove are_peaks_up_to(study, setting, current, peaks)
+      @rungs.push(Rung { current, peaks })
     }
 
     if current >= cut_out and tides.all(tide => generates_within(tide, current)) {
@@ -283,6 +405,8 @@ pub fn assess(study: Study, setting: Setting) -> Assessment {
     rating.energy_kwh == energy_at(study, setting, rating.cut_out)
   }
 
+  claim if result.rating is some(rating) { has_right_peaks(study, setting, rating) }
+
   var ladder = Ladder {}
   _ = ladder.climb(study, setting, study.cut_out.highest_m_s, [])
   cut_outs = ladder.rungs.map(rung => rung.current)
@@ -293,7 +417,11 @@ pub fn assess(study: Study, setting: Setting) -> Assessment {
     if first_failure(study, tides) is some(broken) {
       obstacle = :failed(broken)
     } else if ladder.climb(study, setting, cut_out, tides) is some(top) {
-      return Assessment { rating: rate(cut_out, top, tides), obstacle }
+      rating = rate(cut_out, top, tides)
+      prove is_top(study, setting, cut_out, top.current)
+      prove are_rated_peaks(study, setting, rating, top.current)
+      prove has_right_peaks(study, setting, rating)
+      return Assessment { rating, obstacle }
     } else {
       obstacle = overrun(tides, ladder.rungs[ladder.rungs.size - 1].current)
     }
@@ -374,6 +502,7 @@ pub fn compare(study: Study) -> Comparison {
   claim every at, assessment in result.assessments {
     if assessment.rating is some(rating) {
       rating.energy_kwh == energy_at(study, study.settings[at], rating.cut_out)
+        and has_right_peaks(study, study.settings[at], rating)
     }
   }
 

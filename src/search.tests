@@ -1,5 +1,5 @@
 import ./fixtures { quick_example }
-import ./outcome { Limits, Peaks }
+import ./outcome { Limits }
 import ./quantity { Name, Speed }
 import ./tide { Tide }
 
