@@ -12,7 +12,9 @@ pub data Design {
 
 pub type Brake {
   pub readonly temperature: F64,
-  called_at: F64? = none,  // When the brake was called for, or none while it's released.
+
+  // When the brake was called for, or none while it's released.
+  pub readonly called_at: F64? = none,
 }
 
 pub fn Brake.released(temperature: F64) -> Brake { Brake { temperature } }
@@ -21,9 +23,21 @@ pub fn Brake.applied(temperature: F64) -> Brake {
   Brake { temperature, called_at: -F64.infinity() }
 }
 
+// None of it until the delay is over, and then more and more until the ramp is.
+pub spec fn Brake.share_applied(self, design: Design, now: F64, ramp: F64) -> F64 {
+  called_at = @called_at else return 0.0
+  pressing = now - called_at - design.delay_s
+  if pressing < 0.0 { return 0.0 }
+  if pressing >= ramp { 1.0 } else { pressing / ramp }
+}
+
 // Calls for the brake or releases it, and returns how far it's applied, from 0 to 1. A second call,
 // as when the grid drops during a stop, doesn't start the delay again.
 pub fn Brake.command(edit self, design: Design, is_called: Bool, now: F64, ramp: F64) -> F64 {
+  claim identical(@called_at, if is_called { some((old @called_at) else now) } else { none })
+  claim identical(result, @share_applied(design, now, ramp))
+  claim identical(@temperature, old @temperature)
+
   if not is_called {
     @called_at = none
     return 0.0

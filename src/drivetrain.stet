@@ -39,6 +39,15 @@ fn after_friction(speed: F64, loss: F64) -> F64 {
 // Steps the speeds first and the angles from the new speeds, so that ringing in the shaft neither
 // grows nor dies away through the method's own error.
 pub fn Motion.step(edit self, design: Design, torques: Torques, seconds: F64) -> Work {
+  // The brake takes all that its grip can from the generator's speed, or else stops it.
+  spec per_torque = seconds / design.generator_inertia_t_m2
+  spec free =
+    old @generator_speed + ((old self).shaft_torque(design) - torques.generator) * per_torque
+  spec loss = torques.grip * per_torque
+  claim if free > loss >= 0.0 { @generator_speed == free - loss }
+  claim if -free > loss >= 0.0 { @generator_speed == free + loss }
+  claim if free.abs() <= loss { @generator_speed == 0.0 }
+
   shaft = @shaft_torque(design)
   speed_per_torque = seconds / design.generator_inertia_t_m2
   unbraked = @generator_speed + (shaft - torques.generator) * speed_per_torque
@@ -55,6 +64,13 @@ pub fn Motion.step(edit self, design: Design, torques: Torques, seconds: F64) ->
     brake_heat: (brake_torque * turned).abs(),
     generator_input: torques.generator * turned,
   }
+}
+
+// What `step` makes of this motion.
+pub spec fn Motion.after(self, design: Design, torques: Torques, seconds: F64) -> Motion {
+  var next = self
+  _ = next.step(design, torques, seconds)
+  next
 }
 
 // The longest step that follows the shaft's ringing and its damping closely.

@@ -247,11 +247,21 @@ fn try_tides(study: Study, setting: Setting, cut_out: Current) -> List<Trial> {
 
   claim identical(total_energy(result), energy_at(study, setting, cut_out))
 
-  parallel.filled_by(study.tides.size, tide => Trial {
+  trials = parallel.filled_by(study.tides.size, tide => Trial {
     run: :tide(tide),
     current: cut_out,
     outcome: run_tide(study, setting, tide, cut_out),
   })
+
+  // Floats are added in order, so the two sums are compared a tide at a time.
+  prove every done in 0..=trials.size {
+    identical(
+      trials[..done].sum(trial => trial.outcome.energy_kwh),
+      range_list(0, done).sum(tide => run_tide(study, setting, tide, cut_out).energy_kwh),
+    )
+  }
+
+  trials
 }
 
 fn first_failure(study: Study, trials: [Trial]) -> Trial? {

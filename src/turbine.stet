@@ -2,6 +2,7 @@
 import ./brake { Brake }
 import ./controller { Controller, Mode, Readings, Rules, Window }
 import ./drivetrain { Motion, Torques }
+import ./lookup
 import ./quantity { from_rpm, to_rpm }
 import ./rotor { Rotor, Wake }
 import ./setting { Setting }
@@ -133,6 +134,40 @@ pub fn Turbine.now(self) -> F64 { F64(@steps) * @study.time_step_s }
 pub fn Turbine.step_end(self) -> F64 { F64(@steps + 1) * @study.time_step_s }
 
 pub fn Turbine.step(edit self, mean_current: F64, is_grid_up: Bool) -> Sample {
+  spec was = old self
+
+  // The sample shows the turbine as it was.
+  claim identical(result.rotor_rpm, to_rpm(was.motion.rotor_speed))
+  claim identical(result.generator_rpm, to_rpm(was.motion.generator_speed))
+  claim identical(result.shaft_knm, was.motion.shaft_torque(was.study.drivetrain))
+  claim identical(result.brake_c, was.brake.temperature)
+
+  // A fault drops the generator's load.
+  claim if result.mode is :emergency_stop(_) | :locked_out(_) { result.generator_knm == 0.0 }
+
+  // The brake is released only to generate, and its delay runs from the first step that isn't.
+  claim identical(
+    @brake.called_at,
+    if result.mode is :generating { none } else { some(was.brake.called_at else result.time_s) },
+  )
+
+  // The shaft is moved by the torques that the sample shows, and by the setting's share of the
+  // brake.
+  claim identical(
+    @motion,
+    was.motion.after(
+      was.study.drivetrain,
+      Torques {
+        water: result.water_knm,
+        generator: result.generator_knm,
+        grip: @brake.share_applied(was.study.brake, result.time_s, was.setting.brake_ramp_s)
+          * was.setting.brake_pressure
+          * (was.study.brake.torque_knm * lookup.value_at(was.study.brake.fade, result.brake_c)),
+      },
+      was.study.time_step_s,
+    ),
+  )
+
   seconds = @study.time_step_s
   now = @now()
   current = @flow.hub_current(mean_current)
@@ -160,8 +195,7 @@ pub fn Turbine.step(edit self, mean_current: F64, is_grid_up: Bool) -> Sample {
   )
   torques = Torques {
     water: loads.torque,
-    generator: generator_share(mode, applied)
-      * @setting.generator_torque(@study.generator, readings.generator_rpm),
+    generator: @generator_load(mode, applied, readings.generator_rpm),
     grip: applied * @setting.brake_pressure * @brake.grip(@study.brake),
   }
 
@@ -191,10 +225,10 @@ pub fn Turbine.step(edit self, mean_current: F64, is_grid_up: Bool) -> Sample {
 
 // In a normal stop the generator hands its load to the brake as that comes on. A fault drops the
 // load at once.
-fn generator_share(mode: Mode, brake_applied: F64) -> F64 {
+fn Turbine.generator_load(self, mode: Mode, brake_applied: F64, rpm: F64) -> F64 {
   match mode {
-    :generating => 1.0
-    :stopping => 1.0 - brake_applied
+    :generating => @setting.generator_torque(@study.generator, rpm)
+    :stopping => (1.0 - brake_applied) * @setting.generator_torque(@study.generator, rpm)
     :parked | :emergency_stop(_) | :locked_out(_) => 0.0
   }
 }
