@@ -55,8 +55,8 @@ pub type Controller {
   pub readonly mode: Mode,
 
   // When each condition's present unbroken run began, or none if it doesn't hold.
-  grid_up_since: F64? = none,
-  at_rest_since: F64? = none,
+  pub readonly grid_up_since: F64? = none,
+  pub readonly at_rest_since: F64? = none,
 }
 
 pub fn Controller.parked() -> Controller { Controller { mode: :parked } }
@@ -106,6 +106,13 @@ pub fn Controller.step(edit self, rules: Rules, readings: Readings) {
   @grid_up_since = if readings.is_grid_up { @grid_up_since else readings.now } else { none }
   @at_rest_since = if is_at_rest(rules, readings) { @at_rest_since else readings.now } else { none }
   @mode = @next_mode(rules, readings)
+}
+
+// What `step` makes of this controller.
+pub spec fn Controller.after(self, rules: Rules, readings: Readings) -> Controller {
+  var next = self
+  next.step(rules, readings)
+  next
 }
 
 fn Controller.next_mode(self, rules: Rules, readings: Readings) -> Mode {

@@ -2,6 +2,7 @@
 import ./brake { Brake }
 import ./controller { Controller, Mode, Readings, Rules, Window }
 import ./drivetrain { Motion, Torques }
+import ./history
 import ./lookup
 import ./quantity { from_rpm, to_rpm }
 import ./rotor { Rotor, Wake }
@@ -13,6 +14,8 @@ import ./water { Flow }
 pub data Sample {
   time_s: F64,
   mode: Mode,
+  is_grid_up: Bool,
+  mean_m_s: F64,
   current_m_s: F64,
   rotor_rpm: F64,
   generator_rpm: F64,
@@ -30,6 +33,7 @@ pub data Sample {
 // False if the simulation has broken down.
 pub fn Sample.is_finite(self) -> Bool {
   @time_s.is_finite()
+    and @mean_m_s.is_finite()
     and @current_m_s.is_finite()
     and @rotor_rpm.is_finite()
     and @generator_rpm.is_finite()
@@ -56,7 +60,18 @@ pub type Turbine {
   controller: Controller,
   averaged_current: F64,
   steps: Int = 0,
+  pub readonly samples: ProofOnly<List<Sample>> = proof_only([]),  // One for each step so far.
 }
+  claim every sample in @samples { history.trips(@study, @setting, sample) }
+  claim history.restarts_safely(@study, @samples)
+
+  // The controller goes by the study and the setting, and its waits are those of the real steps.
+  claim @rules.trip_rpm == @setting.trip_rpm
+  claim @rules.standstill_rpm == @study.controller.standstill_rpm
+  claim @rules.reset == @study.controller.reset
+  claim if @samples.last() is some(latest) { @controller.mode == latest.mode }
+  claim if @controller.grid_up_since is some(since) { history.has_had_grid(@samples, since) }
+  claim if @controller.at_rest_since is some(since) { history.has_rested(@study, @samples, since) }
 
 // At rest with a cold brake on, in a mean current of `current`.
 pub fn Turbine.parked(
@@ -136,11 +151,26 @@ pub fn Turbine.step_end(self) -> F64 { F64(@steps + 1) * @study.time_step_s }
 pub fn Turbine.step(edit self, mean_current: F64, is_grid_up: Bool) -> Sample {
   spec was = old self
 
-  // The sample shows the turbine as it was.
+  claim identical(@samples, was.samples + [result])
+
+  // The sample shows the turbine as it was, and the water and the grid that it was given.
+  claim identical(result.time_s, was.now())
+  claim result.is_grid_up == is_grid_up and identical(result.mean_m_s, mean_current)
   claim identical(result.rotor_rpm, to_rpm(was.motion.rotor_speed))
   claim identical(result.generator_rpm, to_rpm(was.motion.generator_speed))
   claim identical(result.shaft_knm, was.motion.shaft_torque(was.study.drivetrain))
   claim identical(result.brake_c, was.brake.temperature)
+
+  // The controller reads just what the sample shows.
+  claim result.mode == @controller.mode
+  claim identical(@controller, was.controller.after(was.rules, Readings {
+    now: result.time_s,
+    is_grid_up,
+    rotor_rpm: result.rotor_rpm,
+    generator_rpm: result.generator_rpm,
+    brake_c: result.brake_c,
+    averaged_current: @averaged_current,
+  }))
 
   // A fault drops the generator's load.
   claim if result.mode is :emergency_stop(_) | :locked_out(_) { result.generator_knm == 0.0 }
@@ -195,7 +225,11 @@ pub fn Turbine.step(edit self, mean_current: F64, is_grid_up: Bool) -> Sample {
   )
   torques = Torques {
     water: loads.torque,
-    generator: @generator_load(mode, applied, readings.generator_rpm),
+    generator: generator_load(
+      mode,
+      applied,
+      @setting.generator_torque(@study.generator, readings.generator_rpm),
+    ),
     grip: applied * @setting.brake_pressure * @brake.grip(@study.brake),
   }
 
@@ -205,9 +239,11 @@ pub fn Turbine.step(edit self, mean_current: F64, is_grid_up: Bool) -> Sample {
   @flow.advance(mean_current * seconds)
   @steps += 1
 
-  Sample {
+  sample = Sample {
     time_s: now,
     mode,
+    is_grid_up,
+    mean_m_s: mean_current,
     current_m_s: current,
     rotor_rpm: readings.rotor_rpm,
     generator_rpm: readings.generator_rpm,
@@ -221,14 +257,18 @@ pub fn Turbine.step(edit self, mean_current: F64, is_grid_up: Bool) -> Sample {
     root_bending_knm: loads.root_bending,
     power_kw: work.generator_input / seconds * @study.generator.efficiency,
   }
+
+  proof history.one_more(@study, @samples, sample)
+  @samples = proof_only(@samples + [sample])
+  sample
 }
 
 // In a normal stop the generator hands its load to the brake as that comes on. A fault drops the
 // load at once.
-fn Turbine.generator_load(self, mode: Mode, brake_applied: F64, rpm: F64) -> F64 {
+fn generator_load(mode: Mode, brake_applied: F64, wanted: F64) -> F64 {
   match mode {
-    :generating => @setting.generator_torque(@study.generator, rpm)
-    :stopping => (1.0 - brake_applied) * @setting.generator_torque(@study.generator, rpm)
+    :generating => wanted
+    :stopping => (1.0 - brake_applied) * wanted
     :parked | :emergency_stop(_) | :locked_out(_) => 0.0
   }
 }

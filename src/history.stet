@@ -1,0 +1,91 @@
+// What has to be true of the steps that a turbine has taken, in any water and on any grid. Only
+// claims use these rules, and they look at nothing but the samples, the study and the setting.
+import ./setting { Setting }
+import ./study { Study }
+import ./turbine { Sample }
+
+pub spec fn is_fault(sample: Sample) -> Bool { sample.mode is :emergency_stop(_) | :locked_out(_) }
+
+pub spec fn is_at_rest(study: Study, sample: Sample) -> Bool {
+  sample.rotor_rpm.abs() <= study.controller.standstill_rpm
+    and sample.generator_rpm.abs() <= study.controller.standstill_rpm
+}
+
+// Losing the grid or reaching the trip speed is a fault at that very step, and drops the load.
+pub spec fn trips(study: Study, setting: Setting, sample: Sample) -> Bool {
+  (if not sample.is_grid_up
+      or sample.rotor_rpm.abs() >= setting.trip_rpm > study.controller.standstill_rpm {
+    is_fault(sample)
+  }) and if is_fault(sample) { sample.generator_knm == 0.0 }
+}
+
+// The grid has been up at every step since one that began at `since`.
+pub spec fn has_had_grid(steps: [Sample], since: F64) -> Bool {
+  opaque
+  any first in 0..steps.size {
+    identical(steps[first].time_s, since) and every at in first..steps.size { steps[at].is_grid_up }
+  }
+}
+
+// Both ends of the shaft have been at rest at every step since one that began at `since`.
+pub spec fn has_rested(study: Study, steps: [Sample], since: F64) -> Bool {
+  opaque
+  any first in 0..steps.size {
+    identical(steps[first].time_s, since)
+      and every at in first..steps.size { is_at_rest(study, steps[at]) }
+  }
+}
+
+// All three reset conditions hold at the last of these steps.
+pub spec fn may_reset(study: Study, steps: [Sample]) -> Bool {
+  opaque
+  latest = steps.last() else return false
+  reset = study.controller.reset
+  latest.brake_c <= reset.brake_at_most_c
+    and (any since: F64 {
+      has_had_grid(steps, since) and latest.time_s - since >= reset.grid_up_s
+    })
+    and any since: F64 {
+      has_rested(study, steps, since) and latest.time_s - since >= reset.at_rest_s
+    }
+}
+
+// A fault ends only when the reset conditions are met, and a start needs a parked, cool turbine.
+pub spec fn restarts_safely(study: Study, steps: [Sample]) -> Bool {
+  opaque
+  every at in 1..steps.size {
+    (if is_fault(steps[at - 1]) and not is_fault(steps[at]) { may_reset(study, steps[..=at]) })
+      and if steps[at].mode is :generating and steps[at - 1].mode is not :generating {
+        steps[at - 1].mode is :parked
+          and steps[at].brake_c <= study.controller.reset.brake_at_most_c
+      }
+  }
+}
+
+// How the rules carry over from some steps to those steps and one more.
+pub proof fn one_more(study: Study, steps: [Sample], next: Sample) {
+  spec all = steps + [next]
+
+  claim every since: F64 {
+    if next.is_grid_up and (has_had_grid(steps, since) or identical(since, next.time_s)) {
+      has_had_grid(all, since)
+    }
+  }
+
+  claim every since: F64 {
+    if is_at_rest(study, next)
+        and (has_rested(study, steps, since) or identical(since, next.time_s)) {
+      has_rested(study, all, since)
+    }
+  }
+
+  claim if restarts_safely(study, steps)
+      and (if steps.last() is some(latest) {
+        (if is_fault(latest) and not is_fault(next) { may_reset(study, all) })
+          and if next.mode is :generating and latest.mode is not :generating {
+            latest.mode is :parked and next.brake_c <= study.controller.reset.brake_at_most_c
+          }
+      }) {
+    restarts_safely(study, all)
+  }
+}
