@@ -3,6 +3,7 @@ import math { tau }
 import ./lookup
 import ./outcome { Outcome }
 import ./quantity { Current, Name, NonNegative, Positive, to_float }
+import ./replay { Course }
 import ./setting { Setting }
 import ./study { Study }
 import ./turbine { Sample, Turbine }
@@ -23,10 +24,34 @@ fn GridLoss.is_grid_up(self, from: F64, to: F64) -> Bool {
   not @outages.any(outage => outage.at_s < to and from <= outage.at_s + outage.lasts_s)
 }
 
-fn GridLoss.swell(self, now: F64) -> F64 {
+pub fn GridLoss.swell(self, now: F64) -> F64 {
   gust = @gust else return 1.0
   phase = (now - gust.at_s) / gust.lasts_s
   if 0.0 < phase < 1.0 { 1.0 + gust.rise * (1.0 - (tau * phase).cos()) / 2.0 } else { 1.0 }
+}
+
+// The first `count` steps of a trial.
+pub spec fn GridLoss.samples(
+  self,
+  study: Study,
+  setting: Setting,
+  current: Current,
+  seed: Int,
+  count: Int,
+) -> [Sample] {
+  start = Turbine.generating(study, setting, to_float(current), seed)
+  Course.script(self, to_float(current)).follow(start, count).samples
+}
+
+// It wasn't generating at some step, before the grid had ever dropped.
+spec fn trips_early(samples: [Sample]) -> Bool {
+  any at, sample in samples {
+    sample.mode is not :generating and every earlier in 0..=at { samples[earlier].is_grid_up }
+  }
+}
+
+spec fn ends_braking(samples: [Sample]) -> Bool {
+  samples.last() is some(latest) and latest.mode is :emergency_stop(_)
 }
 
 // Runs the script in a mean current of `current`, and shows each step to `watch`.
@@ -38,16 +63,41 @@ pub fn GridLoss.run<E>(
   seed: Int,
   watch: fn(Sample) fails E,
 ) -> Outcome {
+  // The outcome is that of every step of the whole script.
+  claim if succeeds {
+    course = Course.script(self, to_float(current))
+    samples = @samples(study, setting, current, seed, result.steps)
+    course.is_met_by(samples, study.time_step_s)
+      and course.is_over(samples, study.time_step_s)
+      and result.sums_up(samples, study.time_step_s)
+      and result.tripped_early == trips_early(samples)
+      and result.is_still_braking == ends_braking(samples)
+  }
+
   mean = to_float(current)
   var turbine = Turbine.generating(study, setting, mean, seed)
   var outcome = Outcome {}, has_lost_grid = false
+  spec course = Course.script(self, mean)
+  spec start = turbine
   while turbine.now() <= @duration_s {
+    invariant course.has_led(start, turbine) and identical(turbine.study, study)
+    invariant outcome.sums_up(turbine.samples, study.time_step_s)
+    invariant has_lost_grid == any sample in turbine.samples { not sample.is_grid_up }
+    invariant outcome.tripped_early == trips_early(turbine.samples)
+    invariant outcome.is_still_braking == ends_braking(turbine.samples)
+
+    spec before = turbine
     is_grid_up = @is_grid_up(turbine.now(), turbine.step_end())
     sample = turbine.step(mean * @swell(turbine.now()), is_grid_up)
+    prove is_grid_up == course.is_grid_up(before.now(), before.step_end())
+    prove identical(replay.stepped(before, mean * @swell(before.now()), is_grid_up), some(turbine))
+    proof course.goes_on(start, before, turbine)
     if not is_grid_up { has_lost_grid = true }
     if not has_lost_grid and sample.mode is not :generating { outcome.tripped_early = true }
     outcome.is_still_braking = sample.mode is :emergency_stop(_)
+    spec so_far = outcome
     outcome.record(sample, study.time_step_s)
+    proof outcome.goes_on(so_far, before.samples, sample, study.time_step_s)
     watch(sample)
   }
 

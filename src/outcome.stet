@@ -25,6 +25,10 @@ pub fn Peaks.record(edit self, sample: Sample) {
         and sample.brake_c <= limits.brake_c)
   }
 
+  claim every ceiling: Peaks {
+    @are_under(ceiling) == ((old self).are_under(ceiling) and is_under(sample, ceiling))
+  }
+
   self = @merged(Peaks {
     speed_rpm: max(sample.rotor_rpm.abs(), sample.generator_rpm.abs()),
     shaft_knm: sample.shaft_knm.abs(),
@@ -65,6 +69,7 @@ pub fn Peaks.are_within(self, limits: Limits) -> Bool {
 }
 
 pub data Outcome {
+  steps: Size = 0,
   peaks: Peaks = Peaks {},
   energy_kwh: F64 = 0.0,
   generated_up_to: F64 = 0.0,      // The fastest mean current that a tide found it generating in.
@@ -74,9 +79,54 @@ pub data Outcome {
 }
 
 pub fn Outcome.record(edit self, sample: Sample, seconds: F64) {
+  claim @is_next(old self, sample, seconds)
+
+  @steps += 1
   @peaks.record(sample)
   @energy_kwh += sample.power_kw * seconds / 3600.0
   if not sample.is_finite() { @has_diverged = true }
+}
+
+pub spec fn is_under(sample: Sample, ceiling: Peaks) -> Bool {
+  sample.rotor_rpm.abs() <= ceiling.speed_rpm
+    and sample.generator_rpm.abs() <= ceiling.speed_rpm
+    and sample.shaft_knm.abs() <= ceiling.shaft_knm
+    and sample.brake_c <= ceiling.brake_c
+    and sample.thrust_kn.abs() <= ceiling.thrust_kn
+    and sample.root_bending_knm.abs() <= ceiling.root_bending_knm
+}
+
+pub spec fn Peaks.are_those_of(self, samples: [Sample]) -> Bool {
+  opaque
+  every ceiling: Peaks {
+    @are_under(ceiling)
+      == (Peaks {}.are_under(ceiling) and every sample in samples { is_under(sample, ceiling) })
+  }
+}
+
+// The outcome has counted each of these steps once, and nothing else.
+pub spec fn Outcome.sums_up(self, samples: [Sample], seconds: F64) -> Bool {
+  @steps == samples.size
+    and @peaks.are_those_of(samples)
+    and identical(@energy_kwh, samples.sum(sample => sample.power_kw * seconds / 3600.0))
+    and @has_diverged == any sample in samples { not sample.is_finite() }
+}
+
+// What `record` makes of an outcome.
+pub spec fn Outcome.is_next(self, before: Outcome, sample: Sample, seconds: F64) -> Bool {
+  opaque
+  @steps == before.steps + 1
+    and identical(@energy_kwh, before.energy_kwh + sample.power_kw * seconds / 3600.0)
+    and @has_diverged == (before.has_diverged or not sample.is_finite())
+    and every ceiling: Peaks {
+      @peaks.are_under(ceiling) == (before.peaks.are_under(ceiling) and is_under(sample, ceiling))
+    }
+}
+
+pub proof fn Outcome.goes_on(self, before: Outcome, samples: [Sample], next: Sample, seconds: F64) {
+  require before.sums_up(samples, seconds), @is_next(before, next, seconds)
+
+  claim @sums_up(samples + [next], seconds)
 }
 
 pub type Problem = diverged | too_fast | too_much_torque | too_hot | tripped_early | still_braking

@@ -49,8 +49,8 @@ pub fn Sample.is_finite(self) -> Bool {
 }
 
 pub type Turbine {
-  study: read Study,
-  setting: read Setting,
+  pub readonly study: read Study,
+  pub readonly setting: read Setting,
   rules: Rules,
   rotor: Rotor,
   flow: Flow,
@@ -59,9 +59,10 @@ pub type Turbine {
   brake: Brake,
   controller: Controller,
   averaged_current: F64,
-  steps: Int = 0,
+  pub readonly steps: Int = 0,
   pub readonly samples: ProofOnly<List<Sample>> = proof_only([]),  // One for each step so far.
 }
+  claim @samples.size == @steps
   claim every sample in @samples { history.trips(@study, @setting, sample) }
   claim history.restarts_safely(@study, @samples)
 
@@ -73,6 +74,10 @@ pub type Turbine {
   claim if @controller.grid_up_since is some(since) { history.has_had_grid(@samples, since) }
   claim if @controller.at_rest_since is some(since) { history.has_rested(@study, @samples, since) }
 
+spec fn Turbine.is_new(self, study: Study, setting: Setting) -> Bool {
+  identical(@study, study) and identical(@setting, setting) and @steps == 0
+}
+
 // At rest with a cold brake on, in a mean current of `current`.
 pub fn Turbine.parked(
   study: Study,
@@ -81,6 +86,11 @@ pub fn Turbine.parked(
   current: F64,
   seed: Int,
 ) -> Turbine {
+  claim result.is_new(study, setting)
+  claim result.controller.mode is :parked and identical(result.rules.window, window)
+  claim result.motion.rotor_speed == 0.0 and result.motion.generator_speed == 0.0
+  claim result.brake.temperature == study.site.temperature_c
+
   rotor = study.build_rotor()
   steady = rotor.steady(current, 0.0)
   Turbine {
@@ -105,6 +115,11 @@ pub fn Turbine.parked(
 // Up to speed, and in the worst state that the controller allows: its brake is as warm as a start
 // permits, and no gust makes it cut out.
 pub fn Turbine.generating(study: Study, setting: Setting, current: F64, seed: Int) -> Turbine {
+  claim result.is_new(study, setting)
+  claim result.controller.mode is :generating and result.rules.window == controller.any_current
+  claim result.brake.temperature == study.controller.reset.brake_at_most_c
+  claim result.brake.called_at is none
+
   var turbine = Turbine.parked(study, setting, controller.any_current, current, seed)
   speed = turbine.balanced_speed(current)
   steady = turbine.rotor.steady(current, speed)
@@ -152,6 +167,7 @@ pub fn Turbine.step(edit self, mean_current: F64, is_grid_up: Bool) -> Sample {
   spec was = old self
 
   claim identical(@samples, was.samples + [result])
+  claim identical(@study, was.study) and identical(@setting, was.setting)
 
   // The sample shows the turbine as it was, and the water and the grid that it was given.
   claim identical(result.time_s, was.now())
