@@ -14,15 +14,19 @@ pub data Peaks {
   root_bending_knm: F64 = 0.0,
 }
 
+// False for a NaN.
+pub spec fn is_within(sample: Sample, limits: Limits) -> Bool {
+  opaque
+  sample.rotor_rpm.abs() <= limits.speed_rpm
+    and sample.generator_rpm.abs() <= limits.speed_rpm
+    and sample.shaft_knm.abs() <= limits.shaft_torque_knm
+    and sample.brake_c <= limits.brake_c
+}
+
 pub fn Peaks.record(edit self, sample: Sample) {
   // A step that's over a limit, or is NaN, is never missed and never forgotten.
   claim every limits: Limits {
-    @are_within(limits)
-      == ((old self).are_within(limits)
-        and sample.rotor_rpm.abs() <= limits.speed_rpm
-        and sample.generator_rpm.abs() <= limits.speed_rpm
-        and sample.shaft_knm.abs() <= limits.shaft_torque_knm
-        and sample.brake_c <= limits.brake_c)
+    @are_within(limits) == ((old self).are_within(limits) and is_within(sample, limits))
   }
 
   claim every ceiling: Peaks {
@@ -80,6 +84,9 @@ pub data Outcome {
 
 pub fn Outcome.record(edit self, sample: Sample, seconds: F64) {
   claim @is_next(old self, sample, seconds)
+  claim every limits: Limits {
+    @peaks.are_within(limits) == ((old @peaks).are_within(limits) and is_within(sample, limits))
+  }
 
   @steps += 1
   @peaks.record(sample)

@@ -1,8 +1,9 @@
 // A tide's current profile, and a run of the turbine through it with the grid up.
 import ./controller { Window }
 import ./lookup { Table }
-import ./outcome { Outcome }
+import ./outcome { Outcome, is_within }
 import ./quantity { Current, Name, to_float }
+import ./replay { Course }
 import ./setting { Setting }
 import ./study { Study }
 import ./turbine { Sample, Turbine }
@@ -10,6 +11,36 @@ import ./turbine { Sample, Turbine }
 // `current` has rows of the time in seconds and the mean current at the hub in m/s.
 pub data Tide { name: Name, seed: Int, current: Table }
   where lookup.start(current) == 0.0, "needs a current that starts at time 0"
+
+// The first `count` steps of a run.
+pub spec fn Tide.samples(
+  self,
+  study: Study,
+  setting: Setting,
+  cut_out: Current,
+  count: Int,
+) -> [Sample] {
+  opaque
+  window = Window {
+    cut_in: to_float(study.controller.cut_in_m_s),
+    cut_out: to_float(cut_out),
+    margin: study.controller.restart_margin_m_s,
+  }
+
+  start = Turbine.parked(study, setting, window, lookup.value_at(@current, 0.0), @seed)
+  Course.tide(self).follow(start, count).samples
+}
+
+// `fastest` is the fastest mean current at a step that was generating, or 0 if none was.
+spec fn is_fastest_generating(fastest: F64, samples: [Sample]) -> Bool {
+  opaque
+  every ceiling: F64 {
+    (fastest <= ceiling)
+      == (0.0 <= ceiling and every sample in samples {
+        if sample.mode is :generating { sample.mean_m_s <= ceiling }
+      })
+  }
+}
 
 // Runs from a parked start, and shows each step to `watch`. The run ends as soon as a limit is
 // broken, since the turbine wouldn't be running after that.
@@ -20,6 +51,20 @@ pub fn Tide.run<E>(
   cut_out: Current,
   watch: fn(Sample) fails E,
 ) -> Outcome {
+  // The outcome is that of every step of the whole tide, or else up to the first that broke a
+  // limit.
+  claim if succeeds {
+    samples = @samples(study, setting, cut_out, result.steps)
+    Course.tide(self).is_met_by(samples, study.time_step_s)
+      and (Course.tide(self).is_over(samples, study.time_step_s)
+        or samples.last() is some(latest) and not is_within(latest, study.limits))
+      and (every at in 0..samples.size - 1 { is_within(samples[at], study.limits) })
+      and result.sums_up(samples, study.time_step_s)
+      and is_fastest_generating(result.generated_up_to, samples)
+      and not result.tripped_early
+      and not result.is_still_braking
+  }
+
   window = Window {
     cut_in: to_float(study.controller.cut_in_m_s),
     cut_out: to_float(cut_out),
@@ -28,14 +73,36 @@ pub fn Tide.run<E>(
 
   var turbine = Turbine.parked(study, setting, window, lookup.value_at(@current, 0.0), @seed)
   var outcome = Outcome {}
+  spec course = Course.tide(self)
+  spec start = turbine
   while turbine.now() <= lookup.end(@current) {
+    invariant course.has_led(start, turbine) and identical(turbine.study, study)
+    invariant outcome.sums_up(turbine.samples, study.time_step_s)
+    invariant is_fastest_generating(outcome.generated_up_to, turbine.samples)
+    invariant not outcome.tripped_early and not outcome.is_still_braking
+    invariant outcome.peaks.are_within(study.limits)
+    invariant every sample in turbine.samples { is_within(sample, study.limits) }
+
+    spec before = turbine
     mean = lookup.value_at(@current, turbine.now())
     sample = turbine.step(mean, true)
+    prove identical(replay.stepped(before, mean, true), some(turbine))
+    proof course.goes_on(start, before, turbine)
     if sample.mode is :generating { outcome.generated_up_to = max(outcome.generated_up_to, mean) }
+    prove is_fastest_generating(outcome.generated_up_to, turbine.samples)
+    spec so_far = outcome
     outcome.record(sample, study.time_step_s)
+    proof outcome.goes_on(so_far, before.samples, sample, study.time_step_s)
     watch(sample)
+    prove outcome.peaks.are_within(study.limits) == is_within(sample, study.limits)
     if not outcome.peaks.are_within(study.limits) { break }
   }
+
+  prove course.has_led(start, turbine) and identical(turbine.study, study)
+  prove identical(turbine.samples, @samples(study, setting, cut_out, outcome.steps))
+  prove every at in 0..turbine.samples.size - 1 { is_within(turbine.samples[at], study.limits) }
+  prove course.is_over(turbine.samples, study.time_step_s)
+    or turbine.samples.last() is some(latest) and not is_within(latest, study.limits)
 
   outcome
 }
