@@ -1,9 +1,10 @@
 // Scripted losses of the grid, and trials of a setting against them.
 import math { tau }
+import ./history { is_fault }
 import ./lookup
-import ./outcome { Outcome }
+import ./outcome { Outcome, is_survival, is_within }
 import ./quantity { Current, Name, NonNegative, Positive, to_float }
-import ./replay { Course }
+import ./replay { Course, start_of }
 import ./setting { Setting }
 import ./study { Study }
 import ./turbine { Sample, Turbine }
@@ -39,6 +40,7 @@ pub spec fn GridLoss.samples(
   seed: Int,
   count: Int,
 ) -> [Sample] {
+  opaque
   start = Turbine.generating(study, setting, to_float(current), seed)
   Course.script(self, to_float(current)).follow(start, count).samples
 }
@@ -52,6 +54,69 @@ spec fn trips_early(samples: [Sample]) -> Bool {
 
 spec fn ends_braking(samples: [Sample]) -> Bool {
   samples.last() is some(latest) and latest.mode is :emergency_stop(_)
+}
+
+// The step that the outage starts in is a fault.
+spec fn is_felt(outage: Outage, samples: [Sample], seconds: F64) -> Bool {
+  opaque
+  any at, sample in samples {
+    start_of(at, seconds) <= outage.at_s < start_of(at + 1, seconds) and is_fault(sample)
+  }
+}
+
+// These steps are the whole script, every outage tested the turbine, and it came to no harm.
+spec fn GridLoss.is_ridden_out(self, study: Study, current: Current, samples: [Sample]) -> Bool {
+  opaque
+  course = Course.script(self, to_float(current))
+  course.is_met_by(samples, study.time_step_s)
+    and course.is_over(samples, study.time_step_s)
+    and (every outage in @outages { is_felt(outage, samples, study.time_step_s) })
+    and (every sample in samples { sample.is_finite() and is_within(sample, study.limits) })
+    and not trips_early(samples)
+    and not ends_braking(samples)
+}
+
+// What surviving means for the turbine itself, with no Outcome to vouch for it.
+pub spec fn GridLoss.does_no_harm(
+  self,
+  study: Study,
+  setting: Setting,
+  current: Current,
+  seed: Int,
+) -> Bool {
+  opaque
+  any count: Size {
+    @is_ridden_out(study, current, @samples(study, setting, current, seed, count))
+  }
+}
+
+// Any time from 0 to before step `count` starts is in one of the steps before that one.
+proof fn is_in_a_step(time: F64, count: Int, seconds: Positive) {
+  require 0.0 <= time, count >= 0, not (start_of(count, seconds) <= time)
+
+  claim any at in 0..count { start_of(at, seconds) <= time < start_of(at + 1, seconds) }
+
+  if count > 0 and not (start_of(count - 1, seconds) <= time) {
+    is_in_a_step(time, count - 1, seconds)
+  }
+}
+
+proof fn GridLoss.is_all_felt(self, mean: F64, samples: [Sample], seconds: Positive) {
+  require Course.script(self, mean).is_met_by(samples, seconds)
+  require Course.script(self, mean).is_over(samples, seconds)
+  require every sample in samples {
+    if not sample.is_grid_up { is_fault(sample) }
+  }
+
+  claim every outage in @outages { is_felt(outage, samples, seconds) } by {
+    is_in_a_step(outage.at_s, samples.size, seconds)
+    prove outage.at_s <= outage.at_s + outage.lasts_s
+    prove every at, sample in samples {
+      if start_of(at, seconds) <= outage.at_s < start_of(at + 1, seconds) { not sample.is_grid_up }
+    } by {
+      prove Course.script(self, mean).is_step(at, sample, seconds)
+    }
+  }
 }
 
 // Runs the script in a mean current of `current`, and shows each step to `watch`.
@@ -74,6 +139,10 @@ pub fn GridLoss.run<E>(
       and result.is_still_braking == ends_braking(samples)
   }
 
+  claim if succeeds and is_survival(result, study.limits) {
+    @does_no_harm(study, setting, current, seed)
+  }
+
   mean = to_float(current)
   var turbine = Turbine.generating(study, setting, mean, seed)
   var outcome = Outcome {}, has_lost_grid = false
@@ -82,6 +151,10 @@ pub fn GridLoss.run<E>(
   while turbine.now() <= @duration_s {
     invariant course.has_led(start, turbine) and identical(turbine.study, study)
     invariant outcome.sums_up(turbine.samples, study.time_step_s)
+    invariant if outcome.peaks.are_within(study.limits) {
+      every sample in turbine.samples { is_within(sample, study.limits) }
+    }
+
     invariant has_lost_grid == any sample in turbine.samples { not sample.is_grid_up }
     invariant outcome.tripped_early == trips_early(turbine.samples)
     invariant outcome.is_still_braking == ends_braking(turbine.samples)
@@ -101,5 +174,9 @@ pub fn GridLoss.run<E>(
     watch(sample)
   }
 
+  prove course.is_over(turbine.samples, study.time_step_s)
+  prove identical(turbine.samples, @samples(study, setting, current, seed, outcome.steps))
+  proof @is_all_felt(mean, turbine.samples, study.time_step_s)
+  prove if is_survival(outcome, study.limits) { @is_ridden_out(study, current, turbine.samples) }
   outcome
 }

@@ -51,13 +51,18 @@ pub spec fn Course.follow(self, start: Turbine, count: Int) -> Turbine {
   stepped(before, @mean(before.now()), @is_grid_up(before.now(), before.step_end())) else before
 }
 
+// When a step starts. One that's too late to be counted never does.
+pub spec fn start_of(step: Int, seconds: F64) -> F64 {
+  if 0 <= step <= Int.max_value() { F64(step) * seconds } else { F64.infinity() }
+}
+
 // The sample is that of step number `at`, by the end of the course, in its water and on its grid.
 pub spec fn Course.is_step(self, at: Int, sample: Sample, seconds: F64) -> Bool {
   opaque
-  identical(sample.time_s, F64(at) * seconds)
+  identical(sample.time_s, start_of(at, seconds))
     and sample.time_s <= @end()
     and identical(sample.mean_m_s, @mean(sample.time_s))
-    and sample.is_grid_up == @is_grid_up(sample.time_s, F64(at + 1) * seconds)
+    and sample.is_grid_up == @is_grid_up(sample.time_s, start_of(at + 1, seconds))
 }
 
 pub spec fn Course.is_met_by(self, samples: [Sample], seconds: F64) -> Bool {
@@ -67,7 +72,7 @@ pub spec fn Course.is_met_by(self, samples: [Sample], seconds: F64) -> Bool {
 
 // The step after these would start past the end.
 pub spec fn Course.is_over(self, samples: [Sample], seconds: F64) -> Bool {
-  not (F64(samples.size) * seconds <= @end())
+  not (start_of(samples.size, seconds) <= @end())
 }
 
 pub spec fn Course.has_led(self, start: Turbine, turbine: Turbine) -> Bool {
@@ -85,7 +90,7 @@ pub proof fn Course.goes_on(self, start: Turbine, before: Turbine, after: Turbin
   claim @has_led(start, after)
 
   prove identical(after, @follow(start, before.samples.size + 1))
-  prove identical(before.step_end(), F64(before.samples.size + 1) * before.study.time_step_s)
+  prove identical(before.step_end(), start_of(before.samples.size + 1, before.study.time_step_s))
   prove @is_step(before.samples.size, after.samples[before.samples.size], before.study.time_step_s)
   prove every at in 0..before.samples.size { identical(after.samples[at], before.samples[at]) }
   prove @is_met_by(after.samples, after.study.time_step_s)

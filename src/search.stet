@@ -74,6 +74,10 @@ pub type Obstacle =
 pub data Assessment { rating: Rating?, obstacle: Obstacle? }
 
 fn run_loss(study: Study, setting: Setting, loss: Int, current: Current, seed: Int) -> Outcome {
+  claim if is_survival(result, study.limits) {
+    study.grid_losses[loss].does_no_harm(study, setting, current, seed)
+  }
+
   study.grid_losses[loss].run(study, setting, current, seed, _ => {})
 }
 
@@ -131,6 +135,36 @@ spec fn is_highest_safe(study: Study, setting: Setting, rating: Rating?) -> Bool
     and every safe in study.currents() {
       if is_safe_cut_out(study, setting, safe) { rating is some(given) and safe <= given.cut_out }
     }
+}
+
+// The harm that a cut-out must never lead to, told by the turbine's own steps: it rides out every
+// tide, and every grid loss in all the currents up to the fastest that it generates in.
+spec fn does_no_harm(study: Study, setting: Setting, cut_out: Current) -> Bool {
+  opaque
+  any top in study.currents() {
+    cut_out <= top
+      and tides_do_no_harm(study, setting, cut_out, top)
+      and losses_do_no_harm_up_to(study, setting, top)
+  }
+}
+
+spec fn losses_do_no_harm_up_to(study: Study, setting: Setting, top: Current) -> Bool {
+  opaque
+  every current in study.currents() {
+    if current <= top { losses_do_no_harm(study, setting, current) }
+  }
+}
+
+spec fn losses_do_no_harm(study: Study, setting: Setting, current: Current) -> Bool {
+  opaque
+  every loss in study.grid_losses {
+    every seed in study.seeds { loss.does_no_harm(study, setting, current, seed) }
+  }
+}
+
+spec fn tides_do_no_harm(study: Study, setting: Setting, cut_out: Current, top: Current) -> Bool {
+  opaque
+  every tide in study.tides { tide.does_no_harm(study, setting, cut_out, to_float(top)) }
 }
 
 // What the tides capture with this cut-out, added up in the study's order.
@@ -201,6 +235,7 @@ spec fn has_right_peaks(study: Study, setting: Setting, rating: Rating) -> Bool 
 
 fn try_grid_losses(study: Study, setting: Setting, current: Current) -> List<Trial> {
   claim all_survived(study, result) == survives_grid_losses(study, setting, current)
+  claim if all_survived(study, result) { losses_do_no_harm(study, setting, current) }
   claim every ceiling: Peaks {
     all_under(result, ceiling) == losses_under(study, setting, current, ceiling)
   }
@@ -216,6 +251,14 @@ fn try_grid_losses(study: Study, setting: Setting, current: Current) -> List<Tri
       }
     }
 
+    invariant if all_survived(study, trials) {
+      every done in 0..loss {
+        every seed in study.seeds {
+          study.grid_losses[done].does_no_harm(study, setting, current, seed)
+        }
+      }
+    }
+
     invariant every ceiling: Peaks {
       all_under(trials, ceiling) == every done in 0..loss {
         every seed in study.seeds {
@@ -224,11 +267,19 @@ fn try_grid_losses(study: Study, setting: Setting, current: Current) -> List<Tri
       }
     }
 
-    trials.append(parallel.map(study.seeds, seed => Trial {
+    runs = parallel.map(study.seeds, seed => Trial {
       run: :grid_loss(loss, seed),
       current,
       outcome: run_loss(study, setting, loss, current, seed),
-    }))
+    })
+
+    prove every at, seed in study.seeds {
+      if is_survival(runs[at].outcome, study.limits) {
+        study.grid_losses[loss].does_no_harm(study, setting, current, seed)
+      }
+    }
+
+    trials.append(runs)
   }
 
   trials
@@ -243,6 +294,12 @@ fn try_tides(study: Study, setting: Setting, cut_out: Current) -> List<Trial> {
 
   claim every ceiling: Peaks {
     all_under(result, ceiling) == tides_under(study, setting, cut_out, ceiling)
+  }
+
+  claim every top: Current {
+    if all_survived(study, result) and every tide in result { generates_within(tide, top) } {
+      tides_do_no_harm(study, setting, cut_out, top)
+    }
   }
 
   claim identical(total_energy(result), energy_at(study, setting, cut_out))
@@ -301,6 +358,7 @@ spec fn are_survived(study: Study, setting: Setting, rungs: [Rung]) -> Bool {
   rungs.size <= study.currents().size and every at in 0..rungs.size {
     rungs[at].current == study.currents()[at]
       and survives_grid_losses(study, setting, rungs[at].current)
+      and losses_do_no_harm(study, setting, rungs[at].current)
       and are_peaks_up_to(study, setting, rungs[at].current, rungs[at].peaks)
   }
 }
@@ -350,6 +408,7 @@ fn Ladder.climb(
       and every tide in tides { generates_within(tide, top.current) }
   }
 
+  claim if result is some(top) { losses_do_no_harm_up_to(study, setting, top.current) }
   claim if result is some(top) { are_peaks_up_to(study, setting, top.current, top.peaks) }
   claim if result is some(top) {
     every lower in study.currents() {
@@ -415,6 +474,7 @@ pub fn assess(study: Study, setting: Setting) -> Assessment {
     rating.energy_kwh == energy_at(study, setting, rating.cut_out)
   }
 
+  claim if result.rating is some(rating) { does_no_harm(study, setting, rating.cut_out) }
   claim if result.rating is some(rating) { has_right_peaks(study, setting, rating) }
 
   var ladder = Ladder {}
@@ -431,6 +491,8 @@ pub fn assess(study: Study, setting: Setting) -> Assessment {
       prove is_top(study, setting, cut_out, top.current)
       prove are_rated_peaks(study, setting, rating, top.current)
       prove has_right_peaks(study, setting, rating)
+      prove tides_do_no_harm(study, setting, cut_out, top.current)
+      prove does_no_harm(study, setting, cut_out)
       return Assessment { rating, obstacle }
     } else {
       obstacle = overrun(tides, ladder.rungs[ladder.rungs.size - 1].current)
@@ -502,6 +564,10 @@ pub fn compare(study: Study) -> Comparison {
     at < study.settings.size
       and result.assessments[at].rating is some(rating)
       and is_safe_cut_out(study, study.settings[at], rating.cut_out)
+  }
+
+  claim every at, assessment in result.assessments {
+    if assessment.rating is some(rating) { does_no_harm(study, study.settings[at], rating.cut_out) }
   }
 
   claim result.assessments.size == study.settings.size

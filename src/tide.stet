@@ -1,7 +1,7 @@
 // A tide's current profile, and a run of the turbine through it with the grid up.
 import ./controller { Window }
 import ./lookup { Table }
-import ./outcome { Outcome, is_within }
+import ./outcome { Outcome, is_survival, is_within }
 import ./quantity { Current, Name, to_float }
 import ./replay { Course }
 import ./setting { Setting }
@@ -42,6 +42,32 @@ spec fn is_fastest_generating(fastest: F64, samples: [Sample]) -> Bool {
   }
 }
 
+// These steps are the whole tide, and it came to no harm and never generated above `top`.
+spec fn Tide.is_ridden_out(self, study: Study, top: F64, samples: [Sample]) -> Bool {
+  opaque
+  Course.tide(self).is_met_by(samples, study.time_step_s)
+    and Course.tide(self).is_over(samples, study.time_step_s)
+    and every sample in samples {
+      sample.is_finite()
+        and is_within(sample, study.limits)
+        and if sample.mode is :generating { sample.mean_m_s <= top }
+    }
+}
+
+// What surviving means for the turbine itself, with no Outcome to vouch for it.
+pub spec fn Tide.does_no_harm(
+  self,
+  study: Study,
+  setting: Setting,
+  cut_out: Current,
+  top: F64,
+) -> Bool {
+  opaque
+  any count: Size {
+    @is_ridden_out(study, top, @samples(study, setting, cut_out, count))
+  }
+}
+
 // Runs from a parked start, and shows each step to `watch`. The run ends as soon as a limit is
 // broken, since the turbine wouldn't be running after that.
 pub fn Tide.run<E>(
@@ -63,6 +89,12 @@ pub fn Tide.run<E>(
       and is_fastest_generating(result.generated_up_to, samples)
       and not result.tripped_early
       and not result.is_still_braking
+  }
+
+  claim if succeeds and is_survival(result, study.limits) {
+    every top: F64 {
+      if result.generated_up_to <= top { @does_no_harm(study, setting, cut_out, top) }
+    }
   }
 
   window = Window {
@@ -103,6 +135,16 @@ pub fn Tide.run<E>(
   prove every at in 0..turbine.samples.size - 1 { is_within(turbine.samples[at], study.limits) }
   prove course.is_over(turbine.samples, study.time_step_s)
     or turbine.samples.last() is some(latest) and not is_within(latest, study.limits)
+
+  prove if is_survival(outcome, study.limits) {
+    every sample in turbine.samples { is_within(sample, study.limits) }
+  }
+
+  prove every top: F64 {
+    if is_survival(outcome, study.limits) and outcome.generated_up_to <= top {
+      @is_ridden_out(study, top, turbine.samples)
+    }
+  }
 
   outcome
 }
