@@ -22,6 +22,20 @@ pub fn Range.currents(self, cut_in: Current, fastest_tide: F64) -> List<Current>
   }
 
   claim if cut_in <= @highest_m_s { result.has(@highest_m_s) }
+  claim if cut_in <= @lowest_m_s { result.has(@lowest_m_s) }
+
+  // Nothing else is tried, and nothing above the first that reaches both the range and the tides.
+  claim every current in result {
+    cut_in <= current
+      and (current == cut_in
+        or current == @lowest_m_s
+        or current == @highest_m_s
+        or current.units % @step_m_s.units == 0)
+  }
+
+  claim every at in 0..result.size - 1 {
+    not (result[at] >= @highest_m_s and to_float(result[at]) >= fastest_tide)
+  }
 
   // A step is only left out if a current that's tried is already as fast as the tides.
   claim every current: Current {
@@ -35,6 +49,8 @@ pub fn Range.currents(self, cut_in: Current, fastest_tide: F64) -> List<Current>
     invariant if cut_in <= @highest_m_s and @highest_m_s.units < units {
       currents.has(@highest_m_s)
     }
+
+    invariant if cut_in <= @lowest_m_s and @lowest_m_s.units < units { currents.has(@lowest_m_s) }
 
     current = Current.units(units)
     if current == cut_in

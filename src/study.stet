@@ -96,6 +96,25 @@ pub fn Study.build_rotor(self) -> Rotor { Rotor(@rotor, @site.density_kg_m3) }
 
 // The mean currents at which the grid losses may be tried.
 pub fn Study.currents(self) -> List<Current> {
+  claim result.has(@controller.cut_in_m_s)
+  claim result.has(@cut_out.lowest_m_s) and result.has(@cut_out.highest_m_s)
+
+  // No step is skipped between the cut-in and a current that's tried.
+  claim every top in result {
+    every current: Current {
+      if @controller.cut_in_m_s <= current <= top and current.units % @cut_out.step_m_s.units == 0 {
+        result.has(current)
+      }
+    }
+  }
+
+  // They go as far as the tides do, unless there's no step left.
+  claim every current: Current {
+    if @controller.cut_in_m_s <= current and current.units % @cut_out.step_m_s.units == 0 {
+      result.has(current) or any top in result { @fastest_tide() <= to_float(top) }
+    }
+  }
+
   @cut_out.currents(@controller.cut_in_m_s, @fastest_tide())
 }
 
@@ -105,6 +124,14 @@ pub fn Study.fastest_trial(self) -> Current {
 
 // The fastest mean current in any tide.
 pub fn Study.fastest_tide(self) -> F64 {
+  claim every tide in @tides {
+    every row in tide.current { row.1 <= result }
+  }
+
+  claim result == 0.0 or any tide in @tides {
+    any row in tide.current { row.1 == result }
+  }
+
   var fastest = 0.0
   for tide in @tides {
     for (_, current) in tide.current { fastest = max(fastest, current) }
