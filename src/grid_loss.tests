@@ -83,3 +83,17 @@ test "a step ten times finer moves the peaks by under 2%" {
   expect coarse.shaft_knm.is_near(fine.shaft_knm, 0.02 * fine.shaft_knm)
   expect coarse.brake_c.is_near(fine.brake_c, 0.02 * fine.brake_c)
 }
+
+fn water(study: Study, setting: Setting, seed: Int) -> List<F64> {
+  var currents = List<F64>()
+  _ = script(3.0, [(1.0, 5.0)])
+    .run(study, setting, 2.5, seed, sample => currents.push(sample.current_m_s))
+  currents
+}
+
+test "every setting meets the same water, and another seed gives other water" (seed: i32) {
+  study = example()
+  first = water(study, study.settings[0], seed)
+  for setting in study.settings { expect water(study, setting, seed) == first }
+  expect water(study, study.settings[0], Int(seed) + 1) != first
+}

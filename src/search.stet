@@ -574,7 +574,8 @@ pub fn recommend(assessments: [Assessment]) -> Int? {
 
 pub data Comparison { assessments: List<Assessment>, recommended: Int? }
 
-pub fn compare(study: Study) -> Comparison {
+// With no clock, file or random numbers to use, it always gives the same answer for a study.
+pub fn compare(study: Study) -> Comparison uses nothing {
   claim is_best(result.assessments, result.recommended)
   claim if result.recommended is some(at) {
     at < study.settings.size

@@ -74,8 +74,11 @@ pub type Turbine {
   claim if @controller.grid_up_since is some(since) { history.has_had_grid(@samples, since) }
   claim if @controller.at_rest_since is some(since) { history.has_rested(@study, @samples, since) }
 
-spec fn Turbine.is_new(self, study: Study, setting: Setting) -> Bool {
-  identical(@study, study) and identical(@setting, setting) and @steps == 0
+spec fn Turbine.is_new(self, study: Study, setting: Setting, seed: Int) -> Bool {
+  identical(@study, study)
+    and identical(@setting, setting)
+    and @steps == 0
+    and identical(@flow, Flow(study.site, study.rotor.tip_radius_m, seed))
 }
 
 // At rest with a cold brake on, in a mean current of `current`.
@@ -86,7 +89,7 @@ pub fn Turbine.parked(
   current: F64,
   seed: Int,
 ) -> Turbine {
-  claim result.is_new(study, setting)
+  claim result.is_new(study, setting, seed)
   claim result.controller.mode is :parked and identical(result.rules.window, window)
   claim result.motion.rotor_speed == 0.0 and result.motion.generator_speed == 0.0
   claim result.brake.temperature == study.site.temperature_c
@@ -115,7 +118,7 @@ pub fn Turbine.parked(
 // Up to speed, and in the worst state that the controller allows: its brake is as warm as a start
 // permits, and no gust makes it cut out.
 pub fn Turbine.generating(study: Study, setting: Setting, current: F64, seed: Int) -> Turbine {
-  claim result.is_new(study, setting)
+  claim result.is_new(study, setting, seed)
   claim result.controller.mode is :generating and result.rules.window == controller.any_current
   claim result.brake.temperature == study.controller.reset.brake_at_most_c
   claim result.brake.called_at is none
@@ -176,6 +179,10 @@ pub fn Turbine.step(edit self, mean_current: F64, is_grid_up: Bool) -> Sample {
   claim identical(result.generator_rpm, to_rpm(was.motion.generator_speed))
   claim identical(result.shaft_knm, was.motion.shaft_torque(was.study.drivetrain))
   claim identical(result.brake_c, was.brake.temperature)
+
+  // The water goes by at the mean current, whatever the setting and whatever the turbine does.
+  claim identical(result.current_m_s, was.flow.hub_current(mean_current))
+  claim identical(@flow, was.flow.after(mean_current * was.study.time_step_s))
 
   // The controller reads just what the sample shows.
   claim result.mode == @controller.mode

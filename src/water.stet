@@ -80,6 +80,13 @@ pub fn Flow.advance(edit self, metres: F64) {
   @here = @behind.mix(1.0 - @progress, @ahead, @progress)
 }
 
+// What `advance` makes of this flow.
+pub spec fn Flow.after(self, metres: F64) -> Flow {
+  var next = self
+  next.advance(metres)
+  next
+}
+
 // The current at a place on the rotor's disc, when its mean at the hub is `mean`.
 pub fn Flow.current_at(self, place: Place, mean: F64) -> F64 {
   shear = lookup.value_at(@site.shear, @site.hub_height_m + place.radius * place.up) / @hub_shear
