@@ -97,3 +97,22 @@ test "every setting meets the same water, and another seed gives other water" (s
   for setting in study.settings { expect water(study, setting, seed) == first }
   expect water(study, study.settings[0], Int(seed) + 1) != first
 }
+
+test "every step is shown once, up to the one that starts as the script ends" {
+  study = Study { ..example(), time_step_s: 1.0 / 128.0 }
+  var times = List<F64>()
+  outcome = script(1.0, [(0.5, 1.0)])
+    .run(study, study.settings[0], 2.0, 1, sample => times.push(sample.time_s))
+  expect times == List.filled_by(129, step => F64(step) / 128.0) and outcome.steps == 129
+}
+
+test "a gust swells and falls back along a cosine" {
+  gusty = GridLoss {
+    ..script(12.0, [(4.0, 20.0)]),
+    gust: Gust { at_s: 2.0, lasts_s: 6.0, rise: 0.2 },
+  }
+
+  for (now, swell) in [(0.0, 1.0), (3.0, 1.05), (3.5, 1.1), (4.0, 1.15), (7.0, 1.05), (11.0, 1.0)] {
+    expect gusty.swell(now).is_near(swell, 1e-12)
+  }
+}

@@ -49,3 +49,12 @@ test "a run whose forces overflow at its last step has diverged" {
   outcome = tide([(0.0, 0.0), (0.01, 3.0)]).run(study, study.settings[0], 3.0, _ => {})
   expect outcome.problems(study.limits) == [:diverged]
 }
+
+test "every step is shown once, in the tide's current at its start" {
+  study = Study { ..calm_example(), time_step_s: 1.0 / 128.0 }
+  var currents = List<F64>()
+  outcome = tide([(0.0, 2.0), (1.0, 2.5)])
+    .run(study, study.settings[0], 3.0, sample => currents.push(sample.current_m_s))
+  expect currents == List.filled_by(129, step => 2.0 + F64(step) / 256.0)
+  expect outcome.steps == 129 and outcome.generated_up_to == 2.5
+}

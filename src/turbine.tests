@@ -68,3 +68,59 @@ test "a trip speed that's out of reach doesn't change where a trial starts" {
   var turbine = Turbine.generating(study, untripped, 2.0, 1)
   expect turbine.step(2.0, true).rotor_rpm.is_near(to_rpm(1.25), 0.02)
 }
+
+test "through a start and a stop, normal or for overspeed, the water's work is all accounted for" {
+  (trip_rpm, stop) = each((32.0, Mode.stopping), (15.0, Mode.emergency_stop(:overspeed)))
+  var study = example()
+  study.time_step_s = 0.002
+  study.brake.cooling_kw_per_k = 0.0
+  study.controller.averaging_s = 1.0
+  setting = Setting { ..study.settings[1], trip_rpm }
+  window = Window { cut_in: 1.0, cut_out: 2.8, margin: 0.15 }
+  var turbine = Turbine.parked(study, setting, window, 2.0, 1)
+  var samples = List<Sample>()
+  while turbine.now() < 35.0 {
+    samples.push(turbine.step(if turbine.now() < 20.0 { 2.0 } else { 3.4 }, true))
+  }
+
+  work = samples.sum(sample => sample.water_knm * from_rpm(sample.rotor_rpm) * 0.002)
+  delivered = samples.sum(sample => sample.power_kw / study.generator.efficiency * 0.002)
+  damped = study.drivetrain.shaft_damping_knm_s_per_rad
+    * samples.sum(sample => from_rpm(sample.rotor_rpm - sample.generator_rpm).powi(2) * 0.002)
+  stored = stored_energy(study, turbine.step(3.4, true)) - stored_energy(study, samples[0])
+  expect samples.any(sample => sample.mode == stop) and delivered > 0.0
+  expect (stored + delivered + damped).is_near(work, 0.003 * work)
+}
+
+test "in a normal stop the generator hands its load to the brake, and in a fault it drops it" {
+  is_grid_up = each(true, false)
+  var study = calm_example()
+  study.controller.averaging_s = 0.0
+  setting = study.settings[1]
+  var turbine =
+    Turbine.parked(study, setting, Window { cut_in: 1.0, cut_out: 2.3, margin: 0.0 }, 2.0, 1)
+  for _ in 0..3000 { _ = turbine.step(2.0, true) }
+
+  // The pads touch after 0.3 s, and reach 60% of 2400 kNm in 3 s more.
+  for step in 0..150 {
+    sample = turbine.step(2.4, is_grid_up)
+    applied = max(F64(step) * 0.01 - 0.3, 0.0) / 3.0
+    load = (1.0 - applied) * 2.17 * sample.generator_rpm.powi(2)
+    expect sample.brake_knm.is_near(applied * 0.6 * 2400.0, 1e-6)
+    expect sample.generator_knm.is_near(if is_grid_up { load } else { 0.0 }, 1e-6)
+  }
+}
+
+test "the current meter lags by its time constant" {
+  study = calm_example()
+  cut_out = 3.0 - (-1.0).exp()
+  var turbine =
+    Turbine.parked(study, study.settings[0], Window { cut_in: 1.0, cut_out, margin: 0.0 }, 2.0, 1)
+  while turbine.now() < 70.0 and turbine.step(3.0, true).mode is :generating {}
+  expect turbine.now().is_near(60.0, 0.05)
+}
+
+// A sample's text has all of its fields, so this also covers one that's added later.
+test "a sample is finite unless one of its numbers isn't" (sample: Sample) {
+  expect sample.is_finite() == not ("{sample}".contains("NaN") or "{sample}".contains("Infinity"))
+}
