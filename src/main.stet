@@ -121,6 +121,14 @@ fn tide(loaded: Study, options: TideOptions) -> u8 {
 }
 
 fn compare(loaded: Study) -> u8 {
+  claim if succeeds {
+    io.printed() == report.comparison(loaded, search.compare(loaded))
+  }
+
+  claim if succeeds {
+    result == if search.compare(loaded).recommended is none { 1 } else { 0 }
+  }
+
   compared = search.compare(loaded)
   print(report.comparison(loaded, compared))
   if compared.recommended is none { exit_unsafe } else { 0 }

@@ -32,6 +32,19 @@ pub fn power_curve(study: Study) -> Text {
 }
 
 pub fn comparison(study: Study, compared: Comparison) -> Text {
+  // It ends by naming the setting that was chosen, with that setting's cut-out.
+  claim if compared.recommended is some(at) {
+    0 <= at < min(study.settings.size, compared.assessments.size)
+      and compared.assessments[at].rating is some(rating)
+      and result.ends_with(
+        "Recommended: {study.settings[at].name}, with a cut-out of {rating.cut_out} m/s.\n"
+      )
+  }
+
+  claim if compared.recommended is none {
+    result.ends_with("none is safe with a cut-out of {study.cut_out.lowest_m_s} m/s or more.\n")
+  }
+
   var rows: List<List<Text>> = [
     ["Setting", "Cut-out", "Energy", "Speed", "Shaft", "Brake", "Thrust", "Blade root"],
     ["", "m/s", "kWh", "rpm", "kNm", "°C", "kN", "kNm"],
