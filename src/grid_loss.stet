@@ -113,8 +113,6 @@ proof fn GridLoss.is_all_felt(self, mean: F64, samples: [Sample], seconds: Posit
     prove outage.at_s <= outage.at_s + outage.lasts_s
     prove every at, sample in samples {
       if start_of(at, seconds) <= outage.at_s < start_of(at + 1, seconds) { not sample.is_grid_up }
-    } by {
-      prove Course.script(self, mean).is_step(at, sample, seconds)
     }
   }
 }

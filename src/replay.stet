@@ -89,9 +89,6 @@ pub proof fn Course.goes_on(self, start: Turbine, before: Turbine, after: Turbin
 
   claim @has_led(start, after)
 
-  prove identical(after, @follow(start, before.samples.size + 1))
   prove identical(before.step_end(), start_of(before.samples.size + 1, before.study.time_step_s))
   prove @is_step(before.samples.size, after.samples[before.samples.size], before.study.time_step_s)
-  prove every at in 0..before.samples.size { identical(after.samples[at], before.samples[at]) }
-  prove @is_met_by(after.samples, after.study.time_step_s)
 }

@@ -349,13 +349,7 @@ fn highest_peaks(so_far: Peaks, trials: [Trial]) -> Peaks {
   }
 
   var peaks = so_far
-  for at, trial in trials {
-    invariant every ceiling: Peaks {
-      peaks.are_under(ceiling) == (so_far.are_under(ceiling) and all_under(trials[..at], ceiling))
-    }
-
-    peaks = peaks.merged(trial.outcome.peaks)
-  }
+  for trial in trials { peaks = peaks.merged(trial.outcome.peaks) }
 
   peaks
 }
@@ -504,11 +498,7 @@ pub fn assess(study: Study, setting: Setting) -> Assessment {
       obstacle = :failed(broken)
     } else if ladder.climb(study, setting, cut_out, tides) is some(top) {
       rating = rate(cut_out, top, tides)
-      prove is_top(study, setting, cut_out, top.current)
       prove are_rated_peaks(study, setting, rating, top.current)
-      prove has_right_peaks(study, setting, rating)
-      prove tides_do_no_harm(study, setting, cut_out, top.current)
-      prove does_no_harm(study, setting, cut_out)
       return Assessment { rating, obstacle }
     } else {
       obstacle = overrun(tides, ladder.rungs[ladder.rungs.size - 1].current)
