@@ -102,6 +102,23 @@ test "trial lists the modes and peaks, and exits with 1 for a failure" with scen
   })
 }
 
+test "trial exits with 1 if it stays within the limits, but isn't tested to the end"
+    with scenarios {
+  (duration_s, trip_rpm, verdict) = each(
+    (2.5, 32.0, "Failed: still braking when the script ended.\n"),
+    (12.0, 10.0, "Failed: tripped on overspeed before the grid was lost.\n"),
+  )
+  var cut_short = quick_example()
+  cut_short.grid_losses[0].duration_s = duration_s
+  cut_short.settings[0].trip_rpm = trip_rpm
+  with_study(json.encode(cut_short), () => {
+    command = "trial study.json --setting balanced --loss blackout --current 2"
+    result = run_command(command)
+    expect result.exit_code == 1 and result.stdout.ends_with(verdict)
+    expect run_command("{command} --csv 100").exit_code == 1
+  })
+}
+
 test "--csv prints every Nth step, with a cell for each column" with scenarios {
   with_study(example_text(), () => {
     result = run_command("trial study.json --setting balanced --loss gust --current 3 --csv 50")

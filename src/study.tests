@@ -34,6 +34,12 @@ test "the shear has to reach over the whole rotor" {
   expect refusal("[15, 1]", "[15, 0]").contains("above 0 at the hub")
 }
 
+test "the blades have to clear the seabed, even if the shear goes below it" {
+  source =
+    example_with("[[2, 0.75]", "[[-2, 0.75]").replace(`"hub_height_m": 15`, `"hub_height_m": 8`)
+  expect parse(source) fails Invalid { message } and message.contains("would hit the seabed")
+}
+
 test "parts that don't fit together are refused" {
   for (part, replacement, message) in [
     (`"lowest_m_s": 2.5`, `"lowest_m_s": 1`, "must be above the cut-in"),
@@ -60,6 +66,7 @@ test "a time step that's too long is refused, with one that will do" {
     == "time_step_s: too long to follow the shaft's ringing; use 0.01500 or less"
   for (part, replacement, reason) in [
     (`"time_step_s": 0.01`, `"time_step_s": 0.015`, "accepted"),
+    (`s_per_rad": 300`, `s_per_rad": 3000`, "the shaft's ringing; use 0.009000 or less"),
     (`"speed_rpm": 36`, `"speed_rpm": 200`, "a blade's turn"),
     (`"eddy_length_m": 25`, `"eddy_length_m": 0.5`, "a passing eddy"),
     (`"density_kg_m3": 1025`, `"density_kg_m3": 102500`, "the water's pull"),
@@ -67,6 +74,12 @@ test "a time step that's too long is refused, with one that will do" {
   ] {
     expect refusal(part, replacement).contains(reason)
   }
+}
+
+test "the time step has to follow the wake, which many blades make quick" {
+  source = example_with(`"blades": 3`, `"blades": 300`)
+    .replace(`"density_kg_m3": 1025`, `"density_kg_m3": 1`)
+  expect parse(source) fails Invalid { message } and message.contains("to follow the wake")
 }
 
 test "the time step has to suit a gust on the fastest current that may be tried" {

@@ -58,3 +58,10 @@ test "every step is shown once, in the tide's current at its start" {
   expect currents == List.filled_by(129, step => 2.0 + F64(step) / 256.0)
   expect outcome.steps == 129 and outcome.generated_up_to == 2.5
 }
+
+test "a tide starts with the brake already on" {
+  study = calm_example()
+  _ = tide([(0.0, 3.5), (5.0, 3.5)]).run(study, study.settings[1], 3.0, sample => {
+    expect sample.mode is :parked and sample.generator_rpm == 0.0
+  })
+}
