@@ -171,6 +171,7 @@ pub fn Turbine.step(edit self, mean_current: F64, is_grid_up: Bool) -> Sample {
 
   claim identical(@samples, was.samples + [result])
   claim identical(@study, was.study) and identical(@setting, was.setting)
+  claim identical(@rules, was.rules)
 
   // The sample shows the turbine as it was, and the water and the grid that it was given.
   claim identical(result.time_s, was.now())
