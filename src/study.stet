@@ -115,6 +115,19 @@ pub fn Study.currents(self) -> List<Current> {
     }
   }
 
+  // They go no further than that, and there's nothing else among them.
+  claim every at in 0..result.size - 1 {
+    not (result[at] >= @cut_out.highest_m_s and to_float(result[at]) >= @fastest_tide())
+  }
+
+  claim every current in result {
+    @controller.cut_in_m_s <= current
+      and (current == @controller.cut_in_m_s
+        or current == @cut_out.lowest_m_s
+        or current == @cut_out.highest_m_s
+        or current.units % @cut_out.step_m_s.units == 0)
+  }
+
   @cut_out.currents(@controller.cut_in_m_s, @fastest_tide())
 }
 
