@@ -29,6 +29,7 @@ SPEC.md is a short brief. These are the readings taken, each on the safe side.
 - A tide starts parked with a cold brake, and its grid never drops. It ends at the first step that breaks a limit, so the peak that's shown for it is only where it got to.
 - An overspeed trip in a tide doesn't fail the setting if it stays within the limits. It only costs energy.
 - A peak that equals its limit passes. The speed limit applies to both ends of the shaft, and the torque limit in both directions. Thrust and blade root bending are reported, and have no limit.
+- A run has broken down, and fails, if any number at any step is infinite or NaN, even one that has no limit.
 - The currents tried are the cut-in, the multiples of the step, and both ends of the cut-out range. A grid loss is never tried above 100 m/s, which is the most that `--current` takes, however fast a tide is.
 - When a grid loss fails above the range, the reason that's shown is the first tide that generated above the last current survived, and not that grid loss.
 - A tie in energy goes to the setting that's listed first.
