@@ -3,6 +3,7 @@ import csv
 import json
 import server/scenarios { CommandResult, run_command }
 import ./fixtures { example, example_text, quick_example }
+import ./setting { Setting }
 import ./tide { Tide }
 
 fn with_study(source: Str, scene: fn()) {
@@ -291,5 +292,20 @@ test "trial accepts currents up to the tides' fastest, above the range" with sce
 
     above = run_command("trial study.json --setting balanced --loss gust --current 3.21")
     expect above.exit_code == 2 and above.stdout == "" and above.stderr.contains("--current")
+  })
+}
+
+test "a grid loss at time 0 isn't survived in a current that trips the turbine" with scenarios {
+  var nervous = quick_example()
+  nervous.settings = [Setting { ..nervous.settings[0], trip_rpm: 16.0 }]
+  nervous.grid_losses = [nervous.grid_losses[0]]
+  nervous.grid_losses[0].outages[0].at_s = 0.0
+  with_study(json.encode(nervous), () => {
+    result = run_command("trial study.json --setting balanced --loss blackout --current 3.4")
+    expect result.stdout.ends_with("Failed: tripped on overspeed before the grid was lost.\n")
+    expect result.exit_code == 1 and result.stdout.contains("0.00  emergency stop (overspeed)")
+
+    compared = run_command("compare study.json")
+    expect compared.exit_code == 1 and compared.stdout.contains("balanced  rejected")
   })
 }
