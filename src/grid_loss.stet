@@ -45,10 +45,13 @@ pub spec fn GridLoss.samples(
   Course.script(self, to_float(current)).follow(start, count).samples
 }
 
-// It wasn't generating at some step, before the grid had ever dropped.
-spec fn trips_early(samples: [Sample]) -> Bool {
+// It had stopped generating, or had reached its trip speed, by the time that the grid first
+// dropped. A step's speed is that at its start, so the outage's own step counts too.
+spec fn trips_early(setting: Setting, samples: [Sample]) -> Bool {
   any at, sample in samples {
-    sample.mode is not :generating and every earlier in 0..=at { samples[earlier].is_grid_up }
+    (sample.is_grid_up and sample.mode is not :generating
+        or sample.rotor_rpm.abs() >= setting.trip_rpm)
+      and every earlier in 0..at { samples[earlier].is_grid_up }
   }
 }
 
@@ -65,14 +68,20 @@ spec fn is_felt(outage: Outage, samples: [Sample], seconds: F64) -> Bool {
 }
 
 // These steps are the whole script, every outage tested the turbine, and it came to no harm.
-spec fn GridLoss.is_ridden_out(self, study: Study, current: Current, samples: [Sample]) -> Bool {
+spec fn GridLoss.is_ridden_out(
+  self,
+  study: Study,
+  setting: Setting,
+  current: Current,
+  samples: [Sample],
+) -> Bool {
   opaque
   course = Course.script(self, to_float(current))
   course.is_met_by(samples, study.time_step_s)
     and course.is_over(samples, study.time_step_s)
     and (every outage in @outages { is_felt(outage, samples, study.time_step_s) })
     and (every sample in samples { sample.is_finite() and is_within(sample, study.limits) })
-    and not trips_early(samples)
+    and not trips_early(setting, samples)
     and not ends_braking(samples)
 }
 
@@ -86,7 +95,7 @@ pub spec fn GridLoss.does_no_harm(
 ) -> Bool {
   opaque
   any count: Size {
-    @is_ridden_out(study, current, @samples(study, setting, current, seed, count))
+    @is_ridden_out(study, setting, current, @samples(study, setting, current, seed, count))
   }
 }
 
@@ -133,7 +142,7 @@ pub fn GridLoss.run<E>(
     course.is_met_by(samples, study.time_step_s)
       and course.is_over(samples, study.time_step_s)
       and result.sums_up(samples, study.time_step_s)
-      and result.tripped_early == trips_early(samples)
+      and result.tripped_early == trips_early(setting, samples)
       and result.is_still_braking == ends_braking(samples)
   }
 
@@ -154,7 +163,7 @@ pub fn GridLoss.run<E>(
     }
 
     invariant has_lost_grid == any sample in turbine.samples { not sample.is_grid_up }
-    invariant outcome.tripped_early == trips_early(turbine.samples)
+    invariant outcome.tripped_early == trips_early(setting, turbine.samples)
     invariant outcome.is_still_braking == ends_braking(turbine.samples)
 
     spec before = turbine
@@ -175,6 +184,9 @@ pub fn GridLoss.run<E>(
   prove course.is_over(turbine.samples, study.time_step_s)
   prove identical(turbine.samples, @samples(study, setting, current, seed, outcome.steps))
   proof @is_all_felt(mean, turbine.samples, study.time_step_s)
-  prove if is_survival(outcome, study.limits) { @is_ridden_out(study, current, turbine.samples) }
+  prove if is_survival(outcome, study.limits) {
+    @is_ridden_out(study, setting, current, turbine.samples)
+  }
+
   outcome
 }

@@ -1,5 +1,6 @@
 import ./controller { Mode }
 import ./fixtures { example }
+import ./quantity { from_rpm, to_rpm }
 
 fn script(duration_s: Positive, outages: [(NonNegative, Positive)]) -> GridLoss {
   GridLoss {
@@ -57,6 +58,41 @@ test "a trial that didn't test the loss to its end isn't survived" {
   nervous = Setting { ..study.settings[0], trip_rpm: 10.0 }
   outcome = script(10.0, [(2.0, 5.0)]).run(study, nervous, 2.0, 1, _ => {})
   expect outcome.problems(study.limits) == [:tripped_early]
+}
+
+type TooSlow = Int where 1000 <= it <= 2400  // In hundredths of an rpm.
+type FirstSteps = Int where 0 <= it <= 30    // In thousandths of a second.
+
+// In 3.7 m/s the generator can't hold the rotor at any of those speeds, and this brake could stop
+// it at once.
+fn expect_failure(speed: TooSlow, outage_at: FirstSteps, seed: Int) {
+  var study = example()
+  study.brake.delay_s = 0.0
+  study.settings[0].brake_ramp_s = 0.0
+  loss = script(0.1, [(F64(outage_at) / 1000.0, 1.0)])
+  rpm = F64(speed) / 100.0
+
+  nervous = Setting { ..study.settings[0], trip_rpm: rpm }
+  expect loss.run(study, nervous, 3.7, seed, _ => {}).tripped_early
+
+  study.limits.speed_rpm = rpm
+  expect loss
+    .run(study, study.settings[0], 3.7, seed, _ => {})
+    .problems(study.limits)
+    .has(:too_fast)
+}
+
+test "a rotor that can't be held below its trip or its limit fails, however soon the grid drops" (
+  speed: TooSlow,
+  outage_at: FirstSteps,
+  seed: i32,
+) {
+  expect_failure(speed, outage_at, seed)
+}
+
+test "it fails too at a speed that rounds down on its way to rad/s and back" {
+  expect to_rpm(from_rpm(20.28)) < 20.28
+  expect_failure(2028, each(0, 10, 30), each(1..6))
 }
 
 test "a current that the brake can't hold runs the rotor away, and cooks the brake" {
