@@ -20,11 +20,11 @@ SPEC.md is a short brief. These are the readings taken, each on the safe side.
 9. The range limits the cut-out alone. Where its ends are multiples of the step, narrowing it around a setting's cut-out leaves the setting's cut-out, energy and peaks as they were.
 
 ## Other rules
-- The modes are parked, generating, stopping, emergency stop and locked out. The faults are grid loss and overspeed, and the first cause is the one that's shown.
+- The modes are parked, generating, stopping, emergency stop and locked out. The faults are grid loss and overspeed, and the first cause is the one that's shown. If both come in one step, that's overspeed. The trip goes by the rotor's speed.
 - A fault drops the generator's load at once. In a normal stop, the generator hands its load to the brake as that ramps up.
 - A locked-out turbine whose brake slips goes back to an emergency stop.
 - Every start needs a brake that's no hotter than the reset temperature, even after a normal stop.
-- A grid loss trial starts at the balanced speed with the brake at that temperature, and ignores the cut-in and the cut-out.
+- A grid loss trial starts at the balanced speed with the brake at that temperature, and ignores the cut-in and the cut-out. If the generator can't hold the rotor below its trip speed or its speed limit, the trial fails, even if the grid drops at 0 s.
 - An outage counts for every time step that it touches.
 - A tide starts parked with a cold brake, and its grid never drops. It ends at the first step that breaks a limit, so the peak that's shown for it is only where it got to.
 - An overspeed trip in a tide doesn't fail the setting if it stays within the limits. It only costs energy.

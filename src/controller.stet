@@ -139,11 +139,12 @@ fn Controller.next_mode(self, rules: Rules, readings: Readings) -> Mode {
   }
 }
 
+// If both are new, overspeed came first, since the speed was read as the step began.
 fn fault(rules: Rules, readings: Readings) -> Fault? {
-  if not readings.is_grid_up {
-    :grid_loss
-  } else if readings.rotor_rpm.abs() >= rules.trip_rpm {
+  if readings.rotor_rpm.abs() >= rules.trip_rpm {
     :overspeed
+  } else if not readings.is_grid_up {
+    :grid_loss
   } else {
     none
   }

@@ -172,8 +172,12 @@ pub fn GridLoss.run<E>(
     prove is_grid_up == course.is_grid_up(before.now(), before.step_end())
     prove identical(replay.stepped(before, mean * @swell(before.now()), is_grid_up), some(turbine))
     proof course.goes_on(start, before, turbine)
+
+    // In the outage's own step it's in a fault either way, and only its speed shows a trip.
+    has_tripped =
+      is_grid_up and sample.mode is not :generating or sample.rotor_rpm.abs() >= setting.trip_rpm
+    if has_tripped and not has_lost_grid { outcome.tripped_early = true }
     if not is_grid_up { has_lost_grid = true }
-    if not has_lost_grid and sample.mode is not :generating { outcome.tripped_early = true }
     outcome.is_still_braking = sample.mode is :emergency_stop(_)
     spec so_far = outcome
     outcome.record(sample, study.time_step_s)

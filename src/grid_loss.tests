@@ -98,7 +98,7 @@ test "it fails too at a speed that rounds down on its way to rad/s and back" {
 test "a current that the brake can't hold runs the rotor away, and cooks the brake" {
   study = example()
   expect trial(study, script(30.0, [(0.0, 30.0)]), 5.5).problems(study.limits)
-    == [:too_fast, :too_hot, :still_braking]
+    == [:too_fast, :too_hot, :tripped_early, :still_braking]
 }
 
 test "a gust at the moment of the loss raises the peaks" {

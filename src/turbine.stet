@@ -140,14 +140,18 @@ pub fn Turbine.generating(study: Study, setting: Setting, current: F64, seed: In
 
 // The speed at which the generator balances the water. A stalling rotor may balance at several
 // speeds, and this looks for the fastest. If the generator can't hold the rotor below its trip
-// speed or its speed limit, it's the lower of those.
+// speed or its speed limit, it's just past the lower of those, so that the trial fails at once.
 fn Turbine.balanced_speed(self, current: F64) -> F64 {
   top = from_rpm(min(@setting.trip_rpm, @study.limits.speed_rpm))
+
+  // The margin is more than the conversion to rad/s and back can lose.
+  if @gains_speed(current, top) { return top * (1.0 + 8.0 * F64.epsilon()) }
+
   var low = top, high = top
   for stride in reverse 0..32 {
-    if @gains_speed(current, low) { break }
     high = low
     low = top * F64(stride) / 32.0
+    if @gains_speed(current, low) { break }
   }
 
   for _ in 0..12 {
