@@ -309,3 +309,12 @@ test "a grid loss at time 0 isn't survived in a current that trips the turbine" 
     expect compared.exit_code == 1 and compared.stdout.contains("balanced  rejected")
   })
 }
+
+test "a tide that only just overruns the grid losses is shown to be above them" with scenarios {
+  var close = study.parse(short_tide_study(3.0, 3.0, ["soft-brake"]))
+  close.tides[0].current = [(0.0, 2.5), (30.0, 3.0003), (31.0, 3.0003)]
+  with_study(json.encode(close), () => {
+    expect run_command("compare study.json").stdout
+      .contains("generated at 3.0003 m/s, but grid losses were only survived up to 3.00\n")
+  })
+}
