@@ -1,0 +1,27 @@
+import ./fixtures { example }
+import ./quantity { Current, to_float }
+
+type Places = Int where 0 <= it <= 12
+
+// The number that follows these words.
+fn figure_after(words: Str, reason: Str) -> F64? {
+  (try reason.cut_text(words).1).cut(' ').0.to_float()
+}
+
+test "a figure that's given as a reason reads as above its bound, however close they are" (
+  current: Current,
+  places: Places,
+) {
+  bound = to_float(current)
+  above = bound + 0.1.powi(places)
+  peaks = Peaks { speed_rpm: above, shaft_knm: above, brake_c: above }
+  outcome = Outcome { peaks, generated_up_to: above }
+
+  limits = Limits { speed_rpm: bound, shaft_torque_knm: bound, brake_c: bound }
+  for words in ["speed ", "torque ", "brake "] {
+    expect try figure_after(words, describe_problems(outcome, limits)) > bound
+  }
+
+  overrun = Obstacle.overran(Trial { run: :tide(0), current, outcome }, current)
+  expect try figure_after("generated at ", describe_obstacle(example(), overrun)) > bound
+}
