@@ -1,7 +1,7 @@
 // Words and tables for the results.
 import unicode
 import ./outcome { Limits, Outcome, Peaks, Problem }
-import ./quantity { significant, to_rpm }
+import ./quantity { significant, to_float, to_rpm }
 import ./search { Comparison, Obstacle, Trial }
 import ./study { Study }
 import ./turbine { Sample }
@@ -97,7 +97,10 @@ fn describe_obstacle(study: Study, obstacle: Obstacle?) -> Text {
       ending: Str = if trial.run is :tide(_) { " was cut short" } else { "" }
       "{describe_run(study, trial)}{ending}: {describe_problems(trial.outcome, study.limits)}"
     }
-    :overran(trial, survived_up_to) => "{describe_run(study, trial)}: generated at {significant(trial.outcome.generated_up_to)} m/s, but grid losses were only survived up to {survived_up_to}"
+    :overran(trial, survived_up_to) => {
+      fastest = shown_above(trial.outcome.generated_up_to, to_float(survived_up_to))
+      "{describe_run(study, trial)}: generated at {fastest} m/s, but grid losses were only survived up to {survived_up_to}"
+    }
   }
 }
 
@@ -126,14 +129,12 @@ fn describe_problem(problem: Problem, peaks: Peaks, limits: Limits) -> Text {
   }
 }
 
-// A peak that's only just over its limit gets all of its digits, or it would look equal.
-fn excess(peak: F64, limit: F64) -> Text {
-  if significant(peak) == significant(limit) {
-    "{peak} > {limit}"
-  } else {
-    "{significant(peak)} > {limit}"
-  }
+// A figure that's only just over its bound gets all of its digits, or it would look equal.
+fn shown_above(figure: F64, bound: F64) -> Text {
+  if significant(figure) == significant(bound) { "{figure}" } else { significant(figure) }
 }
+
+fn excess(peak: F64, limit: F64) -> Text { "{shown_above(peak, limit)} > {limit}" }
 
 expect excess(36.52, 36.0) == "36.52 > 36" and excess(36.0001, 36.0) == "36.0001 > 36"
 

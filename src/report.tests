@@ -1,5 +1,5 @@
 import ./fixtures { example }
-import ./quantity { Current, to_float }
+import ./quantity { Current }
 
 type Places = Int where 0 <= it <= 12
 
