@@ -100,3 +100,7 @@ test "the time step has to suit a gust on the fastest current that may be tried"
 test "a tide that's faster than any current that can be tried still limits the time step" {
   expect refusal("[11160, 3.9]", each("[11160, 101]", "[11160, 1e30]")).starts_with("time_step_s: ")
 }
+
+test "restart margins that just meet are refused" {
+  expect refusal(`"lowest_m_s": 2.5`, `"lowest_m_s": 1.3`).contains("leaves no current to start in")
+}
