@@ -104,3 +104,43 @@ test "a tide that's faster than any current that can be tried still limits the t
 test "restart margins that just meet are refused" {
   expect refusal(`"lowest_m_s": 2.5`, `"lowest_m_s": 1.3`).contains("leaves no current to start in")
 }
+
+type Hundredths = Int where 1 <= it <= 150
+
+test "a study is accepted just when its restart margins leave a gap" (
+  cut_in: Hundredths,
+  span: Hundredths,
+) {
+  // In thousandths of a m/s, so that the margins can meet in any span.
+  gap = each(-2, 0, 2)
+  margin = (10 * span - gap) / 2
+  source = example_with(`"cut_in_m_s": 1`, "\"cut_in_m_s\": {cut_in}e-2")
+    .replace(`"lowest_m_s": 2.5`, "\"lowest_m_s\": {cut_in + span}e-2")
+    .replace(`"restart_margin_m_s": 0.15`, "\"restart_margin_m_s\": {margin}e-3")
+  if gap > 0 {
+    expect parse(source) succeeds
+  } else {
+    expect parse(source) fails Invalid { message } and message.contains("no current to start in")
+  }
+}
+
+test "a study is accepted just when its shear reaches both tips" (
+  longer: Hundredths,
+  lowest_tip: Hundredths,
+) {
+  // In centimetres.
+  (short_below, short_above) = each((0, 0), (1, 0), (0, 1))
+  radius = 800 + longer
+  hub = lowest_tip + radius
+  source = example_with(`"tip_radius_m": 8`, "\"tip_radius_m\": {radius}e-2")
+    .replace(`"hub_height_m": 15`, "\"hub_height_m\": {hub}e-2")
+    .replace(
+      "[[2, 0.75], [6, 0.88], [10, 0.94], [15, 1], [20, 1.04], [30, 1.1]]",
+      "[[{lowest_tip + short_below}e-2, 0.8], [{hub + radius - short_above}e-2, 1.1]]",
+    )
+  if short_below + short_above == 0 {
+    expect parse(source) succeeds
+  } else {
+    expect parse(source) fails Invalid { message } and message.contains("site.shear must cover")
+  }
+}
