@@ -40,6 +40,9 @@ pub type Seeds = List<Int> where not it.is_empty(), "needs one or more"
 
 fn are_distinct(names: [Name]) -> Bool { Set.of(names).size == names.size }
 
+// A tip's height is a sum, which may round to just past a row that was meant to be level with it.
+const rounding_m = 1e-9
+
 pub data Study {
   rotor: rotor.Design,
   site: water.Site,
@@ -55,13 +58,12 @@ pub data Study {
   tides: Tides,
   time_step_s: Positive,
 }
-  where lookup.start(site.shear) <= site.hub_height_m - rotor.tip_radius_m
-      and site.hub_height_m + rotor.tip_radius_m <= lookup.end(site.shear),
+  where lookup.start(site.shear) <= site.hub_height_m - rotor.tip_radius_m + rounding_m
+      and site.hub_height_m + rotor.tip_radius_m - rounding_m <= lookup.end(site.shear),
     "site.shear must cover every height that the blades sweep",
     rotor.tip_radius_m < site.hub_height_m, "the blades would hit the seabed",
     controller.cut_in_m_s < cut_out.lowest_m_s, "cut_out.lowest_m_s must be above the cut-in",
-    2.0 * controller.restart_margin_m_s
-      < to_float(cut_out.lowest_m_s) - to_float(controller.cut_in_m_s),
+    2.0 * controller.restart_margin_m_s < to_float(cut_out.lowest_m_s - controller.cut_in_m_s),
     "controller.restart_margin_m_s leaves no current to start in, below cut_out.lowest_m_s",
     site.temperature_c < controller.reset.brake_at_most_c <= limits.brake_c,
     "controller.reset.brake_at_most_c must be above the water's temperature, and within limits.brake_c",
