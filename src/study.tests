@@ -144,3 +144,8 @@ test "a study is accepted just when its shear reaches both tips" (
     expect parse(source) fails Invalid { message } and message.contains("site.shear must cover")
   }
 }
+
+test "a gust that starts after its script ends is refused" {
+  expect refusal(`"gust": { "at_s": 10`, `"gust": { "at_s": 100`)
+    .ends_with("grid_losses[1]: has a gust that starts after the script ends")
+}
