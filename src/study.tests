@@ -149,3 +149,27 @@ test "a gust that starts after its script ends is refused" {
   expect refusal(`"gust": { "at_s": 10`, `"gust": { "at_s": 100`)
     .ends_with("grid_losses[1]: has a gust that starts after the script ends")
 }
+
+type Tenths = Int where 0 <= it <= 12
+
+test "a script is accepted just when its outage and its gust both happen in it" (
+  outage_at: Tenths,
+  gust_at: Tenths,
+) {
+  source = example_with(`"duration_s": 40`, `"duration_s": 1`)
+    .replace(`"at_s": 15`, `"at_s": 0`)
+    .replace(`"at_s": 14`, "\"at_s\": {outage_at}e-1")
+    .replace(`"at_s": 10`, "\"at_s\": {gust_at}e-1")
+  study = parse(source) catch e {
+    expect max(outage_at, gust_at) >= 10 and e.message.contains("after the script ends")
+    return
+  }
+
+  var has_outage = false, has_gust = false
+  _ = study.grid_losses[1].run(study, study.settings[0], 2.0, 1, sample => {
+    if not sample.is_grid_up { has_outage = true }
+    if sample.mean_m_s > 2.0 { has_gust = true }
+  })
+
+  expect has_outage and has_gust
+}
