@@ -18,7 +18,8 @@ pub data GridLoss { name: Name, duration_s: Positive, outages: List<Outage>, gus
   where not outages.is_empty() and lookup.is_rising(outages, outage => outage.at_s),
     "needs one outage or more, in order of time",
     outages.all(outage => outage.at_s < duration_s),
-    "has an outage that starts after the script ends"
+    "has an outage that starts after the script ends",
+    (gust?.at_s else 0.0) < duration_s, "has a gust that starts after the script ends"
 
 // An outage counts for every step that it touches, so a short one can't fall between two.
 fn GridLoss.is_grid_up(self, from: F64, to: F64) -> Bool {
