@@ -1,10 +1,17 @@
 # Notes
 
 ## Open questions
-SPEC.md is a short brief. These are the readings taken, each on the safe side.
+SPEC.md is a short brief. These need the owner's decision, and the first three can let an unsafe setting through.
+
+- **Should each grid loss also be tried with a cold brake?** A trial starts with the brake at the reset temperature. That's the worst case for heat, but a brake that has been off for a while is as cold as the water, and may grip harder. In the example, with a reset at 250 °C and limits of 1800 kNm and 500 °C, balanced is recommended at 3.00 m/s with a peak of 1720 kNm, and with a cold brake it reaches 1828 kNm at 2.80 m/s. Trying both is safer. It would double the grid loss runs, and raise soft-brake's shaft peak in the owner's cases, now 1242 kNm.
+- **How many seeds are enough?** One is accepted, and only the study's are tried. The example has three. Of seeds 1 to 200, 17 take its recommended setting over the speed limit in the gust at 3.00 m/s. The alternative is a least number of seeds, or a margin below each limit.
+- **Should a tide that ends during a stop fail, as a script does?** It passes, and the rest of that stop's loads aren't seen. That only matters for a tide that ends in fast water. The alternative is to run on until the rotor is at rest.
+- **Should a run's length be limited?** It isn't, so a script or a tide of 1e300 s, or a time step of 1e-300 s, is accepted and never finishes. The alternative is to refuse a run of more steps than the owner allows.
+
+These readings were taken, each on the safe side.
 
 - **At what current is a scripted grid loss tried?** At every current that the setting would generate in: from the cut-in to its cut-out, and on to the fastest that a tide finds it generating in, in the study's steps. So a weak setting gets a low cut-out, and is rejected if that's below the lowest that the study accepts.
-- **Is it survival if the rotor wasn't generating when the grid dropped, or is still braking when the script ends?** No. The first didn't test the loss, and in the second the brake's peak heat isn't known yet.
+- **Is it survival if the rotor wasn't generating when the grid first dropped, or is still braking when the script ends?** No. The first didn't test the loss, and in the second the brake's peak heat isn't known yet. A script's later outages may find the turbine in any mode.
 - **What are a fault's reset conditions?** The grid has been back for a set time, the rotor has been at rest for a set time, and the brake has cooled to a set temperature. The study gives all three.
 - **Do the blades pitch?** No. The brief names only generator control and a brake.
 
@@ -25,6 +32,7 @@ SPEC.md is a short brief. These are the readings taken, each on the safe side.
 - A locked-out turbine whose brake slips goes back to an emergency stop.
 - Every start needs a brake that's no hotter than the reset temperature, even after a normal stop.
 - A grid loss trial starts at the balanced speed with the brake at that temperature, and ignores the cut-in and the cut-out. If the generator can't hold the rotor below its trip speed or its speed limit, the trial fails, even if the grid drops at 0 s.
+- The generator's power limit goes by its speed at the start of a step, so while it speeds up it can deliver a little more: 1802 kW of the example's 1800.
 - An outage counts for every time step that it touches.
 - A tide starts parked with a cold brake, and its grid never drops. It ends at the first step that breaks a limit, so the peak that's shown for it is only where it got to.
 - An overspeed trip in a tide doesn't fail the setting if it stays within the limits. It only costs energy.

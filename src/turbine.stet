@@ -115,8 +115,8 @@ pub fn Turbine.parked(
   }
 }
 
-// Up to speed, and in the worst state that the controller allows: its brake is as warm as a start
-// permits, and no gust makes it cut out.
+// Up to speed, and no gust makes it cut out. Its brake is as warm as a start permits, which is the
+// worst case for heat but not always for torque. NOTES.md asks about a cold one.
 pub fn Turbine.generating(study: Study, setting: Setting, current: F64, seed: Int) -> Turbine {
   claim result.is_new(study, setting, seed)
   claim result.controller.mode is :generating and result.rules.window == controller.any_current
