@@ -158,8 +158,8 @@ test "a script is accepted just when its outage and its gust both happen in it" 
 ) {
   source = example_with(`"duration_s": 40`, `"duration_s": 1`)
     .replace(`"at_s": 15`, `"at_s": 0`)
-    .replace(`"at_s": 14`, "\"at_s\": {outage_at}e-1")
-    .replace(`"at_s": 10`, "\"at_s\": {gust_at}e-1")
+    .replace(`"at_s": 14,`, "\"at_s\": {outage_at}e-1,")
+    .replace(`"at_s": 10,`, "\"at_s\": {gust_at}e-1,")
   study = parse(source) catch e {
     expect max(outage_at, gust_at) >= 10 and e.message.contains("after the script ends")
     return
