@@ -31,7 +31,7 @@ These readings were taken, each on the safe side.
 - A fault drops the generator's load at once. In a normal stop, the generator hands its load to the brake as that ramps up.
 - A locked-out turbine whose brake slips goes back to an emergency stop.
 - Every start needs a brake that's no hotter than the reset temperature, even after a normal stop.
-- A grid loss trial starts at the balanced speed with the brake at that temperature, and ignores the cut-in and the cut-out. If the generator can't hold the rotor below its trip speed or its speed limit, the trial fails, even if the grid drops at 0 s.
+- A grid loss trial starts at the balanced speed, and ignores the cut-in and the cut-out. If the generator can't hold the rotor below its trip speed or its speed limit, the trial fails, even if the grid drops at 0 s.
 - The generator's power limit goes by its speed at the start of a step, so while it speeds up it can deliver a little more: 1802 kW of the example's 1800.
 - An outage counts for every time step that it touches.
 - A tide starts parked with a cold brake, and its grid never drops. It ends at the first step that breaks a limit, so the peak that's shown for it is only where it got to.

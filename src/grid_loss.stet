@@ -7,7 +7,7 @@ import ./quantity { Current, Name, NonNegative, Positive, to_float }
 import ./replay { Course, start_of }
 import ./setting { Setting }
 import ./study { Study }
-import ./turbine { Sample, Turbine }
+import ./turbine { BrakeStart, Sample, Turbine }
 
 pub data Outage { at_s: NonNegative, lasts_s: Positive }
 
@@ -39,10 +39,11 @@ pub spec fn GridLoss.samples(
   setting: Setting,
   current: Current,
   seed: Int,
+  brake_start: BrakeStart,
   count: Int,
 ) -> [Sample] {
   opaque
-  start = Turbine.generating(study, setting, to_float(current), seed)
+  start = Turbine.generating(study, setting, to_float(current), seed, brake_start)
   Course.script(self, to_float(current)).follow(start, count).samples
 }
 
@@ -93,10 +94,16 @@ pub spec fn GridLoss.does_no_harm(
   setting: Setting,
   current: Current,
   seed: Int,
+  brake_start: BrakeStart,
 ) -> Bool {
   opaque
   any count: Size {
-    @is_ridden_out(study, setting, current, @samples(study, setting, current, seed, count))
+    @is_ridden_out(
+      study,
+      setting,
+      current,
+      @samples(study, setting, current, seed, brake_start, count),
+    )
   }
 }
 
@@ -134,12 +141,13 @@ pub fn GridLoss.run<E>(
   setting: Setting,
   current: Current,
   seed: Int,
+  brake_start: BrakeStart,
   watch: fn(Sample) fails E,
 ) -> Outcome {
   // The outcome is that of every step of the whole script.
   claim if succeeds {
     course = Course.script(self, to_float(current))
-    samples = @samples(study, setting, current, seed, result.steps)
+    samples = @samples(study, setting, current, seed, brake_start, result.steps)
     course.is_met_by(samples, study.time_step_s)
       and course.is_over(samples, study.time_step_s)
       and result.sums_up(samples, study.time_step_s)
@@ -148,11 +156,11 @@ pub fn GridLoss.run<E>(
   }
 
   claim if succeeds and is_survival(result, study.limits) {
-    @does_no_harm(study, setting, current, seed)
+    @does_no_harm(study, setting, current, seed, brake_start)
   }
 
   mean = to_float(current)
-  var turbine = Turbine.generating(study, setting, mean, seed)
+  var turbine = Turbine.generating(study, setting, mean, seed, brake_start)
   var outcome = Outcome {}, has_lost_grid = false
   spec course = Course.script(self, mean)
   spec start = turbine
@@ -187,7 +195,10 @@ pub fn GridLoss.run<E>(
   }
 
   prove course.is_over(turbine.samples, study.time_step_s)
-  prove identical(turbine.samples, @samples(study, setting, current, seed, outcome.steps))
+  prove identical(
+    turbine.samples,
+    @samples(study, setting, current, seed, brake_start, outcome.steps),
+  )
   proof @is_all_felt(mean, turbine.samples, study.time_step_s)
   prove if is_survival(outcome, study.limits) {
     @is_ridden_out(study, setting, current, turbine.samples)

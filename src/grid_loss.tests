@@ -12,13 +12,13 @@ fn script(duration_s: Positive, outages: [(NonNegative, Positive)]) -> GridLoss 
 }
 
 fn trial(study: Study, loss: GridLoss, current: Current) -> Outcome {
-  loss.run(study, study.settings[0], current, 1, _ => {})
+  loss.run(study, study.settings[0], current, 1, :warm, _ => {})
 }
 
 test "a lost grid speeds the rotor up, the brake stops it, and it restarts after the reset" {
   study = example()
   var changes = List<(Mode, F64)>(), speed_at_loss = 0.0
-  outcome = script(70.0, [(2.0, 5.0)]).run(study, study.settings[0], 2.0, 1, sample => {
+  outcome = script(70.0, [(2.0, 5.0)]).run(study, study.settings[0], 2.0, 1, :warm, sample => {
     if changes.last()?.0 != sample.mode { changes.push((sample.mode, sample.time_s)) }
     if sample.time_s < 2.0 { speed_at_loss = sample.rotor_rpm }
     if sample.mode is not :generating { expect sample.power_kw == 0.0 }
@@ -35,7 +35,7 @@ test "a lost grid speeds the rotor up, the brake stops it, and it restarts after
 test "the peaks are those of the steps" {
   study = example()
   var speed = 0.0, torque = 0.0, heat = 0.0
-  outcome = script(10.0, [(2.0, 20.0)]).run(study, study.settings[2], 3.0, 1, sample => {
+  outcome = script(10.0, [(2.0, 20.0)]).run(study, study.settings[2], 3.0, 1, :warm, sample => {
     speed = max(speed, max(sample.rotor_rpm, sample.generator_rpm))
     torque = max(torque, sample.shaft_knm.abs())
     heat = max(heat, sample.brake_c)
@@ -56,7 +56,7 @@ test "a trial that didn't test the loss to its end isn't survived" {
   expect trial(study, script(2.5, [(2.0, 5.0)]), 2.0).problems(study.limits) == [:still_braking]
 
   nervous = Setting { ..study.settings[0], trip_rpm: 10.0 }
-  outcome = script(10.0, [(2.0, 5.0)]).run(study, nervous, 2.0, 1, _ => {})
+  outcome = script(10.0, [(2.0, 5.0)]).run(study, nervous, 2.0, 1, :warm, _ => {})
   expect outcome.problems(study.limits) == [:tripped_early]
 }
 
@@ -73,11 +73,11 @@ fn expect_failure(speed: TooSlow, outage_at: FirstSteps, seed: Int) {
   rpm = F64(speed) / 100.0
 
   nervous = Setting { ..study.settings[0], trip_rpm: rpm }
-  expect loss.run(study, nervous, 3.7, seed, _ => {}).tripped_early
+  expect loss.run(study, nervous, 3.7, seed, :warm, _ => {}).tripped_early
 
   study.limits.speed_rpm = rpm
   expect loss
-    .run(study, study.settings[0], 3.7, seed, _ => {})
+    .run(study, study.settings[0], 3.7, seed, :warm, _ => {})
     .problems(study.limits)
     .has(:too_fast)
 }
@@ -113,8 +113,8 @@ test "a step ten times finer moves the peaks by under 2%" {
   study = example()
   setting = study.settings[each(0..4)]
   loss = script(12.0, [(2.0, 20.0)])
-  coarse = loss.run(study, setting, 3.0, 1, _ => {}).peaks
-  fine = loss.run(Study { ..study, time_step_s: 0.001 }, setting, 3.0, 1, _ => {}).peaks
+  coarse = loss.run(study, setting, 3.0, 1, :warm, _ => {}).peaks
+  fine = loss.run(Study { ..study, time_step_s: 0.001 }, setting, 3.0, 1, :warm, _ => {}).peaks
   expect coarse.speed_rpm.is_near(fine.speed_rpm, 0.02 * fine.speed_rpm)
   expect coarse.shaft_knm.is_near(fine.shaft_knm, 0.02 * fine.shaft_knm)
   expect coarse.brake_c.is_near(fine.brake_c, 0.02 * fine.brake_c)
@@ -123,7 +123,7 @@ test "a step ten times finer moves the peaks by under 2%" {
 fn water(study: Study, setting: Setting, seed: Int) -> List<F64> {
   var currents = List<F64>()
   _ = script(3.0, [(1.0, 5.0)])
-    .run(study, setting, 2.5, seed, sample => currents.push(sample.current_m_s))
+    .run(study, setting, 2.5, seed, :warm, sample => currents.push(sample.current_m_s))
   currents
 }
 
@@ -138,7 +138,7 @@ test "every step is shown once, up to the one that starts as the script ends" {
   study = Study { ..example(), time_step_s: 1.0 / 128.0 }
   var times = List<F64>()
   outcome = script(1.0, [(0.5, 1.0)])
-    .run(study, study.settings[0], 2.0, 1, sample => times.push(sample.time_s))
+    .run(study, study.settings[0], 2.0, 1, :warm, sample => times.push(sample.time_s))
   expect times == List.filled_by(129, step => F64(step) / 128.0) and outcome.steps == 129
 }
 

@@ -7,7 +7,7 @@ import ./quantity { Current }
 import ./report
 import ./search
 import ./study { Study }
-import ./turbine { Sample }
+import ./turbine { BrakeStart, Sample }
 
 // Tests a tidal turbine's control settings and emergency brake against losses of the grid.
 type Command =
@@ -17,11 +17,12 @@ type Command =
   | curve(study: cli.File)                // print the rotor's steady power curve
 
 data TrialOptions {
-  setting: Text,     // the setting's name
-  loss: Text,        // the grid loss's name
-  current: Current,  // the mean current, in m/s
-  seed: Int?,        // the turbulence's seed, if not the study's first
-  csv: Stride?,      // print every Nth step as CSV, in place of the summary
+  setting: Text,              // the setting's name
+  loss: Text,                 // the grid loss's name
+  current: Current,           // the mean current, in m/s
+  seed: Int?,                 // the turbulence's seed, if not the study's first
+  brake: BrakeStart = :warm,  // start at the reset temperature, or at the water's
+  csv: Stride?,               // print every Nth step as CSV, in place of the summary
 }
 
 data TideOptions {
@@ -36,7 +37,11 @@ type Stride = Int where it >= 1, "must be 1 or more"
 Command is cli.Cli
 
 TrialOptions is cli.Cli {
-  setting as "--setting NAME", loss as "--loss NAME", current as "--current SPEED", csv as "--csv N"
+  setting as "--setting NAME",
+  loss as "--loss NAME",
+  current as "--current SPEED",
+  brake as "--brake",
+  csv as "--csv N"
 }
 
 TideOptions is cli.Cli {
@@ -105,7 +110,7 @@ fn trial(loaded: Study, options: TrialOptions) -> u8 {
   show_run(
     options.csv,
     loaded.limits,
-    watch => loss.run(loaded, setting, options.current, seed, watch),
+    watch => loss.run(loaded, setting, options.current, seed, options.brake, watch),
   )
 }
 

@@ -146,6 +146,7 @@ test "a name or a current that isn't in the study exits with 2" with scenarios {
       ("trial study.json --setting balanced --loss x --current 3", "has blackout, gust, reclose"),
       ("trial study.json --setting balanced --loss gust --current 4.51", "--current is above"),
       ("trial study.json --setting balanced --loss gust --current 0", "must be from 0.01"),
+      ("trial study.json --setting balanced --loss gust --current 3 --brake hot", "warm, cold"),
       ("tide study.json --setting balanced --tide x --cut-out 3", "no tide named"),
       ("tide study.json --setting balanced --tide neap --cut-out 3 --csv 0", "must be 1 or more"),
     ] {
@@ -156,18 +157,18 @@ test "a name or a current that isn't in the study exits with 2" with scenarios {
 }
 
 // The example with one script and one seed, and a tide that's so short that the meter lags it.
-fn short_tide_study(lowest_m_s: Current, highest_m_s: Current, settings: [Str]) -> Text {
+fn short_tide_study(lowest_m_s: Current, highest_m_s: Current, settings: [Str]) -> Study {
   var short = example()
   short.cut_out = search.Range { lowest_m_s, highest_m_s, step_m_s: 0.1 }
   short.settings = short.settings.filter(setting => settings.any(name => name == setting.name))
   short.grid_losses = short.grid_losses.filter(loss => loss.name == "gust")
   short.seeds = [1]
   short.tides = [Tide { name: "short", seed: 1, current: [(0.0, 1.5), (300.0, 3.2), (600.0, 1.5)] }]
-  json.encode(short)
+  short
 }
 
 test "a cut-out stands if the grid losses above the range are survived" with scenarios {
-  with_study(short_tide_study(2.5, 2.5, ["balanced", "soft-brake"]), () => {
+  with_study(json.encode(short_tide_study(2.5, 2.5, ["balanced", "soft-brake"])), () => {
     expect run_command("compare study.json") == CommandResult {
       stdout: """
         Setting     Cut-out  Energy  Speed  Shaft  Brake  Thrust  Blade root
@@ -188,7 +189,7 @@ test "a cut-out stands if the grid losses above the range are survived" with sce
 }
 
 test "a grid loss that fails above the range lowers the cut-out" with scenarios {
-  with_study(short_tide_study(2.5, 2.9, ["balanced", "soft-brake"]), () => {
+  with_study(json.encode(short_tide_study(2.5, 2.9, ["balanced", "soft-brake"])), () => {
     expect run_command("compare study.json") == CommandResult {
       stdout: """
         Setting     Cut-out  Energy  Speed  Shaft  Brake  Thrust  Blade root
@@ -209,7 +210,7 @@ test "a grid loss that fails above the range lowers the cut-out" with scenarios 
 }
 
 test "a grid loss that fails above the range can reject a setting" with scenarios {
-  with_study(short_tide_study(2.8, 2.8, ["soft-brake"]), () => {
+  with_study(json.encode(short_tide_study(2.8, 2.8, ["soft-brake"])), () => {
     expect run_command("compare study.json") == CommandResult {
       exit_code: 1,
       stdout: """
@@ -229,7 +230,7 @@ test "a grid loss that fails above the range can reject a setting" with scenario
 }
 
 test "the top of the range needn't be a multiple of the step" with scenarios {
-  with_study(short_tide_study(2.5, 2.55, ["balanced"]), () => {
+  with_study(json.encode(short_tide_study(2.5, 2.55, ["balanced"])), () => {
     expect run_command("compare study.json") == CommandResult {
       stdout: """
         Setting   Cut-out  Energy  Speed  Shaft  Brake  Thrust  Blade root
@@ -248,7 +249,7 @@ test "the top of the range needn't be a multiple of the step" with scenarios {
 }
 
 test "a range that's wider than the tide is ended by the grid losses" with scenarios {
-  with_study(short_tide_study(2.5, 4.5, ["balanced", "soft-brake"]), () => {
+  with_study(json.encode(short_tide_study(2.5, 4.5, ["balanced", "soft-brake"])), () => {
     expect run_command("compare study.json") == CommandResult {
       stdout: """
         Setting     Cut-out  Energy  Speed  Shaft  Brake  Thrust  Blade root
@@ -269,7 +270,7 @@ test "a range that's wider than the tide is ended by the grid losses" with scena
 }
 
 test "trial accepts currents up to the tides' fastest, above the range" with scenarios {
-  with_study(short_tide_study(2.5, 2.5, ["balanced", "soft-brake"]), () => {
+  with_study(json.encode(short_tide_study(2.5, 2.5, ["balanced", "soft-brake"])), () => {
     expect run_command("trial study.json --setting balanced --loss gust --current 3.2")
       == CommandResult {
         stdout: """
@@ -311,10 +312,86 @@ test "a grid loss at time 0 isn't survived in a current that trips the turbine" 
 }
 
 test "a tide that only just overruns the grid losses is shown to be above them" with scenarios {
-  var close = study.parse(short_tide_study(3.0, 3.0, ["soft-brake"]))
+  var close = short_tide_study(3.0, 3.0, ["soft-brake"])
   close.tides[0].current = [(0.0, 2.5), (30.0, 3.0003), (31.0, 3.0003)]
   with_study(json.encode(close), () => {
     expect run_command("compare study.json").stdout
       .contains("generated at 3.0003 m/s, but grid losses were only survived up to 3.00\n")
+  })
+}
+
+// The brake has faded by the time that it may be reset, so a cold one grips harder.
+fn hot_reset_study() -> Study {
+  var hot = short_tide_study(2.5, 4.5, ["balanced", "soft-brake"])
+  hot.controller.reset.brake_at_most_c = 250.0
+  hot.limits = Limits { speed_rpm: 36.0, shaft_torque_knm: 1800.0, brake_c: 500.0 }
+  hot
+}
+
+test "trial starts with a warm brake, unless it's asked for a cold one" with scenarios {
+  with_study(json.encode(hot_reset_study()), () => {
+    command = "trial study.json --setting balanced --loss gust --current 2.8"
+    expect run_command("{command} --brake cold") == CommandResult {
+      exit_code: 1,
+      stdout: """
+        Time s  Mode                        Current m/s  Speed rpm  Brake °C
+          0.00  generating                         2.90      16.72       8.0
+         14.00  emergency stop (grid loss)         3.28      19.06       8.0
+         16.01  locked out (grid loss)             3.24       0.49      74.7
+
+        Peak speed               26.15  rpm  limit 36
+        Peak shaft torque         1821  kNm  limit 1800
+        Peak brake temperature   74.71  °C   limit 500
+        Peak thrust               1120  kN
+        Peak blade root bending   1817  kNm
+        Energy                   4.322  kWh
+
+        Failed: shaft torque 1821 > 1800 kNm.
+
+        """,
+    }
+
+    warm = run_command("{command} --brake warm")
+    expect warm.exit_code == 0 and warm == run_command(command)
+
+    for (option, exit_code, brake_c) in [("", 0, "250.0"), ("--brake cold", 1, "8.000")] {
+      result = run_command("{command} --csv 100 {option}")
+      expect result.exit_code == exit_code and csv.rows(result.stdout, ',')[1][10] == brake_c
+    }
+  })
+}
+
+test "a cold trial restarts by the study's own reset conditions" with scenarios {
+  var calm = example()
+  calm.site.turbulence_intensity = 0.0
+  calm.tides = [Tide { name: "short", seed: 1, current: [(0.0, 1.5), (300.0, 3.2), (1e7, 1.5)] }]
+  with_study(json.encode(calm), () => {
+    expect run_command(
+      "trial study.json --setting balanced --loss reclose --current 2.5 --brake cold"
+    )
+      == CommandResult {
+        stdout: """
+          Time s  Mode                        Current m/s  Speed rpm  Brake °C
+            0.00  generating                         2.50      14.93       8.0
+            5.00  emergency stop (grid loss)         2.50      14.84       8.0
+            6.53  locked out (grid loss)             2.50      -0.16      34.6
+           28.01  parked                             2.50       0.03      32.3
+           28.02  generating                         2.50       0.03      32.3
+           35.00  emergency stop (grid loss)         2.50      16.94      31.6
+           36.63  locked out (grid loss)             2.50       0.41      66.9
+           56.01  parked                             2.50       0.06      62.3
+           56.02  generating                         2.50       0.06      62.3
+
+          Peak speed               21.06  rpm  limit 36
+          Peak shaft torque         1698  kNm  limit 2400
+          Peak brake temperature   66.87  °C   limit 350
+          Peak thrust              732.5  kN
+          Peak blade root bending   1134  kNm
+          Energy                   1.530  kWh
+
+          Survived.
+
+          """,
+      }
   })
 }

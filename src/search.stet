@@ -91,10 +91,10 @@ pub data Assessment { rating: Rating?, obstacle: Obstacle? }
 
 fn run_loss(study: Study, setting: Setting, loss: Int, current: Current, seed: Int) -> Outcome {
   claim if is_survival(result, study.limits) {
-    study.grid_losses[loss].does_no_harm(study, setting, current, seed)
+    study.grid_losses[loss].does_no_harm(study, setting, current, seed, :warm)
   }
 
-  study.grid_losses[loss].run(study, setting, current, seed, _ => {})
+  study.grid_losses[loss].run(study, setting, current, seed, :warm, _ => {})
 }
 
 fn run_tide(study: Study, setting: Setting, tide: Int, cut_out: Current) -> Outcome {
@@ -174,7 +174,7 @@ spec fn losses_do_no_harm_up_to(study: Study, setting: Setting, top: Current) ->
 spec fn losses_do_no_harm(study: Study, setting: Setting, current: Current) -> Bool {
   opaque
   every loss in study.grid_losses {
-    every seed in study.seeds { loss.does_no_harm(study, setting, current, seed) }
+    every seed in study.seeds { loss.does_no_harm(study, setting, current, seed, :warm) }
   }
 }
 
@@ -270,7 +270,7 @@ fn try_grid_losses(study: Study, setting: Setting, current: Current) -> List<Tri
     invariant if all_survived(study, trials) {
       every done in 0..loss {
         every seed in study.seeds {
-          study.grid_losses[done].does_no_harm(study, setting, current, seed)
+          study.grid_losses[done].does_no_harm(study, setting, current, seed, :warm)
         }
       }
     }
@@ -291,7 +291,7 @@ fn try_grid_losses(study: Study, setting: Setting, current: Current) -> List<Tri
 
     prove every at, seed in study.seeds {
       if is_survival(runs[at].outcome, study.limits) {
-        study.grid_losses[loss].does_no_harm(study, setting, current, seed)
+        study.grid_losses[loss].does_no_harm(study, setting, current, seed, :warm)
       }
     }
 

@@ -29,7 +29,7 @@ fn is_safe(study: Study, setting: Setting, cut_out: Current) -> Bool {
   for current in study.currents().filter(current => current <= cut_out) {
     for loss in study.grid_losses {
       for seed in study.seeds {
-        outcomes.push(loss.run(study, setting, current, seed, _ => {}))
+        outcomes.push(loss.run(study, setting, current, seed, :warm, _ => {}))
       }
     }
   }
@@ -104,7 +104,7 @@ test "a slow meter can't leave it generating in water where a grid loss would wr
   })
 
   current = try Current.of(try Speed.from_float(fastest, :up))
-  worst = study.grid_losses[1].run(study, setting, current, 1, _ => {})
+  worst = study.grid_losses[1].run(study, setting, current, 1, :warm, _ => {})
   expect current > rating.cut_out and worst.survived(study.limits)
   expect worst.peaks.speed_rpm <= rating.peaks.speed_rpm
 }
@@ -216,7 +216,7 @@ fn plain_rating(study: Study, setting: Setting) -> Rating? {
     for current in currents {
       for loss in study.grid_losses {
         for seed in study.seeds {
-          runs.push(loss.run(study, setting, current, seed, _ => {}))
+          runs.push(loss.run(study, setting, current, seed, :warm, _ => {}))
         }
       }
 

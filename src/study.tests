@@ -166,7 +166,7 @@ test "a script is accepted just when its outage and its gust both happen in it" 
   }
 
   var has_outage = false, has_gust = false
-  _ = study.grid_losses[1].run(study, study.settings[0], 2.0, 1, sample => {
+  _ = study.grid_losses[1].run(study, study.settings[0], 2.0, 1, :warm, sample => {
     if not sample.is_grid_up { has_outage = true }
     if sample.mean_m_s > 2.0 { has_gust = true }
   })

@@ -115,12 +115,25 @@ pub fn Turbine.parked(
   }
 }
 
-// Up to speed, and no gust makes it cut out. Its brake is as warm as a start permits, which is the
-// worst case for heat but not always for torque. NOTES.md asks about a cold one.
-pub fn Turbine.generating(study: Study, setting: Setting, current: F64, seed: Int) -> Turbine {
+// A warm brake is as hot as a start permits, which is the worst case for heat. A cold one is at the
+// water's temperature, as after hours of generating, and may grip harder or less.
+pub type BrakeStart = warm | cold
+
+// Up to speed, and no gust makes it cut out.
+pub fn Turbine.generating(
+  study: Study,
+  setting: Setting,
+  current: F64,
+  seed: Int,
+  brake_start: BrakeStart,
+) -> Turbine {
   claim result.is_new(study, setting, seed)
   claim result.controller.mode is :generating and result.rules.window == controller.any_current
-  claim result.brake.temperature == study.controller.reset.brake_at_most_c
+  claim if brake_start is :warm {
+    result.brake.temperature == study.controller.reset.brake_at_most_c
+  }
+
+  claim if brake_start is :cold { result.brake.temperature == study.site.temperature_c }
   claim result.brake.called_at is none
 
   var turbine = Turbine.parked(study, setting, controller.any_current, current, seed)
@@ -133,7 +146,11 @@ pub fn Turbine.generating(study: Study, setting: Setting, current: F64, seed: In
     twist: steady.loads.torque / study.drivetrain.shaft_stiffness_knm_per_rad,
   }
 
-  turbine.brake = Brake.released(study.controller.reset.brake_at_most_c)
+  turbine.brake = Brake.released(match brake_start {
+    :warm => study.controller.reset.brake_at_most_c
+    :cold => study.site.temperature_c
+  })
+
   turbine.controller = Controller.generating()
   turbine
 }
