@@ -395,3 +395,58 @@ test "a cold trial restarts by the study's own reset conditions" with scenarios 
       }
   })
 }
+
+test "a setting that breaks the shaft with a cold brake isn't recommended" with scenarios {
+  with_study(json.encode(hot_reset_study()), () => {
+    expect run_command("compare study.json") == CommandResult {
+      stdout: """
+        Setting      Cut-out  Energy  Speed  Shaft  Brake  Thrust  Blade root
+                         m/s     kWh    rpm    kNm     °C      kN         kNm
+        balanced    rejected
+        soft-brake      2.60   49.69  34.56   1244  369.2    1347        2151
+        (limit)                       36.00   1800  500.0
+
+        What rules out a higher cut-out
+        balanced: tide "short" with a cut-out of 2.50 m/s: generated at 2.752 m/s, but grid losses were only survived up to 2.70
+        soft-brake: tide "short" with a cut-out of 2.70 m/s: generated at 3.010 m/s, but grid losses were only survived up to 3.00
+
+        Recommended: soft-brake, with a cut-out of 2.60 m/s.
+
+        """,
+    }
+  })
+}
+
+test "a brake that grips less when it's cold lowers the cut-out, and is named" with scenarios {
+  var glazed = short_tide_study(2.0, 4.5, ["balanced", "soft-brake"])
+  glazed.brake.fade = [
+    (0.0, 0.7),
+    (100.0, 1.0),
+    (200.0, 1.0),
+    (300.0, 0.9),
+    (400.0, 0.7),
+    (600.0, 0.4),
+  ]
+  glazed.limits.speed_rpm = 35.0
+  glazed.cut_out.step_m_s = 0.25
+  glazed.seeds = [1, 3]
+  glazed.tides[0].current = [(0.0, 1.5), (300.0, 2.4), (600.0, 1.5)]
+  with_study(json.encode(glazed), () => {
+    expect run_command("compare study.json") == CommandResult {
+      stdout: """
+        Setting     Cut-out  Energy  Speed  Shaft  Brake  Thrust  Blade root
+                        m/s     kWh    rpm    kNm     °C      kN         kNm
+        balanced       3.00   57.66  31.36   1869  224.1    1451        2347
+        soft-brake     2.75   57.66  32.16   1271  242.8    1164        2009
+        (limit)                      35.00   2400  350.0
+
+        What rules out a higher cut-out
+        balanced: grid loss "gust" at 3.25 m/s, seed 1: speed 36.87 > 35 rpm
+        soft-brake: grid loss "gust" at 3.00 m/s, seed 1, cold brake: speed 35.74 > 35 rpm
+
+        Recommended: balanced, with a cut-out of 3.00 m/s.
+
+        """,
+    }
+  })
+}
