@@ -154,7 +154,8 @@ spec fn is_highest_safe(study: Study, setting: Setting, rating: Rating?) -> Bool
 }
 
 // The harm that a cut-out must never lead to, told by the turbine's own steps: it rides out every
-// tide, and every grid loss in all the currents up to the fastest that it generates in.
+// tide, and every grid loss, warm and cold, in all the currents up to the fastest that it generates
+// in.
 spec fn does_no_harm(study: Study, setting: Setting, cut_out: Current) -> Bool {
   opaque
   any top in study.currents() {
@@ -174,7 +175,10 @@ spec fn losses_do_no_harm_up_to(study: Study, setting: Setting, top: Current) ->
 spec fn losses_do_no_harm(study: Study, setting: Setting, current: Current) -> Bool {
   opaque
   every loss in study.grid_losses {
-    every seed in study.seeds { loss.does_no_harm(study, setting, current, seed, :warm) }
+    every seed in study.seeds {
+      loss.does_no_harm(study, setting, current, seed, :warm)
+        and loss.does_no_harm(study, setting, current, seed, :cold)
+    }
   }
 }
 

@@ -1,4 +1,5 @@
 import ./fixtures { quick_example }
+import ./lookup { Table }
 import ./outcome { Limits }
 import ./quantity { Name, Speed }
 import ./tide { Tide }
@@ -30,6 +31,7 @@ fn is_safe(study: Study, setting: Setting, cut_out: Current) -> Bool {
     for loss in study.grid_losses {
       for seed in study.seeds {
         outcomes.push(loss.run(study, setting, current, seed, :warm, _ => {}))
+        outcomes.push(loss.run(study, setting, current, seed, :cold, _ => {}))
       }
     }
   }
@@ -126,6 +128,7 @@ test "an overrun names the tide that went past the grid losses, and not one that
     crests: (2.7, 3.6),
     lag_s: 12,
     has_soft_brake: true,
+    cold_grip: 100,
   }.study()
 
   expect assess(study, study.settings[0]).obstacle
@@ -167,6 +170,7 @@ test "a setting's result doesn't depend on the others, or on their order" {
 type Step = Current where it == 0.2 or it == 0.25 or it == 0.4
 type NearCutOut = Current where 2.4 <= it <= 3.6
 type Lag = Int where 0 <= it <= 12
+type Grip = Int where 60 <= it <= 140  // At 0 °C, in percent of a warm brake's.
 
 // A study in which tides may outrun the meter, and grid losses start to fail near the range.
 data Sketch {
@@ -175,6 +179,7 @@ data Sketch {
   crests: (NearCutOut, NearCutOut),
   lag_s: Lag,
   has_soft_brake: Bool,
+  cold_grip: Grip,
 }
 
 fn Sketch.study(self) -> Study {
@@ -186,12 +191,25 @@ fn Sketch.study(self) -> Study {
   }
 
   study.controller.averaging_s = F64(@lag_s)
+  study.brake.fade = fade_from(@cold_grip)
   study.settings = [study.settings[if @has_soft_brake { 1 } else { 0 }]]
   study.grid_losses = [study.grid_losses[1]]
   study.seeds = [1]
   study.time_step_s = 0.015
   study.tides = [short_tide("flood", @crests.0), short_tide("ebb", @crests.1)]
   study
+}
+
+// The example's table, but for how it grips below 100 °C.
+fn fade_from(cold_grip: Grip) -> Table {
+  [
+    (0.0, F64(cold_grip) / 100.0),
+    (100.0, 1.0),
+    (200.0, 1.0),
+    (300.0, 0.9),
+    (400.0, 0.7),
+    (600.0, 0.4),
+  ]
 }
 
 fn short_tide(name: Name, crest: Current) -> Tide {
@@ -217,6 +235,7 @@ fn plain_rating(study: Study, setting: Setting) -> Rating? {
       for loss in study.grid_losses {
         for seed in study.seeds {
           runs.push(loss.run(study, setting, current, seed, :warm, _ => {}))
+          runs.push(loss.run(study, setting, current, seed, :cold, _ => {}))
         }
       }
 
