@@ -1,9 +1,8 @@
 # Notes
 
 ## Open questions
-SPEC.md is a short brief. These need the owner's decision, and the first three can let an unsafe setting through.
+SPEC.md is a short brief. These need the owner's decision, and the first two can let an unsafe setting through.
 
-- **Should each grid loss also be tried with a cold brake?** A trial starts with the brake at the reset temperature. That's the worst case for heat, but a brake that has been off for a while is as cold as the water, and may grip harder. In the example, with a reset at 250 °C and limits of 1800 kNm and 500 °C, balanced is recommended at 3.00 m/s with a peak of 1720 kNm, and with a cold brake it reaches 1828 kNm at 2.80 m/s. Trying both is safer. It would double the grid loss runs, and raise soft-brake's shaft peak in the owner's cases, now 1242 kNm.
 - **How many seeds are enough?** One is accepted, and only the study's are tried. The example has three. Of seeds 1 to 200, 17 take its recommended setting over the speed limit in the gust at 3.00 m/s. The alternative is a least number of seeds, or a margin below each limit.
 - **Should a tide that ends during a stop fail, as a script does?** It passes, and the rest of that stop's loads aren't seen. That only matters for a tide that ends in fast water. The alternative is to run on until the rotor is at rest.
 - **Should a run's length be limited?** It isn't, so a script or a tide of 1e300 s, or a time step of 1e-300 s, is accepted and never finishes. The alternative is to refuse a run of more steps than the owner allows.
@@ -16,7 +15,7 @@ These readings were taken, each on the safe side.
 - **Do the blades pitch?** No. The brief names only generator control and a brake.
 
 ## Rules that must always hold
-1. A setting is never recommended unless it survived every scripted grid loss within the speed, torque and brake heat limits, at every current tried up to its cut-out.
+1. A setting is never recommended unless it survived every scripted grid loss within the speed, torque and brake heat limits, from both a warm and a cold brake, at every current that its cut-out rests on. Its peaks cover both.
 2. Of the settings that qualify, the one that captured the most energy is recommended.
 3. The controller is in exactly one mode at a time, and losing the grid always calls for the brake.
 4. After a fault, the turbine doesn't restart until all of the reset conditions are met.
@@ -31,7 +30,7 @@ These readings were taken, each on the safe side.
 - A fault drops the generator's load at once. In a normal stop, the generator hands its load to the brake as that ramps up.
 - A locked-out turbine whose brake slips goes back to an emergency stop.
 - Every start needs a brake that's no hotter than the reset temperature, even after a normal stop.
-- A grid loss trial starts at the balanced speed, and ignores the cut-in and the cut-out. If the generator can't hold the rotor below its trip speed or its speed limit, the trial fails, even if the grid drops at 0 s.
+- A grid loss trial starts at the balanced speed, and ignores the cut-in and the cut-out. A cold one differs from a warm one only in the brake's first temperature, and keeps the study's reset conditions. If the generator can't hold the rotor below its trip speed or its speed limit, the trial fails, even if the grid drops at 0 s.
 - The generator's power limit goes by its speed at the start of a step, so while it speeds up it can deliver a little more: 1802 kW of the example's 1800.
 - An outage counts for every time step that it touches.
 - A tide starts parked with a cold brake, and its grid never drops. It ends at the first step that breaks a limit, so the peak that's shown for it is only where it got to.

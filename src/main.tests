@@ -40,7 +40,7 @@ test "compare rates each setting, and recommends one" with scenarios {
         Setting      Cut-out  Energy  Speed  Shaft  Brake  Thrust  Blade root
                          m/s     kWh    rpm    kNm     °C      kN         kNm
         balanced        3.00   6.064  25.40   1874  187.3    1097        1893
-        soft-brake      3.00   6.064  31.67   1278  244.2    1298        2173
+        soft-brake      3.00   6.064  31.67   1281  244.2    1298        2173
         hard-brake  rejected
         fast-rotor      3.00   6.052  28.09   1844  195.0    1110        1942
         (limit)                       36.00   2400  350.0
@@ -72,6 +72,7 @@ test "compare exits with 1 if no setting is safe" with scenarios {
 }
 
 test "a simulation that breaks down is named, and not recommended" with scenarios {
+  set_time_limit(120s)
   with_study(json.encode(quick_example()).replace("[4,0.79,", "[4,1e300,"), () => {
     result = run_command("compare study.json")
     expect result.exit_code == 1 and result.stdout.count("the simulation diverged") == 4
@@ -174,7 +175,7 @@ test "a cut-out stands if the grid losses above the range are survived" with sce
         Setting     Cut-out  Energy  Speed  Shaft  Brake  Thrust  Blade root
                         m/s     kWh    rpm    kNm     °C      kN         kNm
         balanced       2.50   36.24  26.15   1821  179.5    1120        1817
-        soft-brake     2.50   36.41  30.85   1242  225.0    1165        1925
+        soft-brake     2.50   36.41  30.85   1244  225.0    1165        1925
         (limit)                      36.00   2400  350.0
 
         What rules out a higher cut-out
@@ -195,7 +196,7 @@ test "a grid loss that fails above the range lowers the cut-out" with scenarios 
         Setting     Cut-out  Energy  Speed  Shaft  Brake  Thrust  Blade root
                         m/s     kWh    rpm    kNm     °C      kN         kNm
         balanced       2.90   81.79  35.31   1836  230.1    1517        2375
-        soft-brake     2.60   49.69  34.32   1242  243.1    1344        2145
+        soft-brake     2.60   49.69  34.32   1244  243.1    1344        2145
         (limit)                      36.00   2400  350.0
 
         What rules out a higher cut-out
@@ -255,7 +256,7 @@ test "a range that's wider than the tide is ended by the grid losses" with scena
         Setting     Cut-out  Energy  Speed  Shaft  Brake  Thrust  Blade root
                         m/s     kWh    rpm    kNm     °C      kN         kNm
         balanced       3.20   106.9  35.31   1836  230.1    1517        2375
-        soft-brake     2.60   49.69  34.32   1242  243.1    1344        2145
+        soft-brake     2.60   49.69  34.32   1244  243.1    1344        2145
         (limit)                      36.00   2400  350.0
 
         What rules out a higher cut-out

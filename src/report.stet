@@ -106,8 +106,10 @@ fn describe_obstacle(study: Study, obstacle: Obstacle?) -> Text {
 
 fn describe_run(study: Study, trial: Trial) -> Text {
   match trial.run {
-    :grid_loss(loss, seed) =>
-      "grid loss \"{study.grid_losses[loss].name}\" at {trial.current} m/s, seed {seed}"
+    :grid_loss(loss, start) => {
+      brake: Str = if start.brake is :cold { ", cold brake" } else { "" }
+      "grid loss \"{study.grid_losses[loss].name}\" at {trial.current} m/s, seed {start.seed}{brake}"
+    }
     :tide(tide) => "tide \"{study.tides[tide].name}\" with a cut-out of {trial.current} m/s"
   }
 }

@@ -4,6 +4,7 @@ import ./outcome { Outcome, Peaks, is_survival }
 import ./quantity { Current, max_current, to_float }
 import ./setting { Setting }
 import ./study { Study }
+import ./turbine { BrakeStart }
 
 // The cut-outs that the developer would accept, and the spacing of the currents to try.
 pub data Range { lowest_m_s: Current, highest_m_s: Current, step_m_s: Current }
@@ -71,8 +72,28 @@ spec fn is_rising(currents: [Current]) -> Bool {
   }
 }
 
+// The turbulence that a grid loss is tried in, and how its brake begins.
+pub data Start { seed: Int, brake: BrakeStart }
+
+// Every grid loss is tried from each of these. If several fail, the first is the one that's named.
+fn starts(study: Study) -> List<Start> {
+  claim every seed in study.seeds {
+    result.has(Start { seed, brake: :warm }) and result.has(Start { seed, brake: :cold })
+  }
+
+  claim every start in result { study.seeds.has(start.seed) }
+
+  var all = List<Start>()
+  for seed in study.seeds {
+    all.push(Start { seed, brake: :warm })
+    all.push(Start { seed, brake: :cold })
+  }
+
+  all
+}
+
 // A run, by its script's or its tide's position in the study.
-pub type Run = grid_loss(loss: Int, seed: Int) | tide(Int)
+pub type Run = grid_loss(loss: Int, start: Start) | tide(Int)
 
 // For a tide, `current` is the cut-out that it ran with.
 pub data Trial { run: Run, current: Current, outcome: Outcome }
@@ -89,12 +110,12 @@ pub type Obstacle =
 // none if the setting passed at the top of the range.
 pub data Assessment { rating: Rating?, obstacle: Obstacle? }
 
-fn run_loss(study: Study, setting: Setting, loss: Int, current: Current, seed: Int) -> Outcome {
+fn run_loss(study: Study, setting: Setting, loss: Int, current: Current, start: Start) -> Outcome {
   claim if is_survival(result, study.limits) {
-    study.grid_losses[loss].does_no_harm(study, setting, current, seed, :warm)
+    study.grid_losses[loss].does_no_harm(study, setting, current, start.seed, start.brake)
   }
 
-  study.grid_losses[loss].run(study, setting, current, seed, :warm, _ => {})
+  study.grid_losses[loss].run(study, setting, current, start.seed, start.brake, _ => {})
 }
 
 fn run_tide(study: Study, setting: Setting, tide: Int, cut_out: Current) -> Outcome {
@@ -104,8 +125,8 @@ fn run_tide(study: Study, setting: Setting, tide: Int, cut_out: Current) -> Outc
 spec fn survives_grid_losses(study: Study, setting: Setting, current: Current) -> Bool {
   opaque
   every loss in 0..study.grid_losses.size {
-    every seed in study.seeds {
-      is_survival(run_loss(study, setting, loss, current, seed), study.limits)
+    every start in starts(study) {
+      is_survival(run_loss(study, setting, loss, current, start), study.limits)
     }
   }
 }
@@ -199,8 +220,8 @@ spec fn all_under(trials: [Trial], ceiling: Peaks) -> Bool {
 spec fn losses_under(study: Study, setting: Setting, current: Current, ceiling: Peaks) -> Bool {
   opaque
   every loss in 0..study.grid_losses.size {
-    every seed in study.seeds {
-      run_loss(study, setting, loss, current, seed).peaks.are_under(ceiling)
+    every start in starts(study) {
+      run_loss(study, setting, loss, current, start).peaks.are_under(ceiling)
     }
   }
 }
@@ -265,37 +286,37 @@ fn try_grid_losses(study: Study, setting: Setting, current: Current) -> List<Tri
     invariant if survives_grid_losses(study, setting, current) { all_survived(study, trials) }
     invariant if all_survived(study, trials) {
       every done in 0..loss {
-        every seed in study.seeds {
-          is_survival(run_loss(study, setting, done, current, seed), study.limits)
+        every start in starts(study) {
+          is_survival(run_loss(study, setting, done, current, start), study.limits)
         }
       }
     }
 
     invariant if all_survived(study, trials) {
       every done in 0..loss {
-        every seed in study.seeds {
-          study.grid_losses[done].does_no_harm(study, setting, current, seed, :warm)
+        every start in starts(study) {
+          study.grid_losses[done].does_no_harm(study, setting, current, start.seed, start.brake)
         }
       }
     }
 
     invariant every ceiling: Peaks {
       all_under(trials, ceiling) == every done in 0..loss {
-        every seed in study.seeds {
-          run_loss(study, setting, done, current, seed).peaks.are_under(ceiling)
+        every start in starts(study) {
+          run_loss(study, setting, done, current, start).peaks.are_under(ceiling)
         }
       }
     }
 
-    runs = parallel.map(study.seeds, seed => Trial {
-      run: :grid_loss(loss, seed),
+    runs = parallel.map(starts(study), start => Trial {
+      run: :grid_loss(loss, start),
       current,
-      outcome: run_loss(study, setting, loss, current, seed),
+      outcome: run_loss(study, setting, loss, current, start),
     })
 
-    prove every at, seed in study.seeds {
+    prove every at, start in starts(study) {
       if is_survival(runs[at].outcome, study.limits) {
-        study.grid_losses[loss].does_no_harm(study, setting, current, seed, :warm)
+        study.grid_losses[loss].does_no_harm(study, setting, current, start.seed, start.brake)
       }
     }
 

@@ -160,6 +160,32 @@ expect recommend([rated(none), rated(5.0), rated(7.0), rated(7.0), rated(none)])
 expect recommend([rated(none), rated(0.0)]) == 1
 expect recommend([rated(none)]) is none
 
+type SpeedLimit = Int where 24 <= it <= 33
+
+test "of the runs that fail at a current, the first by script, seed and brake is named" (
+  seeds: (u8, u8),
+  cold_grip: Grip,
+  speed_rpm: SpeedLimit,
+) {
+  var study = quick_example()
+  study.seeds = [Int(seeds.0), Int(seeds.1)]
+  study.brake.fade = fade_from(cold_grip)
+  study.limits.speed_rpm = F64(speed_rpm)
+  setting = study.settings[1]
+  var failures = List<Run>()
+  for loss, script in study.grid_losses {
+    for seed in study.seeds {
+      for brake in [BrakeStart.warm, BrakeStart.cold] {
+        if not script.run(study, setting, 3.0, seed, brake, _ => {}).survived(study.limits) {
+          failures.push(:grid_loss(loss, Start { seed, brake }))
+        }
+      }
+    }
+  }
+
+  expect first_failure(study, try_grid_losses(study, setting, 3.0))?.run == failures.first()
+}
+
 test "a setting's result doesn't depend on the others, or on their order" {
   study = quick_example()
   forward = compare(study).assessments

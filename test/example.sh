@@ -8,7 +8,7 @@ cat > expected <<'END'
 Setting      Cut-out  Energy  Speed  Shaft  Brake  Thrust  Blade root
                  m/s     kWh    rpm    kNm     °C      kN         kNm
 balanced        3.00    3012  30.33   1869  224.1    1394        2307
-soft-brake      2.90    2871  34.25   1280  273.0    1454        2325
+soft-brake      2.90    2871  34.25   1319  273.0    1454        2325
 hard-brake  rejected
 fast-rotor      3.00    2968  32.61   1841  229.4    1383        2294
 (limit)                       36.00   2400  350.0
