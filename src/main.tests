@@ -1,7 +1,7 @@
 // These tests run the real main on a simulated machine.
 import csv
 import json
-import server/scenarios { CommandResult, run_command }
+import server/scenarios { CommandResult, run_command, write_file }
 import ./fixtures { example, example_text, quick_example }
 import ./setting { Setting }
 import ./tide { Tide }
@@ -446,6 +446,63 @@ test "a brake that grips less when it's cold lowers the cut-out, and is named" w
         soft-brake: grid loss "gust" at 3.00 m/s, seed 1, cold brake: speed 35.74 > 35 rpm
 
         Recommended: balanced, with a cut-out of 3.00 m/s.
+
+        """,
+    }
+  })
+}
+
+test "a tide that ends during a stop fails" with scenarios {
+  var rising = short_tide_study(2.5, 4.5, ["balanced"])
+  rising.limits.shaft_torque_knm = 1500.0
+  rising.tides[0].current = [(0.0, 1.5), (256.0, 2.95)]
+  with_study(json.encode(rising), () => {
+    command = "tide study.json --setting balanced --tide short --cut-out 2.6"
+    expect run_command(command) == CommandResult {
+      exit_code: 1,
+      stdout: """
+        Time s  Mode        Current m/s  Speed rpm  Brake °C
+          0.00  generating         1.55       0.00       8.0
+        255.96  stopping           2.82      16.76       8.0
+
+        Peak speed               18.15  rpm  limit 36
+        Peak shaft torque        734.4  kNm  limit 1500
+        Peak brake temperature   8.000  °C   limit 350
+        Peak thrust              793.1  kN
+        Peak blade root bending   1186  kNm
+        Energy                   39.73  kWh
+
+        Failed: still braking when the tide ended.
+
+        """,
+    }
+
+    expect run_command("{command} --csv 1000").exit_code == 1
+
+    // With time to go on, that stop breaks a limit, which is then the only reason.
+    rising.tides[0].current.push((260.0, 2.95))
+    write_file("study.json", json.encode(rising))
+    expect run_command(command).stdout.ends_with("Failed: shaft torque 1505 > 1500 kNm.\n")
+  })
+}
+
+test "a tide that ends during a stop lowers the cut-out, and wasn't cut short" with scenarios {
+  var rising = short_tide_study(2.5, 2.6, ["balanced", "soft-brake"])
+  rising.tides[0].current = [(0.0, 1.5), (258.0, 2.96)]
+  with_study(json.encode(rising), () => {
+    expect run_command("compare study.json") == CommandResult {
+      stdout: """
+        Setting     Cut-out  Energy  Speed  Shaft  Brake  Thrust  Blade root
+                        m/s     kWh    rpm    kNm     °C      kN         kNm
+        balanced       2.60   39.95  28.80   1835  198.3    1276        2008
+        soft-brake     2.50   31.07  30.85   1244  225.0    1165        1925
+        (limit)                      36.00   2400  350.0
+
+        What rules out a higher cut-out
+        balanced: no cut-out was tried above 2.60 m/s
+        soft-brake: tide "short" with a cut-out of 2.60 m/s: still braking when the tide ended
+
+        Recommended: balanced, with a cut-out of 2.60 m/s.
 
         """,
     }
