@@ -1,6 +1,6 @@
 // Scripted losses of the grid, and trials of a setting against them.
 import math { tau }
-import ./history { is_fault }
+import ./history { ends_braking, is_fault }
 import ./lookup
 import ./outcome { Outcome, is_survival, is_within }
 import ./quantity { Current, Name, NonNegative, Positive, to_float }
@@ -55,10 +55,6 @@ spec fn trips_early(setting: Setting, samples: [Sample]) -> Bool {
         or sample.rotor_rpm.abs() >= setting.trip_rpm)
       and every earlier in 0..at { samples[earlier].is_grid_up }
   }
-}
-
-spec fn ends_braking(samples: [Sample]) -> Bool {
-  samples.last() is some(latest) and latest.mode is :emergency_stop(_)
 }
 
 // The step that the outage starts in is a fault.

@@ -11,6 +11,11 @@ pub spec fn is_at_rest(study: Study, sample: Sample) -> Bool {
     and sample.generator_rpm.abs() <= study.controller.standstill_rpm
 }
 
+// A stop of either kind is under way at the last step, so the rest of its loads haven't been seen.
+pub spec fn ends_braking(steps: [Sample]) -> Bool {
+  steps.last() is some(latest) and latest.mode is :stopping | :emergency_stop(_)
+}
+
 // Losing the grid or reaching the trip speed is a fault at that very step, and drops the load.
 pub spec fn trips(study: Study, setting: Setting, sample: Sample) -> Bool {
   (if not sample.is_grid_up

@@ -1,5 +1,6 @@
 // A tide's current profile, and a run of the turbine through it with the grid up.
 import ./controller { Window }
+import ./history { ends_braking }
 import ./lookup { Table }
 import ./outcome { Outcome, is_survival, is_within }
 import ./quantity { Current, Name, to_float }
@@ -42,11 +43,13 @@ spec fn is_fastest_generating(fastest: F64, samples: [Sample]) -> Bool {
   }
 }
 
-// These steps are the whole tide, and it came to no harm and never generated above `top`.
+// These steps are the whole tide. It came to no harm, left no stop unfinished, and never generated
+// above `top`.
 spec fn Tide.is_ridden_out(self, study: Study, top: F64, samples: [Sample]) -> Bool {
   opaque
   Course.tide(self).is_met_by(samples, study.time_step_s)
     and Course.tide(self).is_over(samples, study.time_step_s)
+    and not ends_braking(samples)
     and every sample in samples {
       sample.is_finite()
         and is_within(sample, study.limits)

@@ -1,5 +1,6 @@
 import ./controller { Mode }
 import ./fixtures { calm_example }
+import ./quantity { Positive }
 
 fn tide(current: Table) -> Tide { Tide { name: "test", seed: 1, current } }
 
@@ -64,4 +65,26 @@ test "a tide starts with the brake already on" {
   _ = tide([(0.0, 3.5), (5.0, 3.5)]).run(study, study.settings[1], 3.0, sample => {
     expect sample.mode is :parked and sample.generator_rpm == 0.0
   })
+}
+
+// The current leaps at 8 s, and the turbine stops for its cut-out or else for overspeed.
+test "a tide within the limits is survived just when it doesn't end during a stop" {
+  (cut_out, trip_rpm): (Current, Positive) = each((2.5, 32.0), (4.0, 16.0))
+  var study = calm_example()
+  study.controller.averaging_s = 0.0
+  setting = Setting { ..study.settings[1], trip_rpm }
+  rows: Table = [(0.0, 2.2), (8.0, 2.2), (9.0, 2.8), (20.0, 2.8)]
+  var verdicts = List<Bool>()
+  for halves in 14..30 {
+    end_s = F64(halves) / 2.0
+    var last = Mode.parked
+    outcome = tide(rows.filter(row => row.0 < end_s) + [(end_s, lookup.value_at(rows, end_s))])
+      .run(study, setting, cut_out, sample => { last = sample.mode })
+    expect outcome.peaks.are_within(study.limits)
+    expect outcome.survived(study.limits) == (last is :parked | :generating | :locked_out(_))
+    verdicts.push(outcome.survived(study.limits))
+  }
+
+  verdicts.dedup()
+  expect verdicts == [true, false, true]  // Before the stop, during it and after it.
 }
