@@ -1,10 +1,9 @@
 # Notes
 
 ## Open questions
-SPEC.md is a short brief. These need the owner's decision, and the first two can let an unsafe setting through.
+SPEC.md is a short brief. These need the owner's decision, and the first can let an unsafe setting through.
 
 - **How many seeds are enough?** One is accepted, and only the study's are tried. The example has three. Of seeds 1 to 200, 17 take its recommended setting over the speed limit in the gust at 3.00 m/s. The alternative is a least number of seeds, or a margin below each limit.
-- **Should a tide that ends during a stop fail, as a script does?** It passes, and the rest of that stop's loads aren't seen. That only matters for a tide that ends in fast water. The alternative is to run on until the rotor is at rest.
 - **Should a run's length be limited?** It isn't, so a script or a tide of 1e300 s, or a time step of 1e-300 s, is accepted and never finishes. The alternative is to refuse a run of more steps than the owner allows.
 
 These readings were taken, each on the safe side.
@@ -24,6 +23,7 @@ These readings were taken, each on the safe side.
 7. The same study always gives the same answer, and every setting meets the same water.
 8. No setting gets a cut-out outside the range, or one at which a tide finds it generating in a faster mean current than it survived every grid loss in, with no step below skipped.
 9. The range limits the cut-out alone. Where its ends are multiples of the step, narrowing it around a setting's cut-out leaves the setting's cut-out, energy and peaks as they were.
+10. No script or tide passes with a stop unfinished.
 
 ## Other rules
 - The modes are parked, generating, stopping, emergency stop and locked out. The faults are grid loss and overspeed, and the first cause is the one that's shown. If both come in one step, that's overspeed. The trip goes by the rotor's speed.
@@ -34,7 +34,8 @@ These readings were taken, each on the safe side.
 - The generator's power limit goes by its speed at the start of a step, so while it speeds up it can deliver a little more: 1802 kW of the example's 1800.
 - An outage counts for every time step that it touches.
 - A tide starts parked with a cold brake, and its grid never drops. It ends at the first step that breaks a limit, so the peak that's shown for it is only where it got to.
-- An overspeed trip in a tide doesn't fail the setting if it stays within the limits. It only costs energy.
+- A tide whose last step is stopping or in an emergency stop fails, with `still braking when the tide ended`, and `compare` doesn't say that it was cut short. One that breaks a limit during a stop, even at its last step, is reported for the limit alone.
+- An overspeed trip in a tide doesn't fail the setting if it stays within the limits and the stop finishes. It only costs energy.
 - A peak that equals its limit passes. The speed limit applies to both ends of the shaft, and the torque limit in both directions. Thrust and blade root bending are reported, and have no limit.
 - A run has broken down, and fails, if any number at any step is infinite or NaN, even one that has no limit.
 - The currents tried are the cut-in, the multiples of the step, and both ends of the cut-out range. A grid loss is never tried above 100 m/s, which is the most that `--current` takes, however fast a tide is.

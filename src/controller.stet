@@ -15,6 +15,8 @@ pub type Mode =
 
 pub fn Mode.is_faulted(self) -> Bool { self is :emergency_stop(_) | :locked_out(_) }
 
+pub fn Mode.is_braking(self) -> Bool { self is :stopping | :emergency_stop(_) }
+
 pub fn Mode.calls_for_brake(self) -> Bool {
   claim if self is :emergency_stop(_) | :locked_out(_) { result }
 

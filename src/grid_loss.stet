@@ -183,7 +183,7 @@ pub fn GridLoss.run<E>(
       is_grid_up and sample.mode is not :generating or sample.rotor_rpm.abs() >= setting.trip_rpm
     if has_tripped and not has_lost_grid { outcome.tripped_early = true }
     if not is_grid_up { has_lost_grid = true }
-    outcome.is_still_braking = sample.mode is :emergency_stop(_)
+    outcome.is_still_braking = sample.mode.is_braking()
     spec so_far = outcome
     outcome.record(sample, study.time_step_s)
     proof outcome.goes_on(so_far, before.samples, sample, study.time_step_s)

@@ -70,6 +70,7 @@ fn print(text: Str) { io.with_stdout(add => add(text)) }
 
 // Prints a run as it goes if `csv` is given, and otherwise sums it up when it's over.
 fn show_run(
+  kind: report.RunKind,
   csv: Stride?,
   limits: Limits,
   simulate: fn(fn(Sample) fails io.Error) -> Outcome fails io.Error,
@@ -87,7 +88,7 @@ fn show_run(
   } else {
     var changes = List<Sample>()
     result = simulate(sample => report.note_change(edit changes, sample))
-    print(report.run_summary(changes, result, limits))
+    print(report.run_summary(kind, changes, result, limits))
   }
 
   if result.survived(limits) { 0 } else { exit_unsafe }
@@ -108,6 +109,7 @@ fn trial(loaded: Study, options: TrialOptions) -> u8 {
 
   seed = options.seed else loaded.seeds[0]
   show_run(
+    :script,
     options.csv,
     loaded.limits,
     watch => loss.run(loaded, setting, options.current, seed, options.brake, watch),
@@ -119,6 +121,7 @@ fn tide(loaded: Study, options: TideOptions) -> u8 {
     loaded.settings[find_name("setting", loaded.settings.map(each => each.name), options.setting)]
   profile = loaded.tides[find_name("tide", loaded.tides.map(each => each.name), options.tide)]
   show_run(
+    :tide,
     options.csv,
     loaded.limits,
     watch => profile.run(loaded, setting, options.cut_out, watch),

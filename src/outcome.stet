@@ -78,7 +78,7 @@ pub data Outcome {
   energy_kwh: F64 = 0.0,
   generated_up_to: F64 = 0.0,      // The fastest mean current that a tide found it generating in.
   tripped_early: Bool = false,     // It stopped generating before a scripted loss could test it.
-  is_still_braking: Bool = false,  // A script ended in the middle of an emergency stop.
+  is_still_braking: Bool = false,  // The script or the tide ended in the middle of a stop.
   has_diverged: Bool = false,      // Some number at some step was infinite or NaN.
 }
 

@@ -6,6 +6,8 @@ import ./search { Comparison, Obstacle, Trial }
 import ./study { Study }
 import ./turbine { Sample }
 
+pub type RunKind = script | tide
+
 // The coefficients don't depend on the current, since the foils' tables don't.
 pub fn power_curve(study: Study) -> Text {
   rotor = study.build_rotor()
@@ -94,8 +96,10 @@ fn describe_obstacle(study: Study, obstacle: Obstacle?) -> Text {
   found = obstacle else return "no cut-out was tried above {study.cut_out.highest_m_s} m/s"
   match found {
     :failed(trial) => {
-      ending: Str = if trial.run is :tide(_) { " was cut short" } else { "" }
-      "{describe_run(study, trial)}{ending}: {describe_problems(trial.outcome, study.limits)}"
+      kind: RunKind = if trial.run is :tide(_) { :tide } else { :script }
+      is_cut_short = kind is :tide and trial.outcome.problems(study.limits) != [:still_braking]
+      ending: Str = if is_cut_short { " was cut short" } else { "" }
+      "{describe_run(study, trial)}{ending}: {describe_problems(kind, trial.outcome, study.limits)}"
     }
     :overran(trial, survived_up_to) => {
       fastest = shown_above(trial.outcome.generated_up_to, to_float(survived_up_to))
@@ -114,20 +118,20 @@ fn describe_run(study: Study, trial: Trial) -> Text {
   }
 }
 
-fn describe_problems(outcome: Outcome, limits: Limits) -> Text {
+fn describe_problems(kind: RunKind, outcome: Outcome, limits: Limits) -> Text {
   outcome.problems(limits)
-    .map(problem => describe_problem(problem, outcome.peaks, limits))
+    .map(problem => describe_problem(kind, problem, outcome.peaks, limits))
     .join("; ")
 }
 
-fn describe_problem(problem: Problem, peaks: Peaks, limits: Limits) -> Text {
+fn describe_problem(kind: RunKind, problem: Problem, peaks: Peaks, limits: Limits) -> Text {
   match problem {
     :diverged => "the simulation diverged, so check the inputs or shorten time_step_s"
     :too_fast => "speed {excess(peaks.speed_rpm, limits.speed_rpm)} rpm"
     :too_much_torque => "shaft torque {excess(peaks.shaft_knm, limits.shaft_torque_knm)} kNm"
     :too_hot => "brake {excess(peaks.brake_c, limits.brake_c)} °C"
     :tripped_early => "tripped on overspeed before the grid was lost"
-    :still_braking => "still braking when the script ended"
+    :still_braking => "still braking when the {kind.name} ended"
   }
 }
 
@@ -146,7 +150,7 @@ pub fn note_change(edit changes: List<Sample>, sample: Sample) {
 }
 
 // One run: each change of mode, the peaks, and the verdict.
-pub fn run_summary(changes: [Sample], outcome: Outcome, limits: Limits) -> Text {
+pub fn run_summary(kind: RunKind, changes: [Sample], outcome: Outcome, limits: Limits) -> Text {
   var timeline: List<List<Text>> = [["Time s", "Mode", "Current m/s", "Speed rpm", "Brake °C"]]
   for sample in changes {
     timeline.push([
@@ -170,7 +174,7 @@ pub fn run_summary(changes: [Sample], outcome: Outcome, limits: Limits) -> Text 
   verdict: Text = if outcome.survived(limits) {
     "Survived."
   } else {
-    "Failed: {describe_problems(outcome, limits)}."
+    "Failed: {describe_problems(kind, outcome, limits)}."
   }
 
   [

@@ -19,7 +19,7 @@ test "a figure that's given as a reason reads as above its bound, however close 
 
   limits = Limits { speed_rpm: bound, shaft_torque_knm: bound, brake_c: bound }
   for words in ["speed ", "torque ", "brake "] {
-    expect try figure_after(words, describe_problems(outcome, limits)) > bound
+    expect try figure_after(words, describe_problems(:script, outcome, limits)) > bound
   }
 
   overrun = Obstacle.overran(Trial { run: :tide(0), current, outcome }, current)

@@ -72,7 +72,8 @@ pub spec fn Tide.does_no_harm(
 }
 
 // Runs from a parked start, and shows each step to `watch`. The run ends as soon as a limit is
-// broken, since the turbine wouldn't be running after that.
+// broken, since the turbine wouldn't be running after that. A stop that's cut short in that way
+// doesn't count as still braking.
 pub fn Tide.run<E>(
   self,
   study: Study,
@@ -91,7 +92,8 @@ pub fn Tide.run<E>(
       and result.sums_up(samples, study.time_step_s)
       and is_fastest_generating(result.generated_up_to, samples)
       and not result.tripped_early
-      and not result.is_still_braking
+      and result.is_still_braking
+        == (ends_braking(samples) and result.peaks.are_within(study.limits))
   }
 
   claim if succeeds and is_survival(result, study.limits) {
@@ -114,7 +116,8 @@ pub fn Tide.run<E>(
     invariant course.has_led(start, turbine) and identical(turbine.study, study)
     invariant outcome.sums_up(turbine.samples, study.time_step_s)
     invariant is_fastest_generating(outcome.generated_up_to, turbine.samples)
-    invariant not outcome.tripped_early and not outcome.is_still_braking
+    invariant not outcome.tripped_early
+    invariant outcome.is_still_braking == ends_braking(turbine.samples)
     invariant outcome.peaks.are_within(study.limits)
     invariant every sample in turbine.samples { is_within(sample, study.limits) }
 
@@ -130,7 +133,9 @@ pub fn Tide.run<E>(
     proof outcome.goes_on(so_far, before.samples, sample, study.time_step_s)
     watch(sample)
     prove outcome.peaks.are_within(study.limits) == is_within(sample, study.limits)
-    if not outcome.peaks.are_within(study.limits) { break }
+    is_intact = outcome.peaks.are_within(study.limits)
+    outcome.is_still_braking = is_intact and sample.mode.is_braking()
+    if not is_intact { break }
   }
 
   prove course.has_led(start, turbine) and identical(turbine.study, study)

@@ -88,3 +88,17 @@ test "a tide within the limits is survived just when it doesn't end during a sto
   verdicts.dedup()
   expect verdicts == [true, false, true]  // Before the stop, during it and after it.
 }
+
+test "a limit that's broken during a stop is the only problem, even at the tide's last step" {
+  var study = calm_example()
+  study.controller.averaging_s = 0.0
+  rows: Table = [(0.0, 2.2), (8.0, 2.2), (8.5, 2.8), (10.0, 2.8)]
+  braking = tide(rows).run(study, study.settings[1], 2.5, _ => {})
+  expect braking.problems(study.limits) == [:still_braking]
+
+  // The brake is heating, so only the last step is this hot.
+  study.controller.reset.brake_at_most_c = 9.0
+  study.limits.brake_c = braking.peaks.brake_c - 1e-6
+  broken = tide(rows).run(study, study.settings[1], 2.5, _ => {})
+  expect broken.steps == braking.steps and broken.problems(study.limits) == [:too_hot]
+}
