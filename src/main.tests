@@ -508,3 +508,29 @@ test "a tide that ends during a stop lowers the cut-out, and wasn't cut short" w
     }
   })
 }
+
+test "every command refuses a study with a run of over a billion steps" with scenarios {
+  var endless = short_tide_study(2.5, 4.5, ["balanced"])
+  (duration_s, tide_s, time_step_s, name) = each(
+    (1e300, 600.0, 0.01, `grid loss "gust"`),
+    (40.0, 10_000_001.0, 0.01, `tide "short"`),
+    (40.0, 600.0, 1e-300, `grid loss "gust"`),
+    (1e300, 600.0, 0.1, `grid loss "gust"`),  // This step is too long as well.
+  )
+  endless.grid_losses[0].duration_s = duration_s
+  endless.tides[0].current = [(0.0, 1.5), (300.0, 3.2), (tide_s, 1.5)]
+  endless.time_step_s = time_step_s
+  with_study(json.encode(endless), () => {
+    for command in [
+      "curve study.json",
+      "compare study.json",
+      "trial study.json --setting balanced --loss gust --current 3",
+      "tide study.json --setting balanced --tide short --cut-out 3",
+    ] {
+      expect run_command(command) == CommandResult {
+        exit_code: 2,
+        stderr: "rotor-trials: study.json: {name} needs more than 1000000000 time steps\n",
+      }
+    }
+  })
+}
