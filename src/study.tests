@@ -1,4 +1,5 @@
 import ./fixtures { example, example_text, example_with }
+import ./grid_loss { Outage }
 
 fn refusal(part: Str, replacement: Str) -> Text {
   _ = parse(example_with(part, replacement)) catch e { return e.message }
@@ -172,4 +173,49 @@ test "a script is accepted just when its outage and its gust both happen in it" 
   })
 
   expect has_outage and has_gust
+}
+
+type StepDigits = Int where 1 <= it <= 15_000
+type StepPlaces = Int where 6 <= it <= 300
+
+// The step is `digits` with that many decimal places, so the lengths here are exact as written.
+fn expect_step_limit(digits: StepDigits, places: StepPlaces, too_long: [Bool; 5]) {
+  var study = example()
+  study.time_step_s = F64.from_decimal(digits, -places)
+  billion_steps = F64.from_decimal(digits, 9 - places)
+  lengths =
+    too_long.map(is_over => if is_over { billion_steps.nextafter(1e300) } else { billion_steps })
+  outages: List<Outage> = [Outage { at_s: 0.0, lasts_s: 1.0 }]
+  for at, edit loss in study.grid_losses {
+    loss = GridLoss { name: loss.name, duration_s: lengths[at], outages, gust: none }
+  }
+
+  for at, edit tide in study.tides { tide.current = [(0.0, 1.5), (lengths[3 + at], 1.5)] }
+
+  names = [
+    `grid loss "blackout"`,
+    `grid loss "gust"`,
+    `grid loss "reclose"`,
+    `tide "spring"`,
+    `tide "neap"`,
+  ]
+  if too_long.find(true) is some(first) {
+    expect parse(json.encode(study)) fails Invalid { message }
+      and message == "{names[first]} needs more than 1000000000 time steps"
+  } else {
+    expect parse(json.encode(study)) succeeds
+  }
+}
+
+test "a study is accepted just when no run is over a billion steps, or the first is named" (
+  digits: StepDigits,
+  places: StepPlaces,
+  too_long: [Bool; 5],
+) {
+  expect_step_limit(digits, places, each(too_long, [false; 5]))
+}
+
+test "exactly a billion steps are accepted, even where dividing floats makes it more" {
+  expect 9e6 / 0.009 > 1e9
+  expect_step_limit(9000, 6, [false; 5])
 }
