@@ -4,7 +4,6 @@
 SPEC.md is a short brief. These need the owner's decision, and the first can let an unsafe setting through.
 
 - **How many seeds are enough?** One is accepted, and only the study's are tried. The example has three. Of seeds 1 to 200, 17 take its recommended setting over the speed limit in the gust at 3.00 m/s. The alternative is a least number of seeds, or a margin below each limit.
-- **Should a run's length be limited?** It isn't, so a script or a tide of 1e300 s, or a time step of 1e-300 s, is accepted and never finishes. The alternative is to refuse a run of more steps than the owner allows.
 
 These readings were taken, each on the safe side.
 
@@ -32,6 +31,7 @@ These readings were taken, each on the safe side.
 - Every start needs a brake that's no hotter than the reset temperature, even after a normal stop.
 - A grid loss trial starts at the balanced speed, and ignores the cut-in and the cut-out. A cold one differs from a warm one only in the brake's first temperature, and keeps the study's reset conditions. If the generator can't hold the rotor below its trip speed or its speed limit, the trial fails, even if the grid drops at 0 s.
 - The generator's power limit goes by its speed at the start of a step, so while it speeds up it can deliver a little more: 1802 kW of the example's 1800.
+- A run's length over the time step may be exactly 1,000,000,000, going by the decimals as they're written. Above that, every command refuses the study and names the first such script, or else the first such tide. That's reported ahead of a time step that's too long.
 - An outage counts for every time step that it touches.
 - A tide starts parked with a cold brake, and its grid never drops. It ends at the first step that breaks a limit, so the peak that's shown for it is only where it got to.
 - A tide whose last step is stopping or in an emergency stop fails, with `still braking when the tide ended`, and `compare` doesn't say that it was cut short. One that breaks a limit during a stop, even at its last step, is reported for the limit alone.

@@ -83,6 +83,10 @@ pub fn parse(source: Str) -> Study {
     fail Invalid { message: "{line}{path}{e.reason}" }
   }
 
+  if time_step.first_overlong_run(study) is some(run) {
+    fail Invalid { message: "{run} needs more than {time_step.max_steps} time steps" }
+  }
+
   bound = time_step.longest(study)
   if not (study.time_step_s <= bound.seconds) {
     // Shaved by 1%, so that the rounded figure is still short enough.

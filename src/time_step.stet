@@ -1,5 +1,7 @@
-// How long a time step may be. With a longer one, a run would miss peaks or invent them.
+// How long a time step may be. With a longer one, a run would miss peaks or invent them, and with
+// too many, it would never finish.
 import math { tau }
+import ./lookup
 import ./quantity { from_rpm, to_float }
 import ./study { Study }
 
@@ -41,4 +43,23 @@ fn fastest_current(study: Study) -> F64 {
   }
 
   fastest
+}
+
+const max_steps_exponent = 9
+pub const max_steps = 10.pow(max_steps_exponent)
+
+// Names the first script that needs more than `max_steps`, or else the first such tide.
+pub fn first_overlong_run(study: Study) -> Text? {
+  // The step's decimal point is moved, since in floats 9e6 / 0.009 is over a billion.
+  (digits, exponent) = study.time_step_s.decimal_digits() else panic("a time step is finite")
+  longest_s = F64.from_decimal(digits, exponent + max_steps_exponent)
+  for loss in study.grid_losses {
+    if loss.duration_s > longest_s { return "grid loss \"{loss.name}\"" }
+  }
+
+  for tide in study.tides {
+    if lookup.end(tide.current) > longest_s { return "tide \"{tide.name}\"" }
+  }
+
+  none
 }
