@@ -34,4 +34,8 @@ if [ -w /dev/full ]; then
   code=0
   "$PROGRAM" curve "$study" > /dev/full 2> err || code=$?
   test "$code" = 3
+
+  code=0
+  "$PROGRAM" --help > /dev/full 2> err || code=$?
+  test "$code" = 3
 fi
