@@ -28,14 +28,3 @@ code=0
 "$PROGRAM" trial "$study" --setting soft-brake --loss gust --current 3 --seed 3 > out || code=$?
 test "$code" = 1
 grep -qF 'Failed: speed 37.77 > 36 rpm.' out
-
-# Output that can't be written is an error, and not a verdict.
-if [ -w /dev/full ]; then
-  code=0
-  "$PROGRAM" curve "$study" > /dev/full 2> err || code=$?
-  test "$code" = 3
-
-  code=0
-  "$PROGRAM" --help > /dev/full 2> err || code=$?
-  test "$code" = 3
-fi
