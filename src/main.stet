@@ -154,9 +154,19 @@ fn run(command: Command) -> u8 {
   }
 }
 
+// The help is printed here, so that losing it is reported like any other output.
+fn run_command_line() -> u8 {
+  command = cli.read<Command>("rotor-trials", prints_help: false) catch e {
+    if e.reason is not :help { return cli.report(e) }
+    for line in e.help { print("{line}\n") }
+    return 0
+  }
+
+  run(command)
+}
+
 fn main() -> u8 {
-  command = cli.read<Command>("rotor-trials") catch e { return cli.report(e) }
-  run(command) catch e {
+  run_command_line() catch e {
     match e {
       BadInput(bad) =>
         io.report(exit_bad_input, "rotor-trials: {system.unquoted_line(bad.message)}")

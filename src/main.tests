@@ -534,3 +534,18 @@ test "every command refuses a study with a run of over a billion steps" with sce
     }
   })
 }
+
+test "--help prints the usage of the command that it follows" with scenarios {
+  with_study("", () => {
+    expect run_command("curve --help") == CommandResult {
+      stdout: """
+        usage: rotor-trials curve STUDY
+        print the rotor's steady power curve
+          -h, --help
+
+        """,
+    }
+
+    expect run_command("--help").stdout.starts_with("usage: rotor-trials COMMAND\n")
+  })
+}
