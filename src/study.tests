@@ -8,7 +8,8 @@ fn refusal(part: Str, replacement: Str) -> Text {
 
 test "a mistake in the rotor is refused, with its place" {
   expect refusal(`"blades": 3`, `"blades": 0`) == "line 3: rotor.blades: must be 1 or more"
-  expect refusal(`"blades": 3`, `"blades": 3, "pitch": 1`).starts_with("line 3: rotor.pitch: ")
+  expect refusal(`"blades": 3`, `"blades": 3, "pitch": 1`)
+    == "line 3: rotor.pitch: the name at column 18 isn't allowed here"
   expect refusal(`"tip_radius_m": 8`, `"tip_radius_m": 7.8`).contains("between the hub and the tip")
   expect refusal(`"radius_m": 2.4`, `"radius_m": 1.6`).contains("in order of radius")
   expect refusal(`"thin": [`, `"slim": [`).contains("foil isn't in foils")
