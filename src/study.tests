@@ -220,3 +220,22 @@ test "exactly a billion steps are accepted, even where dividing floats makes it 
   expect 9e6 / 0.009 > 1e9
   expect_step_limit(9000, 6, [false; 5])
 }
+
+test "any misspelled field is refused with one line number, which is its name's" {
+  gap = each(" ", "\n\n")
+  lines = example_text().lines()
+  for at, line in lines {
+    (before, some(after)) = line.cut_text(`": `) else continue
+
+    // The foils' names are the study's own, so no spelling of them is wrong.
+    if line.contains(`"thick":`) or line.contains(`"thin":`) { continue }
+    for typo in ["s", " and more"] {
+      var changed = lines.map(unchanged => "{unchanged}")
+      changed[at] = "{before}{typo}\":{gap}{after}"
+      expect parse(changed.join("\n")) fails Invalid { message }
+        and message.starts_with("line {at + 1}: ")
+        and message.count("line ") == 1
+        and message.contains("isn't allowed here")
+    }
+  }
+}
