@@ -76,11 +76,22 @@ Study is Json
 
 pub data Invalid { message: Text }
 
+fn describe_mistake(source: Str, mistake: json.Error) -> Text {
+  path = if mistake.path.is_empty() { "" } else { "{mistake.path}: " }
+  reason = "{mistake.reason}"
+
+  // An unknown field's reason begins with its name's line, which may be above its value's.
+  if reason.starts_with("line ") and reason.cut_text(": ") is (line, some(rest)) {
+    return "{line}: {path}{rest}"
+  }
+
+  offset = mistake.offset else return "{path}{reason}"
+  "line {scan.position(source, offset).line}: {path}{reason}"
+}
+
 pub fn parse(source: Str) -> Study {
   study = json.decode_strict<Study>(source, accepts_non_finite: false) catch e {
-    line = if e.offset is some(offset) { "line {scan.position(source, offset).line}: " } else { "" }
-    path = if e.path.is_empty() { "" } else { "{e.path}: " }
-    fail Invalid { message: "{line}{path}{e.reason}" }
+    fail Invalid { message: describe_mistake(source, e) }
   }
 
   if time_step.first_overlong_run(study) is some(run) {
