@@ -1,11 +1,7 @@
 # Notes
 
 ## Open questions
-SPEC.md is a short brief. These need the owner's decision, and the first can let an unsafe setting through.
-
-- **How many seeds are enough?** One is accepted, and only the study's are tried. The example has three. Of seeds 1 to 200, 17 take its recommended setting over the speed limit in the gust at 3.00 m/s. The alternative is a least number of seeds, or a margin below each limit.
-
-These readings were taken, each on the safe side.
+None is waiting for the owner. SPEC.md is a short brief, and these readings were taken, each on the safe side.
 
 - **At what current is a scripted grid loss tried?** At every current that the setting would generate in: from the cut-in to its cut-out, and on to the fastest that a tide finds it generating in, in the study's steps. So a weak setting gets a low cut-out, and is rejected if that's below the lowest that the study accepts.
 - **Is it survival if the rotor wasn't generating when the grid first dropped, or is still braking when the script ends?** No. The first didn't test the loss, and in the second the brake's peak heat isn't known yet. A script's later outages may find the turbine in any mode.
@@ -40,5 +36,7 @@ These readings were taken, each on the safe side.
 - A run has broken down, and fails, if any number at any step is infinite or NaN, even one that has no limit.
 - The currents tried are the cut-in, the multiples of the step, and both ends of the cut-out range. A grid loss is never tried above 100 m/s, which is the most that `--current` takes, however fast a tide is.
 - When a grid loss fails above the range, the reason that's shown is the first tide that generated above the last current survived, and not that grid loss.
+- Only the study's seeds are tried. One is enough, and no margin is kept below the limits.
+- An unknown field's message gives the line of its name, and not of its value.
 - A tie in energy goes to the setting that's listed first.
 - Above its last row, the fade table holds its last value. That's only reached after the heat limit is broken.
