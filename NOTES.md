@@ -10,7 +10,7 @@ None is waiting for the owner. SPEC.md is a short brief, and these readings were
 
 ## Rules that must always hold
 1. A setting is never recommended unless it survived every scripted grid loss within the speed, torque and brake heat limits, from both a warm and a cold brake, at every current that its cut-out rests on. Its peaks cover both.
-2. Of the settings that qualify, the one that captured the most energy is recommended.
+2. Of the settings that qualify, the one that captured the most energy is recommended. That's the yearly energy if the tides have `per_year`, and `year` gives the same energy at that cut-out.
 3. The controller is in exactly one mode at a time, and losing the grid always calls for the brake.
 4. After a fault, the turbine doesn't restart until all of the reset conditions are met.
 5. No peak is understated: a load at any step counts, and a simulation that broke down never passes.
@@ -19,6 +19,8 @@ None is waiting for the owner. SPEC.md is a short brief, and these readings were
 8. No setting gets a cut-out outside the range, or one at which a tide finds it generating in a faster mean current than it survived every grid loss in, with no step below skipped.
 9. The range limits the cut-out alone. Where its ends are multiples of the step, narrowing it around a setting's cut-out leaves the setting's cut-out, energy and peaks as they were.
 10. No script or tide passes with a stop unfinished.
+11. All that's asked of a tide is asked of its run in every one of its seeds, even if it comes 0 times a year. How often a tide comes never changes a cut-out, a peak or a rejection.
+12. Every step counts in exactly one column of `year`'s hours, and no yearly figure comes from a run that failed.
 
 ## Other rules
 - The modes are parked, generating, stopping, emergency stop and locked out. The faults are grid loss and overspeed, and the first cause is the one that's shown. If both come in one step, that's overspeed. The trip goes by the rotor's speed.
@@ -28,6 +30,10 @@ None is waiting for the owner. SPEC.md is a short brief, and these readings were
 - A grid loss trial starts at the balanced speed, and ignores the cut-in and the cut-out. A cold one differs from a warm one only in the brake's first temperature, and keeps the study's reset conditions. If the generator can't hold the rotor below its trip speed or its speed limit, the trial fails, even if the grid drops at 0 s.
 - The generator's power limit goes by its speed at the start of a step, so while it speeds up it can deliver a little more: 1802 kW of the example's 1800.
 - A run's length over the time step may be exactly 1,000,000,000, going by the decimals as they're written. Above that, every command refuses the study and names the first such script, or else the first such tide. That's reported ahead of a time step that's too long.
+- The tides may fill exactly 8784 hours a year, going by the decimals as they're written. Every command refuses a study with the first of these: only some tides have `per_year`, all are 0, or they fill more than that. Those are reported after a run of too many steps and a time step that's too long.
+- A tide that gives `seeds` is named with its seed, even if it lists only one. A tide that gives `seed` isn't.
+- A run has a step at 0 s and one at its tide's last row, if that's on a step. So `year`'s hours can be over the tides' lengths by up to a step for each time that a tide comes.
+- A stop is counted at the step that it begins, even if an overspeed then makes it a trip too. A trip is counted when a fault begins from any other mode, so a locked-out brake that slips is no new trip.
 - An outage counts for every time step that it touches.
 - A tide starts parked with a cold brake, and its grid never drops. It ends at the first step that breaks a limit, so the peak that's shown for it is only where it got to.
 - A tide whose last step is stopping or in an emergency stop fails, with `still braking when the tide ended`, and `compare` doesn't say that it was cut short. One that breaks a limit during a stop, even at its last step, is reported for the limit alone.
@@ -35,7 +41,7 @@ None is waiting for the owner. SPEC.md is a short brief, and these readings were
 - A peak that equals its limit passes. The speed limit applies to both ends of the shaft, and the torque limit in both directions. Thrust and blade root bending are reported, and have no limit.
 - A run has broken down, and fails, if any number at any step is infinite or NaN, even one that has no limit.
 - The currents tried are the cut-in, the multiples of the step, and both ends of the cut-out range. A grid loss is never tried above 100 m/s, which is the most that `--current` takes, however fast a tide is.
-- When a grid loss fails above the range, the reason that's shown is the first tide that generated above the last current survived, and not that grid loss.
+- When a grid loss fails above the range, the reason that's shown is the first run, by tide and then by seed, that generated above the last current survived, and not that grid loss.
 - Only the study's seeds are tried. One is enough, and no margin is kept below the limits.
 - An unknown field's message gives the line of its name, and not of its value.
 - A tie in energy goes to the setting that's listed first.
