@@ -29,6 +29,7 @@ data TideOptions {
   setting: Text,     // the setting's name
   tide: Text,        // the tide's name
   cut_out: Current,  // the current at which to stop generating, in m/s
+  seed: Int?,        // the turbulence's seed, if not the tide's first
   csv: Stride?,      // print every Nth step as CSV, in place of the summary
 }
 
@@ -120,11 +121,12 @@ fn tide(loaded: Study, options: TideOptions) -> u8 {
   setting =
     loaded.settings[find_name("setting", loaded.settings.map(each => each.name), options.setting)]
   profile = loaded.tides[find_name("tide", loaded.tides.map(each => each.name), options.tide)]
+  seed = options.seed else profile.seed
   show_run(
     :tide,
     options.csv,
     loaded.limits,
-    watch => profile.run(loaded, setting, options.cut_out, watch),
+    watch => profile.run(loaded, setting, options.cut_out, seed, watch),
   )
 }
 

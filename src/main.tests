@@ -3,6 +3,7 @@ import csv
 import json
 import server/scenarios { CommandResult, run_command, write_file }
 import ./fixtures { example, example_text, quick_example }
+import ./lookup { Table }
 import ./setting { Setting }
 import ./tide { Tide }
 
@@ -547,5 +548,48 @@ test "--help prints the usage of the command that it follows" with scenarios {
     }
 
     expect run_command("--help").stdout.starts_with("usage: rotor-trials COMMAND\n")
+  })
+}
+
+const short_spring: Table = [
+  (0.0, 1.5),
+  (100.0, 2.6),
+  (300.0, 3.3),
+  (400.0, 2.6),
+  (500.0, 0.5),
+  (560.0, 0.0),
+]
+
+test "tide runs in any seed that it's given, and otherwise in the tide's own" with scenarios {
+  var site = example()
+  site.tides = [Tide { name: "spring", seed: 4, current: short_spring }]
+  with_study(json.encode(site), () => {
+    command = "tide study.json --setting fast-rotor --tide spring --cut-out 3"
+    expect run_command("{command} --seed 7") == CommandResult {
+      stdout: """
+        Time s  Mode        Current m/s  Speed rpm  Brake °C
+          0.00  generating         1.59       0.00       8.0
+        298.93  stopping           3.35      24.25       8.0
+        300.70  parked             3.32       0.29      52.4
+        384.57  generating         2.62       0.01      39.3
+        535.92  stopping           0.19       1.51      24.7
+        536.49  parked             0.19       0.42      24.7
+
+        Peak speed               24.90  rpm  limit 36
+        Peak shaft torque         1778  kNm  limit 2400
+        Peak brake temperature   52.42  °C   limit 350
+        Peak thrust               1103  kN
+        Peak blade root bending   1719  kNm
+        Energy                   83.70  kWh
+
+        Survived.
+
+        """,
+    }
+
+    steps = run_command("{command} --csv 1000")
+    expect steps.exit_code == 0 and steps == run_command("{command} --csv 1000 --seed 4")
+    expect run_command("{command} --csv 1000 --seed 5").exit_code == 1
+    expect run_command("{command} --csv 1000 --seed -1").stdout.starts_with("time_s,")
   })
 }

@@ -119,7 +119,7 @@ fn run_loss(study: Study, setting: Setting, loss: Int, current: Current, start: 
 }
 
 fn run_tide(study: Study, setting: Setting, tide: Int, cut_out: Current) -> Outcome {
-  study.tides[tide].run(study, setting, cut_out, _ => {})
+  study.tides[tide].run(study, setting, cut_out, study.tides[tide].seed, _ => {})
 }
 
 spec fn survives_grid_losses(study: Study, setting: Setting, current: Current) -> Bool {
@@ -205,7 +205,9 @@ spec fn losses_do_no_harm(study: Study, setting: Setting, current: Current) -> B
 
 spec fn tides_do_no_harm(study: Study, setting: Setting, cut_out: Current, top: Current) -> Bool {
   opaque
-  every tide in study.tides { tide.does_no_harm(study, setting, cut_out, to_float(top)) }
+  every tide in study.tides {
+    tide.does_no_harm(study, setting, cut_out, tide.seed, to_float(top))
+  }
 }
 
 // What the tides capture with this cut-out, added up in the study's order.

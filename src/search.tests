@@ -26,7 +26,7 @@ test "a tide that's a multiple of the step isn't rounded up to the next" {
 
 // Whether a cut-out is safe, straight from the rule's words.
 fn is_safe(study: Study, setting: Setting, cut_out: Current) -> Bool {
-  var outcomes = study.tides.map(tide => tide.run(study, setting, cut_out, _ => {}))
+  var outcomes = study.tides.map(tide => tide.run(study, setting, cut_out, tide.seed, _ => {}))
   for current in study.currents().filter(current => current <= cut_out) {
     for loss in study.grid_losses {
       for seed in study.seeds {
@@ -101,7 +101,7 @@ test "a slow meter can't leave it generating in water where a grid loss would wr
 
   // Drop the grid in the fastest water that it generates in.
   var fastest = 0.0
-  _ = study.tides[0].run(study, setting, rating.cut_out, sample => {
+  _ = study.tides[0].run(study, setting, rating.cut_out, 1, sample => {
     if sample.mode is :generating { fastest = max(fastest, sample.current_m_s) }
   })
 
@@ -255,7 +255,7 @@ fn plain_rating(study: Study, setting: Setting) -> Rating? {
     )
   for cut_out in reverse currents {
     if not (range.lowest_m_s <= cut_out <= range.highest_m_s) { continue }
-    tides = study.tides.map(tide => tide.run(study, setting, cut_out, _ => {}))
+    tides = study.tides.map(tide => tide.run(study, setting, cut_out, tide.seed, _ => {}))
     var runs = copy tides
     for current in currents {
       for loss in study.grid_losses {

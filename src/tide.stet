@@ -19,6 +19,7 @@ pub spec fn Tide.samples(
   study: Study,
   setting: Setting,
   cut_out: Current,
+  seed: Int,
   count: Int,
 ) -> [Sample] {
   opaque
@@ -28,7 +29,7 @@ pub spec fn Tide.samples(
     margin: study.controller.restart_margin_m_s,
   }
 
-  start = Turbine.parked(study, setting, window, lookup.value_at(@current, 0.0), @seed)
+  start = Turbine.parked(study, setting, window, lookup.value_at(@current, 0.0), seed)
   Course.tide(self).follow(start, count).samples
 }
 
@@ -63,11 +64,12 @@ pub spec fn Tide.does_no_harm(
   study: Study,
   setting: Setting,
   cut_out: Current,
+  seed: Int,
   top: F64,
 ) -> Bool {
   opaque
   any count: Size {
-    @is_ridden_out(study, top, @samples(study, setting, cut_out, count))
+    @is_ridden_out(study, top, @samples(study, setting, cut_out, seed, count))
   }
 }
 
@@ -79,12 +81,13 @@ pub fn Tide.run<E>(
   study: Study,
   setting: Setting,
   cut_out: Current,
+  seed: Int,
   watch: fn(Sample) fails E,
 ) -> Outcome {
   // The outcome is that of every step of the whole tide, or else up to the first that broke a
   // limit.
   claim if succeeds {
-    samples = @samples(study, setting, cut_out, result.steps)
+    samples = @samples(study, setting, cut_out, seed, result.steps)
     Course.tide(self).is_met_by(samples, study.time_step_s)
       and (Course.tide(self).is_over(samples, study.time_step_s)
         or samples.last() is some(latest) and not is_within(latest, study.limits))
@@ -98,7 +101,7 @@ pub fn Tide.run<E>(
 
   claim if succeeds and is_survival(result, study.limits) {
     every top: F64 {
-      if result.generated_up_to <= top { @does_no_harm(study, setting, cut_out, top) }
+      if result.generated_up_to <= top { @does_no_harm(study, setting, cut_out, seed, top) }
     }
   }
 
@@ -108,7 +111,7 @@ pub fn Tide.run<E>(
     margin: study.controller.restart_margin_m_s,
   }
 
-  var turbine = Turbine.parked(study, setting, window, lookup.value_at(@current, 0.0), @seed)
+  var turbine = Turbine.parked(study, setting, window, lookup.value_at(@current, 0.0), seed)
   var outcome = Outcome {}
   spec course = Course.tide(self)
   spec start = turbine
@@ -139,7 +142,7 @@ pub fn Tide.run<E>(
   }
 
   prove course.has_led(start, turbine) and identical(turbine.study, study)
-  prove identical(turbine.samples, @samples(study, setting, cut_out, outcome.steps))
+  prove identical(turbine.samples, @samples(study, setting, cut_out, seed, outcome.steps))
   prove every at in 0..turbine.samples.size - 1 { is_within(turbine.samples[at], study.limits) }
   prove course.is_over(turbine.samples, study.time_step_s)
     or turbine.samples.last() is some(latest) and not is_within(latest, study.limits)

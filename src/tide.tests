@@ -9,7 +9,7 @@ test "the turbine cuts in, cuts out over the peak, and comes back as the tide fa
   study.controller.averaging_s = 0.0
   var modes = List<Mode>(), currents = List<F64>()
   outcome = tide([(0.0, 0.0), (150.0, 3.0), (300.0, 0.0)])
-    .run(study, study.settings[0], 2.5, sample => {
+    .run(study, study.settings[0], 2.5, 1, sample => {
       if modes.last() != sample.mode {
         modes.push(sample.mode)
         if sample.mode is not :parked { currents.push(sample.current_m_s.round_to(2)) }
@@ -23,7 +23,7 @@ test "the turbine cuts in, cuts out over the peak, and comes back as the tide fa
 
 test "the energy is the steady power times the time, less the start" {
   study = calm_example()
-  outcome = tide([(0.0, 2.0), (360.0, 2.0)]).run(study, study.settings[0], 3.0, _ => {})
+  outcome = tide([(0.0, 2.0), (360.0, 2.0)]).run(study, study.settings[0], 3.0, 1, _ => {})
   steady_kwh = 0.469 * 0.5 * 1.025 * 201.06 * 8.0 * 0.94 / 10.0
   expect 0.97 * steady_kwh < outcome.energy_kwh < steady_kwh
 }
@@ -31,14 +31,14 @@ test "the energy is the steady power times the time, less the start" {
 test "nothing is captured in slack water, or above the cut-out" {
   study = calm_example()
   current = each(0.0, 0.5, 3.5)
-  outcome = tide([(0.0, current), (20.0, current)]).run(study, study.settings[0], 3.0, _ => {})
+  outcome = tide([(0.0, current), (20.0, current)]).run(study, study.settings[0], 3.0, 1, _ => {})
   expect outcome.energy_kwh == 0.0 and outcome.survived(study.limits)
 }
 
 test "a run ends at the step that breaks a limit" {
   var study = calm_example()
   study.limits.speed_rpm = 10.0
-  outcome = tide([(0.0, 2.0), (100.0, 2.0)]).run(study, study.settings[0], 3.0, _ => {})
+  outcome = tide([(0.0, 2.0), (100.0, 2.0)]).run(study, study.settings[0], 3.0, 1, _ => {})
   expect outcome.problems(study.limits) == [:too_fast] and outcome.peaks.speed_rpm < 10.2
 }
 
@@ -47,7 +47,7 @@ test "a run whose forces overflow at its last step has diverged" {
   var study = calm_example()
   (lift, drag) = each((1.7e308, 1.0), (1.0, 1.7e308))
   study.rotor.foils["thin"] = [(-180.0, lift, drag), (180.0, lift, drag)]
-  outcome = tide([(0.0, 0.0), (0.01, 3.0)]).run(study, study.settings[0], 3.0, _ => {})
+  outcome = tide([(0.0, 0.0), (0.01, 3.0)]).run(study, study.settings[0], 3.0, 1, _ => {})
   expect outcome.problems(study.limits) == [:diverged]
 }
 
@@ -55,14 +55,14 @@ test "every step is shown once, in the tide's current at its start" {
   study = Study { ..calm_example(), time_step_s: 1.0 / 128.0 }
   var currents = List<F64>()
   outcome = tide([(0.0, 2.0), (1.0, 2.5)])
-    .run(study, study.settings[0], 3.0, sample => currents.push(sample.current_m_s))
+    .run(study, study.settings[0], 3.0, 1, sample => currents.push(sample.current_m_s))
   expect currents == List.filled_by(129, step => 2.0 + F64(step) / 256.0)
   expect outcome.steps == 129 and outcome.generated_up_to == 2.5
 }
 
 test "a tide starts with the brake already on" {
   study = calm_example()
-  _ = tide([(0.0, 3.5), (5.0, 3.5)]).run(study, study.settings[1], 3.0, sample => {
+  _ = tide([(0.0, 3.5), (5.0, 3.5)]).run(study, study.settings[1], 3.0, 1, sample => {
     expect sample.mode is :parked and sample.generator_rpm == 0.0
   })
 }
@@ -79,7 +79,7 @@ test "a tide within the limits is survived just when it doesn't end during a sto
     end_s = F64(halves) / 2.0
     var last = Mode.parked
     outcome = tide(rows.filter(row => row.0 < end_s) + [(end_s, lookup.value_at(rows, end_s))])
-      .run(study, setting, cut_out, sample => { last = sample.mode })
+      .run(study, setting, cut_out, 1, sample => { last = sample.mode })
     expect outcome.peaks.are_within(study.limits)
     expect outcome.survived(study.limits) == (last is :parked | :generating | :locked_out(_))
     verdicts.push(outcome.survived(study.limits))
@@ -93,12 +93,12 @@ test "a limit that's broken during a stop is the only problem, even at the tide'
   var study = calm_example()
   study.controller.averaging_s = 0.0
   rows: Table = [(0.0, 2.2), (8.0, 2.2), (8.5, 2.8), (10.0, 2.8)]
-  braking = tide(rows).run(study, study.settings[1], 2.5, _ => {})
+  braking = tide(rows).run(study, study.settings[1], 2.5, 1, _ => {})
   expect braking.problems(study.limits) == [:still_braking]
 
   // The brake is heating, so only the last step is this hot.
   study.controller.reset.brake_at_most_c = 9.0
   study.limits.brake_c = braking.peaks.brake_c - 1e-6
-  broken = tide(rows).run(study, study.settings[1], 2.5, _ => {})
+  broken = tide(rows).run(study, study.settings[1], 2.5, 1, _ => {})
   expect broken.steps == braking.steps and broken.problems(study.limits) == [:too_hot]
 }
