@@ -121,7 +121,7 @@ fn tide(loaded: Study, options: TideOptions) -> u8 {
   setting =
     loaded.settings[find_name("setting", loaded.settings.map(each => each.name), options.setting)]
   profile = loaded.tides[find_name("tide", loaded.tides.map(each => each.name), options.tide)]
-  seed = options.seed else profile.seed
+  seed = options.seed else profile.all_seeds()[0]
   show_run(
     :tide,
     options.csv,

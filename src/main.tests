@@ -5,6 +5,7 @@ import server/scenarios { CommandResult, run_command, write_file }
 import ./fixtures { example, example_text, quick_example }
 import ./lookup { Table }
 import ./setting { Setting }
+import ./study { Tides }
 import ./tide { Tide }
 
 fn with_study(source: Str, scene: fn()) {
@@ -560,9 +561,16 @@ const short_spring: Table = [
   (560.0, 0.0),
 ]
 
-test "tide runs in any seed that it's given, and otherwise in the tide's own" with scenarios {
+const short_neap: Table = [(0.0, 1.2), (150.0, 2.3), (300.0, 0.5), (360.0, 0.0)]
+
+test "tide runs in any seed that it's given, and otherwise in the tide's first" with scenarios {
   var site = example()
-  site.tides = [Tide { name: "spring", seed: 4, current: short_spring }]
+  site.tides = [
+    each(
+      Tide { name: "spring", seed: 4, current: short_spring },
+      Tide { name: "spring", seeds: [4, 5, 3], current: short_spring },
+    ),
+  ]
   with_study(json.encode(site), () => {
     command = "tide study.json --setting fast-rotor --tide spring --cut-out 3"
     expect run_command("{command} --seed 7") == CommandResult {
@@ -591,5 +599,38 @@ test "tide runs in any seed that it's given, and otherwise in the tide's own" wi
     expect steps.exit_code == 0 and steps == run_command("{command} --csv 1000 --seed 4")
     expect run_command("{command} --csv 1000 --seed 5").exit_code == 1
     expect run_command("{command} --csv 1000 --seed -1").stdout.starts_with("time_s,")
+  })
+}
+
+// The example with one setting, one short script and one seed for it.
+fn site_study(setting: Str, loss: Str, cut_out: search.Range, tides: Tides) -> Study {
+  var site = Study { ..example(), cut_out, seeds: [1], tides }
+  site.settings = site.settings.filter(each => each.name == setting)
+  site.grid_losses = site.grid_losses.filter(each => each.name == loss)
+  site.grid_losses[0].duration_s = 25.0
+  site
+}
+
+test "a tide's energy is its seeds' mean, and a seed that fails is named" with scenarios {
+  range = search.Range { lowest_m_s: 2.8, highest_m_s: 3.0, step_m_s: 0.2 }
+  site = site_study("fast-rotor", "blackout", range, [
+    Tide { name: "neap", seeds: [4], current: short_neap },
+    Tide { name: "spring", seeds: [6, 5], current: short_spring },
+  ])
+  with_study(json.encode(site), () => {
+    expect run_command("compare study.json") == CommandResult {
+      stdout: """
+        Setting     Cut-out  Energy  Speed  Shaft  Brake  Thrust  Blade root
+                        m/s     kWh    rpm    kNm     °C      kN         kNm
+        fast-rotor     2.80   66.18  27.97   1760  176.8    1073        1672
+        (limit)                      36.00   2400  350.0
+
+        What rules out a higher cut-out
+        fast-rotor: tide "spring" (seed 5) with a cut-out of 3.00 m/s was cut short: speed 36.02 > 36 rpm
+
+        Recommended: fast-rotor, with a cut-out of 2.80 m/s.
+
+        """,
+    }
   })
 }

@@ -96,7 +96,7 @@ fn describe_obstacle(study: Study, obstacle: Obstacle?) -> Text {
   found = obstacle else return "no cut-out was tried above {study.cut_out.highest_m_s} m/s"
   match found {
     :failed(trial) => {
-      kind: RunKind = if trial.run is :tide(_) { :tide } else { :script }
+      kind: RunKind = if trial.run is :tide(_, _) { :tide } else { :script }
       is_cut_short = kind is :tide and trial.outcome.problems(study.limits) != [:still_braking]
       ending: Str = if is_cut_short { " was cut short" } else { "" }
       "{describe_run(study, trial)}{ending}: {describe_problems(kind, trial.outcome, study.limits)}"
@@ -114,7 +114,10 @@ fn describe_run(study: Study, trial: Trial) -> Text {
       brake: Str = if start.brake is :cold { ", cold brake" } else { "" }
       "grid loss \"{study.grid_losses[loss].name}\" at {trial.current} m/s, seed {start.seed}{brake}"
     }
-    :tide(tide) => "tide \"{study.tides[tide].name}\" with a cut-out of {trial.current} m/s"
+    :tide(tide, seed) => {
+      which: Text = if study.tides[tide].seeds is none { "" } else { " (seed {seed})" }
+      "tide \"{study.tides[tide].name}\"{which} with a cut-out of {trial.current} m/s"
+    }
   }
 }
 

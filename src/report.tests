@@ -1,5 +1,6 @@
 import ./fixtures { example }
 import ./quantity { Current }
+import ./tide { Tide }
 
 type Places = Int where 0 <= it <= 12
 
@@ -22,6 +23,15 @@ test "a figure that's given as a reason reads as above its bound, however close 
     expect try figure_after(words, describe_problems(:script, outcome, limits)) > bound
   }
 
-  overrun = Obstacle.overran(Trial { run: :tide(0), current, outcome }, current)
+  overrun = Obstacle.overran(Trial { run: :tide(0, 11), current, outcome }, current)
   expect try figure_after("generated at ", describe_obstacle(example(), overrun)) > bound
+}
+
+test "a tide is named with its seed just when it gives seeds, even if there's only one" {
+  var study = example()
+  study.tides[1] = Tide { ..study.tides[1], seed: none, seeds: [12] }
+  trial = Trial { run: :tide(0, 11), current: 3.0, outcome: Outcome {} }
+  expect describe_run(study, trial) == `tide "spring" with a cut-out of 3.00 m/s`
+  expect describe_run(study, Trial { ..trial, run: :tide(1, 12) })
+    == `tide "neap" (seed 12) with a cut-out of 3.00 m/s`
 }

@@ -93,7 +93,7 @@ fn starts(study: Study) -> List<Start> {
 }
 
 // A run, by its script's or its tide's position in the study.
-pub type Run = grid_loss(loss: Int, start: Start) | tide(Int)
+pub type Run = grid_loss(loss: Int, start: Start) | tide(tide: Int, seed: Int)
 
 // For a tide, `current` is the cut-out that it ran with.
 pub data Trial { run: Run, current: Current, outcome: Outcome }
@@ -118,8 +118,22 @@ fn run_loss(study: Study, setting: Setting, loss: Int, current: Current, start: 
   study.grid_losses[loss].run(study, setting, current, start.seed, start.brake, _ => {})
 }
 
-fn run_tide(study: Study, setting: Setting, tide: Int, cut_out: Current) -> Outcome {
-  study.tides[tide].run(study, setting, cut_out, study.tides[tide].seed, _ => {})
+fn run_tide(study: Study, setting: Setting, tide: Int, seed: Int, cut_out: Current) -> Outcome {
+  study.tides[tide].run(study, setting, cut_out, seed, _ => {})
+}
+
+// The trials are the tide's runs, one for each of its seeds.
+spec fn are_runs_of(
+  study: Study,
+  setting: Setting,
+  tide: Int,
+  cut_out: Current,
+  trials: [Trial],
+) -> Bool {
+  seeds = study.tides[tide].all_seeds()
+  trials.size == seeds.size and every at, seed in seeds {
+    identical(trials[at].outcome, run_tide(study, setting, tide, seed, cut_out))
+  }
 }
 
 spec fn survives_grid_losses(study: Study, setting: Setting, current: Current) -> Bool {
@@ -133,7 +147,9 @@ spec fn survives_grid_losses(study: Study, setting: Setting, current: Current) -
 
 spec fn survives_tides(study: Study, setting: Setting, cut_out: Current) -> Bool {
   every tide in 0..study.tides.size {
-    is_survival(run_tide(study, setting, tide, cut_out), study.limits)
+    every seed in study.tides[tide].all_seeds() {
+      is_survival(run_tide(study, setting, tide, seed, cut_out), study.limits)
+    }
   }
 }
 
@@ -151,7 +167,9 @@ spec fn survives_up_to(study: Study, setting: Setting, top: Current) -> Bool {
 spec fn generates_up_to(study: Study, setting: Setting, cut_out: Current, top: Current) -> Bool {
   opaque
   every tide in 0..study.tides.size {
-    run_tide(study, setting, tide, cut_out).generated_up_to <= to_float(top)
+    every seed in study.tides[tide].all_seeds() {
+      run_tide(study, setting, tide, seed, cut_out).generated_up_to <= to_float(top)
+    }
   }
 }
 
@@ -175,8 +193,8 @@ spec fn is_highest_safe(study: Study, setting: Setting, rating: Rating?) -> Bool
 }
 
 // The harm that a cut-out must never lead to, told by the turbine's own steps: it rides out every
-// tide, and every grid loss, warm and cold, in all the currents up to the fastest that it generates
-// in.
+// tide in every one of its seeds, and every grid loss, warm and cold, in all the currents up to the
+// fastest that it generates in.
 spec fn does_no_harm(study: Study, setting: Setting, cut_out: Current) -> Bool {
   opaque
   any top in study.currents() {
@@ -206,13 +224,21 @@ spec fn losses_do_no_harm(study: Study, setting: Setting, current: Current) -> B
 spec fn tides_do_no_harm(study: Study, setting: Setting, cut_out: Current, top: Current) -> Bool {
   opaque
   every tide in study.tides {
-    tide.does_no_harm(study, setting, cut_out, tide.seed, to_float(top))
+    every seed in tide.all_seeds() {
+      tide.does_no_harm(study, setting, cut_out, seed, to_float(top))
+    }
   }
+}
+
+// The mean of what a tide captures in its seeds.
+spec fn mean_energy(study: Study, setting: Setting, tide: Int, cut_out: Current) -> F64 {
+  seeds = study.tides[tide].all_seeds()
+  seeds.sum(seed => run_tide(study, setting, tide, seed, cut_out).energy_kwh) / F64(seeds.size)
 }
 
 // What the tides capture with this cut-out, added up in the study's order.
 spec fn energy_at(study: Study, setting: Setting, cut_out: Current) -> F64 {
-  range_list(0, study.tides.size).sum(tide => run_tide(study, setting, tide, cut_out).energy_kwh)
+  range_list(0, study.tides.size).sum(tide => mean_energy(study, setting, tide, cut_out))
 }
 
 spec fn all_under(trials: [Trial], ceiling: Peaks) -> Bool {
@@ -231,7 +257,9 @@ spec fn losses_under(study: Study, setting: Setting, current: Current, ceiling: 
 spec fn tides_under(study: Study, setting: Setting, cut_out: Current, ceiling: Peaks) -> Bool {
   opaque
   every tide in 0..study.tides.size {
-    run_tide(study, setting, tide, cut_out).peaks.are_under(ceiling)
+    every seed in study.tides[tide].all_seeds() {
+      run_tide(study, setting, tide, seed, cut_out).peaks.are_under(ceiling)
+    }
   }
 }
 
@@ -328,40 +356,50 @@ fn try_grid_losses(study: Study, setting: Setting, current: Current) -> List<Tri
   trials
 }
 
-fn try_tides(study: Study, setting: Setting, cut_out: Current) -> List<Trial> {
-  claim all_survived(study, result) == survives_tides(study, setting, cut_out)
+// The tide's run in each of its seeds, in order.
+fn try_tide(study: Study, setting: Setting, tide: Int, cut_out: Current) -> List<Trial> {
+  claim are_runs_of(study, setting, tide, cut_out, result)
+
+  parallel.map(study.tides[tide].all_seeds(), seed => Trial {
+    run: :tide(tide, seed),
+    current: cut_out,
+    outcome: run_tide(study, setting, tide, seed, cut_out),
+  })
+}
+
+// Every tide's runs, in the study's order.
+data TideTrials { by_tide: List<List<Trial>> }
+
+// If several fail, the first of these is the one that's named.
+fn TideTrials.all(self) -> List<Trial> { @by_tide.flat_map(trials => trials) }
+
+fn TideTrials.energy_kwh(self) -> F64 {
+  @by_tide.sum(trials => trials.sum(trial => trial.outcome.energy_kwh) / F64(trials.size))
+}
+
+fn try_tides(study: Study, setting: Setting, cut_out: Current) -> TideTrials {
+  claim all_survived(study, result.all()) == survives_tides(study, setting, cut_out)
   claim every top: Current {
-    (every tide in result { generates_within(tide, top) })
+    (every tide in result.all() { generates_within(tide, top) })
       == generates_up_to(study, setting, cut_out, top)
   }
 
   claim every ceiling: Peaks {
-    all_under(result, ceiling) == tides_under(study, setting, cut_out, ceiling)
+    all_under(result.all(), ceiling) == tides_under(study, setting, cut_out, ceiling)
   }
 
   claim every top: Current {
-    if all_survived(study, result) and every tide in result { generates_within(tide, top) } {
+    if all_survived(study, result.all())
+        and every tide in result.all() { generates_within(tide, top) } {
       tides_do_no_harm(study, setting, cut_out, top)
     }
   }
 
-  claim identical(total_energy(result), energy_at(study, setting, cut_out))
+  claim identical(result.energy_kwh(), energy_at(study, setting, cut_out))
 
-  trials = parallel.filled_by(study.tides.size, tide => Trial {
-    run: :tide(tide),
-    current: cut_out,
-    outcome: run_tide(study, setting, tide, cut_out),
-  })
-
-  // Floats are added in order, so the two sums are compared a tide at a time.
-  prove every done in 0..=trials.size {
-    identical(
-      trials[..done].sum(trial => trial.outcome.energy_kwh),
-      range_list(0, done).sum(tide => run_tide(study, setting, tide, cut_out).energy_kwh),
-    )
+  TideTrials {
+    by_tide: parallel.filled_by(study.tides.size, tide => try_tide(study, setting, tide, cut_out)),
   }
-
-  trials
 }
 
 fn first_failure(study: Study, trials: [Trial]) -> Trial? {
@@ -379,12 +417,6 @@ fn highest_peaks(so_far: Peaks, trials: [Trial]) -> Peaks {
   for trial in trials { peaks = peaks.merged(trial.outcome.peaks) }
 
   peaks
-}
-
-fn total_energy(trials: [Trial]) -> F64 {
-  claim if every trial in trials { trial.outcome.energy_kwh.is_finite() } { not result.is_nan() }
-
-  trials.sum(trial => trial.outcome.energy_kwh)
 }
 
 // A current at which every grid loss was survived, and the peaks at it and all the currents below.
@@ -520,11 +552,12 @@ pub fn assess(study: Study, setting: Setting) -> Assessment {
   var obstacle = ladder.failure.map(trial => Obstacle.failed(trial))
   for cut_out in reverse cut_outs {
     if cut_out < study.cut_out.lowest_m_s { break }
-    tides = try_tides(study, setting, cut_out)
+    tried = try_tides(study, setting, cut_out)
+    tides = tried.all()
     if first_failure(study, tides) is some(broken) {
       obstacle = :failed(broken)
     } else if ladder.climb(study, setting, cut_out, tides) is some(top) {
-      rating = rate(cut_out, top, tides)
+      rating = rate(cut_out, top, tried)
       prove are_rated_peaks(study, setting, rating, top.current)
       return Assessment { rating, obstacle }
     } else {
@@ -546,8 +579,8 @@ fn generates_within(tide: Trial, current: Current) -> Bool {
 }
 
 // The peaks include the grid losses up to `top`.
-fn rate(cut_out: Current, top: Rung, tides: [Trial]) -> Rating {
-  Rating { cut_out, energy_kwh: total_energy(tides), peaks: highest_peaks(top.peaks, tides) }
+fn rate(cut_out: Current, top: Rung, tides: TideTrials) -> Rating {
+  Rating { cut_out, energy_kwh: tides.energy_kwh(), peaks: highest_peaks(top.peaks, tides.all()) }
 }
 
 // No rated setting has more energy, and none that's listed earlier has as much.

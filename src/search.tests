@@ -2,7 +2,7 @@ import ./fixtures { quick_example }
 import ./lookup { Table }
 import ./outcome { Limits }
 import ./quantity { Name, Speed }
-import ./tide { Tide }
+import ./tide { DistinctSeeds, Tide }
 
 test "the currents run from the cut-in to the top of the range, and include its bottom" {
   range = Range { lowest_m_s: 1.7, highest_m_s: 2.2, step_m_s: 0.5 }
@@ -24,9 +24,25 @@ test "a tide that's a multiple of the step isn't rounded up to the next" {
   }
 }
 
+// A tide's run in each seed that it gives.
+fn plain_runs(study: Study, setting: Setting, tide: Tide, cut_out: Current) -> List<Outcome> {
+  var runs = List<Outcome>()
+  if tide.seed is some(seed) {
+    runs.push(tide.run(study, setting, cut_out, seed, _ => {}))
+  }
+
+  if tide.seeds is some(seeds) {
+    for seed in seeds {
+      runs.push(tide.run(study, setting, cut_out, seed, _ => {}))
+    }
+  }
+
+  runs
+}
+
 // Whether a cut-out is safe, straight from the rule's words.
 fn is_safe(study: Study, setting: Setting, cut_out: Current) -> Bool {
-  var outcomes = study.tides.map(tide => tide.run(study, setting, cut_out, tide.seed, _ => {}))
+  var outcomes = study.tides.flat_map(tide => plain_runs(study, setting, tide, cut_out))
   for current in study.currents().filter(current => current <= cut_out) {
     for loss in study.grid_losses {
       for seed in study.seeds {
@@ -67,7 +83,7 @@ test "a rating has the energy of all the tides, and the peaks of every run up to
   study.tides.push(Tide { name: "ebb", seed: 2, current: [(0.0, 2.4), (20.0, 2.4)] })
   setting = study.settings[0]
   rating = try assess(study, setting).rating
-  tides = try_tides(study, setting, 3.0)
+  tides = try_tides(study, setting, 3.0).all()
   runs = tides + try_grid_losses(study, setting, 2.0) + try_grid_losses(study, setting, 3.0)
   expect rating.cut_out == 3.0
   expect rating.energy_kwh == tides[0].outcome.energy_kwh + tides[1].outcome.energy_kwh
@@ -84,7 +100,7 @@ test "a tide that outruns the current meter lowers the cut-out" {
   ]
   assessment = assess(study, study.settings[0])
   expect assessment.rating?.cut_out == 2.4
-  expect assessment.obstacle is some(:failed(Trial { run: :tide(0), current, .. }))
+  expect assessment.obstacle is some(:failed(Trial { run: :tide(0, 1), current, .. }))
     and current == 3.0
 }
 
@@ -115,7 +131,7 @@ test "no grid loss is run above the first step that a tide's generating needs" {
   var study = quick_example()
   study.cut_out = Range { lowest_m_s: 2.4, highest_m_s: 2.4, step_m_s: 0.25 }
   study.tides = [short_tide("flood", 3.6)]
-  tide = Trial { run: :tide(0), current: 2.4, outcome: Outcome { generated_up_to: 2.6 } }
+  tide = Trial { run: :tide(0, 1), current: 2.4, outcome: Outcome { generated_up_to: 2.6 } }
   var ladder = Ladder {}
   expect ladder.climb(study, study.settings[0], 2.4, [tide])?.current == 2.75
   expect ladder.rungs.map(rung => rung.current) == [2.0, 2.25, 2.4, 2.5, 2.75]
@@ -129,10 +145,11 @@ test "an overrun names the tide that went past the grid losses, and not one that
     lag_s: 12,
     has_soft_brake: true,
     cold_grip: 100,
+    ebb_seeds: none,
   }.study()
 
   expect assess(study, study.settings[0]).obstacle
-      is some(:overran(Trial { run: :tide(1), .. }, survived_up_to))
+      is some(:overran(Trial { run: :tide(1, 1), .. }, survived_up_to))
     and survived_up_to == 3.2
   expect first_failure(study, try_grid_losses(study, study.settings[0], 3.2)) is none
   expect first_failure(study, try_grid_losses(study, study.settings[0], 3.4)) is not none
@@ -186,6 +203,32 @@ test "of the runs that fail at a current, the first by script, seed and brake is
   expect first_failure(study, try_grid_losses(study, setting, 3.0))?.run == failures.first()
 }
 
+type TideSpeedLimit = Int where 14 <= it <= 22
+
+test "of the tides' runs that fail, the first by tide and then by seed as listed is named" (
+  first: u8,
+  speed_rpm: TideSpeedLimit,
+) {
+  var study = quick_example()
+  study.limits.speed_rpm = F64(speed_rpm)
+  seeds: List<Int> = [Int(first), 300, -1]
+  study.tides = [
+    Tide { ..short_tide("flood", 2.8), seed: none, seeds: try DistinctSeeds.of(seeds) },
+    Tide { ..short_tide("ebb", 3.2), seed: none, seeds: try DistinctSeeds.of(seeds.reversed()) },
+  ]
+  setting = study.settings[0]
+  var failures = List<Run>()
+  for at, tide in study.tides {
+    for seed in try tide.seeds {
+      if not tide.run(study, setting, 4.0, seed, _ => {}).survived(study.limits) {
+        failures.push(:tide(at, seed))
+      }
+    }
+  }
+
+  expect first_failure(study, try_tides(study, setting, 4.0).all())?.run == failures.first()
+}
+
 test "a setting's result doesn't depend on the others, or on their order" {
   study = quick_example()
   forward = compare(study).assessments
@@ -206,6 +249,7 @@ data Sketch {
   lag_s: Lag,
   has_soft_brake: Bool,
   cold_grip: Grip,
+  ebb_seeds: (u8, u8)?,
 }
 
 fn Sketch.study(self) -> Study {
@@ -223,6 +267,14 @@ fn Sketch.study(self) -> Study {
   study.seeds = [1]
   study.time_step_s = 0.015
   study.tides = [short_tide("flood", @crests.0), short_tide("ebb", @crests.1)]
+  if @ebb_seeds is some((first, gap)) {
+    study.tides[1] = Tide {
+      ..study.tides[1],
+      seed: none,
+      seeds: [Int(first), Int(first) - Int(gap) - 1],
+    }
+  }
+
   study
 }
 
@@ -255,7 +307,13 @@ fn plain_rating(study: Study, setting: Setting) -> Rating? {
     )
   for cut_out in reverse currents {
     if not (range.lowest_m_s <= cut_out <= range.highest_m_s) { continue }
-    tides = study.tides.map(tide => tide.run(study, setting, cut_out, tide.seed, _ => {}))
+    var tides = List<Outcome>(), energy_kwh = 0.0
+    for tide in study.tides {
+      seeded = plain_runs(study, setting, tide, cut_out)
+      energy_kwh += seeded.sum(run => run.energy_kwh) / F64(seeded.size)
+      tides.append(seeded)
+    }
+
     var runs = copy tides
     for current in currents {
       for loss in study.grid_losses {
@@ -269,7 +327,7 @@ fn plain_rating(study: Study, setting: Setting) -> Rating? {
       if current >= cut_out and tides.all(tide => tide.generated_up_to <= to_float(current)) {
         var peaks = Peaks {}
         for run in runs { peaks = peaks.merged(run.peaks) }
-        return Rating { cut_out, energy_kwh: tides.sum(tide => tide.energy_kwh), peaks }
+        return Rating { cut_out, energy_kwh, peaks }
       }
     }
   }

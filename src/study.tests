@@ -229,7 +229,10 @@ test "any misspelled field is refused with one line number, which is its name's"
 
     // The foils' names are the study's own, so no spelling of them is wrong.
     if line.contains(`"thick":`) or line.contains(`"thin":`) { continue }
-    for typo in ["s", " and more"] {
+
+    // A tide's `seed` is spelled rightly with an s, too.
+    letter: Str = if before.ends_with(`"seed`) { "z" } else { "s" }
+    for typo in [letter, " and more"] {
       var changed = lines.map(unchanged => "{unchanged}")
       changed[at] = "{before}{typo}\":{gap}{after}"
       expect parse(changed.join("\n")) fails Invalid { message }
@@ -237,5 +240,18 @@ test "any misspelled field is refused with one line number, which is its name's"
         and message.count("line ") == 1
         and message.contains("isn't allowed here")
     }
+  }
+}
+
+test "a tide needs either a seed or some different seeds" {
+  for (replacement, message) in [
+    (`"seeds": [11],`, "accepted"),
+    (`"seeds": [11, -4, 12],`, "accepted"),
+    (`"seeds": [],`, "tides[0].seeds: needs one or more, all different"),
+    (`"seeds": [11, 4, 11],`, "tides[0].seeds: needs one or more, all different"),
+    (`"seed": 11, "seeds": [11],`, "tides[0]: needs either seed or seeds, and not both"),
+    ("", "tides[0]: needs either seed or seeds, and not both"),
+  ] {
+    expect refusal(`"seed": 11,`, replacement).ends_with(message)
   }
 }

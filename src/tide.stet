@@ -9,9 +9,23 @@ import ./setting { Setting }
 import ./study { Study }
 import ./turbine { Sample, Turbine }
 
+pub type DistinctSeeds = List<Int>
+  where not it.is_empty() and Set.of(it).size == it.size, "needs one or more, all different"
+
 // `current` has rows of the time in seconds and the mean current at the hub in m/s.
-pub data Tide { name: Name, seed: Int, current: Table }
-  where lookup.start(current) == 0.0, "needs a current that starts at time 0"
+pub data Tide { name: Name, seed: Int? = none, seeds: DistinctSeeds? = none, current: Table }
+  where lookup.start(current) == 0.0, "needs a current that starts at time 0",
+    (seed is none) != (seeds is none), "needs either seed or seeds, and not both"
+
+// The seeds that the tide is run in, as they're listed.
+pub fn Tide.all_seeds(self) -> List<Int> {
+  claim not result.is_empty()
+  claim if @seed is some(only) { result == [only] }
+  claim if @seeds is some(listed) { result == listed }
+
+  if @seed is some(only) { return [only] }
+  @seeds else panic("a tide has seed or seeds")
+}
 
 // The first `count` steps of a run.
 pub spec fn Tide.samples(
