@@ -4,6 +4,7 @@ import json
 import server/scenarios { CommandResult, run_command, write_file }
 import ./fixtures { example, example_text, quick_example }
 import ./lookup { Table }
+import ./quantity { NonNegative }
 import ./setting { Setting }
 import ./study { Tides }
 import ./tide { Tide }
@@ -561,6 +562,15 @@ const short_spring: Table = [
   (560.0, 0.0),
 ]
 
+const short_surge: Table = [
+  (0.0, 2.0),
+  (60.0, 2.6),
+  (160.0, 3.6),
+  (220.0, 3.6),
+  (300.0, 0.0),
+  (330.0, 0.0),
+]
+
 const short_neap: Table = [(0.0, 1.2), (150.0, 2.3), (300.0, 0.5), (360.0, 0.0)]
 
 test "tide runs in any seed that it's given, and otherwise in the tide's first" with scenarios {
@@ -631,6 +641,40 @@ test "a tide's energy is its seeds' mean, and a seed that fails is named" with s
         Recommended: fast-rotor, with a cut-out of 2.80 m/s.
 
         """,
+    }
+  })
+}
+
+// Its tides fill exactly 8784 hours, and its setting trips in the fast ones.
+fn leap_year_study() -> Study {
+  range = search.Range { lowest_m_s: 2.5, highest_m_s: 3.0, step_m_s: 0.25 }
+  var site = site_study("balanced", "gust", range, [
+    Tide { name: "spring", seeds: [1, 10, 3], per_year: 18009.0, current: short_spring },
+    Tide { name: "neap", seed: 6, per_year: 59826.0, current: short_neap },
+    Tide { name: "surge", seeds: [4, 5], per_year: 0.0, current: short_surge },
+  ])
+  site.settings = [Setting { ..site.settings[0], name: "early-trip", trip_rpm: 20.0 }]
+  site
+}
+
+test "every command refuses tides that don't make a year" with scenarios {
+  (per_year, message): ([NonNegative?; 3], Str) = each(
+    ([18009.0, none, none], `tide "neap" needs per_year`),
+    ([0.0, 0.0, 0.0], "some tide needs a per_year above 0"),
+    ([18009.0, 59826.0, 0.5], "the tides fill more than 8784 hours a year"),
+  )
+  var site = leap_year_study()
+  for at, edit tide in site.tides { tide.per_year = per_year[at] }
+
+  with_study(json.encode(site), () => {
+    for command in [
+      "curve study.json",
+      "compare study.json",
+      "trial study.json --setting early-trip --loss gust --current 3",
+      "tide study.json --setting early-trip --tide neap --cut-out 3",
+    ] {
+      expect run_command(command)
+        == CommandResult { exit_code: 2, stderr: "rotor-trials: study.json: {message}\n" }
     }
   })
 }

@@ -2,6 +2,7 @@
 import json { Json }
 import scan
 import ./brake
+import ./calendar
 import ./controller
 import ./drivetrain
 import ./grid_loss { GridLoss }
@@ -105,6 +106,8 @@ pub fn parse(source: Str) -> Study {
       message: "time_step_s: too long to follow {bound.reason}; use {significant(0.99 * bound.seconds)} or less",
     }
   }
+
+  if calendar.first_mistake(study.tides) is some(message) { fail Invalid { message } }
 
   study
 }

@@ -255,3 +255,16 @@ test "a tide needs either a seed or some different seeds" {
     expect refusal(`"seed": 11,`, replacement).ends_with(message)
   }
 }
+
+test "per_year can't be negative" {
+  expect refusal(`"seed": 11,`, `"seed": 11, "per_year": -0.5,`)
+    .ends_with("tides[0].per_year: must be 0 or more")
+}
+
+test "a run that's too long, or a time step, is reported ahead of the tides' year" {
+  var study = example()
+  study.tides[0].per_year = 1.0
+  (time_step_s, start) = each((1e-9, "grid loss"), (0.1, "time_step_s"), (0.01, `tide "neap"`))
+  study.time_step_s = time_step_s
+  expect parse(json.encode(study)) fails Invalid { message } and message.starts_with(start)
+}

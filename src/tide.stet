@@ -3,7 +3,7 @@ import ./controller { Window }
 import ./history { ends_braking }
 import ./lookup { Table }
 import ./outcome { Outcome, is_survival, is_within }
-import ./quantity { Current, Name, to_float }
+import ./quantity { Current, Name, NonNegative, to_float }
 import ./replay { Course }
 import ./setting { Setting }
 import ./study { Study }
@@ -13,7 +13,13 @@ pub type DistinctSeeds = List<Int>
   where not it.is_empty() and Set.of(it).size == it.size, "needs one or more, all different"
 
 // `current` has rows of the time in seconds and the mean current at the hub in m/s.
-pub data Tide { name: Name, seed: Int? = none, seeds: DistinctSeeds? = none, current: Table }
+pub data Tide {
+  name: Name,
+  seed: Int? = none,
+  seeds: DistinctSeeds? = none,
+  per_year: NonNegative? = none,  // How many times a year it comes.
+  current: Table,
+}
   where lookup.start(current) == 0.0, "needs a current that starts at time 0",
     (seed is none) != (seeds is none), "needs either seed or seeds, and not both"
 
