@@ -678,3 +678,67 @@ test "every command refuses tides that don't make a year" with scenarios {
     }
   })
 }
+
+test "compare ranks by yearly energy if the tides have per_year" with scenarios {
+  range = search.Range { lowest_m_s: 2.4, highest_m_s: 2.6, step_m_s: 0.2 }
+  var site = site_study("soft-brake", "gust", range, [
+    Tide { name: "spring", seeds: [1, 4], per_year: 1500.0, current: short_spring },
+    Tide { name: "neap", seeds: [1, 2], per_year: 60000.0, current: short_neap },
+  ])
+  site.seeds = [3]
+  site.settings.insert(0, Setting {
+    ..example().settings[0],
+    name: "loose",
+    torque_gain_knm_per_rpm2: 0.9,
+    hold_rpm: 22.0,
+  })
+
+  with_study(json.encode(site), () => {
+    expect run_command("compare study.json") == CommandResult {
+      stdout: """
+        Setting     Cut-out  Energy  Speed  Shaft  Brake  Thrust  Blade root
+                        m/s  MWh/yr    rpm    kNm     °C      kN         kNm
+        loose          2.60    1107  32.39   1844  228.3    1379        2249
+        soft-brake     2.40    1140  31.51   1273  252.9    1234        2067
+        (limit)                      36.00   2400  350.0
+
+        What rules out a higher cut-out
+        loose: no cut-out was tried above 2.60 m/s
+        soft-brake: tide "spring" (seed 1) with a cut-out of 2.60 m/s: generated at 2.846 m/s, but grid losses were only survived up to 2.80
+
+        Recommended: soft-brake, with a cut-out of 2.40 m/s.
+
+        """,
+    }
+
+    // With each tide counted once, the other setting wins.
+    for edit tide in site.tides { tide.per_year = none }
+
+    write_file("study.json", json.encode(site))
+    expect run_command("compare study.json").stdout.contains("Recommended: loose")
+  })
+}
+
+test "a tide that never comes still has to be survived in each of its seeds" with scenarios {
+  range = search.Range { lowest_m_s: 2.6, highest_m_s: 2.8, step_m_s: 0.2 }
+  site = site_study("balanced", "gust", range, [
+    Tide { name: "neap", seed: 3, per_year: 50000.0, current: short_neap },
+    Tide { name: "surge", seeds: [8, 3, 2], per_year: 0.0, current: short_surge },
+  ])
+  with_study(json.encode(site), () => {
+    expect run_command("compare study.json") == CommandResult {
+      stdout: """
+        Setting   Cut-out  Energy  Speed  Shaft  Brake  Thrust  Blade root
+                      m/s  MWh/yr    rpm    kNm     °C      kN         kNm
+        balanced     2.60   992.6  35.31   1835  230.1    1517        2375
+        (limit)                    36.00   2400  350.0
+
+        What rules out a higher cut-out
+        balanced: tide "surge" (seed 3) with a cut-out of 2.80 m/s: generated at 3.253 m/s, but grid losses were only survived up to 3.20
+
+        Recommended: balanced, with a cut-out of 2.60 m/s.
+
+        """,
+    }
+  })
+}

@@ -19,6 +19,7 @@ pub type Name = Text
     "must be printable, and not blank"
 
 pub fn to_float(current: Current) -> F64 { F64(current.units) / 100.0 }
+pub fn to_mwh(kwh: F64) -> F64 { kwh / 1000.0 }
 pub fn to_rpm(radians_per_second: F64) -> F64 { radians_per_second * (60.0 / tau) }
 pub fn from_rpm(rpm: F64) -> F64 { rpm * (tau / 60.0) }
 

@@ -1,7 +1,7 @@
 // Words and tables for the results.
 import unicode
 import ./outcome { Limits, Outcome, Peaks, Problem }
-import ./quantity { significant, to_float, to_rpm }
+import ./quantity { significant, to_float, to_mwh, to_rpm }
 import ./search { Comparison, Obstacle, Trial }
 import ./study { Study }
 import ./turbine { Sample }
@@ -47,16 +47,17 @@ pub fn comparison(study: Study, compared: Comparison) -> Text {
     result.ends_with("none is safe with a cut-out of {study.cut_out.lowest_m_s} m/s or more.\n")
   }
 
+  energy_unit: Text = if study.has_per_year() { "MWh/yr" } else { "kWh" }
   var rows: List<List<Text>> = [
     ["Setting", "Cut-out", "Energy", "Speed", "Shaft", "Brake", "Thrust", "Blade root"],
-    ["", "m/s", "kWh", "rpm", "kNm", "°C", "kN", "kNm"],
+    ["", "m/s", energy_unit, "rpm", "kNm", "°C", "kN", "kNm"],
   ]
   var reasons = ""
   for at, assessment in compared.assessments {
     name = study.settings[at].name
     if assessment.rating is some(rating) {
       figures = [
-        rating.energy_kwh,
+        if study.has_per_year() { to_mwh(rating.energy_kwh) } else { rating.energy_kwh },
         rating.peaks.speed_rpm,
         rating.peaks.shaft_knm,
         rating.peaks.brake_c,

@@ -4,6 +4,7 @@ import ./outcome { Outcome, Peaks, is_survival }
 import ./quantity { Current, max_current, to_float }
 import ./setting { Setting }
 import ./study { Study }
+import ./tide { Tide }
 import ./turbine { BrakeStart }
 
 // The cut-outs that the developer would accept, and the spacing of the currents to try.
@@ -98,7 +99,8 @@ pub type Run = grid_loss(loss: Int, start: Start) | tide(tide: Int, seed: Int)
 // For a tide, `current` is the cut-out that it ran with.
 pub data Trial { run: Run, current: Current, outcome: Outcome }
 
-// A cut-out that a setting has passed everything at.
+// A cut-out that a setting has passed everything at. If the tides have `per_year`, the energy is a
+// year's.
 pub data Rating { cut_out: Current, energy_kwh: F64, peaks: Peaks }
 
 pub type Obstacle =
@@ -230,15 +232,18 @@ spec fn tides_do_no_harm(study: Study, setting: Setting, cut_out: Current, top: 
   }
 }
 
-// The mean of what a tide captures in its seeds.
-spec fn mean_energy(study: Study, setting: Setting, tide: Int, cut_out: Current) -> F64 {
+// The mean of what a tide captures in its seeds, for each time that it comes.
+spec fn tide_energy(study: Study, setting: Setting, tide: Int, cut_out: Current) -> F64 {
   seeds = study.tides[tide].all_seeds()
-  seeds.sum(seed => run_tide(study, setting, tide, seed, cut_out).energy_kwh) / F64(seeds.size)
+  mean =
+    seeds.sum(seed => run_tide(study, setting, tide, seed, cut_out).energy_kwh) / F64(seeds.size)
+  per_year = study.tides[tide].per_year else return mean
+  if per_year == 0.0 { 0.0 } else { mean * per_year }
 }
 
 // What the tides capture with this cut-out, added up in the study's order.
 spec fn energy_at(study: Study, setting: Setting, cut_out: Current) -> F64 {
-  range_list(0, study.tides.size).sum(tide => mean_energy(study, setting, tide, cut_out))
+  range_list(0, study.tides.size).sum(tide => tide_energy(study, setting, tide, cut_out))
 }
 
 spec fn all_under(trials: [Trial], ceiling: Peaks) -> Bool {
@@ -373,8 +378,15 @@ data TideTrials { by_tide: List<List<Trial>> }
 // If several fail, the first of these is the one that's named.
 fn TideTrials.all(self) -> List<Trial> { @by_tide.flat_map(trials => trials) }
 
-fn TideTrials.energy_kwh(self) -> F64 {
-  @by_tide.sum(trials => trials.sum(trial => trial.outcome.energy_kwh) / F64(trials.size))
+fn TideTrials.energy_kwh(self, study: Study) -> F64 {
+  var total = 0.0
+  for at, tide in study.tides { total += weighted_energy(tide, @by_tide[at]) }
+
+  total
+}
+
+fn weighted_energy(tide: Tide, trials: [Trial]) -> F64 {
+  tide.weighted_mean(trials.sum(trial => trial.outcome.energy_kwh), trials.size)
 }
 
 fn try_tides(study: Study, setting: Setting, cut_out: Current) -> TideTrials {
@@ -395,7 +407,7 @@ fn try_tides(study: Study, setting: Setting, cut_out: Current) -> TideTrials {
     }
   }
 
-  claim identical(result.energy_kwh(), energy_at(study, setting, cut_out))
+  claim identical(result.energy_kwh(study), energy_at(study, setting, cut_out))
 
   TideTrials {
     by_tide: parallel.filled_by(study.tides.size, tide => try_tide(study, setting, tide, cut_out)),
@@ -557,7 +569,7 @@ pub fn assess(study: Study, setting: Setting) -> Assessment {
     if first_failure(study, tides) is some(broken) {
       obstacle = :failed(broken)
     } else if ladder.climb(study, setting, cut_out, tides) is some(top) {
-      rating = rate(cut_out, top, tried)
+      rating = rate(study, cut_out, top, tried)
       prove are_rated_peaks(study, setting, rating, top.current)
       return Assessment { rating, obstacle }
     } else {
@@ -579,8 +591,13 @@ fn generates_within(tide: Trial, current: Current) -> Bool {
 }
 
 // The peaks include the grid losses up to `top`.
-fn rate(cut_out: Current, top: Rung, tides: TideTrials) -> Rating {
-  Rating { cut_out, energy_kwh: tides.energy_kwh(), peaks: highest_peaks(top.peaks, tides.all()) }
+fn rate(study: Study, cut_out: Current, top: Rung, tides: TideTrials) -> Rating {
+  energy_kwh = tides.energy_kwh(study)
+  if energy_kwh.is_nan() {
+    panic("one tide's energy overflowed upward, and another's downward")
+  }
+
+  Rating { cut_out, energy_kwh, peaks: highest_peaks(top.peaks, tides.all()) }
 }
 
 // No rated setting has more energy, and none that's listed earlier has as much.

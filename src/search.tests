@@ -1,7 +1,7 @@
 import ./fixtures { quick_example }
 import ./lookup { Table }
 import ./outcome { Limits }
-import ./quantity { Name, Speed }
+import ./quantity { Name, NonNegative, Speed }
 import ./tide { DistinctSeeds, Tide }
 
 test "the currents run from the cut-in to the top of the range, and include its bottom" {
@@ -146,6 +146,7 @@ test "an overrun names the tide that went past the grid losses, and not one that
     has_soft_brake: true,
     cold_grip: 100,
     ebb_seeds: none,
+    per_year: none,
   }.study()
 
   expect assess(study, study.settings[0]).obstacle
@@ -250,6 +251,7 @@ data Sketch {
   has_soft_brake: Bool,
   cold_grip: Grip,
   ebb_seeds: (u8, u8)?,
+  per_year: (u8, u8)?,  // In quarters.
 }
 
 fn Sketch.study(self) -> Study {
@@ -273,6 +275,11 @@ fn Sketch.study(self) -> Study {
       seed: none,
       seeds: [Int(first), Int(first) - Int(gap) - 1],
     }
+  }
+
+  if @per_year is some((flood, ebb)) {
+    study.tides[0].per_year = (F64(flood) + 1.0) / 4.0
+    study.tides[1].per_year = F64(ebb) / 4.0
   }
 
   study
@@ -310,7 +317,7 @@ fn plain_rating(study: Study, setting: Setting) -> Rating? {
     var tides = List<Outcome>(), energy_kwh = 0.0
     for tide in study.tides {
       seeded = plain_runs(study, setting, tide, cut_out)
-      energy_kwh += seeded.sum(run => run.energy_kwh) / F64(seeded.size)
+      energy_kwh += seeded.sum(run => run.energy_kwh) / F64(seeded.size) * (tide.per_year else 1.0)
       tides.append(seeded)
     }
 
@@ -357,4 +364,23 @@ test "narrowing the range around a setting's cut-out doesn't change its rating" 
   }
 
   expect assess(study, study.settings[0]).rating == wide
+}
+
+test "how often the tides come never changes a cut-out, a peak or a reason" (sketch: Sketch) {
+  var study = Sketch { ..sketch, per_year: none }.study()
+  once = assess(study, study.settings[0])
+
+  // The faster tide is the likelier to set the cut-out, so that's the one that never comes.
+  (flood, ebb): (NonNegative, NonNegative) = if sketch.crests.0 > sketch.crests.1 {
+    (0.0, 700.5)
+  } else {
+    (700.5, 0.0)
+  }
+
+  study.tides[0].per_year = flood
+  study.tides[1].per_year = ebb
+  yearly = assess(study, study.settings[0])
+  expect yearly.rating?.cut_out == once.rating?.cut_out
+  expect yearly.rating?.peaks == once.rating?.peaks
+  expect yearly.obstacle == once.obstacle
 }

@@ -112,6 +112,8 @@ pub fn parse(source: Str) -> Study {
   study
 }
 
+pub fn Study.has_per_year(self) -> Bool { @tides.any(tide => tide.per_year is not none) }
+
 pub fn Study.build_rotor(self) -> Rotor { Rotor(@rotor, @site.density_kg_m3) }
 
 // The mean currents at which the grid losses may be tried.

@@ -102,3 +102,10 @@ test "a limit that's broken during a stop is the only problem, even at the tide'
   broken = tide(rows).run(study, study.settings[1], 2.5, 1, _ => {})
   expect broken.steps == braking.steps and broken.problems(study.limits) == [:too_hot]
 }
+
+test "a tide's mean counts once without per_year, and not at all if it never comes" {
+  once = tide([(0.0, 2.0), (1.0, 2.0)])
+  expect once.weighted_mean(6.0, 4) == 1.5
+  expect Tide { ..once, per_year: 0.5 }.weighted_mean(6.0, 4) == 0.75
+  expect Tide { ..once, per_year: 0.0 }.weighted_mean(each(6.0, F64.infinity()), 4) == 0.0
+}
