@@ -1,6 +1,7 @@
 // What a run of the turbine came to, and whether that's acceptable.
 import ./quantity { Finite, Positive }
 import ./turbine { Sample }
+import ./usage { Usage }
 
 pub data Limits { speed_rpm: Positive, shaft_torque_knm: Positive, brake_c: Finite }
 
@@ -76,6 +77,7 @@ pub data Outcome {
   steps: Size = 0,
   peaks: Peaks = Peaks {},
   energy_kwh: F64 = 0.0,
+  usage: Usage = Usage {},
   generated_up_to: F64 = 0.0,      // The fastest mean current that a tide found it generating in.
   tripped_early: Bool = false,     // It stopped generating before a scripted loss could test it.
   is_still_braking: Bool = false,  // The script or the tide ended in the middle of a stop.
@@ -90,6 +92,7 @@ pub fn Outcome.record(edit self, sample: Sample, seconds: F64) {
 
   @steps += 1
   @peaks.record(sample)
+  @usage.record(sample.mode)
   @energy_kwh += sample.power_kw * seconds / 3600.0
   if not sample.is_finite() { @has_diverged = true }
 }
@@ -115,6 +118,7 @@ pub spec fn Peaks.are_those_of(self, samples: [Sample]) -> Bool {
 pub spec fn Outcome.sums_up(self, samples: [Sample], seconds: F64) -> Bool {
   @steps == samples.size
     and @peaks.are_those_of(samples)
+    and @usage.is_that_of(samples)
     and identical(@energy_kwh, samples.sum(sample => sample.power_kw * seconds / 3600.0))
     and @has_diverged == any sample in samples { not sample.is_finite() }
 }
@@ -123,6 +127,7 @@ pub spec fn Outcome.sums_up(self, samples: [Sample], seconds: F64) -> Bool {
 pub spec fn Outcome.is_next(self, before: Outcome, sample: Sample, seconds: F64) -> Bool {
   opaque
   @steps == before.steps + 1
+    and @usage.is_next(before.usage, sample.mode)
     and identical(@energy_kwh, before.energy_kwh + sample.power_kw * seconds / 3600.0)
     and @has_diverged == (before.has_diverged or not sample.is_finite())
     and every ceiling: Peaks {
@@ -134,6 +139,8 @@ pub proof fn Outcome.goes_on(self, before: Outcome, samples: [Sample], next: Sam
   require before.sums_up(samples, seconds), @is_next(before, next, seconds)
 
   claim @sums_up(samples + [next], seconds)
+
+  @usage.goes_on(before.usage, samples, next)
 }
 
 pub type Problem = diverged | too_fast | too_much_torque | too_hot | tripped_early | still_braking

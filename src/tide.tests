@@ -18,6 +18,8 @@ test "the turbine cuts in, cuts out over the peak, and comes back as the tide fa
 
   expect modes == [:parked, :generating, :stopping, :parked, :generating, :stopping, :parked]
   expect currents == [1.15, 2.5, 2.35, 1.0]
+  expect outcome.usage.stops == 2 and outcome.usage.trips == 0
+  expect outcome.usage.generating_steps + outcome.usage.idle_steps == 30_001
   expect outcome.survived(study.limits)
 }
 
