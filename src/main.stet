@@ -6,14 +6,17 @@ import ./outcome { Limits, Outcome }
 import ./quantity { Current }
 import ./report
 import ./search
+import ./setting { Setting }
 import ./study { Study }
 import ./turbine { BrakeStart, Sample }
+import ./year
 
 // Tests a tidal turbine's control settings and emergency brake against losses of the grid.
 type Command =
   | compare(study: cli.File)              // find each setting's cut-out, and recommend one
   | trial(study: cli.File, TrialOptions)  // run one setting through one grid loss
   | tide(study: cli.File, TideOptions)    // run one setting through one tide
+  | year(study: cli.File, YearOptions)    // run one setting through a year of tides
   | curve(study: cli.File)                // print the rotor's steady power curve
 
 data TrialOptions {
@@ -33,6 +36,11 @@ data TideOptions {
   csv: Stride?,      // print every Nth step as CSV, in place of the summary
 }
 
+data YearOptions {
+  setting: Text,     // the setting's name
+  cut_out: Current,  // the current at which to stop generating, in m/s
+}
+
 type Stride = Int where it >= 1, "must be 1 or more"
 
 Command is cli.Cli
@@ -48,6 +56,8 @@ TrialOptions is cli.Cli {
 TideOptions is cli.Cli {
   setting as "--setting NAME", tide as "--tide NAME", cut_out as "--cut-out SPEED", csv as "--csv N"
 }
+
+YearOptions is cli.Cli { setting as "--setting NAME", cut_out as "--cut-out SPEED" }
 
 const exit_unsafe: u8 = 1
 const exit_bad_input: u8 = 2
@@ -65,6 +75,10 @@ fn read_study(file: cli.File) -> Study {
 fn find_name(kind: Str, names: [Text], wanted: Str) -> Int {
   names.find_where(name => name == wanted)
     else fail bad_input("there's no {kind} named \"{wanted}\"; the study has {names.join(", ")}")
+}
+
+fn find_setting(loaded: Study, wanted: Str) -> Setting {
+  loaded.settings[find_name("setting", loaded.settings.map(each => each.name), wanted)]
 }
 
 fn print(text: Str) { io.with_stdout(add => add(text)) }
@@ -96,8 +110,7 @@ fn show_run(
 }
 
 fn trial(loaded: Study, options: TrialOptions) -> u8 {
-  setting =
-    loaded.settings[find_name("setting", loaded.settings.map(each => each.name), options.setting)]
+  setting = find_setting(loaded, options.setting)
   loss = loaded.grid_losses[
     find_name("grid loss", loaded.grid_losses.map(each => each.name), options.loss)
   ]
@@ -118,8 +131,7 @@ fn trial(loaded: Study, options: TrialOptions) -> u8 {
 }
 
 fn tide(loaded: Study, options: TideOptions) -> u8 {
-  setting =
-    loaded.settings[find_name("setting", loaded.settings.map(each => each.name), options.setting)]
+  setting = find_setting(loaded, options.setting)
   profile = loaded.tides[find_name("tide", loaded.tides.map(each => each.name), options.tide)]
   seed = options.seed else profile.all_seeds()[0]
   show_run(
@@ -128,6 +140,16 @@ fn tide(loaded: Study, options: TideOptions) -> u8 {
     loaded.limits,
     watch => profile.run(loaded, setting, options.cut_out, seed, watch),
   )
+}
+
+fn show_year(loaded: Study, options: YearOptions) -> u8 {
+  if not loaded.has_per_year() {
+    fail bad_input("year needs per_year for each of the study's tides")
+  }
+
+  verdict = year.run(loaded, find_setting(loaded, options.setting), options.cut_out)
+  print(report.year_summary(loaded, verdict))
+  if verdict is :survived(_) { 0 } else { exit_unsafe }
 }
 
 fn compare(loaded: Study) -> u8 {
@@ -149,6 +171,7 @@ fn run(command: Command) -> u8 {
     :compare(file) => compare(read_study(file))
     :trial(file, options) => trial(read_study(file), options)
     :tide(file, options) => tide(read_study(file), options)
+    :year(file, options) => show_year(read_study(file), options)
     :curve(file) => {
       print(report.power_curve(read_study(file)))
       0

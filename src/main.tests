@@ -529,6 +529,7 @@ test "every command refuses a study with a run of over a billion steps" with sce
       "compare study.json",
       "trial study.json --setting balanced --loss gust --current 3",
       "tide study.json --setting balanced --tide short --cut-out 3",
+      "year study.json --setting balanced --cut-out 3",
     ] {
       expect run_command(command) == CommandResult {
         exit_code: 2,
@@ -672,6 +673,7 @@ test "every command refuses tides that don't make a year" with scenarios {
       "compare study.json",
       "trial study.json --setting early-trip --loss gust --current 3",
       "tide study.json --setting early-trip --tide neap --cut-out 3",
+      "year study.json --setting early-trip --cut-out 3",
     ] {
       expect run_command(command)
         == CommandResult { exit_code: 2, stderr: "rotor-trials: study.json: {message}\n" }
@@ -739,6 +741,73 @@ test "a tide that never comes still has to be survived in each of its seeds" wit
         Recommended: balanced, with a cut-out of 2.60 m/s.
 
         """,
+    }
+  })
+}
+
+test "year prints a row for each tide, and adds them up" with scenarios {
+  with_study(json.encode(leap_year_study()), () => {
+    expect run_command("year study.json --setting early-trip --cut-out 3") == CommandResult {
+      stdout: """
+        Tide    Energy  Generating   Idle  Faulted  Stops  Trips  Lowest  Highest
+                MWh/yr        h/yr   h/yr     h/yr    /yr    /yr     kWh      kWh
+        spring    1047        1824  897.7    79.52  24012  12006   47.62    65.34
+        neap      1191        5222  760.5        0  59826      0   19.91    19.91
+        surge        0           0      0        0      0      0   25.79    32.74
+        (year)    2238        7047   1658    79.52  83838  12006
+
+        Survived every tide. Grid losses weren't tried.
+
+        """,
+    }
+  })
+}
+
+test "year prints only the first run that failed, however seldom its tide comes" with scenarios {
+  range = search.Range { lowest_m_s: 2.5, highest_m_s: 3.0, step_m_s: 0.25 }
+  site = site_study("fast-rotor", "gust", range, [
+    Tide { name: "neap", seeds: [1, 2], per_year: 40000.0, current: short_neap },
+    Tide { name: "spring", seeds: [4, 5, 6], per_year: each(0.5, 0.0), current: short_spring },
+  ])
+  with_study(json.encode(site), () => {
+    expect run_command("year study.json --setting fast-rotor --cut-out 3") == CommandResult {
+      exit_code: 1,
+      stdout: "Failed: tide \"spring\" (seed 5) with a cut-out of 3.00 m/s was cut short: speed 36.02 > 36 rpm.\n",
+    }
+  })
+}
+
+test "year fails a tide that ends during a stop" with scenarios {
+  var rising = short_tide_study(2.5, 2.6, ["balanced"])
+  rising.tides = [Tide { ..rising.tides[0], per_year: 1.0, current: [(0.0, 1.5), (256.0, 2.95)] }]
+  with_study(json.encode(rising), () => {
+    expect run_command("year study.json --setting balanced --cut-out 2.6") == CommandResult {
+      exit_code: 1,
+      stdout: "Failed: tide \"short\" with a cut-out of 2.60 m/s: still braking when the tide ended.\n",
+    }
+  })
+}
+
+test "year needs per_year and a setting, and takes the cut-outs that tide does" with scenarios {
+  var site = quick_example()
+  with_study(json.encode(site), () => {
+    expect run_command("year study.json --setting balanced --cut-out 3") == CommandResult {
+      exit_code: 2,
+      stderr: "rotor-trials: year needs per_year for each of the study's tides\n",
+    }
+
+    site.tides[0].per_year = 1.0
+    write_file("study.json", json.encode(site))
+    for (options, exit_code) in [
+      ("--setting x --cut-out 3", 2),
+      ("--setting balanced --cut-out 0", 2),
+      ("--setting balanced --cut-out 0.01", 0),
+      ("--setting balanced --cut-out 100", 0),
+      ("--setting balanced --cut-out 100.01", 2),
+      ("--setting hard-brake --cut-out 3", 0),  // No grid loss is tried.
+    ] {
+      expect run_command("year study.json {options}").exit_code == exit_code
+      expect run_command("tide study.json --tide flood {options}").exit_code == exit_code
     }
   })
 }

@@ -5,6 +5,7 @@ import ./quantity { significant, to_float, to_mwh, to_rpm }
 import ./search { Comparison, Obstacle, Trial }
 import ./study { Study }
 import ./turbine { Sample }
+import ./year { Figures, Verdict }
 
 pub type RunKind = script | tide
 
@@ -91,6 +92,49 @@ fn recommendation(study: Study, compared: Comparison) -> Text {
     else return "No setting is recommended: none is safe with a cut-out of {study.cut_out.lowest_m_s} m/s or more."
   rating = compared.assessments[at].rating else panic("a recommended setting has a rating")
   "Recommended: {study.settings[at].name}, with a cut-out of {rating.cut_out} m/s."
+}
+
+// A row for each tide and one for the year, or else just the run that failed.
+pub fn year_summary(study: Study, verdict: Verdict) -> Text {
+  year = match verdict {
+    :survived(survived) => survived
+    :failed(trial) => return "Failed: {describe_obstacle(study, Obstacle.failed(trial))}.\n"
+  }
+
+  var rows: List<List<Text>> = [
+    ["Tide", "Energy", "Generating", "Idle", "Faulted", "Stops", "Trips", "Lowest", "Highest"],
+    ["", "MWh/yr", "h/yr", "h/yr", "h/yr", "/yr", "/yr", "kWh", "kWh"],
+  ]
+  for at, row in year.rows {
+    spread = [row.lowest_kwh, row.highest_kwh].map(significant)
+    rows.push(yearly_cells(study.tides[at].name, row.figures) + spread)
+  }
+
+  rows.push(yearly_cells("(year)", year.total))
+  table = unicode.format_table(rows, [
+    :left,
+    :right,
+    :right,
+    :right,
+    :right,
+    :right,
+    :right,
+    :right,
+    :right,
+  ])
+  "{table}\nSurvived every tide. Grid losses weren't tried.\n"
+}
+
+fn yearly_cells(name: Str, figures: Figures) -> List<Text> {
+  values = [
+    to_mwh(figures.energy_kwh),
+    figures.generating_h,
+    figures.idle_h,
+    figures.faulted_h,
+    figures.stops,
+    figures.trips,
+  ]
+  ["{name}"] + values.map(significant)
 }
 
 fn describe_obstacle(study: Study, obstacle: Obstacle?) -> Text {

@@ -147,7 +147,7 @@ spec fn survives_grid_losses(study: Study, setting: Setting, current: Current) -
   }
 }
 
-spec fn survives_tides(study: Study, setting: Setting, cut_out: Current) -> Bool {
+pub spec fn survives_tides(study: Study, setting: Setting, cut_out: Current) -> Bool {
   every tide in 0..study.tides.size {
     every seed in study.tides[tide].all_seeds() {
       is_survival(run_tide(study, setting, tide, seed, cut_out), study.limits)
@@ -242,7 +242,7 @@ spec fn tide_energy(study: Study, setting: Setting, tide: Int, cut_out: Current)
 }
 
 // What the tides capture with this cut-out, added up in the study's order.
-spec fn energy_at(study: Study, setting: Setting, cut_out: Current) -> F64 {
+pub spec fn energy_at(study: Study, setting: Setting, cut_out: Current) -> F64 {
   range_list(0, study.tides.size).sum(tide => tide_energy(study, setting, tide, cut_out))
 }
 
@@ -373,23 +373,23 @@ fn try_tide(study: Study, setting: Setting, tide: Int, cut_out: Current) -> List
 }
 
 // Every tide's runs, in the study's order.
-data TideTrials { by_tide: List<List<Trial>> }
+pub data TideTrials { by_tide: List<List<Trial>> }
 
 // If several fail, the first of these is the one that's named.
-fn TideTrials.all(self) -> List<Trial> { @by_tide.flat_map(trials => trials) }
+pub fn TideTrials.all(self) -> List<Trial> { @by_tide.flat_map(trials => trials) }
 
-fn TideTrials.energy_kwh(self, study: Study) -> F64 {
+pub fn TideTrials.energy_kwh(self, study: Study) -> F64 {
   var total = 0.0
   for at, tide in study.tides { total += weighted_energy(tide, @by_tide[at]) }
 
   total
 }
 
-fn weighted_energy(tide: Tide, trials: [Trial]) -> F64 {
+pub fn weighted_energy(tide: Tide, trials: [Trial]) -> F64 {
   tide.weighted_mean(trials.sum(trial => trial.outcome.energy_kwh), trials.size)
 }
 
-fn try_tides(study: Study, setting: Setting, cut_out: Current) -> TideTrials {
+pub fn try_tides(study: Study, setting: Setting, cut_out: Current) -> TideTrials {
   claim all_survived(study, result.all()) == survives_tides(study, setting, cut_out)
   claim every top: Current {
     (every tide in result.all() { generates_within(tide, top) })
@@ -414,7 +414,7 @@ fn try_tides(study: Study, setting: Setting, cut_out: Current) -> TideTrials {
   }
 }
 
-fn first_failure(study: Study, trials: [Trial]) -> Trial? {
+pub fn first_failure(study: Study, trials: [Trial]) -> Trial? {
   claim (result is none) == all_survived(study, trials)
 
   trials.first_where(trial => not trial.outcome.survived(study.limits))

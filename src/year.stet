@@ -1,0 +1,81 @@
+// Where one setting's year goes, tide by tide.
+import ./quantity { Current }
+import ./search { Trial }
+import ./setting { Setting }
+import ./study { Study }
+import ./tide { Tide }
+
+// What some tides come to in a year.
+pub data Figures {
+  energy_kwh: F64,
+  generating_h: F64,
+  idle_h: F64,
+  faulted_h: F64,
+  stops: F64,
+  trips: F64,
+}
+
+// One tide's year, and the least and the most energy of one of its runs.
+pub data Row { figures: Figures, lowest_kwh: F64, highest_kwh: F64 }
+
+pub data Year { rows: List<Row>, total: Figures }
+
+// If a run fails there are no figures, since it may have been cut short.
+pub type Verdict = survived(Year) | failed(Trial)
+
+// Runs every tide in each of its seeds, and no grid loss.
+pub fn run(study: Study, setting: Setting, cut_out: Current) -> Verdict uses nothing {
+  claim (result is :survived(_)) == search.survives_tides(study, setting, cut_out)
+  claim if result is :survived(year) {
+    identical(year.total.energy_kwh, search.energy_at(study, setting, cut_out))
+  }
+
+  tried = search.try_tides(study, setting, cut_out)
+  if search.first_failure(study, tried.all()) is some(broken) { return :failed(broken) }
+  rows = List.filled_by(
+    study.tides.size,
+    at => row_for(study.tides[at], tried.by_tide[at], study.time_step_s),
+  )
+  total = Figures {
+    energy_kwh: tried.energy_kwh(study),
+    generating_h: rows.sum(row => row.figures.generating_h),
+    idle_h: rows.sum(row => row.figures.idle_h),
+    faulted_h: rows.sum(row => row.figures.faulted_h),
+    stops: rows.sum(row => row.figures.stops),
+    trips: rows.sum(row => row.figures.trips),
+  }
+
+  :survived(Year { rows, total })
+}
+
+fn row_for(tide: Tide, trials: [Trial], time_step_s: F64) -> Row {
+  step_h = time_step_s / 3600.0
+  usages = trials.map(trial => trial.outcome.usage)
+  energies = trials.map(trial => trial.outcome.energy_kwh)
+  runs = trials.size
+  Row {
+    figures: Figures {
+      energy_kwh: search.weighted_energy(tide, trials),
+      generating_h: tide.weighted_mean(
+        F64(usages.sum(usage => usage.generating_steps)) * step_h,
+        runs,
+      ),
+      idle_h: tide.weighted_mean(F64(usages.sum(usage => usage.idle_steps)) * step_h, runs),
+      faulted_h: tide.weighted_mean(F64(usages.sum(usage => usage.faulted_steps)) * step_h, runs),
+      stops: tide.weighted_mean(F64(usages.sum(usage => usage.stops)), runs),
+      trips: tide.weighted_mean(F64(usages.sum(usage => usage.trips)), runs),
+    },
+    lowest_kwh: energies.min() else panic("a tide has a seed"),
+    highest_kwh: energies.max() else panic("a tide has a seed"),
+  }
+}
+
+// At any cut-out that `compare` gives a setting, its year is survived, and has the same energy.
+pub proof fn agrees_with_compare(study: Study, at: Int) {
+  require 0 <= at < study.settings.size
+
+  claim if search.compare(study).assessments[at].rating is some(rating) {
+    run(study, study.settings[at], rating.cut_out) is :survived(year)
+      and year.total.energy_kwh == rating.energy_kwh
+  }
+}
