@@ -124,20 +124,6 @@ fn run_tide(study: Study, setting: Setting, tide: Int, seed: Int, cut_out: Curre
   study.tides[tide].run(study, setting, cut_out, seed, _ => {})
 }
 
-// The trials are the tide's runs, one for each of its seeds.
-spec fn are_runs_of(
-  study: Study,
-  setting: Setting,
-  tide: Int,
-  cut_out: Current,
-  trials: [Trial],
-) -> Bool {
-  seeds = study.tides[tide].all_seeds()
-  trials.size == seeds.size and every at, seed in seeds {
-    identical(trials[at].outcome, run_tide(study, setting, tide, seed, cut_out))
-  }
-}
-
 spec fn survives_grid_losses(study: Study, setting: Setting, current: Current) -> Bool {
   opaque
   every loss in 0..study.grid_losses.size {
@@ -148,6 +134,7 @@ spec fn survives_grid_losses(study: Study, setting: Setting, current: Current) -
 }
 
 pub spec fn survives_tides(study: Study, setting: Setting, cut_out: Current) -> Bool {
+  opaque
   every tide in 0..study.tides.size {
     every seed in study.tides[tide].all_seeds() {
       is_survival(run_tide(study, setting, tide, seed, cut_out), study.limits)
@@ -243,11 +230,16 @@ spec fn tide_energy(study: Study, setting: Setting, tide: Int, cut_out: Current)
 
 // What the tides capture with this cut-out, added up in the study's order.
 pub spec fn energy_at(study: Study, setting: Setting, cut_out: Current) -> F64 {
+  opaque
   range_list(0, study.tides.size).sum(tide => tide_energy(study, setting, tide, cut_out))
 }
 
 spec fn all_under(trials: [Trial], ceiling: Peaks) -> Bool {
   every trial in trials { trial.outcome.peaks.are_under(ceiling) }
+}
+
+spec fn all_generate_within(trials: [Trial], top: Current) -> Bool {
+  every trial in trials { generates_within(trial, top) }
 }
 
 spec fn losses_under(study: Study, setting: Setting, current: Current, ceiling: Peaks) -> Bool {
@@ -363,26 +355,78 @@ fn try_grid_losses(study: Study, setting: Setting, current: Current) -> List<Tri
 
 // The tide's run in each of its seeds, in order.
 fn try_tide(study: Study, setting: Setting, tide: Int, cut_out: Current) -> List<Trial> {
-  claim are_runs_of(study, setting, tide, cut_out, result)
+  spec seeds = study.tides[tide].all_seeds()
 
-  parallel.map(study.tides[tide].all_seeds(), seed => Trial {
+  claim all_survived(study, result) == every seed in seeds {
+    is_survival(run_tide(study, setting, tide, seed, cut_out), study.limits)
+  }
+
+  claim every top: Current {
+    all_generate_within(result, top) == every seed in seeds {
+      run_tide(study, setting, tide, seed, cut_out).generated_up_to <= to_float(top)
+    }
+  }
+
+  claim every ceiling: Peaks {
+    all_under(result, ceiling) == every seed in seeds {
+      run_tide(study, setting, tide, seed, cut_out).peaks.are_under(ceiling)
+    }
+  }
+
+  claim every top: Current {
+    if all_survived(study, result) and all_generate_within(result, top) {
+      every seed in seeds {
+        study.tides[tide].does_no_harm(study, setting, cut_out, seed, to_float(top))
+      }
+    }
+  }
+
+  claim identical(
+    weighted_energy(study.tides[tide], result),
+    tide_energy(study, setting, tide, cut_out),
+  )
+
+  trials = parallel.map(study.tides[tide].all_seeds(), seed => Trial {
     run: :tide(tide, seed),
     current: cut_out,
     outcome: run_tide(study, setting, tide, seed, cut_out),
   })
+
+  // Floats are added in order, so the two sums are compared a seed at a time.
+  prove every done in 0..=trials.size {
+    identical(
+      trials[..done].sum(trial => trial.outcome.energy_kwh),
+      seeds[..done].sum(seed => run_tide(study, setting, tide, seed, cut_out).energy_kwh),
+    )
+  }
+
+  prove identical(
+    trials.sum(trial => trial.outcome.energy_kwh),
+    seeds.sum(seed => run_tide(study, setting, tide, seed, cut_out).energy_kwh),
+  )
+
+  trials
 }
 
-// Every tide's runs, in the study's order.
-pub data TideTrials { by_tide: List<List<Trial>> }
+// Every tide's runs, in the study's order, and the energy that they come to.
+pub data TideTrials { by_tide: List<List<Trial>>, energy_kwh: F64 }
 
 // If several fail, the first of these is the one that's named.
-pub fn TideTrials.all(self) -> List<Trial> { @by_tide.flat_map(trials => trials) }
+pub fn TideTrials.all(self) -> List<Trial> {
+  claim every study: Study {
+    all_survived(study, result) == every trials in @by_tide { all_survived(study, trials) }
+  }
 
-pub fn TideTrials.energy_kwh(self, study: Study) -> F64 {
-  var total = 0.0
-  for at, tide in study.tides { total += weighted_energy(tide, @by_tide[at]) }
+  claim every top: Current {
+    all_generate_within(result, top)
+      == every trials in @by_tide { all_generate_within(trials, top) }
+  }
 
-  total
+  claim every ceiling: Peaks {
+    all_under(result, ceiling) == every trials in @by_tide { all_under(trials, ceiling) }
+  }
+
+  @by_tide.flat_map(trials => trials)
 }
 
 pub fn weighted_energy(tide: Tide, trials: [Trial]) -> F64 {
@@ -392,8 +436,7 @@ pub fn weighted_energy(tide: Tide, trials: [Trial]) -> F64 {
 pub fn try_tides(study: Study, setting: Setting, cut_out: Current) -> TideTrials {
   claim all_survived(study, result.all()) == survives_tides(study, setting, cut_out)
   claim every top: Current {
-    (every tide in result.all() { generates_within(tide, top) })
-      == generates_up_to(study, setting, cut_out, top)
+    all_generate_within(result.all(), top) == generates_up_to(study, setting, cut_out, top)
   }
 
   claim every ceiling: Peaks {
@@ -401,17 +444,39 @@ pub fn try_tides(study: Study, setting: Setting, cut_out: Current) -> TideTrials
   }
 
   claim every top: Current {
-    if all_survived(study, result.all())
-        and every tide in result.all() { generates_within(tide, top) } {
+    if all_survived(study, result.all()) and all_generate_within(result.all(), top) {
       tides_do_no_harm(study, setting, cut_out, top)
     }
   }
 
-  claim identical(result.energy_kwh(study), energy_at(study, setting, cut_out))
+  claim identical(result.energy_kwh, energy_at(study, setting, cut_out))
 
-  TideTrials {
-    by_tide: parallel.filled_by(study.tides.size, tide => try_tide(study, setting, tide, cut_out)),
+  by_tide = parallel.filled_by(study.tides.size, tide => try_tide(study, setting, tide, cut_out))
+
+  // Each claim is first shown a tide at a time, which keeps the search short.
+  prove (every tide in 0..by_tide.size { all_survived(study, by_tide[tide]) })
+    == survives_tides(study, setting, cut_out)
+  prove every ceiling: Peaks {
+    (every tide in 0..by_tide.size { all_under(by_tide[tide], ceiling) })
+      == tides_under(study, setting, cut_out, ceiling)
   }
+
+  prove every top: Current {
+    (every tide in 0..by_tide.size { all_generate_within(by_tide[tide], top) })
+      == generates_up_to(study, setting, cut_out, top)
+  }
+
+  var energy_kwh = 0.0
+  for at, tide in study.tides {
+    invariant identical(
+      energy_kwh,
+      range_list(0, at).sum(done => tide_energy(study, setting, done, cut_out)),
+    )
+
+    energy_kwh += weighted_energy(tide, by_tide[at])
+  }
+
+  TideTrials { by_tide, energy_kwh }
 }
 
 pub fn first_failure(study: Study, trials: [Trial]) -> Trial? {
@@ -569,8 +634,9 @@ pub fn assess(study: Study, setting: Setting) -> Assessment {
     if first_failure(study, tides) is some(broken) {
       obstacle = :failed(broken)
     } else if ladder.climb(study, setting, cut_out, tides) is some(top) {
-      rating = rate(study, cut_out, top, tried)
+      rating = rate(cut_out, top, tides, tried.energy_kwh)
       prove are_rated_peaks(study, setting, rating, top.current)
+      prove is_top(study, setting, cut_out, top.current)
       return Assessment { rating, obstacle }
     } else {
       obstacle = overrun(tides, ladder.rungs[ladder.rungs.size - 1].current)
@@ -591,13 +657,10 @@ fn generates_within(tide: Trial, current: Current) -> Bool {
 }
 
 // The peaks include the grid losses up to `top`.
-fn rate(study: Study, cut_out: Current, top: Rung, tides: TideTrials) -> Rating {
-  energy_kwh = tides.energy_kwh(study)
-  if energy_kwh.is_nan() {
-    panic("one tide's energy overflowed upward, and another's downward")
-  }
-
-  Rating { cut_out, energy_kwh, peaks: highest_peaks(top.peaks, tides.all()) }
+fn rate(cut_out: Current, top: Rung, tides: [Trial], energy_kwh: F64) -> Rating {
+  // Each run's energy is finite, so it would take one tide's overflowing up and another's down.
+  if energy_kwh.is_nan() { panic("the tides' energies don't add up to a number") }
+  Rating { cut_out, energy_kwh, peaks: highest_peaks(top.peaks, tides) }
 }
 
 // No rated setting has more energy, and none that's listed earlier has as much.

@@ -35,10 +35,11 @@ pub fn Tide.all_seeds(self) -> List<Int> {
 
 // The mean of a figure over the tide's runs, times `per_year` if it has that.
 pub fn Tide.weighted_mean(self, total: F64, runs: Int) -> F64 {
-  times = @per_year else 1.0
+  mean = total / F64(runs)
+  times = @per_year else return mean
 
   // A tide that never comes adds nothing, even if its total has overflowed.
-  if times == 0.0 { 0.0 } else { total / F64(runs) * times }
+  if times == 0.0 { 0.0 } else { mean * times }
 }
 
 // The first `count` steps of a run.

@@ -37,7 +37,7 @@ pub fn run(study: Study, setting: Setting, cut_out: Current) -> Verdict uses not
     at => row_for(study.tides[at], tried.by_tide[at], study.time_step_s),
   )
   total = Figures {
-    energy_kwh: tried.energy_kwh(study),
+    energy_kwh: tried.energy_kwh,
     generating_h: rows.sum(row => row.figures.generating_h),
     idle_h: rows.sum(row => row.figures.idle_h),
     faulted_h: rows.sum(row => row.figures.faulted_h),
@@ -74,8 +74,11 @@ fn row_for(tide: Tide, trials: [Trial], time_step_s: F64) -> Row {
 pub proof fn agrees_with_compare(study: Study, at: Int) {
   require 0 <= at < study.settings.size
 
-  claim if search.compare(study).assessments[at].rating is some(rating) {
-    run(study, study.settings[at], rating.cut_out) is :survived(year)
-      and year.total.energy_kwh == rating.energy_kwh
+  claim if search.compare(study) returns compared {
+    if compared.assessments[at].rating is some(rating) {
+      if run(study, study.settings[at], rating.cut_out) returns verdict {
+        verdict is :survived(year) and year.total.energy_kwh == rating.energy_kwh
+      }
+    }
   }
 }
