@@ -1,7 +1,11 @@
 # Notes
 
 ## Open questions
-None is waiting for the owner. SPEC.md is a short brief, and these readings were taken, each on the safe side.
+One is for the owner.
+
+- **Does an overspeed fault clear when its downtime is up, if the reset conditions aren't met yet?** No. The ticket for `overspeed_downtime_s` says that it clears then, but SPEC.md and rule 4 say that a fault blocks restarting until they're met. So it waits for both, and a short downtime never brings a restart forward.
+
+SPEC.md is a short brief, and these readings were taken too, each on the safe side.
 
 - **At what current is a scripted grid loss tried?** At every current that the setting would generate in: from the cut-in to its cut-out, and on to the fastest that a tide finds it generating in, in the study's steps. So a weak setting gets a low cut-out, and is rejected if that's below the lowest that the study accepts.
 - **Is it survival if the rotor wasn't generating when the grid first dropped, or is still braking when the script ends?** No. The first didn't test the loss, and in the second the brake's peak heat isn't known yet. A script's later outages may find the turbine in any mode.
@@ -21,11 +25,15 @@ None is waiting for the owner. SPEC.md is a short brief, and these readings were
 10. No script or tide passes with a stop unfinished.
 11. All that's asked of a tide is asked of its run in every one of its seeds, even if it comes 0 times a year. How often a tide comes never changes a cut-out, a peak or a rejection.
 12. Every step counts in exactly one column of `year`'s hours, and no yearly figure comes from a run that failed.
+13. An overspeed fault never clears before its downtime is up, if the study gives one.
 
 ## Other rules
 - The modes are parked, generating, stopping, emergency stop and locked out. The faults are grid loss and overspeed, and the first cause is the one that's shown. If both come in one step, that's overspeed. The trip goes by the rotor's speed.
 - A fault drops the generator's load at once. In a normal stop, the generator hands its load to the brake as that ramps up.
 - A locked-out turbine whose brake slips goes back to an emergency stop.
+- Each overspeed fault has its own downtime, in tides and scripts alike, which runs from the step in which it began. Neither a slip nor an outage starts it again. It goes by the cause that's shown, so a grid loss fault has none, even if the rotor passes its trip speed during the stop.
+- A downtime is up at the first step that starts at least that long after, going by the decimals as they're written. So 62 s is always 6200 steps of 0.01 s. The reset's waits run alongside it.
+- A run may end locked out. What's left of a downtime isn't counted, or carried into another run.
 - Every start needs a brake that's no hotter than the reset temperature, even after a normal stop.
 - A grid loss trial starts at the balanced speed, and ignores the cut-in and the cut-out. A cold one differs from a warm one only in the brake's first temperature, and keeps the study's reset conditions. If the generator can't hold the rotor below its trip speed or its speed limit, the trial fails, even if the grid drops at 0 s.
 - The generator's power limit goes by its speed at the start of a step, so while it speeds up it can deliver a little more: 1802 kW of the example's 1800.
@@ -37,7 +45,7 @@ None is waiting for the owner. SPEC.md is a short brief, and these readings were
 - An outage counts for every time step that it touches.
 - A tide starts parked with a cold brake, and its grid never drops. It ends at the first step that breaks a limit, so the peak that's shown for it is only where it got to.
 - A tide whose last step is stopping or in an emergency stop fails, with `still braking when the tide ended`, and `compare` doesn't say that it was cut short. One that breaks a limit during a stop, even at its last step, is reported for the limit alone.
-- An overspeed trip in a tide doesn't fail the setting if it stays within the limits and the stop finishes. It only costs energy.
+- An overspeed trip in a tide doesn't fail the setting if it stays within the limits and the stop finishes. It costs energy, and the rest of the run meets the turbine as the trip and its downtime left it.
 - A peak that equals its limit passes. The speed limit applies to both ends of the shaft, and the torque limit in both directions. Thrust and blade root bending are reported, and have no limit.
 - A run has broken down, and fails, if any number at any step is infinite or NaN, even one that has no limit.
 - The currents tried are the cut-in, the multiples of the step, and both ends of the cut-out range. A grid loss is never tried above 100 m/s, which is the most that `--current` takes, however fast a tide is.
