@@ -1,8 +1,9 @@
 // How long a time step may be. With a longer one, a run would miss peaks or invent them, and with
 // too many, it would never finish.
+import big { Integer }
 import math { tau }
 import ./lookup
-import ./quantity { from_rpm, to_float }
+import ./quantity { Positive, from_rpm, to_float }
 import ./study { Study }
 
 pub data Bound { seconds: F64, reason: Text }
@@ -62,4 +63,19 @@ pub fn first_overlong_run(study: Study) -> Text? {
   }
 
   none
+}
+
+// The fewest steps that last for `seconds`, going by the decimals as they're written. In floats,
+// two steps that are just that far apart often seem closer. If an Int can't hold the answer, this
+// is the largest Int, which no run reaches either.
+pub fn steps_to_cover(seconds: Positive, step_s: Positive) -> Int {
+  steps = as_written(seconds).div_rounded(as_written(step_s), :ceiling)
+    else panic("a time step is above 0")
+  steps.to_int() else Int.max_value()
+}
+
+// The time in units of 10^-400 s, since no float is written with more decimal places than that.
+fn as_written(seconds: Positive) -> Integer {
+  (digits, exponent) = seconds.decimal_digits() else panic("it's finite")
+  Integer.from_int(10).pow(400 + exponent).mul_int(digits)
 }
