@@ -11,7 +11,8 @@ pub type Mode =
   | generating
   | stopping  // A normal stop, because the current is too slow or too fast.
   | emergency_stop(Fault)
-  | locked_out(Fault)  // At rest after a fault, until the reset conditions are met.
+  // At rest after a fault, until the reset conditions are met and any downtime is up.
+  | locked_out(Fault)
 
 pub fn Mode.is_faulted(self) -> Bool { self is :emergency_stop(_) | :locked_out(_) }
 
@@ -42,7 +43,13 @@ pub data Window { cut_in: F64, cut_out: F64, margin: F64 }
 
 pub const any_current = Window { cut_in: -F64.infinity(), cut_out: F64.infinity(), margin: 0.0 }
 
-pub data Rules { window: Window, trip_rpm: Positive, standstill_rpm: Positive, reset: Reset }
+pub data Rules {
+  window: Window,
+  trip_rpm: Positive,
+  standstill_rpm: Positive,
+  reset: Reset,
+  downtime_steps: Int = 0,  // An overspeed fault lasts for at least this many steps.
+}
 
 pub data Readings {
   now: F64,
@@ -59,6 +66,9 @@ pub type Controller {
   // When each condition's present unbroken run began, or none if it doesn't hold.
   pub readonly grid_up_since: F64? = none,
   pub readonly at_rest_since: F64? = none,
+
+  // The steps so far of the present fault, or 0 if there's none.
+  pub readonly fault_steps: Size = 0,
 }
 
 pub fn Controller.parked() -> Controller { Controller { mode: :parked } }
@@ -85,10 +95,19 @@ pub fn Controller.step(edit self, rules: Rules, readings: Readings) {
     if is_still { some((old @at_rest_since) else readings.now) } else { none },
   )
 
-  // A fault clears exactly when it's locked out and all of the reset conditions are met.
+  // Each fault is timed from its own first step, and keeps its cause, even if the brake slips.
+  claim @fault_steps
+    == if @mode is :emergency_stop(_) | :locked_out(_) { old @fault_steps + 1 } else { 0 }
+  claim if was is :emergency_stop(cause) | :locked_out(cause) {
+    @mode == :emergency_stop(cause) or @mode == :locked_out(cause) or @mode == :parked
+  }
+
+  // A fault clears exactly when it's locked out, all of the reset conditions are met, and if it's
+  // an overspeed, its downtime is up.
   claim if was is :emergency_stop(_) | :locked_out(_) {
     (@mode is not :emergency_stop(_) | :locked_out(_))
-      == (was is :locked_out(_)
+      == (was is :locked_out(cause)
+        and (if cause is :overspeed { old @fault_steps >= rules.downtime_steps })
         and @grid_up_since is some(up)
         and readings.now - up >= rules.reset.grid_up_s
         and @at_rest_since is some(still)
@@ -108,6 +127,7 @@ pub fn Controller.step(edit self, rules: Rules, readings: Readings) {
   @grid_up_since = if readings.is_grid_up { @grid_up_since else readings.now } else { none }
   @at_rest_since = if is_at_rest(rules, readings) { @at_rest_since else readings.now } else { none }
   @mode = @next_mode(rules, readings)
+  @fault_steps = if @mode.is_faulted() { @fault_steps + 1 } else { 0 }
 }
 
 // What `step` makes of this controller.
@@ -133,6 +153,8 @@ fn Controller.next_mode(self, rules: Rules, readings: Readings) -> Mode {
     :emergency_stop(cause) => if is_at_rest(rules, readings) { :locked_out(cause) } else { @mode }
     :locked_out(cause) => if readings.generator_rpm.abs() > rules.standstill_rpm {
       :emergency_stop(cause)  // The brake is slipping.
+    } else if cause is :overspeed and @fault_steps < rules.downtime_steps {
+      @mode
     } else if @may_reset(rules.reset, readings) {
       :parked
     } else {

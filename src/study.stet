@@ -23,6 +23,7 @@ pub data Supervision {
   averaging_s: NonNegative,  // The time constant of the filter on the hub's current meter.
   standstill_rpm: Positive,
   reset: controller.Reset,
+  overspeed_downtime_s: Positive? = none,  // How long an overspeed trip keeps it out of service.
 }
 
 pub type Settings = List<Setting>
@@ -115,6 +116,12 @@ pub fn parse(source: Str) -> Study {
 pub fn Study.has_per_year(self) -> Bool { @tides.any(tide => tide.per_year is not none) }
 
 pub fn Study.build_rotor(self) -> Rotor { Rotor(@rotor, @site.density_kg_m3) }
+
+// How many steps after an overspeed trip its downtime is up.
+pub fn Study.downtime_steps(self) -> Int {
+  seconds = @controller.overspeed_downtime_s else return 0
+  time_step.steps_to_cover(seconds, @time_step_s)
+}
 
 // The mean currents at which the grid losses may be tried.
 pub fn Study.currents(self) -> List<Current> {

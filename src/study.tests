@@ -268,3 +268,15 @@ test "a run that's too long, or a time step, is reported ahead of the tides' yea
   study.time_step_s = time_step_s
   expect parse(json.encode(study)) fails Invalid { message } and message.starts_with(start)
 }
+
+test "an overspeed's downtime has to be above 0" {
+  refused = "controller.overspeed_downtime_s: must be above 0"
+  for (seconds, message) in [
+    ("0", refused),
+    ("-60", refused),
+    ("0.001", "accepted"),
+    ("1e308", "accepted"),
+  ] {
+    expect refusal(`"reset":`, "\"overspeed_downtime_s\": {seconds}, \"reset\":").ends_with(message)
+  }
+}

@@ -111,3 +111,34 @@ test "a tide's mean counts once without per_year, and not at all if it never com
   expect Tide { ..once, per_year: 0.5 }.weighted_mean(6.0, 4) == 0.75
   expect Tide { ..once, per_year: 0.0 }.weighted_mean(each(6.0, F64.infinity()), 4) == 0.0
 }
+
+// It trips each time that it gets up to speed. Timed in floats, some trips would take a step more.
+test "every trip in a tide is down for the same number of steps, and the last may be cut short" {
+  (downtime_s, steps): (Positive, Int) = each((12.3, 1230), (12.301, 1231))
+  var study = calm_example()
+  study.controller.reset.at_rest_s = 1.0
+  study.controller.reset.grid_up_s = 1.0
+  study.controller.overspeed_downtime_s = downtime_s
+  setting = Setting { ..study.settings[0], trip_rpm: 4.0 }
+  var faulted = List<Bool>()
+  outcome = tide([(0.0, 2.0), (200.0, 2.0)])
+    .run(study, setting, 3.0, 1, sample => faulted.push(sample.mode.is_faulted()))
+  var lengths = List<Int>()
+  for stretch in faulted.chunks_by(is_faulted => is_faulted) {
+    if stretch[0] { lengths.push(stretch.size) }
+  }
+
+  expect outcome.usage.faulted_steps == lengths.sum() and outcome.usage.trips == lengths.size
+  expect faulted.last() == true and (try lengths.pop()) < steps
+  expect lengths.size >= 10 and lengths.all(length => length == steps)
+  expect outcome.survived(study.limits)
+}
+
+test "a downtime of any length just leaves the turbine locked out" {
+  var study = calm_example()
+  study.controller.overspeed_downtime_s = each(600.0, F64.max_value())
+  setting = Setting { ..study.settings[0], trip_rpm: 4.0 }
+  outcome = tide([(0.0, 2.0), (60.0, 2.0)]).run(study, setting, 3.0, 1, _ => {})
+  expect outcome.usage.last_mode == :locked_out(:overspeed) and outcome.usage.trips == 1
+  expect outcome.survived(study.limits)
+}

@@ -104,6 +104,7 @@ pub fn Turbine.parked(
       trip_rpm: setting.trip_rpm,
       standstill_rpm: study.controller.standstill_rpm,
       reset: study.controller.reset,
+      downtime_steps: study.downtime_steps(),
     },
     flow: Flow(study.site, rotor.radius, seed),
     rotor,
