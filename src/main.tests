@@ -3,8 +3,9 @@ import csv
 import json
 import server/scenarios { CommandResult, run_command, write_file }
 import ./fixtures { example, example_text, quick_example }
+import ./grid_loss { GridLoss, Gust, Outage }
 import ./lookup { Table }
-import ./quantity { NonNegative }
+import ./quantity { NonNegative, Positive }
 import ./setting { Setting }
 import ./study { Tides }
 import ./tide { Tide }
@@ -808,6 +809,264 @@ test "year needs per_year and a setting, and takes the cut-outs that tide does" 
     ] {
       expect run_command("year study.json {options}").exit_code == exit_code
       expect run_command("tide study.json --tide flood {options}").exit_code == exit_code
+    }
+  })
+}
+
+const surges: Table = [
+  (0.0, 1.5),
+  (40.0, 2.4),
+  (50.0, 2.4),
+  (55.0, 3.2),
+  (65.0, 3.2),
+  (70.0, 2.4),
+  (220.0, 2.4),
+  (225.0, 3.2),
+  (235.0, 3.2),
+  (240.0, 2.4),
+  (400.0, 2.4),
+  (440.0, 0.0),
+  (520.0, 0.0),
+]
+
+// Its setting may trip in either of the tide's two surges.
+fn downtime_study(downtime_s: Positive, seed: Int) -> Study {
+  range = search.Range { lowest_m_s: 2.6, highest_m_s: 3.0, step_m_s: 0.2 }
+  var site =
+    site_study("balanced", "blackout", range, [Tide { name: "surges", seed, current: surges }])
+  site.controller.overspeed_downtime_s = downtime_s
+  site.settings = [Setting { ..site.settings[0], name: "early-trip", trip_rpm: 21.0 }]
+  site.grid_losses[0].duration_s = 20.0
+  site.grid_losses[0].outages = [Outage { at_s: 2.0, lasts_s: 600.0 }]
+  site
+}
+
+test "an overspeed in a tide is locked out until its downtime is up" with scenarios {
+  site = downtime_study(120.0, 7)
+  with_study(json.encode(site), () => {
+    expect run_command("tide study.json --setting early-trip --tide surges --cut-out 3")
+      == CommandResult {
+        stdout: """
+          Time s  Mode                        Current m/s  Speed rpm  Brake °C
+            0.00  generating                         1.59       0.00       8.0
+           56.16  emergency stop (overspeed)         3.61      21.03       8.0
+           58.38  locked out (overspeed)             3.48       0.21      95.6
+          176.16  parked                             2.34       0.00      61.6
+          176.17  generating                         2.34       0.00      61.6
+          471.37  stopping                           0.00       0.56      23.7
+          471.79  parked                             0.00       0.48      23.6
+
+          Peak speed               29.52  rpm  limit 36
+          Peak shaft torque         1810  kNm  limit 2400
+          Peak brake temperature   95.56  °C   limit 350
+          Peak thrust               1261  kN
+          Peak blade root bending   2186  kNm
+          Energy                   49.08  kWh
+
+          Survived.
+
+          """,
+      }
+  })
+}
+
+test "a second trip has its own downtime" with scenarios {
+  site = downtime_study(90.5, 3)
+  with_study(json.encode(site), () => {
+    expect run_command("tide study.json --setting early-trip --tide surges --cut-out 3")
+      == CommandResult {
+        stdout: """
+          Time s  Mode                        Current m/s  Speed rpm  Brake °C
+            0.00  generating                         1.55       0.00       8.0
+           54.90  emergency stop (overspeed)         3.67      21.03       8.0
+           57.17  locked out (overspeed)             3.34       0.11     101.6
+          145.40  parked                             2.43      -0.02      72.8
+          145.41  generating                         2.42      -0.02      72.8
+          227.56  emergency stop (overspeed)         3.63      21.02      54.0
+          229.90  locked out (overspeed)             3.59       0.40     151.7
+          318.06  parked                             2.27       0.01     107.5
+          318.07  generating                         2.27       0.01     107.5
+          473.60  stopping                           0.00       0.54      60.1
+          474.00  parked                             0.00       0.49      60.0
+
+          Peak speed               30.84  rpm  limit 36
+          Peak shaft torque         1848  kNm  limit 2400
+          Peak brake temperature   151.7  °C   limit 350
+          Peak thrust               1379  kN
+          Peak blade root bending   2306  kNm
+          Energy                   38.61  kWh
+
+          Survived.
+
+          """,
+      }
+  })
+}
+
+test "year counts a downtime as faulted, as far as its tide goes" with scenarios {
+  var site = downtime_study(300.0, 1)
+  site.tides = [
+    Tide { name: "surges", seeds: [3, 5, 1], per_year: 1000.0, current: surges },
+    Tide { name: "neap", seed: 6, per_year: 20000.0, current: short_neap },
+  ]
+  with_study(json.encode(site), () => {
+    expect run_command("year study.json --setting early-trip --cut-out 3") == CommandResult {
+      stdout: """
+        Tide    Energy  Generating   Idle  Faulted  Stops  Trips  Lowest  Highest
+                MWh/yr        h/yr   h/yr     h/yr    /yr    /yr     kWh      kWh
+        surges   43.21       81.00  8.881    54.57  666.7  666.7   16.05    73.30
+        neap     398.3        1746  254.2        0  20000      0   19.91    19.91
+        (year)   441.5        1827  263.1    54.57  20667  666.7
+
+        Survived every tide. Grid losses weren't tried.
+
+        """,
+    }
+  })
+}
+
+test "compare ranks by the energy that a downtime leaves" with scenarios {
+  var site = downtime_study(1800.0, 23)
+  site.settings.push(example().settings[3])
+  site.tides[0].per_year = 1000.0
+  site.tides.push(Tide { name: "neap", seed: 6, per_year: 20000.0, current: short_neap })
+  with_study(json.encode(site), () => {
+    expect run_command("compare study.json") == CommandResult {
+      stdout: """
+        Setting     Cut-out  Energy  Speed  Shaft  Brake  Thrust  Blade root
+                        m/s  MWh/yr    rpm    kNm     °C      kN         kNm
+        early-trip     3.00   442.0  28.34   1848  179.2    1181        2077
+        fast-rotor     3.00   469.8  27.37   1820  187.1    1133        1908
+        (limit)                      36.00   2400  350.0
+
+        What rules out a higher cut-out
+        early-trip: no cut-out was tried above 3.00 m/s
+        fast-rotor: no cut-out was tried above 3.00 m/s
+
+        Recommended: fast-rotor, with a cut-out of 3.00 m/s.
+
+        """,
+    }
+  })
+}
+
+// Its grid drops for a second, and its brake cools soon enough for a restart.
+fn dip_study(downtime_s: Positive, duration_s: Positive, gust: Gust?) -> Study {
+  var site = downtime_study(downtime_s, 1)
+  site.brake.cooling_kw_per_k = 1.0
+  site.controller.reset.brake_at_most_c = 200.0
+  site.grid_losses = [
+    GridLoss { name: "dip", duration_s, outages: [Outage { at_s: 5.0, lasts_s: 1.0 }], gust },
+  ]
+  site
+}
+
+test "a grid loss has no downtime, though the rotor passes its trip speed" with scenarios {
+  site = dip_study(600.0, 60.0, none)
+  with_study(json.encode(site), () => {
+    expect run_command("trial study.json --setting early-trip --loss dip --current 2.8")
+      == CommandResult {
+        stdout: """
+          Time s  Mode                        Current m/s  Speed rpm  Brake °C
+            0.00  generating                         2.90      16.72     200.0
+            5.00  emergency stop (grid loss)         2.96      17.64     184.6
+            6.77  locked out (grid loss)             2.86       0.34     224.2
+           26.78  parked                             2.62       0.02     162.9
+           26.79  generating                         2.62       0.02     162.8
+
+          Peak speed               22.86  rpm  limit 36
+          Peak shaft torque         1717  kNm  limit 2400
+          Peak brake temperature   224.2  °C   limit 350
+          Peak thrust              948.9  kN
+          Peak blade root bending   1435  kNm
+          Energy                   9.711  kWh
+
+          Survived.
+
+          """,
+      }
+  })
+}
+
+test "an overspeed in a script has its downtime" with scenarios {
+  site = dip_study(62.0, 160.0, Gust { at_s: 60.0, lasts_s: 20.0, rise: 0.35 })
+  with_study(json.encode(site), () => {
+    expect run_command("trial study.json --setting early-trip --loss dip --current 2.8")
+      == CommandResult {
+        stdout: """
+          Time s  Mode                        Current m/s  Speed rpm  Brake °C
+            0.00  generating                         2.90      16.72     200.0
+            5.00  emergency stop (grid loss)         2.96      17.64     184.6
+            6.77  locked out (grid loss)             2.86       0.34     224.2
+           26.78  parked                             2.62       0.02     162.9
+           26.79  generating                         2.62       0.02     162.8
+           66.49  emergency stop (overspeed)         3.65      21.00      87.9
+           68.99  locked out (overspeed)             3.95       0.44     194.7
+          128.49  parked                             3.13       0.02      77.2
+          128.50  generating                         3.12       0.02      77.2
+
+          Peak speed               31.11  rpm  limit 36
+          Peak shaft torque         1896  kNm  limit 2400
+          Peak brake temperature   224.2  °C   limit 350
+          Peak thrust               1466  kN
+          Peak blade root bending   2435  kNm
+          Energy                   20.93  kWh
+
+          Survived.
+
+          """,
+      }
+  })
+}
+
+test "a brake that slips doesn't start the downtime again" with scenarios {
+  var site = downtime_study(100.0, 1)
+  site.site.turbulence_intensity = 0.0
+  site.brake.heat_capacity_kj_per_k = 600.0
+  site.controller.reset.at_rest_s = 30.0
+  site.settings = [
+    Setting {
+      ..site.settings[0],
+      name: "weak-brake",
+      trip_rpm: 4.0,
+      brake_pressure: 0.07,
+      brake_ramp_s: 0.0,
+    },
+  ]
+  burst: Table = [(0.0, 1.5), (20.0, 1.5), (25.0, 4.4), (30.0, 4.4), (34.0, 0.5), (150.0, 0.0)]
+  site.tides = [Tide { name: "burst", seed: 1, current: burst }]
+  with_study(json.encode(site), () => {
+    expect run_command("tide study.json --setting weak-brake --tide burst --cut-out 3")
+      == CommandResult {
+        stdout: """
+          Time s  Mode                        Current m/s  Speed rpm  Brake °C
+            0.00  generating                         1.50       0.00       8.0
+            6.71  emergency stop (overspeed)         1.50       4.01       8.0
+            9.28  locked out (overspeed)             1.50       0.49       8.2
+           27.13  emergency stop (overspeed)         4.40       0.50       8.2
+           37.42  locked out (overspeed)             0.49       0.48       9.9
+          106.71  parked                             0.19      -0.00       9.9
+
+          Peak speed                  13.08  rpm  limit 36
+          Peak shaft torque           294.8  kNm  limit 2400
+          Peak brake temperature      9.921  °C   limit 350
+          Peak thrust                 426.7  kN
+          Peak blade root bending     630.2  kNm
+          Energy                   0.005002  kWh
+
+          Survived.
+
+          """,
+      }
+  })
+}
+
+test "a downtime of 0 is bad input" with scenarios {
+  source = json.encode(downtime_study(120.0, 1)).replace(`downtime_s":120`, `downtime_s":0`)
+  with_study(source, () => {
+    expect run_command("curve study.json") == CommandResult {
+      exit_code: 2,
+      stderr: "rotor-trials: study.json: line 1: controller.overspeed_downtime_s: must be above 0\n",
     }
   })
 }
