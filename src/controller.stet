@@ -95,6 +95,12 @@ pub fn Controller.step(edit self, rules: Rules, readings: Readings) {
     if is_still { some((old @at_rest_since) else readings.now) } else { none },
   )
 
+  // A fault that begins is an overspeed just when the rotor is at its trip speed.
+  claim if was is not :emergency_stop(_) | :locked_out(_) {
+    (@mode is :emergency_stop(:overspeed)) == (readings.rotor_rpm.abs() >= rules.trip_rpm)
+      and @mode is not :locked_out(_)
+  }
+
   // Each fault is timed from its own first step, and keeps its cause, even if the brake slips.
   claim @fault_steps
     == if @mode is :emergency_stop(_) | :locked_out(_) { old @fault_steps + 1 } else { 0 }

@@ -43,7 +43,7 @@ pub spec fn GridLoss.samples(
   count: Int,
 ) -> [Sample] {
   opaque
-  start = Turbine.generating(study, setting, to_float(current), seed, brake_start)
+  start = replay.generating(study, setting, to_float(current), seed, brake_start) else return []
   Course.script(self, to_float(current)).follow(start, count).samples
 }
 
@@ -160,6 +160,7 @@ pub fn GridLoss.run<E>(
   var outcome = Outcome {}, has_lost_grid = false
   spec course = Course.script(self, mean)
   spec start = turbine
+  prove identical(replay.generating(study, setting, mean, seed, brake_start), some(start))
   while turbine.now() <= @duration_s {
     invariant course.has_led(start, turbine) and identical(turbine.study, study)
     invariant outcome.sums_up(turbine.samples, study.time_step_s)

@@ -94,3 +94,39 @@ pub proof fn one_more(study: Study, steps: [Sample], next: Sample) {
     restarts_safely(study, all)
   }
 }
+
+pub spec fn is_overspeed(sample: Sample) -> Bool {
+  sample.mode is :emergency_stop(:overspeed) | :locked_out(:overspeed)
+}
+
+// The last `count` steps are a fault, and the step before them isn't.
+pub spec fn has_been_faulted(steps: [Sample], count: Int) -> Bool {
+  opaque
+  first = steps.size - count
+  0 <= first <= steps.size
+    and (every at in first..steps.size { is_fault(steps[at]) })
+    and if first > 0 { not is_fault(steps[first - 1]) }
+}
+
+// Every overspeed fault is still there at each step that's less than `downtime` after its first.
+pub spec fn stays_down(steps: [Sample], downtime: Int) -> Bool {
+  opaque
+  every began in 0..steps.size {
+    if is_overspeed(steps[began]) and (began == 0 or not is_fault(steps[began - 1])) {
+      every at in began..steps.size {
+        if at - began < downtime { is_overspeed(steps[at]) }
+      }
+    }
+  }
+}
+
+// How a fault's length and its downtime carry over to one more step.
+pub proof fn one_more_down(steps: [Sample], next: Sample, count: Int, downtime: Int) {
+  require has_been_faulted(steps, count), stays_down(steps, downtime)
+  require if steps.last() is some(latest) and is_overspeed(latest) and count < downtime {
+    is_overspeed(next)
+  }
+
+  claim has_been_faulted(steps + [next], if is_fault(next) { count + 1 } else { 0 })
+  claim stays_down(steps + [next], downtime)
+}

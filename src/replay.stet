@@ -1,8 +1,11 @@
 // Says what the steps of a run are, with no Outcome in between. Only claims use this.
+import ./controller { Window }
 import ./grid_loss { GridLoss }
 import ./lookup
+import ./setting { Setting }
+import ./study { Study }
 import ./tide { Tide }
-import ./turbine { Sample, Turbine }
+import ./turbine { BrakeStart, Sample, Turbine }
 
 // What a run puts the turbine through.
 pub spec type Course = script(GridLoss, mean: F64) | tide(Tide)
@@ -26,6 +29,22 @@ pub spec fn Course.is_grid_up(self, from: F64, to: F64) -> Bool {
   every outage in loss.outages {
     not (outage.at_s < to and from <= outage.at_s + outage.lasts_s)
   }
+}
+
+// The turbines that runs start with. To a proof, each is none if making it would panic or never
+// end.
+pub fn parked(study: Study, setting: Setting, window: Window, current: F64, seed: Int) -> Turbine? {
+  Turbine.parked(study, setting, window, current, seed)
+}
+
+pub fn generating(
+  study: Study,
+  setting: Setting,
+  current: F64,
+  seed: Int,
+  brake_start: BrakeStart,
+) -> Turbine? {
+  Turbine.generating(study, setting, current, seed, brake_start)
 }
 
 // The turbine after one more step. To a proof, it's none if that step would panic or never end.

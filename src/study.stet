@@ -119,8 +119,16 @@ pub fn Study.build_rotor(self) -> Rotor { Rotor(@rotor, @site.density_kg_m3) }
 
 // How many steps after an overspeed trip its downtime is up.
 pub fn Study.downtime_steps(self) -> Int {
+  claim @is_downtime(result)
+
   seconds = @controller.overspeed_downtime_s else return 0
   time_step.steps_to_cover(seconds, @time_step_s)
+}
+
+pub spec fn Study.is_downtime(self, steps: Int) -> Bool {
+  opaque
+  seconds = @controller.overspeed_downtime_s else return steps == 0
+  time_step.are_fewest_steps(steps, seconds, @time_step_s)
 }
 
 // The mean currents at which the grid losses may be tried.

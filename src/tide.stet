@@ -58,7 +58,7 @@ pub spec fn Tide.samples(
     margin: study.controller.restart_margin_m_s,
   }
 
-  start = Turbine.parked(study, setting, window, lookup.value_at(@current, 0.0), seed)
+  start = replay.parked(study, setting, window, lookup.value_at(@current, 0.0), seed) else return []
   Course.tide(self).follow(start, count).samples
 }
 
@@ -144,6 +144,10 @@ pub fn Tide.run<E>(
   var outcome = Outcome {}
   spec course = Course.tide(self)
   spec start = turbine
+  prove identical(
+    replay.parked(study, setting, window, lookup.value_at(@current, 0.0), seed),
+    some(start),
+  )
   while turbine.now() <= lookup.end(@current) {
     invariant course.has_led(start, turbine) and identical(turbine.study, study)
     invariant outcome.sums_up(turbine.samples, study.time_step_s)

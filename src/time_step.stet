@@ -69,13 +69,30 @@ pub fn first_overlong_run(study: Study) -> Text? {
 // two steps that are just that far apart often seem closer. If an Int can't hold the answer, this
 // is the largest Int, which no run reaches either.
 pub fn steps_to_cover(seconds: Positive, step_s: Positive) -> Int {
+  claim are_fewest_steps(result, seconds, step_s)
+
   steps = as_written(seconds).div_rounded(as_written(step_s), :ceiling)
     else panic("a time step is above 0")
   steps.to_int() else Int.max_value()
 }
 
+// One step fewer wouldn't last for `seconds`, and these do, unless no more can be counted.
+pub spec fn are_fewest_steps(steps: Int, seconds: Positive, step_s: Positive) -> Bool {
+  opaque
+  (steps - 1) * exactly(step_s) < exactly(seconds)
+    and (steps * exactly(step_s) >= exactly(seconds) or steps == Int.max_value())
+}
+
+spec fn exactly(seconds: Positive) -> Int {
+  (digits, exponent) = seconds.decimal_digits() else return 0
+  big.power(10, 400 + exponent) * digits
+}
+
 // The time in units of 10^-400 s, since no float is written with more decimal places than that.
 fn as_written(seconds: Positive) -> Integer {
+  claim result.value() == exactly(seconds) > 0
+
   (digits, exponent) = seconds.decimal_digits() else panic("it's finite")
+  if digits <= 0 { panic("it's above 0") }
   Integer.from_int(10).pow(400 + exponent).mul_int(digits)
 }

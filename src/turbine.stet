@@ -65,11 +65,14 @@ pub type Turbine {
   claim @samples.size == @steps
   claim every sample in @samples { history.trips(@study, @setting, sample) }
   claim history.restarts_safely(@study, @samples)
+  claim history.stays_down(@samples, @rules.downtime_steps)
 
   // The controller goes by the study and the setting, and its waits are those of the real steps.
   claim @rules.trip_rpm == @setting.trip_rpm
   claim @rules.standstill_rpm == @study.controller.standstill_rpm
   claim @rules.reset == @study.controller.reset
+  claim @study.is_downtime(@rules.downtime_steps)
+  claim history.has_been_faulted(@samples, @controller.fault_steps)
   claim if @samples.last() is some(latest) { @controller.mode == latest.mode }
   claim if @controller.grid_up_since is some(since) { history.has_had_grid(@samples, since) }
   claim if @controller.at_rest_since is some(since) { history.has_rested(@study, @samples, since) }
@@ -305,6 +308,7 @@ pub fn Turbine.step(edit self, mean_current: F64, is_grid_up: Bool) -> Sample {
   }
 
   proof history.one_more(@study, @samples, sample)
+  proof history.one_more_down(@samples, sample, was.controller.fault_steps, @rules.downtime_steps)
   @samples = proof_only(@samples + [sample])
   sample
 }
