@@ -451,6 +451,13 @@ pub fn try_tides(study: Study, setting: Setting, cut_out: Current) -> TideTrials
 
   claim identical(result.energy_kwh, energy_at(study, setting, cut_out))
 
+  // The total may overflow, but it's a number if what each tide adds to it is finite.
+  claim if every tide in 0..study.tides.size {
+    tide_energy(study, setting, tide, cut_out).is_finite()
+  } {
+    not result.energy_kwh.is_nan()
+  }
+
   by_tide = parallel.filled_by(study.tides.size, tide => try_tide(study, setting, tide, cut_out))
 
   // Each claim is first shown a tide at a time, which keeps the search short.
