@@ -43,3 +43,45 @@ These gaps are real too, and README.md already warns of them. The owner has acce
 - **Currents between the steps.** With a shaft limit of 1880 kNm, balanced is recommended at 3.00 m/s with a peak of 1869. The gust at 2.94 m/s in seed 3 reaches 1889.
 - **Other seeds.** Of seeds 1 to 200, 17 fail balanced in the gust at 3.00 m/s.
 - **A brake between cold and warm.** With a `fade` of `[[0, 0.7], [60, 1.2], [120, 0.9], [600, 0.4]]`, balanced's blackout at 2 m/s peaks at 1381 kNm cold, 1372 warm, and 1536 from 60 °C.
+
+## 2027-01-09, at 81ebc4e
+I looked where the review above didn't: at the physics, the speed that a trial starts at, and other kinds of turbine. I found two bugs, another input for the first bug above, and one gap for the owner. Each input is examples/fundy.json, with the changes that are given.
+
+### What I tried
+- 1,600 random settings that hold the rotor in stall, as a fixed-pitch turbine often does in a fast current. Both bugs came from these.
+- `curve` for 150 rotors of 1 to 6 blades, against my own steady blade element solver. Of 3,384 power coefficients, all but 11 agreed to 0.001. Those 11 were at the runaway speed, with the twist lowered by over 2°. None was above the Betz limit.
+- The whole example scaled down to a 0.5 m rotor. Its cut-outs and recommendation were the same, and its figures scaled as they should.
+- The energy balance in 200 random trials, from their CSV. It closed to about 1% at worst, and the power was never 0.1% over its limit.
+- 40 consecutive seeds, some negative. They had the right mean and intensity, and each gave different water.
+- 2,500 trials of the example's drivetrain, each at two time steps. In 1,000 of them I varied the eddies, the turbulence and the number of blades.
+- 15 more odd files, such as a foil that's given twice, an extra column, a `null` and a negative current. Each was read rightly or refused.
+
+### Bug 1: a setting that runs in stall is recommended, though a grid loss at its cut-out breaks the torque limit
+**Input.** Keep only balanced and blackout. Set balanced's `hold_rpm` to 7, its `hold_gain_knm_per_rpm` to 400 and its `brake_pressure` to 0.59. Set `generator.max_torque_knm` to 800, `limits.shaft_torque_knm` to 1400, and `turbulence_intensity` to 0, so that no seed matters. Run `compare`.
+
+**Right answer.** A cut-out below 3.40 m/s, or none. SPEC.md says that a recommended setting survives every grid loss within the torque limit, and rule 1 asks that at every current up to its cut-out. In the spring tide this turbine generates at 7.6 rpm in 3.4 m/s, and never passes 7.7 rpm, as `tide --setting balanced --tide spring --cut-out 3.4` shows. If the grid drops then, its shaft reaches 1484 kNm.
+
+To see that, add this script, which brings the current up slowly to 3.4 m/s and then drops the grid. Run `trial --setting balanced --loss slow --current 1.7`.
+
+    {"name": "slow", "duration_s": 230, "outages": [{"at_s": 200, "lasts_s": 600}], "gust": {"at_s": 0, "lasts_s": 400, "rise": 1}}
+
+It fails with `shaft torque 1484 > 1400 kNm`, from a warm brake or a cold one. A rise that's ten times slower gives 1486, and a step of 0.002 s gives 1478.
+
+**What it did.** It printed `Recommended: balanced, with a cut-out of 3.40 m/s.` with a shaft peak of 1301 kNm, and exited with 0. The real peak is 14% higher. `trial --setting balanced --loss blackout --current 3.4` shows that the grid loss was tried from 22.63 rpm, three times the speed that the turbine runs at in its tides. Nothing in README.md's list of what wasn't tried warns of this.
+
+### Bug 2: a setting that runs in stall is rejected for an overspeed, at a current where its generator holds it
+This may share a cause with bug 1, but it errs the other way.
+
+**Input.** Keep only balanced. Set its `hold_rpm` to 8, its `hold_gain_knm_per_rpm` to 400 and its `trip_rpm` to 14. Set `generator.max_torque_knm` to 800 and `cut_out.lowest_m_s` to 3. Run `compare`, and `trial --setting balanced --loss blackout --current 3.1`.
+
+**Right answer.** It's recommended at 3.30 m/s, as the same setting is with a `trip_rpm` of 10. A turbine that never reaches 10 rpm before the grid drops can't trip at 14. NOTES.md says that a trial starts at the balanced speed, and fails at once if the generator can't hold the rotor below its trip speed. This generator can: through the whole spring tide, with a cut-out of 3.3 m/s, the peak is 8.804 rpm.
+
+**What it did.** `compare` rejected it, with `grid loss "blackout" at 2.90 m/s, seed 1: tripped on overspeed before the grid was lost`, and exited with 1. `trial` began at 14.00 rpm, already in an emergency stop at 0 s.
+
+With `lowest_m_s` left at 2.5, a `trip_rpm` of 10, 12, 14, 18 and 32 gives cut-outs of 3.30, 3.00, 2.70, 2.90 and 3.10 m/s. The energy runs from 2008 down to 1634 kWh, so this can also put settings in the wrong order.
+
+### More on the earlier bug 1, a time step that understates a peak
+It affects the example's own drivetrain too, which the review above didn't see. With no change to the example, `trial --setting balanced --loss reclose --current 2.3 --seed 414` peaks at 14.52 rpm, and with a step of 0.001 s at 15.47, which is 6.5% higher. At 1.9 m/s in seed 1410, the thrust goes from 425.3 to 494.7 kN, or up by 16%. Of 1,500 such trials, 17 had a peak that rose by over 3.5%. Both of these are far below the example's highest peaks.
+
+### For the owner to decide
+**Should a run with `--csv` say that it failed?** With no change to the example, `tide --setting balanced --tide spring --cut-out 3.1 --csv 100` breaks the speed limit and is cut short. Its rows just end at 6327 s of 22,320, and the fastest is 31.48 rpm against a limit of 36. It prints no message, even on standard error. The exit code is 1, as documented, but that's easily lost in a pipe to a plot.
