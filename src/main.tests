@@ -1070,3 +1070,103 @@ test "a downtime of 0 is bad input" with scenarios {
     }
   })
 }
+
+const short_flood: Table = [(0.0, 1.5), (200.0, 3.6), (260.0, 3.6), (400.0, 0.0), (450.0, 0.0)]
+
+// The example with just its first setting, its blackout, one seed and one tide.
+fn blackout_study(tide: Tide) -> Study {
+  full = example()
+  Study {
+    ..full,
+    settings: [full.settings[0]],
+    grid_losses: [full.grid_losses[0]],
+    seeds: [1],
+    tides: [tide],
+  }
+}
+
+// Its generator can hold the rotor in stall, just above `hold_rpm`.
+fn stall_study(hold_rpm: Positive, current: Table) -> Study {
+  var site = blackout_study(Tide { name: "short", seed: 1, current })
+  site.generator.max_torque_knm = 800.0
+  site.controller.averaging_s = 5.0
+  site.settings[0] = Setting { ..site.settings[0], hold_rpm, hold_gain_knm_per_rpm: 400.0 }
+  site
+}
+
+test "a grid loss from stall that breaks the shaft lowers the cut-out" with scenarios {
+  set_time_limit(120s)
+  var site =
+    stall_study(7.0, [(0.0, 1.5), (100.0, 3.05), (160.0, 3.05), (260.0, 0.0), (300.0, 0.0)])
+  site.site.turbulence_intensity = 0.0
+  site.limits.shaft_torque_knm = 1400.0
+  site.settings[0].brake_pressure = 0.59
+  with_study(json.encode(site), () => {
+    expect run_command("compare study.json") == CommandResult {
+      stdout: """
+        Setting   Cut-out  Energy  Speed  Shaft  Brake  Thrust  Blade root
+                      m/s     kWh    rpm    kNm     °C      kN         kNm
+        balanced     3.10   13.73  23.97   1381  177.6   954.9        1520
+        (limit)                    36.00   1400  350.0
+
+        What rules out a higher cut-out
+        balanced: grid loss "blackout" at 3.20 m/s, seed 1, slow start: shaft torque 1413 > 1400 kNm
+
+        Recommended: balanced, with a cut-out of 3.10 m/s.
+
+        """,
+    }
+  })
+}
+
+test "a setting that's held in stall isn't rejected for an overspeed" with scenarios {
+  set_time_limit(120s)
+  var site = stall_study(8.0, short_flood)
+  site.cut_out = search.Range { lowest_m_s: 3.0, highest_m_s: 3.3, step_m_s: 0.1 }
+  site.settings[0].trip_rpm = 14.0
+  site.seeds = [3]
+  with_study(json.encode(site), () => {
+    expect run_command("compare study.json") == CommandResult {
+      stdout: """
+        Setting   Cut-out  Energy  Speed  Shaft  Brake  Thrust  Blade root
+                      m/s     kWh    rpm    kNm     °C      kN         kNm
+        balanced     3.30   19.28  21.56   1977  194.7    1417        2055
+        (limit)                    36.00   2400  350.0
+
+        What rules out a higher cut-out
+        balanced: no cut-out was tried above 3.30 m/s
+
+        Recommended: balanced, with a cut-out of 3.30 m/s.
+
+        """,
+    }
+  })
+}
+
+test "trial starts fast unless it's asked for a slow start, even from a narrow hold"
+    with scenarios {
+  with_study(json.encode(stall_study(10.0, short_flood)), () => {
+    command = "trial study.json --setting balanced --loss blackout --current 3.1"
+    expect run_command("{command} --start slow") == CommandResult {
+      stdout: """
+        Time s  Mode                        Current m/s  Speed rpm  Brake °C
+          0.00  generating                         3.21      11.04     120.0
+         15.00  emergency stop (grid loss)         3.17      11.04     113.2
+         16.93  locked out (grid loss)             2.98       0.09     167.3
+
+        Peak speed               21.36  rpm  limit 36
+        Peak shaft torque         1843  kNm  limit 2400
+        Peak brake temperature   167.3  °C   limit 350
+        Peak thrust               1081  kN
+        Peak blade root bending   1627  kNm
+        Energy                   3.066  kWh
+
+        Survived.
+
+        """,
+    }
+
+    fast = run_command("{command} --start fast")
+    expect fast == run_command(command) and not fast.stdout.contains("11.04")
+  })
+}
