@@ -1,8 +1,11 @@
-import ./fixtures { quick_example }
+import ./controller
+import ./fixtures { calm_example, quick_example }
+import ./grid_loss { GridLoss, Outage }
 import ./lookup { Table }
 import ./outcome { Limits }
 import ./quantity { Name, NonNegative, Speed }
 import ./tide { DistinctSeeds, Tide }
+import ./turbine { Turbine }
 
 test "the currents run from the cut-in to the top of the range, and include its bottom" {
   range = Range { lowest_m_s: 1.7, highest_m_s: 2.2, step_m_s: 0.5 }
@@ -383,4 +386,46 @@ test "how often the tides come never changes a cut-out, a peak or a reason" (ske
   expect yearly.rating?.cut_out == once.rating?.cut_out
   expect yearly.rating?.peaks == once.rating?.peaks
   expect yearly.obstacle == once.obstacle
+}
+
+type HoldSpeed = Int where 6 <= it <= 12
+type TripSpeed = Int where 12 <= it <= 32
+type StallCurrent = Current where 2.6 <= it <= 3.5
+
+// The turbine finds its own speed here, as it does in a tide, and no search has a say in it.
+test "the grid losses cover one from the speed that the turbine settles at" (
+  hold_rpm: HoldSpeed,
+  trip_rpm: TripSpeed,
+  current: StallCurrent,
+) {
+  set_time_limit(120s)
+  var study = calm_example()
+  study.generator.max_torque_knm = 800.0
+  study.seeds = [1]
+  outages: List<Outage> = [Outage { at_s: 0.5, lasts_s: 60.0 }]
+  study.grid_losses = [GridLoss { name: "blackout", duration_s: 6.0, outages, gust: none }]
+  setting = Setting {
+    ..study.settings[0],
+    hold_rpm: F64(hold_rpm),
+    hold_gain_knm_per_rpm: 400.0,
+    trip_rpm: F64(trip_rpm),
+    brake_pressure: 0.59,
+  }
+
+  mean = to_float(current)
+  var turbine = Turbine.parked(study, setting, controller.any_current, mean, 1)
+  for _ in 0..3500 { _ = turbine.step(mean, true) }
+
+  running = List.filled_by(500, _ => turbine.step(mean, true))
+  is_settled = running.all(
+    step => step.mode is :generating and step.rotor_rpm.is_near(running[0].rotor_rpm, 0.01)
+  )
+  if not is_settled { return }
+  var met = Peaks {}
+  for _ in 0..550 { met.record(turbine.step(mean, false)) }
+
+  trials = try_grid_losses(study, setting, current)
+  tried = highest_peaks(Peaks {}, trials)
+  expect not trials.any(trial => trial.outcome.tripped_early)
+  expect met.shaft_knm <= 1.01 * tried.shaft_knm and met.speed_rpm <= 1.01 * tried.speed_rpm
 }
