@@ -8,12 +8,13 @@ One is for the owner.
 SPEC.md is a short brief, and these readings were taken too, each on the safe side.
 
 - **At what current is a scripted grid loss tried?** At every current that the setting would generate in: from the cut-in to its cut-out, and on to the fastest that a tide finds it generating in, in the study's steps. So a weak setting gets a low cut-out, and is rejected if that's below the lowest that the study accepts.
-- **Is it survival if the rotor wasn't generating when the grid first dropped, or is still braking when the script ends?** No. The first didn't test the loss, and in the second the brake's peak heat isn't known yet. A script's later outages may find the turbine in any mode.
+- **Is it survival if the rotor wasn't generating when the grid first dropped, or is still braking when the script ends?** No, but for an overspeed trip from a fast start that has a slower one. The first didn't test the loss, and in the second the brake's peak heat isn't known yet. A script's later outages may find the turbine in any mode.
 - **What are a fault's reset conditions?** The grid has been back for a set time, the rotor has been at rest for a set time, and the brake has cooled to a set temperature. The study gives all three.
+- **Has a rotor that the water can't turn forward at any speed got a held speed?** Yes, at rest. Its trials start there, and it isn't reported for an overspeed that it could never reach.
 - **Do the blades pitch?** No. The brief names only generator control and a brake.
 
 ## Rules that must always hold
-1. A setting is never recommended unless it survived every scripted grid loss within the speed, torque and brake heat limits, from both a warm and a cold brake, at every current that its cut-out rests on. Its peaks cover both.
+1. A setting is never recommended unless it survived every scripted grid loss within the speed, torque and brake heat limits, from both a warm and a cold brake and from both its fastest and its slowest held speed, at every current that its cut-out rests on. Its peaks cover them all.
 2. Of the settings that qualify, the one that captured the most energy is recommended. That's the yearly energy if the tides have `per_year`, and `year` gives the same energy at that cut-out.
 3. The controller is in exactly one mode at a time, and losing the grid always calls for the brake.
 4. After a fault, the turbine doesn't restart until all of the reset conditions are met.
@@ -35,7 +36,8 @@ SPEC.md is a short brief, and these readings were taken too, each on the safe si
 - A downtime is up at the first step that starts at least that long after, going by the decimals as they're written. So 62 s is always 6200 steps of 0.01 s. The reset's waits run alongside it.
 - A run may end locked out. What's left of a downtime isn't counted, or carried into another run.
 - Every start needs a brake that's no hotter than the reset temperature, even after a normal stop.
-- A grid loss trial starts at the balanced speed, and ignores the cut-in and the cut-out. A cold one differs from a warm one only in the brake's first temperature, and keeps the study's reset conditions. If the generator can't hold the rotor below its trip speed or its speed limit, the trial fails, even if the grid drops at 0 s.
+- A grid loss trial starts at a held speed, and ignores the cut-in and the cut-out. A cold one differs from a warm one only in the brake's first temperature, and keeps the study's reset conditions. With no held speed, it starts just past the lower of the trip speed and the speed limit, and fails, even if the grid drops at 0 s.
+- If a fast start that may trip early fails for something else, its reason leaves out the trip. With one held speed, no reason says `slow start`.
 - The generator's power limit goes by its speed at the start of a step, so while it speeds up it can deliver a little more: 1802 kW of the example's 1800.
 - A run's length over the time step may be exactly 1,000,000,000, going by the decimals as they're written. Above that, every command refuses the study and names the first such script, or else the first such tide. That's reported ahead of a time step that's too long.
 - The tides may fill exactly 8784 hours a year, going by the decimals as they're written. Every command refuses a study with the first of these: only some tides have `per_year`, all are 0, or they fill more than that. Those are reported after a run of too many steps and a time step that's too long.

@@ -1,6 +1,9 @@
 // The example study, which tests vary.
 import ./grid_loss { GridLoss, Gust, Outage }
+import ./held { Spin }
+import ./quantity { Current, Positive }
 import ./search
+import ./setting { Setting }
 import ./study { Study }
 import ./tide { Tide }
 
@@ -46,4 +49,19 @@ pub fn quick_example() -> Study {
   ]
   quick.tides = [Tide { name: "flood", seed: 1, current: [(0.0, 2.5), (30.0, 2.8)] }]
   quick
+}
+
+// Gives the study a generator and settings that can hold the rotor in stall, just above `hold_rpm`.
+pub fn with_stall(take study: Study, hold_rpm: Positive) -> Study {
+  study.generator.max_torque_knm = 800.0
+  for edit setting in study.settings {
+    setting.hold_rpm = hold_rpm
+    setting.hold_gain_knm_per_rpm = 400.0
+  }
+
+  study
+}
+
+pub fn fast_start(study: Study, setting: Setting, current: Current) -> Spin {
+  held.speeds(study, setting, current).spin(:fast)
 }

@@ -1,5 +1,6 @@
 // Scripted losses of the grid, and trials of a setting against them.
 import math { tau }
+import ./held { Spin }
 import ./history { ends_braking, is_fault }
 import ./lookup
 import ./outcome { Outcome, is_survival, is_within }
@@ -40,10 +41,12 @@ pub spec fn GridLoss.samples(
   current: Current,
   seed: Int,
   brake_start: BrakeStart,
+  spin: Spin,
   count: Int,
 ) -> [Sample] {
   opaque
-  start = replay.generating(study, setting, to_float(current), seed, brake_start) else return []
+  start = replay.generating(study, setting, to_float(current), seed, brake_start, spin.speed)
+    else return []
   Course.script(self, to_float(current)).follow(start, count).samples
 }
 
@@ -65,12 +68,14 @@ spec fn is_felt(outage: Outage, samples: [Sample], seconds: F64) -> Bool {
   }
 }
 
-// These steps are the whole script, every outage tested the turbine, and it came to no harm.
+// These steps are the whole script, every outage tested the turbine, and it came to no harm. Only a
+// start that may trip is let off generating until the grid drops.
 spec fn GridLoss.is_ridden_out(
   self,
   study: Study,
   setting: Setting,
   current: Current,
+  spin: Spin,
   samples: [Sample],
 ) -> Bool {
   opaque
@@ -79,7 +84,7 @@ spec fn GridLoss.is_ridden_out(
     and course.is_over(samples, study.time_step_s)
     and (every outage in @outages { is_felt(outage, samples, study.time_step_s) })
     and (every sample in samples { sample.is_finite() and is_within(sample, study.limits) })
-    and not trips_early(setting, samples)
+    and (spin.may_trip or not trips_early(setting, samples))
     and not ends_braking(samples)
 }
 
@@ -91,6 +96,7 @@ pub spec fn GridLoss.does_no_harm(
   current: Current,
   seed: Int,
   brake_start: BrakeStart,
+  spin: Spin,
 ) -> Bool {
   opaque
   any count: Size {
@@ -98,7 +104,8 @@ pub spec fn GridLoss.does_no_harm(
       study,
       setting,
       current,
-      @samples(study, setting, current, seed, brake_start, count),
+      spin,
+      @samples(study, setting, current, seed, brake_start, spin, count),
     )
   }
 }
@@ -138,29 +145,33 @@ pub fn GridLoss.run<E>(
   current: Current,
   seed: Int,
   brake_start: BrakeStart,
+  spin: Spin,
   watch: fn(Sample) fails E,
 ) -> Outcome {
   // The outcome is that of every step of the whole script.
   claim if succeeds {
     course = Course.script(self, to_float(current))
-    samples = @samples(study, setting, current, seed, brake_start, result.steps)
+    samples = @samples(study, setting, current, seed, brake_start, spin, result.steps)
     course.is_met_by(samples, study.time_step_s)
       and course.is_over(samples, study.time_step_s)
       and result.sums_up(samples, study.time_step_s)
-      and result.tripped_early == trips_early(setting, samples)
+      and result.tripped_early == (not spin.may_trip and trips_early(setting, samples))
       and result.is_still_braking == ends_braking(samples)
   }
 
   claim if succeeds and is_survival(result, study.limits) {
-    @does_no_harm(study, setting, current, seed, brake_start)
+    @does_no_harm(study, setting, current, seed, brake_start, spin)
   }
 
   mean = to_float(current)
-  var turbine = Turbine.generating(study, setting, mean, seed, brake_start)
+  var turbine = Turbine.generating(study, setting, mean, seed, brake_start, spin.speed)
   var outcome = Outcome {}, has_lost_grid = false
   spec course = Course.script(self, mean)
   spec start = turbine
-  prove identical(replay.generating(study, setting, mean, seed, brake_start), some(start))
+  prove identical(
+    replay.generating(study, setting, mean, seed, brake_start, spin.speed),
+    some(start),
+  )
   while turbine.now() <= @duration_s {
     invariant course.has_led(start, turbine) and identical(turbine.study, study)
     invariant outcome.sums_up(turbine.samples, study.time_step_s)
@@ -169,7 +180,7 @@ pub fn GridLoss.run<E>(
     }
 
     invariant has_lost_grid == any sample in turbine.samples { not sample.is_grid_up }
-    invariant outcome.tripped_early == trips_early(setting, turbine.samples)
+    invariant outcome.tripped_early == (not spin.may_trip and trips_early(setting, turbine.samples))
     invariant outcome.is_still_braking == ends_braking(turbine.samples)
 
     spec before = turbine
@@ -182,7 +193,7 @@ pub fn GridLoss.run<E>(
     // In the outage's own step it's in a fault either way, and only its speed shows a trip.
     has_tripped =
       is_grid_up and sample.mode is not :generating or sample.rotor_rpm.abs() >= setting.trip_rpm
-    if has_tripped and not has_lost_grid { outcome.tripped_early = true }
+    if has_tripped and not has_lost_grid and not spin.may_trip { outcome.tripped_early = true }
     if not is_grid_up { has_lost_grid = true }
     outcome.is_still_braking = sample.mode.is_braking()
     spec so_far = outcome
@@ -194,11 +205,11 @@ pub fn GridLoss.run<E>(
   prove course.is_over(turbine.samples, study.time_step_s)
   prove identical(
     turbine.samples,
-    @samples(study, setting, current, seed, brake_start, outcome.steps),
+    @samples(study, setting, current, seed, brake_start, spin, outcome.steps),
   )
   proof @is_all_felt(mean, turbine.samples, study.time_step_s)
   prove if is_survival(outcome, study.limits) {
-    @is_ridden_out(study, setting, current, turbine.samples)
+    @is_ridden_out(study, setting, current, spin, turbine.samples)
   }
 
   outcome

@@ -1,5 +1,7 @@
 import ./controller { Mode }
-import ./fixtures { example }
+import ./fixtures { example, fast_start, with_stall }
+import ./held { SpeedStart }
+import ./outcome { Problem }
 import ./quantity { from_rpm, to_rpm }
 
 fn script(duration_s: Positive, outages: [(NonNegative, Positive)]) -> GridLoss {
@@ -11,14 +13,26 @@ fn script(duration_s: Positive, outages: [(NonNegative, Positive)]) -> GridLoss 
   }
 }
 
+// A run from a warm brake and the fastest held speed.
+fn GridLoss.run_fast(
+  self,
+  study: Study,
+  setting: Setting,
+  current: Current,
+  seed: Int,
+  watch: fn(Sample),
+) -> Outcome {
+  @run(study, setting, current, seed, :warm, fast_start(study, setting, current), watch)
+}
+
 fn trial(study: Study, loss: GridLoss, current: Current) -> Outcome {
-  loss.run(study, study.settings[0], current, 1, :warm, _ => {})
+  loss.run_fast(study, study.settings[0], current, 1, _ => {})
 }
 
 test "a lost grid speeds the rotor up, the brake stops it, and it restarts after the reset" {
   study = example()
   var changes = List<(Mode, F64)>(), speed_at_loss = 0.0
-  outcome = script(70.0, [(2.0, 5.0)]).run(study, study.settings[0], 2.0, 1, :warm, sample => {
+  outcome = script(70.0, [(2.0, 5.0)]).run_fast(study, study.settings[0], 2.0, 1, sample => {
     if changes.last()?.0 != sample.mode { changes.push((sample.mode, sample.time_s)) }
     if sample.time_s < 2.0 { speed_at_loss = sample.rotor_rpm }
     if sample.mode is not :generating { expect sample.power_kw == 0.0 }
@@ -35,7 +49,7 @@ test "a lost grid speeds the rotor up, the brake stops it, and it restarts after
 test "the peaks are those of the steps" {
   study = example()
   var speed = 0.0, torque = 0.0, heat = 0.0
-  outcome = script(10.0, [(2.0, 20.0)]).run(study, study.settings[2], 3.0, 1, :warm, sample => {
+  outcome = script(10.0, [(2.0, 20.0)]).run_fast(study, study.settings[2], 3.0, 1, sample => {
     speed = max(speed, max(sample.rotor_rpm, sample.generator_rpm))
     torque = max(torque, sample.shaft_knm.abs())
     heat = max(heat, sample.brake_c)
@@ -56,7 +70,7 @@ test "a trial that didn't test the loss to its end isn't survived" {
   expect trial(study, script(2.5, [(2.0, 5.0)]), 2.0).problems(study.limits) == [:still_braking]
 
   nervous = Setting { ..study.settings[0], trip_rpm: 10.0 }
-  outcome = script(10.0, [(2.0, 5.0)]).run(study, nervous, 2.0, 1, :warm, _ => {})
+  outcome = script(10.0, [(2.0, 5.0)]).run_fast(study, nervous, 2.0, 1, _ => {})
   expect outcome.problems(study.limits) == [:tripped_early]
 }
 
@@ -73,11 +87,11 @@ fn expect_failure(speed: TooSlow, outage_at: FirstSteps, seed: Int) {
   rpm = F64(speed) / 100.0
 
   nervous = Setting { ..study.settings[0], trip_rpm: rpm }
-  expect loss.run(study, nervous, 3.7, seed, :warm, _ => {}).tripped_early
+  expect loss.run_fast(study, nervous, 3.7, seed, _ => {}).tripped_early
 
   study.limits.speed_rpm = rpm
   expect loss
-    .run(study, study.settings[0], 3.7, seed, :warm, _ => {})
+    .run_fast(study, study.settings[0], 3.7, seed, _ => {})
     .problems(study.limits)
     .has(:too_fast)
 }
@@ -113,8 +127,8 @@ test "a step ten times finer moves the peaks by under 2%" {
   study = example()
   setting = study.settings[each(0..4)]
   loss = script(12.0, [(2.0, 20.0)])
-  coarse = loss.run(study, setting, 3.0, 1, :warm, _ => {}).peaks
-  fine = loss.run(Study { ..study, time_step_s: 0.001 }, setting, 3.0, 1, :warm, _ => {}).peaks
+  coarse = loss.run_fast(study, setting, 3.0, 1, _ => {}).peaks
+  fine = loss.run_fast(Study { ..study, time_step_s: 0.001 }, setting, 3.0, 1, _ => {}).peaks
   expect coarse.speed_rpm.is_near(fine.speed_rpm, 0.02 * fine.speed_rpm)
   expect coarse.shaft_knm.is_near(fine.shaft_knm, 0.02 * fine.shaft_knm)
   expect coarse.brake_c.is_near(fine.brake_c, 0.02 * fine.brake_c)
@@ -123,7 +137,7 @@ test "a step ten times finer moves the peaks by under 2%" {
 fn water(study: Study, setting: Setting, seed: Int) -> List<F64> {
   var currents = List<F64>()
   _ = script(3.0, [(1.0, 5.0)])
-    .run(study, setting, 2.5, seed, :warm, sample => currents.push(sample.current_m_s))
+    .run_fast(study, setting, 2.5, seed, sample => currents.push(sample.current_m_s))
   currents
 }
 
@@ -138,7 +152,7 @@ test "every step is shown once, up to the one that starts as the script ends" {
   study = Study { ..example(), time_step_s: 1.0 / 128.0 }
   var times = List<F64>()
   outcome = script(1.0, [(0.5, 1.0)])
-    .run(study, study.settings[0], 2.0, 1, :warm, sample => times.push(sample.time_s))
+    .run_fast(study, study.settings[0], 2.0, 1, sample => times.push(sample.time_s))
   expect times == List.filled_by(129, step => F64(step) / 128.0) and outcome.steps == 129
 }
 
@@ -151,4 +165,45 @@ test "a gust swells and falls back along a cosine" {
   for (now, swell) in [(0.0, 1.0), (3.0, 1.05), (3.5, 1.1), (4.0, 1.15), (7.0, 1.05), (11.0, 1.0)] {
     expect gusty.swell(now).is_near(swell, 1e-12)
   }
+}
+
+// What's wrong with a run in which a gust trips the turbine before the outage. In this current it's
+// held at 8.66 rpm in stall, and at 13.43 rpm out of it.
+fn after_early_trip(
+  trip_rpm: Positive,
+  start: SpeedStart,
+  rise: Positive,
+  duration_s: Positive,
+) -> List<Problem> {
+  study = with_stall(example(), 8.0)
+  setting = Setting { ..study.settings[0], trip_rpm }
+  gust = Gust { at_s: 0.0, lasts_s: 8.0, rise }
+  spin = held.speeds(study, setting, 2.9).spin(start)
+  var has_tripped = false
+  outcome = GridLoss { ..script(duration_s, [(duration_s - 0.1, 20.0)]), gust }.run(
+    study,
+    setting,
+    2.9,
+    1,
+    :warm,
+    spin,
+    sample => {
+      if sample.is_grid_up and sample.mode is :emergency_stop(:overspeed) { has_tripped = true }
+    },
+  )
+
+  expect has_tripped
+  outcome.problems(study.limits)
+}
+
+test "a fast start may trip before the outage, but has to keep the limits and finish its stop" {
+  expect after_early_trip(14.0, :fast, 0.1, 12.0) == []
+  expect after_early_trip(14.0, :fast, 0.1, 2.0) == [:still_braking]
+  expect after_early_trip(35.0, :fast, 0.8, 30.0).first() == :too_fast
+}
+
+test "a slow start may not trip before the outage, and nor may a start from the only held speed" {
+  expect after_early_trip(14.0, :slow, 1.5, 30.0).has(:tripped_early)
+  expect after_early_trip(8.67, each(SpeedStart.fast, SpeedStart.slow), 0.1, 12.0)
+    == [:tripped_early]
 }

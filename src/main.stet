@@ -2,6 +2,7 @@
 import cli
 import io
 import system
+import ./held { SpeedStart }
 import ./outcome { Limits, Outcome }
 import ./quantity { Current }
 import ./report
@@ -25,6 +26,7 @@ data TrialOptions {
   current: Current,           // the mean current, in m/s
   seed: Int?,                 // the turbulence's seed, if not the study's first
   brake: BrakeStart = :warm,  // start at the reset temperature, or at the water's
+  start: SpeedStart = :fast,  // start at the fastest held speed, or at the slowest
   csv: Stride?,               // print every Nth step as CSV, in place of the summary
 }
 
@@ -50,6 +52,7 @@ TrialOptions is cli.Cli {
   loss as "--loss NAME",
   current as "--current SPEED",
   brake as "--brake",
+  start as "--start",
   csv as "--csv N"
 }
 
@@ -122,11 +125,12 @@ fn trial(loaded: Study, options: TrialOptions) -> u8 {
   }
 
   seed = options.seed else loaded.seeds[0]
+  spin = held.speeds(loaded, setting, options.current).spin(options.start)
   show_run(
     :script,
     options.csv,
     loaded.limits,
-    watch => loss.run(loaded, setting, options.current, seed, options.brake, watch),
+    watch => loss.run(loaded, setting, options.current, seed, options.brake, spin, watch),
   )
 }
 

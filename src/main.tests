@@ -2,7 +2,7 @@
 import csv
 import json
 import server/scenarios { CommandResult, run_command, write_file }
-import ./fixtures { example, example_text, quick_example }
+import ./fixtures { example, example_text, quick_example, with_stall }
 import ./grid_loss { GridLoss, Gust, Outage }
 import ./lookup { Table }
 import ./quantity { NonNegative, Positive }
@@ -152,6 +152,7 @@ test "a name or a current that isn't in the study exits with 2" with scenarios {
       ("trial study.json --setting balanced --loss gust --current 4.51", "--current is above"),
       ("trial study.json --setting balanced --loss gust --current 0", "must be from 0.01"),
       ("trial study.json --setting balanced --loss gust --current 3 --brake hot", "warm, cold"),
+      ("trial study.json --setting balanced --loss gust --current 3 --start x", "fast, slow"),
       ("tide study.json --setting balanced --tide x --cut-out 3", "no tide named"),
       ("tide study.json --setting balanced --tide neap --cut-out 3 --csv 0", "must be 1 or more"),
     ] {
@@ -1087,10 +1088,8 @@ fn blackout_study(tide: Tide) -> Study {
 
 // Its generator can hold the rotor in stall, just above `hold_rpm`.
 fn stall_study(hold_rpm: Positive, current: Table) -> Study {
-  var site = blackout_study(Tide { name: "short", seed: 1, current })
-  site.generator.max_torque_knm = 800.0
+  var site = with_stall(blackout_study(Tide { name: "short", seed: 1, current }), hold_rpm)
   site.controller.averaging_s = 5.0
-  site.settings[0] = Setting { ..site.settings[0], hold_rpm, hold_gain_knm_per_rpm: 400.0 }
   site
 }
 
@@ -1168,5 +1167,14 @@ test "trial starts fast unless it's asked for a slow start, even from a narrow h
 
     fast = run_command("{command} --start fast")
     expect fast == run_command(command) and not fast.stdout.contains("11.04")
+  })
+}
+
+test "with one held speed or none, the two starts are the same run" with scenarios {
+  with_study(example_text(), () => {
+    (current, exit_code) = each((2.0, 0), (4.5, 1))
+    command = "trial study.json --setting balanced --loss blackout --current {current}"
+    slow = run_command("{command} --start slow")
+    expect slow.exit_code == exit_code and slow == run_command(command)
   })
 }

@@ -43,8 +43,9 @@ pub fn generating(
   current: F64,
   seed: Int,
   brake_start: BrakeStart,
+  speed: F64,
 ) -> Turbine? {
-  Turbine.generating(study, setting, current, seed, brake_start)
+  Turbine.generating(study, setting, current, seed, brake_start, speed)
 }
 
 // The turbine after one more step. To a proof, it's none if that step would panic or never end.

@@ -157,7 +157,8 @@ fn describe_run(study: Study, trial: Trial) -> Text {
   match trial.run {
     :grid_loss(loss, start) => {
       brake: Str = if start.brake is :cold { ", cold brake" } else { "" }
-      "grid loss \"{study.grid_losses[loss].name}\" at {trial.current} m/s, seed {start.seed}{brake}"
+      speed: Str = if start.speed is :slow { ", slow start" } else { "" }
+      "grid loss \"{study.grid_losses[loss].name}\" at {trial.current} m/s, seed {start.seed}{brake}{speed}"
     }
     :tide(tide, seed) => {
       which: Text = if study.tides[tide].seeds is none { "" } else { " (seed {seed})" }

@@ -1,5 +1,6 @@
 import ./fixtures { example }
 import ./quantity { Current }
+import ./search { Start }
 import ./tide { Tide }
 
 type Places = Int where 0 <= it <= 12
@@ -34,4 +35,11 @@ test "a tide is named with its seed just when it gives seeds, even if there's on
   expect describe_run(study, trial) == `tide "spring" with a cut-out of 3.00 m/s`
   expect describe_run(study, Trial { ..trial, run: :tide(1, 12) })
     == `tide "neap" (seed 12) with a cut-out of 3.00 m/s`
+}
+
+test "a slow start is named after the seed and a cold brake" {
+  start = Start { seed: 2, brake: :cold, speed: :slow }
+  trial = Trial { run: :grid_loss(1, start), current: 3.0, outcome: Outcome {} }
+  expect describe_run(example(), trial)
+    == `grid loss "gust" at 3.00 m/s, seed 2, cold brake, slow start`
 }

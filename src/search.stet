@@ -1,5 +1,6 @@
 // Finds the current at which a setting has to stop generating.
 import parallel
+import ./held { SpeedStart, Speeds }
 import ./outcome { Outcome, Peaks, is_survival }
 import ./quantity { Current, max_current, to_float }
 import ./setting { Setting }
@@ -73,21 +74,23 @@ spec fn is_rising(currents: [Current]) -> Bool {
   }
 }
 
-// The turbulence that a grid loss is tried in, and how its brake begins.
-pub data Start { seed: Int, brake: BrakeStart }
+// The turbulence that a grid loss is tried in, and how its brake and its rotor begin.
+pub data Start { seed: Int, brake: BrakeStart, speed: SpeedStart }
 
 // Every grid loss is tried from each of these. If several fail, the first is the one that's named.
-fn starts(study: Study) -> List<Start> {
-  claim every seed in study.seeds {
-    result.has(Start { seed, brake: :warm }) and result.has(Start { seed, brake: :cold })
+// With one held speed, a slow start would be the same run as a fast one.
+fn starts(study: Study, speeds: Speeds) -> List<Start> {
+  claim every start: Start {
+    result.has(start)
+      == (study.seeds.has(start.seed) and (start.speed is :fast or speeds.slowest is not none))
   }
-
-  claim every start in result { study.seeds.has(start.seed) }
 
   var all = List<Start>()
   for seed in study.seeds {
-    all.push(Start { seed, brake: :warm })
-    all.push(Start { seed, brake: :cold })
+    for brake in [BrakeStart.warm, BrakeStart.cold] {
+      all.push(Start { seed, brake, speed: :fast })
+      if speeds.slowest is not none { all.push(Start { seed, brake, speed: :slow }) }
+    }
   }
 
   all
@@ -112,12 +115,27 @@ pub type Obstacle =
 // none if the setting passed at the top of the range.
 pub data Assessment { rating: Rating?, obstacle: Obstacle? }
 
-fn run_loss(study: Study, setting: Setting, loss: Int, current: Current, start: Start) -> Outcome {
+fn run_loss(
+  study: Study,
+  setting: Setting,
+  loss: Int,
+  current: Current,
+  speeds: Speeds,
+  start: Start,
+) -> Outcome {
   claim if is_survival(result, study.limits) {
-    study.grid_losses[loss].does_no_harm(study, setting, current, start.seed, start.brake)
+    study.grid_losses[loss].does_no_harm(
+      study,
+      setting,
+      current,
+      start.seed,
+      start.brake,
+      speeds.spin(start.speed),
+    )
   }
 
-  study.grid_losses[loss].run(study, setting, current, start.seed, start.brake, _ => {})
+  spin = speeds.spin(start.speed)
+  study.grid_losses[loss].run(study, setting, current, start.seed, start.brake, spin, _ => {})
 }
 
 fn run_tide(study: Study, setting: Setting, tide: Int, seed: Int, cut_out: Current) -> Outcome {
@@ -126,9 +144,10 @@ fn run_tide(study: Study, setting: Setting, tide: Int, seed: Int, cut_out: Curre
 
 spec fn survives_grid_losses(study: Study, setting: Setting, current: Current) -> Bool {
   opaque
+  speeds = held.speeds(study, setting, current)
   every loss in 0..study.grid_losses.size {
-    every start in starts(study) {
-      is_survival(run_loss(study, setting, loss, current, start), study.limits)
+    every start in starts(study, speeds) {
+      is_survival(run_loss(study, setting, loss, current, speeds, start), study.limits)
     }
   }
 }
@@ -182,8 +201,8 @@ spec fn is_highest_safe(study: Study, setting: Setting, rating: Rating?) -> Bool
 }
 
 // The harm that a cut-out must never lead to, told by the turbine's own steps: it rides out every
-// tide in every one of its seeds, and every grid loss, warm and cold, in all the currents up to the
-// fastest that it generates in.
+// tide in every one of its seeds, and every grid loss, warm and cold and from both starts, in all
+// the currents up to the fastest that it generates in.
 spec fn does_no_harm(study: Study, setting: Setting, cut_out: Current) -> Bool {
   opaque
   any top in study.currents() {
@@ -202,10 +221,13 @@ spec fn losses_do_no_harm_up_to(study: Study, setting: Setting, top: Current) ->
 
 spec fn losses_do_no_harm(study: Study, setting: Setting, current: Current) -> Bool {
   opaque
+  speeds = held.speeds(study, setting, current)
   every loss in study.grid_losses {
     every seed in study.seeds {
-      loss.does_no_harm(study, setting, current, seed, :warm)
-        and loss.does_no_harm(study, setting, current, seed, :cold)
+      loss.does_no_harm(study, setting, current, seed, :warm, speeds.spin(:fast))
+        and loss.does_no_harm(study, setting, current, seed, :warm, speeds.spin(:slow))
+        and loss.does_no_harm(study, setting, current, seed, :cold, speeds.spin(:fast))
+        and loss.does_no_harm(study, setting, current, seed, :cold, speeds.spin(:slow))
     }
   }
 }
@@ -244,9 +266,10 @@ spec fn all_generate_within(trials: [Trial], top: Current) -> Bool {
 
 spec fn losses_under(study: Study, setting: Setting, current: Current, ceiling: Peaks) -> Bool {
   opaque
+  speeds = held.speeds(study, setting, current)
   every loss in 0..study.grid_losses.size {
-    every start in starts(study) {
-      run_loss(study, setting, loss, current, start).peaks.are_under(ceiling)
+    every start in starts(study, speeds) {
+      run_loss(study, setting, loss, current, speeds, start).peaks.are_under(ceiling)
     }
   }
 }
@@ -308,42 +331,57 @@ fn try_grid_losses(study: Study, setting: Setting, current: Current) -> List<Tri
     all_under(result, ceiling) == losses_under(study, setting, current, ceiling)
   }
 
+  speeds = held.speeds(study, setting, current)
   var trials = List<Trial>()
   for loss in 0..study.grid_losses.size {
     invariant if survives_grid_losses(study, setting, current) { all_survived(study, trials) }
     invariant if all_survived(study, trials) {
       every done in 0..loss {
-        every start in starts(study) {
-          is_survival(run_loss(study, setting, done, current, start), study.limits)
+        every start in starts(study, speeds) {
+          is_survival(run_loss(study, setting, done, current, speeds, start), study.limits)
         }
       }
     }
 
     invariant if all_survived(study, trials) {
       every done in 0..loss {
-        every start in starts(study) {
-          study.grid_losses[done].does_no_harm(study, setting, current, start.seed, start.brake)
+        every start in starts(study, speeds) {
+          study.grid_losses[done].does_no_harm(
+            study,
+            setting,
+            current,
+            start.seed,
+            start.brake,
+            speeds.spin(start.speed),
+          )
         }
       }
     }
 
     invariant every ceiling: Peaks {
       all_under(trials, ceiling) == every done in 0..loss {
-        every start in starts(study) {
-          run_loss(study, setting, done, current, start).peaks.are_under(ceiling)
+        every start in starts(study, speeds) {
+          run_loss(study, setting, done, current, speeds, start).peaks.are_under(ceiling)
         }
       }
     }
 
-    runs = parallel.map(starts(study), start => Trial {
+    runs = parallel.map(starts(study, speeds), start => Trial {
       run: :grid_loss(loss, start),
       current,
-      outcome: run_loss(study, setting, loss, current, start),
+      outcome: run_loss(study, setting, loss, current, speeds, start),
     })
 
-    prove every at, start in starts(study) {
+    prove every at, start in starts(study, speeds) {
       if is_survival(runs[at].outcome, study.limits) {
-        study.grid_losses[loss].does_no_harm(study, setting, current, start.seed, start.brake)
+        study.grid_losses[loss].does_no_harm(
+          study,
+          setting,
+          current,
+          start.seed,
+          start.brake,
+          speeds.spin(start.speed),
+        )
       }
     }
 

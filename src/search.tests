@@ -1,5 +1,5 @@
 import ./controller
-import ./fixtures { calm_example, quick_example }
+import ./fixtures { calm_example, fast_start, quick_example, with_stall }
 import ./grid_loss { GridLoss, Outage }
 import ./lookup { Table }
 import ./outcome { Limits }
@@ -43,16 +43,33 @@ fn plain_runs(study: Study, setting: Setting, tide: Tide, cut_out: Current) -> L
   runs
 }
 
+// Every grid loss at one current, in the order that failures are named. Both starts are always run.
+fn plain_losses(study: Study, setting: Setting, current: Current) -> List<(Run, Outcome)> {
+  Speeds { fastest, slowest } = held.speeds(study, setting, current)
+  spins = [
+    (SpeedStart.fast, held.Spin { speed: fastest, may_trip: slowest is not none }),
+    (SpeedStart.slow, held.Spin { speed: slowest else fastest }),
+  ]
+  var runs = List<(Run, Outcome)>()
+  for loss, script in study.grid_losses {
+    for seed in study.seeds {
+      for brake in [BrakeStart.warm, BrakeStart.cold] {
+        for (speed, spin) in spins {
+          outcome = script.run(study, setting, current, seed, brake, spin, _ => {})
+          runs.push((:grid_loss(loss, Start { seed, brake, speed }), outcome))
+        }
+      }
+    }
+  }
+
+  runs
+}
+
 // Whether a cut-out is safe, straight from the rule's words.
 fn is_safe(study: Study, setting: Setting, cut_out: Current) -> Bool {
   var outcomes = study.tides.flat_map(tide => plain_runs(study, setting, tide, cut_out))
   for current in study.currents().filter(current => current <= cut_out) {
-    for loss in study.grid_losses {
-      for seed in study.seeds {
-        outcomes.push(loss.run(study, setting, current, seed, :warm, _ => {}))
-        outcomes.push(loss.run(study, setting, current, seed, :cold, _ => {}))
-      }
-    }
+    outcomes.append(plain_losses(study, setting, current).map(run => run.1))
   }
 
   outcomes.all(
@@ -125,7 +142,8 @@ test "a slow meter can't leave it generating in water where a grid loss would wr
   })
 
   current = try Current.of(try Speed.from_float(fastest, :up))
-  worst = study.grid_losses[1].run(study, setting, current, 1, :warm, _ => {})
+  spin = fast_start(study, setting, current)
+  worst = study.grid_losses[1].run(study, setting, current, 1, :warm, spin, _ => {})
   expect current > rating.cut_out and worst.survived(study.limits)
   expect worst.peaks.speed_rpm <= rating.peaks.speed_rpm
 }
@@ -148,6 +166,7 @@ test "an overrun names the tide that went past the grid losses, and not one that
     lag_s: 12,
     has_soft_brake: true,
     cold_grip: 100,
+    can_stall: false,
     ebb_seeds: none,
     per_year: none,
   }.study()
@@ -192,19 +211,25 @@ test "of the runs that fail at a current, the first by script, seed and brake is
   study.seeds = [Int(seeds.0), Int(seeds.1)]
   study.brake.fade = fade_from(cold_grip)
   study.limits.speed_rpm = F64(speed_rpm)
-  setting = study.settings[1]
-  var failures = List<Run>()
-  for loss, script in study.grid_losses {
-    for seed in study.seeds {
-      for brake in [BrakeStart.warm, BrakeStart.cold] {
-        if not script.run(study, setting, 3.0, seed, brake, _ => {}).survived(study.limits) {
-          failures.push(:grid_loss(loss, Start { seed, brake }))
-        }
-      }
-    }
-  }
+  expect_first_named(study, study.settings[1])
+}
 
-  expect first_failure(study, try_grid_losses(study, setting, 3.0))?.run == failures.first()
+fn expect_first_named(study: Study, setting: Setting) {
+  first = plain_losses(study, setting, 3.0).first_where(run => not run.1.survived(study.limits))?.0
+  expect first_failure(study, try_grid_losses(study, setting, 3.0))?.run == first
+}
+
+type TorqueLimit = Int where 1200 <= it <= 1700
+
+test "a slow start's failure is named after the fast one's, and before a cold brake's" (
+  cold_grip: Grip,
+  shaft_knm: TorqueLimit,
+) {
+  var study = with_stall(quick_example(), 7.0)
+  study.seeds = [1]
+  study.brake.fade = fade_from(cold_grip)
+  study.limits.shaft_torque_knm = F64(shaft_knm)
+  expect_first_named(study, Setting { ..study.settings[0], brake_pressure: 0.59 })
 }
 
 type TideSpeedLimit = Int where 14 <= it <= 22
@@ -253,6 +278,7 @@ data Sketch {
   lag_s: Lag,
   has_soft_brake: Bool,
   cold_grip: Grip,
+  can_stall: Bool,
   ebb_seeds: (u8, u8)?,
   per_year: (u8, u8)?,  // In quarters.
 }
@@ -268,6 +294,7 @@ fn Sketch.study(self) -> Study {
   study.controller.averaging_s = F64(@lag_s)
   study.brake.fade = fade_from(@cold_grip)
   study.settings = [study.settings[if @has_soft_brake { 1 } else { 0 }]]
+  if @can_stall { study = with_stall(study, 8.0) }
   study.grid_losses = [study.grid_losses[1]]
   study.seeds = [1]
   study.time_step_s = 0.015
@@ -326,13 +353,7 @@ fn plain_rating(study: Study, setting: Setting) -> Rating? {
 
     var runs = copy tides
     for current in currents {
-      for loss in study.grid_losses {
-        for seed in study.seeds {
-          runs.push(loss.run(study, setting, current, seed, :warm, _ => {}))
-          runs.push(loss.run(study, setting, current, seed, :cold, _ => {}))
-        }
-      }
-
+      runs.append(plain_losses(study, setting, current).map(run => run.1))
       if not runs.all(run => run.survived(study.limits)) { break }
       if current >= cut_out and tides.all(tide => tide.generated_up_to <= to_float(current)) {
         var peaks = Peaks {}
@@ -399,18 +420,11 @@ test "the grid losses cover one from the speed that the turbine settles at" (
   current: StallCurrent,
 ) {
   set_time_limit(120s)
-  var study = calm_example()
-  study.generator.max_torque_knm = 800.0
+  var study = with_stall(calm_example(), F64(hold_rpm))
   study.seeds = [1]
   outages: List<Outage> = [Outage { at_s: 0.5, lasts_s: 60.0 }]
   study.grid_losses = [GridLoss { name: "blackout", duration_s: 6.0, outages, gust: none }]
-  setting = Setting {
-    ..study.settings[0],
-    hold_rpm: F64(hold_rpm),
-    hold_gain_knm_per_rpm: 400.0,
-    trip_rpm: F64(trip_rpm),
-    brake_pressure: 0.59,
-  }
+  setting = Setting { ..study.settings[0], trip_rpm: F64(trip_rpm), brake_pressure: 0.59 }
 
   mean = to_float(current)
   var turbine = Turbine.parked(study, setting, controller.any_current, mean, 1)

@@ -1,5 +1,6 @@
 import ./fixtures { example, example_text, example_with }
 import ./grid_loss { Outage }
+import ./held { Spin }
 
 fn refusal(part: Str, replacement: Str) -> Text {
   _ = parse(example_with(part, replacement)) catch e { return e.message }
@@ -168,10 +169,18 @@ test "a script is accepted just when its outage and its gust both happen in it" 
   }
 
   var has_outage = false, has_gust = false
-  _ = study.grid_losses[1].run(study, study.settings[0], 2.0, 1, :warm, sample => {
-    if not sample.is_grid_up { has_outage = true }
-    if sample.mean_m_s > 2.0 { has_gust = true }
-  })
+  _ = study.grid_losses[1].run(
+    study,
+    study.settings[0],
+    2.0,
+    1,
+    :warm,
+    Spin { speed: 1.25 },
+    sample => {
+      if not sample.is_grid_up { has_outage = true }
+      if sample.mean_m_s > 2.0 { has_gust = true }
+    },
+  )
 
   expect has_outage and has_gust
 }

@@ -4,7 +4,7 @@ import ./controller { Controller, Mode, Readings, Rules, Window }
 import ./drivetrain { Motion, Torques }
 import ./history
 import ./lookup
-import ./quantity { from_rpm, to_rpm }
+import ./quantity { to_rpm }
 import ./rotor { Rotor, Wake }
 import ./setting { Setting }
 import ./study { Study }
@@ -123,13 +123,14 @@ pub fn Turbine.parked(
 // water's temperature, as after hours of generating, and may grip harder or less.
 pub type BrakeStart = warm | cold
 
-// Up to speed, and no gust makes it cut out.
+// Turning steadily at `speed`, and no gust makes it cut out.
 pub fn Turbine.generating(
   study: Study,
   setting: Setting,
   current: F64,
   seed: Int,
   brake_start: BrakeStart,
+  speed: F64,
 ) -> Turbine {
   claim result.is_new(study, setting, seed)
   claim result.controller.mode is :generating and result.rules.window == controller.any_current
@@ -139,9 +140,10 @@ pub fn Turbine.generating(
 
   claim if brake_start is :cold { result.brake.temperature == study.site.temperature_c }
   claim result.brake.called_at is none
+  claim identical(result.motion.rotor_speed, speed)
+  claim identical(result.motion.generator_speed, speed)
 
   var turbine = Turbine.parked(study, setting, controller.any_current, current, seed)
-  speed = turbine.balanced_speed(current)
   steady = turbine.rotor.steady(current, speed)
   turbine.wake = steady.wake
   turbine.motion = Motion {
@@ -157,35 +159,6 @@ pub fn Turbine.generating(
 
   turbine.controller = Controller.generating()
   turbine
-}
-
-// The speed at which the generator balances the water. A stalling rotor may balance at several
-// speeds, and this looks for the fastest. If the generator can't hold the rotor below its trip
-// speed or its speed limit, it's just past the lower of those, so that the trial fails at once.
-fn Turbine.balanced_speed(self, current: F64) -> F64 {
-  top = from_rpm(min(@setting.trip_rpm, @study.limits.speed_rpm))
-
-  // The margin is more than the conversion to rad/s and back can lose.
-  if @gains_speed(current, top) { return top * (1.0 + 8.0 * F64.epsilon()) }
-
-  var low = top, high = top
-  for stride in reverse 0..32 {
-    high = low
-    low = top * F64(stride) / 32.0
-    if @gains_speed(current, low) { break }
-  }
-
-  for _ in 0..12 {
-    middle = (low + high) / 2.0
-    if @gains_speed(current, middle) { low = middle } else { high = middle }
-  }
-
-  high
-}
-
-fn Turbine.gains_speed(self, current: F64, speed: F64) -> Bool {
-  @rotor.steady(current, speed).loads.torque
-    > @setting.generator_torque(@study.generator, to_rpm(speed))
 }
 
 pub fn Turbine.now(self) -> F64 { F64(@steps) * @study.time_step_s }

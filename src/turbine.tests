@@ -1,8 +1,14 @@
-import ./fixtures { calm_example, example }
+import ./fixtures { calm_example, example, fast_start }
+import ./quantity { Current, from_rpm, to_float }
+
+fn up_to_speed(study: Study, setting: Setting, current: Current) -> Turbine {
+  speed = fast_start(study, setting, current).speed
+  Turbine.generating(study, setting, to_float(current), 1, :warm, speed)
+}
 
 test "in calm water, a generating turbine stays at the power curve's operating point" {
   study = calm_example()
-  var turbine = Turbine.generating(study, study.settings[0], 2.0, 1, :warm)
+  var turbine = up_to_speed(study, study.settings[0], 2.0)
   for _ in 0..1000 {
     sample = turbine.step(2.0, true)
 
@@ -22,7 +28,7 @@ test "a parked turbine starts by itself, and reaches the same speed" {
 test "with no grid and next to no brake, the rotor reaches its runaway speed" {
   study = calm_example()
   setting = Setting { ..study.settings[0], brake_pressure: 1e-9 }
-  var turbine = Turbine.generating(study, setting, 2.0, 1, :warm)
+  var turbine = up_to_speed(study, setting, 2.0)
   for _ in 0..4000 { expect turbine.step(2.0, false).power_kw == 0.0 }
 
   // The power curve crosses zero at a tip speed ratio of 12.13.
@@ -30,7 +36,8 @@ test "with no grid and next to no brake, the rotor reaches its runaway speed" {
 }
 
 test "through a grid loss, the water's work is all accounted for" {
-  current = each(1.5, 3.0)
+  mean: Current = each(1.5, 3.0)
+  current = to_float(mean)
   base = example()
   study = Study {
     ..base,
@@ -38,7 +45,7 @@ test "through a grid loss, the water's work is all accounted for" {
     brake: brake.Design { ..base.brake, cooling_kw_per_k: 0.0 },
   }
 
-  var turbine = Turbine.generating(study, study.settings[each(0, 1)], current, 1, :warm)
+  var turbine = up_to_speed(study, study.settings[each(0, 1)], mean)
   start = stored_energy(study, turbine.step(current, true))
   var work = 0.0, delivered = 0.0, damped = 0.0
   while turbine.now() < 20.0 {
@@ -65,7 +72,7 @@ fn stored_energy(study: Study, sample: Sample) -> F64 {
 test "a trip speed that's out of reach doesn't change where a trial starts" {
   study = calm_example()
   untripped = Setting { ..study.settings[0], trip_rpm: 1e9 }
-  var turbine = Turbine.generating(study, untripped, 2.0, 1, :warm)
+  var turbine = up_to_speed(study, untripped, 2.0)
   expect turbine.step(2.0, true).rotor_rpm.is_near(to_rpm(1.25), 0.02)
 }
 
