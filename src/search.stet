@@ -1,5 +1,6 @@
 // Finds the current at which a setting has to stop generating.
 import parallel
+import ./grid_loss { GridLoss }
 import ./held { SpeedStart, Speeds }
 import ./outcome { Outcome, Peaks, is_survival }
 import ./quantity { Current, max_current, to_float }
@@ -222,13 +223,47 @@ spec fn losses_do_no_harm_up_to(study: Study, setting: Setting, top: Current) ->
 spec fn losses_do_no_harm(study: Study, setting: Setting, current: Current) -> Bool {
   opaque
   speeds = held.speeds(study, setting, current)
-  every loss in study.grid_losses {
-    every seed in study.seeds {
-      loss.does_no_harm(study, setting, current, seed, :warm, speeds.spin(:fast))
-        and loss.does_no_harm(study, setting, current, seed, :warm, speeds.spin(:slow))
-        and loss.does_no_harm(study, setting, current, seed, :cold, speeds.spin(:fast))
-        and loss.does_no_harm(study, setting, current, seed, :cold, speeds.spin(:slow))
-    }
+  every loss in study.grid_losses { loss_does_no_harm(study, setting, current, speeds, loss) }
+}
+
+spec fn loss_does_no_harm(
+  study: Study,
+  setting: Setting,
+  current: Current,
+  speeds: Speeds,
+  loss: GridLoss,
+) -> Bool {
+  opaque
+  every seed in study.seeds {
+    loss.does_no_harm(study, setting, current, seed, :warm, speeds.spin(:fast))
+      and loss.does_no_harm(study, setting, current, seed, :warm, speeds.spin(:slow))
+      and loss.does_no_harm(study, setting, current, seed, :cold, speeds.spin(:fast))
+      and loss.does_no_harm(study, setting, current, seed, :cold, speeds.spin(:slow))
+  }
+}
+
+// A slow start that isn't run is the same as a fast one that is.
+proof fn starts_suffice(
+  study: Study,
+  setting: Setting,
+  current: Current,
+  speeds: Speeds,
+  loss: GridLoss,
+) {
+  claim if every start in starts(study, speeds) {
+    loss.does_no_harm(study, setting, current, start.seed, start.brake, speeds.spin(start.speed))
+  } {
+    loss_does_no_harm(study, setting, current, speeds, loss)
+  }
+
+  prove if speeds.slowest is none { identical(speeds.spin(:slow), speeds.spin(:fast)) }
+  prove every seed in study.seeds {
+    starts(study, speeds).has(Start { seed, brake: :warm, speed: :fast })
+      and starts(study, speeds).has(Start { seed, brake: :cold, speed: :fast })
+      and if speeds.slowest is not none {
+        starts(study, speeds).has(Start { seed, brake: :warm, speed: :slow })
+          and starts(study, speeds).has(Start { seed, brake: :cold, speed: :slow })
+      }
   }
 }
 
@@ -345,16 +380,7 @@ fn try_grid_losses(study: Study, setting: Setting, current: Current) -> List<Tri
 
     invariant if all_survived(study, trials) {
       every done in 0..loss {
-        every start in starts(study, speeds) {
-          study.grid_losses[done].does_no_harm(
-            study,
-            setting,
-            current,
-            start.seed,
-            start.brake,
-            speeds.spin(start.speed),
-          )
-        }
+        loss_does_no_harm(study, setting, current, speeds, study.grid_losses[done])
       }
     }
 
@@ -385,6 +411,7 @@ fn try_grid_losses(study: Study, setting: Setting, current: Current) -> List<Tri
       }
     }
 
+    proof starts_suffice(study, setting, current, speeds, study.grid_losses[loss])
     trials.append(runs)
   }
 
