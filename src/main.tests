@@ -926,8 +926,13 @@ test "year counts a downtime as faulted, as far as its tide goes" with scenarios
   })
 }
 
-test "compare ranks by the energy that a downtime leaves" with scenarios {
-  var site = downtime_study(1800.0, 23)
+fn downtime_warning(setting: Str, tide: Str) -> Text {
+  "warning: {setting} ends tide \"{tide}\" in a downtime, so its energy may be overstated\n"
+}
+
+test "compare ranks by the energy that a downtime leaves, and warns of what's left out"
+    with scenarios {
+  var site = downtime_study(each(1800.0, 604_800.0), 23)
   site.settings.push(example().settings[3])
   site.tides[0].per_year = 1000.0
   site.tides.push(Tide { name: "neap", seed: 6, per_year: 20000.0, current: short_neap })
@@ -947,6 +952,7 @@ test "compare ranks by the energy that a downtime leaves" with scenarios {
         Recommended: fast-rotor, with a cut-out of 3.00 m/s.
 
         """,
+      stderr: downtime_warning("early-trip", "surges"),
     }
   })
 }
