@@ -1184,3 +1184,53 @@ test "with one held speed or none, the two starts are the same run" with scenari
     expect slow.exit_code == exit_code and slow == run_command(command)
   })
 }
+
+type TideLength = Int where 20 <= it <= 40
+type Slack = Int where -2 <= it <= 2
+
+// The number of each step at which an overspeed fault begins, and of the run's last step.
+fn trips_and_end(site: Study, tide: Tide, seed: Int) -> (List<Int>, Int) {
+  var trips = List<Int>(), steps = 0, was_faulted = false
+  _ = tide.run(site, site.settings[0], 3.0, seed, sample => {
+    if sample.mode.is_faulted() and not was_faulted { trips.push(steps) }
+    was_faulted = sample.mode.is_faulted()
+    steps += 1
+  })
+
+  (trips, steps - 1)
+}
+
+// The downtime is made to run out within two steps of one run's end, on either side.
+test "year names the first tide that has a run which ends before its downtime is up" (
+  lengths: (TideLength, TideLength),
+  seed: u8,
+  slack: Slack,
+  is_close_in_ebb: Bool,
+) with scenarios {
+  var site = quick_example()
+  site.settings[0].trip_rpm = 4.0
+  site.controller.reset.at_rest_s = 60.0  // So it stays locked out, downtime or not.
+  flood: Table = [(0.0, 2.4), (F64(lengths.0), 2.4)]
+  ebb: Table = [(0.0, 2.4), (F64(lengths.1), 2.4)]
+  site.tides = [
+    Tide { name: "slack", seed: 1, per_year: 1.0, current: [(0.0, 0.5), (1.0, 0.5)] },
+    Tide { name: "flood", seeds: [-1, Int(seed)], per_year: 0.0, current: flood },
+    Tide { name: "ebb", seed: Int(seed), per_year: 1.0, current: ebb },
+  ]
+  (close_trips, close_end) =
+    trips_and_end(site, site.tides[if is_close_in_ebb { 2 } else { 1 }], Int(seed))
+  downtime = close_end - (close_trips.first() else return) + slack
+  site.controller.overspeed_downtime_s = F64.from_decimal(downtime, -2)
+
+  first = site.tides.first_where(tide => tide.all_seeds().any(its_seed => {
+    (trips, end) = trips_and_end(site, tide, its_seed)
+    trips.any(trip => end < trip + downtime)
+  }))
+
+  with_study(json.encode(site), () => {
+    result = run_command("year study.json --setting balanced --cut-out 3")
+    expect result.exit_code == 0
+    expect result.stderr
+      == if first is some(tide) { downtime_warning("balanced", tide.name) } else { "" }
+  })
+}
