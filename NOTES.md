@@ -1,11 +1,7 @@
 # Notes
 
 ## Open questions
-One is for the owner.
-
-- **Does an overspeed fault clear when its downtime is up, if the reset conditions aren't met yet?** No. The ticket for `overspeed_downtime_s` says that it clears then, but SPEC.md and rule 4 say that a fault blocks restarting until they're met. So it waits for both, and a short downtime never brings a restart forward.
-
-SPEC.md is a short brief, and these readings were taken too, each on the safe side.
+None is waiting on the owner. SPEC.md is a short brief, and these readings were taken, each on the safe side.
 
 - **At what current is a scripted grid loss tried?** At every current that the setting would generate in: from the cut-in to its cut-out, and on to the fastest that a tide finds it generating in, in the study's steps. So a weak setting gets a low cut-out, and is rejected if that's below the lowest that the study accepts.
 - **Is it survival if the rotor wasn't generating when the grid first dropped, or is still braking when the script ends?** No, but for an overspeed trip from a fast start that has a slower one. The first didn't test the loss, and in the second the brake's peak heat isn't known yet. A script's later outages may find the turbine in any mode.
@@ -26,7 +22,7 @@ SPEC.md is a short brief, and these readings were taken too, each on the safe si
 10. No script or tide passes with a stop unfinished.
 11. All that's asked of a tide is asked of its run in every one of its seeds, even if it comes 0 times a year. How often a tide comes never changes a cut-out, a peak or a rejection.
 12. Every step counts in exactly one column of `year`'s hours, and no yearly figure comes from a run that failed.
-13. An overspeed fault never clears before its downtime is up, if the study gives one.
+13. An overspeed fault never clears before its downtime is up, if the study gives one. It waits for the reset conditions too.
 
 ## Other rules
 - The modes are parked, generating, stopping, emergency stop and locked out. The faults are grid loss and overspeed, and the first cause is the one that's shown. If both come in one step, that's overspeed. The trip goes by the rotor's speed.
@@ -34,7 +30,7 @@ SPEC.md is a short brief, and these readings were taken too, each on the safe si
 - A locked-out turbine whose brake slips goes back to an emergency stop.
 - Each overspeed fault has its own downtime, in tides and scripts alike, which runs from the step in which it began. Neither a slip nor an outage starts it again. It goes by the cause that's shown, so a grid loss fault has none, even if the rotor passes its trip speed during the stop.
 - A downtime is up at the first step that starts at least that long after, going by the decimals as they're written. So 62 s is always 6200 steps of 0.01 s. The reset's waits run alongside it.
-- A run may end locked out. What's left of a downtime isn't counted, or carried into another run.
+- A run may end locked out. What's left of a downtime isn't counted, or carried into another run. The run ends in a downtime, and is warned of, unless it has the step at which that downtime is up. A rejected setting and a failed `year` print no energy, and get no warning.
 - Every start needs a brake that's no hotter than the reset temperature, even after a normal stop.
 - A grid loss trial starts at a held speed, and ignores the cut-in and the cut-out. A cold one differs from a warm one only in the brake's first temperature, and keeps the study's reset conditions. With no held speed, it starts just past the lower of the trip speed and the speed limit, and fails, even if the grid drops at 0 s.
 - If a fast start that may trip early fails for something else, its reason leaves out the trip. With one held speed, no reason says `slow start`.

@@ -108,6 +108,14 @@ pub spec fn has_been_faulted(steps: [Sample], count: Int) -> Bool {
     and if first > 0 { not is_fault(steps[first - 1]) }
 }
 
+// The last step is an overspeed fault, and is less than its downtime after that fault's first.
+pub spec fn ends_in_downtime(steps: [Sample], downtime: Int) -> Bool {
+  opaque
+  steps.last() is some(latest)
+    and is_overspeed(latest)
+    and any count: Int { has_been_faulted(steps, count) and count - 1 < downtime }
+}
+
 // Every overspeed fault is still there at each step that's less than `downtime` after its first.
 pub spec fn stays_down(steps: [Sample], downtime: Int) -> Bool {
   opaque

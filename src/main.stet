@@ -86,6 +86,8 @@ fn find_setting(loaded: Study, wanted: Str) -> Setting {
 
 fn print(text: Str) { io.with_stdout(add => add(text)) }
 
+fn warn(message: Str) { io.print_error("warning: {message}") }
+
 // Prints a run as it goes if `csv` is given, and otherwise sums it up when it's over.
 fn show_run(
   kind: report.RunKind,
@@ -151,9 +153,12 @@ fn show_year(loaded: Study, options: YearOptions) -> u8 {
     fail bad_input("year needs per_year for each of the study's tides")
   }
 
-  verdict = year.run(loaded, find_setting(loaded, options.setting), options.cut_out)
+  setting = find_setting(loaded, options.setting)
+  verdict = year.run(loaded, setting, options.cut_out)
   print(report.year_summary(loaded, verdict))
-  if verdict is :survived(_) { 0 } else { exit_unsafe }
+  :survived(figures) = verdict else return exit_unsafe
+  if figures.downtime_tide is some(at) { warn(report.downtime_warning(loaded, setting, at)) }
+  0
 }
 
 fn compare(loaded: Study) -> u8 {
@@ -167,6 +172,8 @@ fn compare(loaded: Study) -> u8 {
 
   compared = search.compare(loaded)
   print(report.comparison(loaded, compared))
+  for warning in report.comparison_warnings(loaded, compared) { warn(warning) }
+
   if compared.recommended is none { exit_unsafe } else { 0 }
 }
 

@@ -922,6 +922,7 @@ test "year counts a downtime as faulted, as far as its tide goes" with scenarios
         Survived every tide. Grid losses weren't tried.
 
         """,
+      stderr: downtime_warning("early-trip", "surges"),
     }
   })
 }
@@ -1232,5 +1233,29 @@ test "year names the first tide that has a run which ends before its downtime is
     expect result.exit_code == 0
     expect result.stderr
       == if first is some(tide) { downtime_warning("balanced", tide.name) } else { "" }
+  })
+}
+
+test "compare warns once for each setting whose printed energy ends in a downtime, in order"
+    with scenarios {
+  var site = downtime_study(604_800.0, 23)
+  site.controller.cut_in_m_s = 1.3
+  site.cut_out.step_m_s = 0.4
+  burst: Table = surges[..6].map(row => row)
+  site.tides = [
+    Tide { name: "slack", seed: 1, current: [(0.0, 0.5), (1.0, 0.5)] },
+    Tide { name: "first", seeds: [23, 3], current: burst },
+    Tide { name: "second", seed: 23, current: burst },
+  ]
+  trips = site.settings[0]
+  site.settings = [
+    Setting { ..trips, name: "b" },
+    Setting { ..trips, name: "too-hard", brake_pressure: 1.0, brake_ramp_s: 0.0 },
+    Setting { ..trips, name: "a" },
+  ]
+  with_study(json.encode(site), () => {
+    result = run_command("compare study.json")
+    expect result.exit_code == 0 and result.stdout.contains("too-hard  rejected")
+    expect result.stderr == downtime_warning("b", "first") + downtime_warning("a", "first")
   })
 }

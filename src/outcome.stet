@@ -81,6 +81,7 @@ pub data Outcome {
   generated_up_to: F64 = 0.0,      // The fastest mean current that a tide found it generating in.
   tripped_early: Bool = false,     // It stopped generating before a scripted loss could test it.
   is_still_braking: Bool = false,  // The script or the tide ended in the middle of a stop.
+  ends_in_downtime: Bool = false,  // A tide ended before an overspeed's downtime was up.
   has_diverged: Bool = false,      // Some number at some step was infinite or NaN.
 }
 

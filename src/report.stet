@@ -3,6 +3,7 @@ import unicode
 import ./outcome { Limits, Outcome, Peaks, Problem }
 import ./quantity { significant, to_float, to_mwh, to_rpm }
 import ./search { Comparison, Obstacle, Trial }
+import ./setting { Setting }
 import ./study { Study }
 import ./turbine { Sample }
 import ./year { Figures, Verdict }
@@ -92,6 +93,21 @@ fn recommendation(study: Study, compared: Comparison) -> Text {
     else return "No setting is recommended: none is safe with a cut-out of {study.cut_out.lowest_m_s} m/s or more."
   rating = compared.assessments[at].rating else panic("a recommended setting has a rating")
   "Recommended: {study.settings[at].name}, with a cut-out of {rating.cut_out} m/s."
+}
+
+pub fn comparison_warnings(study: Study, compared: Comparison) -> List<Text> {
+  var warnings = List<Text>()
+  for at, assessment in compared.assessments {
+    if assessment.rating?.downtime_tide is some(tide) {
+      warnings.push(downtime_warning(study, study.settings[at], tide))
+    }
+  }
+
+  warnings
+}
+
+pub fn downtime_warning(study: Study, setting: Setting, tide: Int) -> Text {
+  "{setting.name} ends tide \"{study.tides[tide].name}\" in a downtime, so its energy may be overstated"
 }
 
 // A row for each tide and one for the year, or else just the run that failed.

@@ -105,7 +105,12 @@ pub data Trial { run: Run, current: Current, outcome: Outcome }
 
 // A cut-out that a setting has passed everything at. If the tides have `per_year`, the energy is a
 // year's.
-pub data Rating { cut_out: Current, energy_kwh: F64, peaks: Peaks }
+pub data Rating {
+  cut_out: Current,
+  energy_kwh: F64,
+  peaks: Peaks,
+  downtime_tide: Int? = none,  // The first tide with a run that ended in a downtime.
+}
 
 pub type Obstacle =
   | failed(Trial)
@@ -291,6 +296,31 @@ pub spec fn energy_at(study: Study, setting: Setting, cut_out: Current) -> F64 {
   range_list(0, study.tides.size).sum(tide => tide_energy(study, setting, tide, cut_out))
 }
 
+spec fn ends_in_downtime(study: Study, setting: Setting, tide: Int, cut_out: Current) -> Bool {
+  opaque
+  any seed in study.tides[tide].all_seeds() {
+    run_tide(study, setting, tide, seed, cut_out).ends_in_downtime
+  }
+}
+
+// `found` is the first tide that ends in a downtime in any of its seeds, or none if none does.
+pub spec fn is_downtime_tide(
+  study: Study,
+  setting: Setting,
+  cut_out: Current,
+  found: Int?,
+) -> Bool {
+  opaque
+  (if found is some(tide) {
+    0 <= tide < study.tides.size and ends_in_downtime(study, setting, tide, cut_out)
+  })
+    and every tide in 0..study.tides.size {
+      if ends_in_downtime(study, setting, tide, cut_out) { found is some(first) and first <= tide }
+    }
+}
+
+fn any_in_downtime(trials: [Trial]) -> Bool { trials.any(trial => trial.outcome.ends_in_downtime) }
+
 spec fn all_under(trials: [Trial], ceiling: Peaks) -> Bool {
   every trial in trials { trial.outcome.peaks.are_under(ceiling) }
 }
@@ -446,6 +476,7 @@ fn try_tide(study: Study, setting: Setting, tide: Int, cut_out: Current) -> List
     }
   }
 
+  claim any_in_downtime(result) == ends_in_downtime(study, setting, tide, cut_out)
   claim identical(
     weighted_energy(study.tides[tide], result),
     tide_energy(study, setting, tide, cut_out),
@@ -473,8 +504,9 @@ fn try_tide(study: Study, setting: Setting, tide: Int, cut_out: Current) -> List
   trials
 }
 
-// Every tide's runs, in the study's order, and the energy that they come to.
-pub data TideTrials { by_tide: List<List<Trial>>, energy_kwh: F64 }
+// Every tide's runs, in the study's order, the energy that they come to, and the first tide with a
+// run that ended in a downtime.
+pub data TideTrials { by_tide: List<List<Trial>>, energy_kwh: F64, downtime_tide: Int? }
 
 // If several fail, the first of these is the one that's named.
 pub fn TideTrials.all(self) -> List<Trial> {
@@ -515,6 +547,7 @@ pub fn try_tides(study: Study, setting: Setting, cut_out: Current) -> TideTrials
   }
 
   claim identical(result.energy_kwh, energy_at(study, setting, cut_out))
+  claim is_downtime_tide(study, setting, cut_out, result.downtime_tide)
 
   // The total may overflow, but it's a number if what each tide adds to it is finite.
   claim if every tide in 0..study.tides.size {
@@ -548,7 +581,11 @@ pub fn try_tides(study: Study, setting: Setting, cut_out: Current) -> TideTrials
     energy_kwh += weighted_energy(tide, by_tide[at])
   }
 
-  TideTrials { by_tide, energy_kwh }
+  TideTrials {
+    by_tide,
+    energy_kwh,
+    downtime_tide: by_tide.find_where(trials => any_in_downtime(trials)),
+  }
 }
 
 pub fn first_failure(study: Study, trials: [Trial]) -> Trial? {
@@ -694,6 +731,9 @@ pub fn assess(study: Study, setting: Setting) -> Assessment {
 
   claim if result.rating is some(rating) { does_no_harm(study, setting, rating.cut_out) }
   claim if result.rating is some(rating) { has_right_peaks(study, setting, rating) }
+  claim if result.rating is some(rating) {
+    is_downtime_tide(study, setting, rating.cut_out, rating.downtime_tide)
+  }
 
   var ladder = Ladder {}
   _ = ladder.climb(study, setting, study.cut_out.highest_m_s, [])
@@ -706,7 +746,7 @@ pub fn assess(study: Study, setting: Setting) -> Assessment {
     if first_failure(study, tides) is some(broken) {
       obstacle = :failed(broken)
     } else if ladder.climb(study, setting, cut_out, tides) is some(top) {
-      rating = rate(cut_out, top, tides, tried.energy_kwh)
+      rating = rate(cut_out, top, tides, tried.energy_kwh, tried.downtime_tide)
       prove are_rated_peaks(study, setting, rating, top.current)
       prove is_top(study, setting, cut_out, top.current)
       return Assessment { rating, obstacle }
@@ -729,10 +769,16 @@ fn generates_within(tide: Trial, current: Current) -> Bool {
 }
 
 // The peaks include the grid losses up to `top`.
-fn rate(cut_out: Current, top: Rung, tides: [Trial], energy_kwh: F64) -> Rating {
+fn rate(
+  cut_out: Current,
+  top: Rung,
+  tides: [Trial],
+  energy_kwh: F64,
+  downtime_tide: Int?,
+) -> Rating {
   // Each run's energy is finite, so it would take one tide's overflowing up and another's down.
   if energy_kwh.is_nan() { panic("the tides' energies don't add up to a number") }
-  Rating { cut_out, energy_kwh, peaks: highest_peaks(top.peaks, tides) }
+  Rating { cut_out, energy_kwh, peaks: highest_peaks(top.peaks, tides), downtime_tide }
 }
 
 // No rated setting has more energy, and none that's listed earlier has as much.
@@ -798,6 +844,7 @@ pub fn compare(study: Study) -> Comparison uses nothing {
     if assessment.rating is some(rating) {
       rating.energy_kwh == energy_at(study, study.settings[at], rating.cut_out)
         and has_right_peaks(study, study.settings[at], rating)
+        and is_downtime_tide(study, study.settings[at], rating.cut_out, rating.downtime_tide)
     }
   }
 

@@ -1,6 +1,6 @@
 // A tide's current profile, and a run of the turbine through it with the grid up.
 import ./controller { Window }
-import ./history { ends_braking }
+import ./history { ends_braking, ends_in_downtime }
 import ./lookup { Table }
 import ./outcome { Outcome, is_survival, is_within }
 import ./quantity { Current, Name, NonNegative, to_float }
@@ -128,6 +128,13 @@ pub fn Tide.run<E>(
         == (ends_braking(samples) and result.peaks.are_within(study.limits))
   }
 
+  claim if succeeds {
+    samples = @samples(study, setting, cut_out, seed, result.steps)
+    any downtime: Int {
+      study.is_downtime(downtime) and result.ends_in_downtime == ends_in_downtime(samples, downtime)
+    }
+  }
+
   claim if succeeds and is_survival(result, study.limits) {
     every top: F64 {
       if result.generated_up_to <= top { @does_no_harm(study, setting, cut_out, seed, top) }
@@ -174,6 +181,7 @@ pub fn Tide.run<E>(
     if not is_intact { break }
   }
 
+  outcome.ends_in_downtime = turbine.is_in_downtime()
   prove course.has_led(start, turbine) and identical(turbine.study, study)
   prove identical(turbine.samples, @samples(study, setting, cut_out, seed, outcome.steps))
   prove every at in 0..turbine.samples.size - 1 { is_within(turbine.samples[at], study.limits) }

@@ -161,6 +161,16 @@ pub fn Turbine.generating(
   turbine
 }
 
+// True if an overspeed's downtime wasn't yet up at the latest step.
+pub fn Turbine.is_in_downtime(self) -> Bool {
+  claim any downtime: Int {
+    @study.is_downtime(downtime) and result == history.ends_in_downtime(@samples, downtime)
+  }
+
+  @controller.mode is :emergency_stop(:overspeed) | :locked_out(:overspeed)
+    and 0 < @controller.fault_steps <= @rules.downtime_steps
+}
+
 pub fn Turbine.now(self) -> F64 { F64(@steps) * @study.time_step_s }
 pub fn Turbine.step_end(self) -> F64 { F64(@steps + 1) * @study.time_step_s }
 

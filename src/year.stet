@@ -18,7 +18,11 @@ pub data Figures {
 // One tide's year, and the least and the most energy of one of its runs.
 pub data Row { figures: Figures, lowest_kwh: F64, highest_kwh: F64 }
 
-pub data Year { rows: List<Row>, total: Figures }
+pub data Year {
+  rows: List<Row>,
+  total: Figures,
+  downtime_tide: Int?,  // The first tide with a run that ended in a downtime.
+}
 
 // If a run fails there are no figures, since it may have been cut short.
 pub type Verdict = survived(Year) | failed(Trial)
@@ -28,6 +32,7 @@ pub fn run(study: Study, setting: Setting, cut_out: Current) -> Verdict uses not
   claim (result is :survived(_)) == search.survives_tides(study, setting, cut_out)
   claim if result is :survived(year) {
     identical(year.total.energy_kwh, search.energy_at(study, setting, cut_out))
+      and search.is_downtime_tide(study, setting, cut_out, year.downtime_tide)
   }
 
   tried = search.try_tides(study, setting, cut_out)
@@ -45,7 +50,7 @@ pub fn run(study: Study, setting: Setting, cut_out: Current) -> Verdict uses not
     trips: rows.sum(row => row.figures.trips),
   }
 
-  :survived(Year { rows, total })
+  :survived(Year { rows, total, downtime_tide: tried.downtime_tide })
 }
 
 fn row_for(tide: Tide, trials: [Trial], time_step_s: F64) -> Row {
