@@ -1259,3 +1259,24 @@ test "compare warns once for each setting whose printed energy ends in a downtim
     expect result.stderr == downtime_warning("b", "first") + downtime_warning("a", "first")
   })
 }
+
+test "a time step that would hide a broken shaft is refused" with scenarios {
+  var site = blackout_study(Tide { name: "short", seed: 1, current: short_flood })
+  site.drivetrain.rotor_inertia_t_m2 = 790.0
+  site.drivetrain.generator_inertia_t_m2 = 880.0
+  site.drivetrain.shaft_stiffness_knm_per_rad = 4640.0
+  site.drivetrain.shaft_damping_knm_s_per_rad = 144.0
+  site.brake.delay_s = 0.05
+  site.limits.shaft_torque_knm = 1900.0
+  site.settings[0].brake_pressure = 0.91
+  with_study(json.encode(Study { ..site, time_step_s: 0.045 }), () => {
+    command = "trial study.json --setting balanced --loss blackout --current 2"
+    expect run_command(command) == CommandResult {
+      exit_code: 2,
+      stderr: "rotor-trials: study.json: time_step_s: too long to follow a brief peak; use 0.01000 or less\n",
+    }
+
+    write_file("study.json", json.encode(site))
+    expect run_command(command).stdout.ends_with("Failed: shaft torque 2013 > 1900 kNm.\n")
+  })
+}
