@@ -289,3 +289,25 @@ test "an overspeed's downtime has to be above 0" {
     expect refusal(`"reset":`, "\"overspeed_downtime_s\": {seconds}, \"reset\":").ends_with(message)
   }
 }
+
+type Scale = Int where 1 <= it <= 40  // In quarters.
+type StepMicros = Int where 1000 <= it <= 60_000
+
+test "no turbine is run in steps over 0.01 s, and the step that a refusal gives will do" (
+  heaviness: Scale,
+  softness: Scale,
+  step_us: StepMicros,
+) {
+  var study = example()
+  study.drivetrain.rotor_inertia_t_m2 *= F64(heaviness) / 4.0
+  study.drivetrain.generator_inertia_t_m2 *= F64(heaviness) / 4.0
+  study.drivetrain.shaft_stiffness_knm_per_rad /= F64(softness) / 4.0
+  study.time_step_s = F64.from_decimal(each(step_us, 10_001), -6)
+  accepted = parse(json.encode(study)) catch e {
+    advice = try e.message.cut_text("; use ").1
+    study.time_step_s = try Positive.of(try advice.trim_suffix(" or less").to_float())
+    parse(json.encode(study))
+  }
+
+  expect accepted.time_step_s <= 0.01
+}
