@@ -102,9 +102,8 @@ pub fn parse(source: Str) -> Study {
 
   bound = time_step.longest(study)
   if not (study.time_step_s <= bound.seconds) {
-    // Shaved by 1%, so that the rounded figure is still short enough.
     fail Invalid {
-      message: "time_step_s: too long to follow {bound.reason}; use {significant(0.99 * bound.seconds)} or less",
+      message: "time_step_s: too long to follow {bound.reason}; use {significant(bound.advice())} or less",
     }
   }
 

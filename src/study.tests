@@ -66,9 +66,11 @@ test "parts that don't fit together are refused" {
 
 test "a time step that's too long is refused, with one that will do" {
   expect refusal(`"time_step_s": 0.01`, `"time_step_s": 0.1`)
-    == "time_step_s: too long to follow the shaft's ringing; use 0.01500 or less"
+    == "time_step_s: too long to follow a brief peak; use 0.01000 or less"
   for (part, replacement, reason) in [
-    (`"time_step_s": 0.01`, `"time_step_s": 0.015`, "accepted"),
+    (`"time_step_s": 0.01`, `"time_step_s": 0.01`, "accepted"),
+    (`"time_step_s": 0.01`, `"time_step_s": 0.015`, "a brief peak"),
+    (`knm_per_rad": 30000`, `knm_per_rad": 120000`, "the shaft's ringing; use 0.007502 or less"),
     (`s_per_rad": 300`, `s_per_rad": 3000`, "the shaft's ringing; use 0.009000 or less"),
     (`"speed_rpm": 36`, `"speed_rpm": 200`, "a blade's turn"),
     (`"eddy_length_m": 25`, `"eddy_length_m": 0.5`, "a passing eddy"),
@@ -185,7 +187,7 @@ test "a script is accepted just when its outage and its gust both happen in it" 
   expect has_outage and has_gust
 }
 
-type StepDigits = Int where 1 <= it <= 15_000
+type StepDigits = Int where 1 <= it <= 10_000
 type StepPlaces = Int where 6 <= it <= 300
 
 // The step is `digits` with that many decimal places, so the lengths here are exact as written.

@@ -8,13 +8,21 @@ import ./study { Study }
 
 pub data Bound { seconds: F64, reason: Text }
 
-// The strictest of the bounds from each part of the turbine.
+// However slowly the turbine's parts move, no step may be longer than this.
+const max_step_s = 0.01
+
+// A step that's within the bound. One that's worked out is shaved by 1%, so that the rounded figure
+// is still short enough.
+pub fn Bound.advice(self) -> F64 { if @seconds == max_step_s { @seconds } else { 0.99 * @seconds } }
+
+// The strictest of that limit and the bounds from each part of the turbine.
 pub fn longest(study: Study) -> Bound {
   rotor = study.build_rotor()
   current = fastest_current(study)
   speed = from_rpm(study.limits.speed_rpm)
   masses = study.drivetrain
   var bounds: List<Bound> = [
+    Bound { seconds: max_step_s, reason: "a brief peak" },
     Bound { seconds: masses.longest_step(), reason: "the shaft's ringing" },
     Bound { seconds: tau / 36.0 / speed, reason: "a blade's turn at the speed limit" },
     Bound { seconds: 0.5 * rotor.wake_response_time(current, speed), reason: "the wake" },
