@@ -1050,16 +1050,16 @@ test "a brake that slips doesn't start the downtime again" with scenarios {
           Time s  Mode                        Current m/s  Speed rpm  Brake °C
             0.00  generating                         1.50       0.00       8.0
             6.71  emergency stop (overspeed)         1.50       4.01       8.0
-            9.28  locked out (overspeed)             1.50       0.49       8.2
-           27.13  emergency stop (overspeed)         4.40       0.50       8.2
-           37.42  locked out (overspeed)             0.49       0.48       9.9
-          106.71  parked                             0.19      -0.00       9.9
+            9.25  locked out (overspeed)             1.50       0.48       8.2
+           27.14  emergency stop (overspeed)         4.40       0.50       8.2
+           37.37  locked out (overspeed)             0.49       0.49       9.9
+          106.71  parked                             0.19      -0.00       9.8
 
-          Peak speed                  13.08  rpm  limit 36
-          Peak shaft torque           294.8  kNm  limit 2400
-          Peak brake temperature      9.921  °C   limit 350
-          Peak thrust                 426.7  kN
-          Peak blade root bending     630.2  kNm
+          Peak speed                  12.89  rpm  limit 36
+          Peak shaft torque           291.2  kNm  limit 2400
+          Peak brake temperature      9.888  °C   limit 350
+          Peak thrust                 417.9  kN
+          Peak blade root bending     617.0  kNm
           Energy                   0.005002  kWh
 
           Survived.
@@ -1278,5 +1278,61 @@ test "a time step that would hide a broken shaft is refused" with scenarios {
 
     write_file("study.json", json.encode(site))
     expect run_command(command).stdout.ends_with("Failed: shaft torque 2013 > 1900 kNm.\n")
+  })
+}
+
+test "a tide has the step that starts as it ends, and fails if that one is braking" with scenarios {
+  site = blackout_study(Tide { name: "t", seed: 308, current: [(0.0, 2.7), (425.9, 2.7)] })
+  with_study(json.encode(site), () => {
+    expect run_command("tide study.json --setting balanced --tide t --cut-out 2.85")
+      == CommandResult {
+        exit_code: 1,
+        stdout: """
+          Time s  Mode        Current m/s  Speed rpm  Brake °C
+            0.00  parked             2.82       0.00       8.0
+          111.11  generating         2.59      -0.00       8.0
+          425.90  stopping           2.88      17.13       8.0
+
+          Peak speed               18.81  rpm  limit 36
+          Peak shaft torque        852.2  kNm  limit 2400
+          Peak brake temperature   8.000  °C   limit 350
+          Peak thrust              886.6  kN
+          Peak blade root bending   1327  kNm
+          Energy                   78.42  kWh
+
+          Failed: still braking when the tide ended.
+
+          """,
+      }
+  })
+}
+
+test "an outage starts on time, and so does the reset after it" with scenarios {
+  var site = blackout_study(Tide { name: "short", seed: 1, current: short_flood })
+  site.controller.reset.brake_at_most_c = 300.0
+  site.grid_losses[0].duration_s = 80.0
+  site.grid_losses[0].outages = [Outage { at_s: 14.2, lasts_s: 10.805 }]
+  with_study(json.encode(site), () => {
+    expect run_command("trial study.json --setting balanced --loss blackout --current 2")
+      == CommandResult {
+        stdout: """
+          Time s  Mode                        Current m/s  Speed rpm  Brake °C
+            0.00  generating                         2.07      11.94     300.0
+           14.20  emergency stop (grid loss)         2.04      12.10     283.2
+           15.58  locked out (grid loss)             2.01       0.25     296.3
+           45.01  parked                             2.01      -0.00     263.1
+           45.02  generating                         2.01      -0.00     263.1
+
+          Peak speed               14.27  rpm  limit 36
+          Peak shaft torque         1389  kNm  limit 2400
+          Peak brake temperature   300.0  °C   limit 350
+          Peak thrust              402.2  kN
+          Peak blade root bending  644.5  kNm
+          Energy                   4.543  kWh
+
+          Survived.
+
+          """,
+      }
   })
 }
