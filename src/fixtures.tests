@@ -65,3 +65,20 @@ pub fn with_stall(take study: Study, hold_rpm: Positive) -> Study {
 pub fn fast_start(study: Study, setting: Setting, current: Current) -> Spin {
   held.speeds(study, setting, current).spin(:fast)
 }
+
+pub type StepMicros = Int where 5000 <= it <= 10_000
+type WholeSteps = Int where 1 <= it <= 300
+
+// A time that's on a step's boundary, or a microsecond to one side of it.
+pub data Instant { steps: WholeSteps, side: Side }
+
+pub table Side | micros: Int {
+  on           | 0
+  before       | -1
+  after        | 1
+}
+
+pub fn Instant.micros(self, step_us: Int) -> Int { @steps * step_us + @side.micros }
+
+// The time as a study would write it.
+pub fn seconds(micros: Int) -> Positive { F64.from_decimal(micros, -6) }

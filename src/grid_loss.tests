@@ -1,5 +1,5 @@
 import ./controller { Mode }
-import ./fixtures { example, fast_start, with_stall }
+import ./fixtures { Instant, StepMicros, calm_example, example, fast_start, seconds, with_stall }
 import ./held { SpeedStart }
 import ./outcome { Problem }
 import ./quantity { from_rpm, to_rpm }
@@ -206,4 +206,66 @@ test "a slow start may not trip before the outage, and nor may a start from the 
   expect after_early_trip(14.0, :slow, 1.5, 30.0).has(:tripped_early)
   expect after_early_trip(8.67, each(SpeedStart.fast, SpeedStart.slow), 0.1, 12.0)
     == [:tripped_early]
+}
+
+// The steps of a script with one outage, from a cold brake that has no ramp.
+fn timed_steps(study: Study, duration_us: Int, at_us: Int, lasts_us: Int) -> List<Sample> {
+  setting = Setting { ..study.settings[0], brake_ramp_s: 0.0 }
+  var steps = List<Sample>()
+  _ = script(seconds(duration_us), [(seconds(at_us), seconds(lasts_us))])
+    .run(study, setting, 2.0, 1, :cold, Spin { speed: 1.25 }, sample => steps.push(sample))
+  steps
+}
+
+test "a script runs to its end, and an outage from the step it starts in through the one it ends in" (
+  step_us: StepMicros,
+  at: Instant,
+  lasts: Instant,
+  rest: Instant,
+) {
+  study = Study { ..calm_example(), time_step_s: seconds(step_us) }
+  (at_us, lasts_us) = (at.micros(step_us), lasts.micros(step_us))
+  duration_us = at_us + rest.micros(step_us)
+  steps = timed_steps(study, duration_us, at_us, lasts_us)
+  expect (steps.size - 1) * step_us <= duration_us < steps.size * step_us
+  for number, step in steps {
+    is_touched = at_us < (number + 1) * step_us and number * step_us <= at_us + lasts_us
+    expect step.is_grid_up == not is_touched
+  }
+}
+
+test "the brake grips at the first step that starts at least its delay after the fault" (
+  step_us: StepMicros,
+  at: Instant,
+  delay: Instant,
+) {
+  var study = Study { ..calm_example(), time_step_s: seconds(step_us) }
+  delay_us = delay.micros(step_us)
+  study.brake.delay_s = seconds(delay_us)
+  steps = timed_steps(study, at.micros(step_us) + delay_us + 2 * step_us, at.micros(step_us), 1)
+  fault = try steps.find_where(step => step.mode.is_faulted())
+  waited = (try steps.find_where(step => step.brake_knm != 0.0)) - fault
+  expect (waited - 1) * step_us < delay_us <= waited * step_us
+}
+
+test "a fault clears at the first step that starts long enough after the grid and the rest began" (
+  step_us: StepMicros,
+  lasts: Instant,
+  grid_up: Instant,
+  at_rest: Instant,
+) {
+  var study = Study { ..calm_example(), time_step_s: seconds(step_us) }
+  study.controller.standstill_rpm = 6.0  // The shaft's ringing stays below this.
+  study.controller.reset.grid_up_s = seconds(grid_up.micros(step_us))
+  study.controller.reset.at_rest_s = seconds(at_rest.micros(step_us))
+  steps = timed_steps(study, 700 * step_us, 1, lasts.micros(step_us))
+  cleared = try steps.find_where(step => step.mode is :parked)
+  back = try steps.find_where(step => step.is_grid_up)
+  still = 1 + try steps[..cleared].find_last_where(
+    step => max(step.rotor_rpm.abs(), step.generator_rpm.abs()) > 6.0
+  )
+  expect cleared == max(
+    back + grid_up.micros(step_us).ceil_div(step_us),
+    still + at_rest.micros(step_us).ceil_div(step_us),
+  )
 }

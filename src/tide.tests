@@ -1,5 +1,5 @@
 import ./controller { Mode }
-import ./fixtures { calm_example }
+import ./fixtures { Instant, StepMicros, calm_example, seconds }
 import ./quantity { Positive }
 
 fn tide(current: Table) -> Tide { Tide { name: "test", seed: 1, current } }
@@ -141,4 +141,12 @@ test "a downtime of any length just leaves the turbine locked out" {
   outcome = tide([(0.0, 2.0), (60.0, 2.0)]).run(study, setting, 3.0, 1, _ => {})
   expect outcome.usage.last_mode == :locked_out(:overspeed) and outcome.usage.trips == 1
   expect outcome.survived(study.limits)
+}
+
+test "a tide has every step that starts at or before its end" (step_us: StepMicros, end: Instant) {
+  study = Study { ..calm_example(), time_step_s: seconds(step_us) }
+  end_us = end.micros(step_us)
+  outcome =
+    tide([(0.0, 0.5), (seconds(end_us), 0.5)]).run(study, study.settings[0], 3.0, 1, _ => {})
+  expect (outcome.steps - 1) * step_us <= end_us < outcome.steps * step_us
 }

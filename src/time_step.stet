@@ -13,7 +13,9 @@ const max_step_s = 0.01
 
 // A step that's within the bound. One that's worked out is shaved by 1%, so that the rounded figure
 // is still short enough.
-pub fn Bound.advice(self) -> F64 { if @seconds == max_step_s { @seconds } else { 0.99 * @seconds } }
+pub fn Bound.advice(self) -> F64 {
+  if @seconds == max_step_s { @seconds } else { 0.99 * @seconds }
+}
 
 // The strictest of that limit and the bounds from each part of the turbine.
 pub fn longest(study: Study) -> Bound {
