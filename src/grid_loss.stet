@@ -5,9 +5,10 @@ import ./history { ends_braking, is_fault }
 import ./lookup
 import ./outcome { Outcome, is_survival, is_within }
 import ./quantity { Current, Name, NonNegative, Positive, to_float }
-import ./replay { Course, start_of }
+import ./replay { Course }
 import ./setting { Setting }
 import ./study { Study }
+import ./time_step { exactly, step_of }
 import ./turbine { BrakeStart, Sample, Turbine }
 
 pub data Outage { at_s: NonNegative, lasts_s: Positive }
@@ -22,9 +23,14 @@ pub data GridLoss { name: Name, duration_s: Positive, outages: List<Outage>, gus
     "has an outage that starts after the script ends",
     (gust?.at_s else 0.0) < duration_s, "has a gust that starts after the script ends"
 
-// An outage counts for every step that it touches, so a short one can't fall between two.
-fn GridLoss.is_grid_up(self, from: F64, to: F64) -> Bool {
-  not @outages.any(outage => outage.at_s < to and from <= outage.at_s + outage.lasts_s)
+// The first and the last step that an outage covers. A short one can't fall between two.
+data Span { first: Int, last: Int }
+
+fn Outage.span(self, seconds: Positive) -> Span {
+  Span {
+    first: time_step.step_at(@at_s, seconds),
+    last: time_step.step_at_end(@at_s, @lasts_s, seconds),
+  }
 }
 
 pub fn GridLoss.swell(self, now: F64) -> F64 {
@@ -61,11 +67,9 @@ spec fn trips_early(setting: Setting, samples: [Sample]) -> Bool {
 }
 
 // The step that the outage starts in is a fault.
-spec fn is_felt(outage: Outage, samples: [Sample], seconds: F64) -> Bool {
+spec fn is_felt(outage: Outage, samples: [Sample], seconds: Positive) -> Bool {
   opaque
-  any at, sample in samples {
-    start_of(at, seconds) <= outage.at_s < start_of(at + 1, seconds) and is_fault(sample)
-  }
+  samples.get(step_of(exactly(outage.at_s), seconds)) is some(sample) and is_fault(sample)
 }
 
 // These steps are the whole script, every outage tested the turbine, and it came to no harm. Only a
@@ -110,31 +114,19 @@ pub spec fn GridLoss.does_no_harm(
   }
 }
 
-// Any time from 0 to before step `count` starts is in one of the steps before that one.
-proof fn is_in_a_step(time: F64, count: Int, seconds: Positive) {
-  require 0.0 <= time, count >= 0, not (start_of(count, seconds) <= time)
-
-  claim any at in 0..count { start_of(at, seconds) <= time < start_of(at + 1, seconds) }
-
-  if count > 0 and not (start_of(count - 1, seconds) <= time) {
-    is_in_a_step(time, count - 1, seconds)
-  }
-}
-
 proof fn GridLoss.is_all_felt(self, mean: F64, samples: [Sample], seconds: Positive) {
   require Course.script(self, mean).is_met_by(samples, seconds)
-  require Course.script(self, mean).is_over(samples, seconds)
+  require every outage in @outages {
+    first = step_of(exactly(outage.at_s), seconds)
+    0 <= first < samples.size
+      and first <= step_of(exactly(outage.at_s) + exactly(outage.lasts_s), seconds)
+  }
+
   require every sample in samples {
     if not sample.is_grid_up { is_fault(sample) }
   }
 
-  claim every outage in @outages { is_felt(outage, samples, seconds) } by {
-    is_in_a_step(outage.at_s, samples.size, seconds)
-    prove outage.at_s <= outage.at_s + outage.lasts_s
-    prove every at, sample in samples {
-      if start_of(at, seconds) <= outage.at_s < start_of(at + 1, seconds) { not sample.is_grid_up }
-    }
-  }
+  claim every outage in @outages { is_felt(outage, samples, seconds) }
 }
 
 // Runs the script in a mean current of `current`, and shows each step to `watch`.
@@ -163,6 +155,10 @@ pub fn GridLoss.run<E>(
     @does_no_harm(study, setting, current, seed, brake_start, spin)
   }
 
+  last_step = time_step.step_at(@duration_s, study.time_step_s)
+  spans = @outages.map(outage => outage.span(study.time_step_s))
+  if spans.any(span => span.first > last_step) { panic("an outage starts before its script ends") }
+
   mean = to_float(current)
   var turbine = Turbine.generating(study, setting, mean, seed, brake_start, spin.speed)
   var outcome = Outcome {}, has_lost_grid = false
@@ -172,7 +168,7 @@ pub fn GridLoss.run<E>(
     replay.generating(study, setting, mean, seed, brake_start, spin.speed),
     some(start),
   )
-  while turbine.now() <= @duration_s {
+  while turbine.steps <= last_step {
     invariant course.has_led(start, turbine) and identical(turbine.study, study)
     invariant outcome.sums_up(turbine.samples, study.time_step_s)
     invariant if outcome.peaks.are_within(study.limits) {
@@ -184,9 +180,9 @@ pub fn GridLoss.run<E>(
     invariant outcome.is_still_braking == ends_braking(turbine.samples)
 
     spec before = turbine
-    is_grid_up = @is_grid_up(turbine.now(), turbine.step_end())
+    is_grid_up = not spans.any(span => span.first <= turbine.steps <= span.last)
     sample = turbine.step(mean * @swell(turbine.now()), is_grid_up)
-    prove is_grid_up == course.is_grid_up(before.now(), before.step_end())
+    prove is_grid_up == course.is_grid_up(before.steps, study.time_step_s)
     prove identical(replay.stepped(before, mean * @swell(before.now()), is_grid_up), some(turbine))
     proof course.goes_on(start, before, turbine)
 

@@ -2,9 +2,11 @@
 import ./controller { Window }
 import ./grid_loss { GridLoss }
 import ./lookup
+import ./quantity { Positive }
 import ./setting { Setting }
 import ./study { Study }
 import ./tide { Tide }
+import ./time_step { exactly, step_of }
 import ./turbine { BrakeStart, Sample, Turbine }
 
 // What a run puts the turbine through.
@@ -17,6 +19,8 @@ pub spec fn Course.end(self) -> F64 {
   }
 }
 
+pub spec fn Course.last_step(self, seconds: Positive) -> Int { step_of(exactly(@end()), seconds) }
+
 pub spec fn Course.mean(self, now: F64) -> F64 {
   match self {
     :script(loss, mean) => mean * loss.swell(now)
@@ -24,10 +28,13 @@ pub spec fn Course.mean(self, now: F64) -> F64 {
   }
 }
 
-pub spec fn Course.is_grid_up(self, from: F64, to: F64) -> Bool {
+// An outage covers the steps from the one that it starts in through the one that it ends in.
+pub spec fn Course.is_grid_up(self, step: Int, seconds: Positive) -> Bool {
   :script(loss, _) = self else return true
   every outage in loss.outages {
-    not (outage.at_s < to and from <= outage.at_s + outage.lasts_s)
+    not (step_of(exactly(outage.at_s), seconds)
+      <= step
+      <= step_of(exactly(outage.at_s) + exactly(outage.lasts_s), seconds))
   }
 }
 
@@ -68,31 +75,32 @@ pub fn stepped(turbine: Turbine, mean: F64, is_grid_up: Bool) -> Turbine? {
 pub spec fn Course.follow(self, start: Turbine, count: Int) -> Turbine {
   if count <= 0 { return start }
   before = @follow(start, count - 1)
-  stepped(before, @mean(before.now()), @is_grid_up(before.now(), before.step_end())) else before
+  stepped(before, @mean(before.now()), @is_grid_up(before.steps, before.study.time_step_s))
+    else before
 }
 
 // When a step starts. One that's too late to be counted never does.
-pub spec fn start_of(step: Int, seconds: F64) -> F64 {
+spec fn start_of(step: Int, seconds: Positive) -> F64 {
   if 0 <= step <= Int.max_value() { F64(step) * seconds } else { F64.infinity() }
 }
 
 // The sample is that of step number `at`, by the end of the course, in its water and on its grid.
-pub spec fn Course.is_step(self, at: Int, sample: Sample, seconds: F64) -> Bool {
+pub spec fn Course.is_step(self, at: Int, sample: Sample, seconds: Positive) -> Bool {
   opaque
   identical(sample.time_s, start_of(at, seconds))
-    and sample.time_s <= @end()
+    and at <= @last_step(seconds)
     and identical(sample.mean_m_s, @mean(sample.time_s))
-    and sample.is_grid_up == @is_grid_up(sample.time_s, start_of(at + 1, seconds))
+    and sample.is_grid_up == @is_grid_up(at, seconds)
 }
 
-pub spec fn Course.is_met_by(self, samples: [Sample], seconds: F64) -> Bool {
+pub spec fn Course.is_met_by(self, samples: [Sample], seconds: Positive) -> Bool {
   opaque
   every at, sample in samples { @is_step(at, sample, seconds) }
 }
 
 // The step after these would start past the end.
-pub spec fn Course.is_over(self, samples: [Sample], seconds: F64) -> Bool {
-  not (start_of(samples.size, seconds) <= @end())
+pub spec fn Course.is_over(self, samples: [Sample], seconds: Positive) -> Bool {
+  samples.size > @last_step(seconds)
 }
 
 pub spec fn Course.has_led(self, start: Turbine, turbine: Turbine) -> Bool {
@@ -101,14 +109,13 @@ pub spec fn Course.has_led(self, start: Turbine, turbine: Turbine) -> Bool {
 }
 
 pub proof fn Course.goes_on(self, start: Turbine, before: Turbine, after: Turbine) {
-  require @has_led(start, before), before.now() <= @end()
+  require @has_led(start, before), before.steps <= @last_step(before.study.time_step_s)
   require identical(
-    stepped(before, @mean(before.now()), @is_grid_up(before.now(), before.step_end())),
+    stepped(before, @mean(before.now()), @is_grid_up(before.steps, before.study.time_step_s)),
     some(after),
   )
 
   claim @has_led(start, after)
 
-  prove identical(before.step_end(), start_of(before.samples.size + 1, before.study.time_step_s))
   prove @is_step(before.samples.size, after.samples[before.samples.size], before.study.time_step_s)
 }

@@ -7,6 +7,7 @@ import ./quantity { Current, Name, NonNegative, to_float }
 import ./replay { Course }
 import ./setting { Setting }
 import ./study { Study }
+import ./time_step
 import ./turbine { Sample, Turbine }
 
 pub type DistinctSeeds = List<Int>
@@ -155,7 +156,8 @@ pub fn Tide.run<E>(
     replay.parked(study, setting, window, lookup.value_at(@current, 0.0), seed),
     some(start),
   )
-  while turbine.now() <= lookup.end(@current) {
+  last_step = time_step.step_at(lookup.end(@current), study.time_step_s)
+  while turbine.steps <= last_step {
     invariant course.has_led(start, turbine) and identical(turbine.study, study)
     invariant outcome.sums_up(turbine.samples, study.time_step_s)
     invariant is_fastest_generating(outcome.generated_up_to, turbine.samples)

@@ -1,9 +1,9 @@
-// How long a time step may be. With a longer one, a run would miss peaks or invent them, and with
-// too many, it would never finish.
+// How long a time step may be, and which step a time is in. With a longer one, a run would miss
+// peaks or invent them, and with too many, it would never finish.
 import big { Integer }
 import math { tau }
 import ./lookup
-import ./quantity { Positive, from_rpm, to_float }
+import ./quantity { NonNegative, Positive, from_rpm, to_float }
 import ./study { Study }
 
 pub data Bound { seconds: F64, reason: Text }
@@ -93,16 +93,47 @@ pub spec fn are_fewest_steps(steps: Int, seconds: Positive, step_s: Positive) ->
     and (steps * exactly(step_s) >= exactly(seconds) or steps == Int.max_value())
 }
 
-spec fn exactly(seconds: Positive) -> Int {
+// The step that a time is in, going by the decimals as they're written. A time on a boundary is in
+// the later step. As above, one that's too late to count is in the largest Int.
+pub fn step_at(seconds: NonNegative, step_s: Positive) -> Int {
+  claim result == min(step_of(exactly(seconds), step_s), Int.max_value())
+
+  whole_steps(as_written(seconds), step_s)
+}
+
+// The step in which something ends. The two times are added exactly.
+pub fn step_at_end(start_s: NonNegative, lasts_s: NonNegative, step_s: Positive) -> Int {
+  claim result == min(step_of(exactly(start_s) + exactly(lasts_s), step_s), Int.max_value())
+  claim step_of(exactly(start_s), step_s) <= step_of(exactly(start_s) + exactly(lasts_s), step_s)
+
+  whole_steps(as_written(start_s).add(as_written(lasts_s)), step_s)
+}
+
+fn whole_steps(time: Integer, step_s: Positive) -> Int {
+  proved require time.value() >= 0
+  claim result == min(step_of(time.value(), step_s), Int.max_value())
+  claim result >= 0 and exactly(step_s) > 0
+
+  steps = time.div_rounded(as_written(step_s), :floor) else panic("a time step is above 0")
+  steps.to_int() else Int.max_value()
+}
+
+// The last step that starts at or before `time`, which is in the units of `exactly`.
+pub spec fn step_of(time: Int, step_s: Positive) -> Int {
+  opaque
+  if exactly(step_s) > 0 { time.floor_div(exactly(step_s)) } else { 0 }
+}
+
+// The time in units of 10^-400 s, since no float is written with more decimal places than that.
+pub spec fn exactly(seconds: F64) -> Int {
   (digits, exponent) = seconds.decimal_digits() else return 0
   big.power(10, 400 + exponent) * digits
 }
 
-// The time in units of 10^-400 s, since no float is written with more decimal places than that.
-fn as_written(seconds: Positive) -> Integer {
-  claim result.value() == exactly(seconds) > 0
+fn as_written(seconds: NonNegative) -> Integer {
+  claim result.value() == exactly(seconds) >= 0
 
   (digits, exponent) = seconds.decimal_digits() else panic("it's finite")
-  if digits <= 0 { panic("it's above 0") }
+  if digits < 0 { panic("it's 0 or more") }
   Integer.from_int(10).pow(400 + exponent).mul_int(digits)
 }

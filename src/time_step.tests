@@ -22,3 +22,11 @@ test "the steps cover the time, and one fewer wouldn't" (step_us: Micros, steps:
   found = steps_to_cover(F64.from_decimal(length_us, -6), F64.from_decimal(step_us, -6))
   expect (found - 1) * step_us < length_us <= found * step_us
 }
+
+test "a time on a boundary is in the later step, even where floats make it the earlier" {
+  expect 0.29 / 0.01 < 29.0 and 0.7 + 0.1 < 0.8
+  expect [0.0, 0.009, 0.289, 0.29].map(seconds => step_at(seconds, 0.01)) == [0, 0, 28, 29]
+  expect step_at_end(0.7, 0.1, 0.01) == 80
+  expect step_at_end(1.0, 5e-324, 0.01) == 100
+  expect step_at_end(F64.max_value(), F64.max_value(), 0.01) == Int.max_value()
+}

@@ -172,7 +172,6 @@ pub fn Turbine.is_in_downtime(self) -> Bool {
 }
 
 pub fn Turbine.now(self) -> F64 { F64(@steps) * @study.time_step_s }
-pub fn Turbine.step_end(self) -> F64 { F64(@steps + 1) * @study.time_step_s }
 
 pub fn Turbine.step(edit self, mean_current: F64, is_grid_up: Bool) -> Sample {
   spec was = old self
