@@ -23,6 +23,7 @@ None is waiting on the owner. SPEC.md is a short brief, and these readings were 
 11. All that's asked of a tide is asked of its run in every one of its seeds, even if it comes 0 times a year. How often a tide comes never changes a cut-out, a peak or a rejection.
 12. Every step counts in exactly one column of `year`'s hours, and no yearly figure comes from a run that failed.
 13. An overspeed fault never clears before its downtime is up, if the study gives one. It waits for the reset conditions too.
+14. No run, outage or wait is a step out. They all go by the decimals as they're written.
 
 ## Other rules
 - The modes are parked, generating, stopping, emergency stop and locked out. The faults are grid loss and overspeed, and the first cause is the one that's shown. If both come in one step, that's overspeed. The trip goes by the rotor's speed.
@@ -38,9 +39,10 @@ None is waiting on the owner. SPEC.md is a short brief, and these readings were 
 - A run's length over the time step may be exactly 1,000,000,000, going by the decimals as they're written. Above that, every command refuses the study and names the first such script, or else the first such tide. That's reported ahead of a time step that's too long.
 - The tides may fill exactly 8784 hours a year, going by the decimals as they're written. Every command refuses a study with the first of these: only some tides have `per_year`, all are 0, or they fill more than that. Those are reported after a run of too many steps and a time step that's too long.
 - A tide that gives `seeds` is named with its seed, even if it lists only one. A tide that gives `seed` isn't.
-- A run has a step at 0 s and one at its tide's last row, if that's on a step. So `year`'s hours can be over the tides' lengths by up to a step for each time that a tide comes.
+- A script or a tide has every step that starts at or before its end, from 0 s on. So `year`'s hours can be over the tides' lengths by up to a step for each time that a tide comes.
 - A stop is counted at the step that it begins, even if an overspeed then makes it a trip too. A trip is counted when a fault begins from any other mode, so a locked-out brake that slips is no new trip.
-- An outage counts for every time step that it touches.
+- An outage covers the steps from the one that it starts in through the one that it ends in. A time on a boundary is in the later step.
+- The reset's waits and the brake's delay are up at the first step that starts at least that long after the one that they began in. The brake's ramp runs from the end of the delay itself, even if that's inside a step.
 - A tide starts parked with a cold brake, and its grid never drops. It ends at the first step that breaks a limit, so the peak that's shown for it is only where it got to.
 - A tide whose last step is stopping or in an emergency stop fails, with `still braking when the tide ended`, and `compare` doesn't say that it was cut short. One that breaks a limit during a stop, even at its last step, is reported for the limit alone.
 - An overspeed trip in a tide doesn't fail the setting if it stays within the limits and the stop finishes. It costs energy, and the rest of the run meets the turbine as the trip and its downtime left it.

@@ -10,43 +10,54 @@ pub data Design {
   fade: Table,  // The share of torque_knm that's left at each temperature.
 }
 
-pub type Brake {
-  pub readonly temperature: F64,
+// How a setting's brake comes on. `delay_steps` are the fewest that last for `delay_s`.
+pub data Timing { step_s: F64, delay_s: F64, delay_steps: Int, ramp_s: F64 }
 
-  // When the brake was called for, or none while it's released.
-  pub readonly called_at: F64? = none,
-}
+pub type Call = released | since(step: Size) | since_before_the_run
 
-pub fn Brake.released(temperature: F64) -> Brake { Brake { temperature } }
+pub type Brake { pub readonly temperature: F64, pub readonly call: Call }
+
+pub fn Brake.released(temperature: F64) -> Brake { Brake { temperature, call: :released } }
 
 pub fn Brake.applied(temperature: F64) -> Brake {
-  Brake { temperature, called_at: -F64.infinity() }
+  Brake { temperature, call: :since_before_the_run }
 }
 
 // None of it until the delay is over, and then more and more until the ramp is.
-pub spec fn Brake.share_applied(self, design: Design, now: F64, ramp: F64) -> F64 {
-  called_at = @called_at else return 0.0
-  pressing = now - called_at - design.delay_s
-  if pressing < 0.0 { return 0.0 }
-  if pressing >= ramp { 1.0 } else { pressing / ramp }
+pub spec fn Brake.share_applied(self, timing: Timing, step: Size) -> F64 {
+  :since(first) = @call else return if @call is :released { 0.0 } else { 1.0 }
+  if step - first < timing.delay_steps { return 0.0 }
+  pressing = max(F64(step) * timing.step_s - F64(first) * timing.step_s - timing.delay_s, 0.0)
+  if pressing >= timing.ramp_s { 1.0 } else { pressing / timing.ramp_s }
 }
 
 // Calls for the brake or releases it, and returns how far it's applied, from 0 to 1. A second call,
 // as when the grid drops during a stop, doesn't start the delay again.
-pub fn Brake.command(edit self, design: Design, is_called: Bool, now: F64, ramp: F64) -> F64 {
-  claim identical(@called_at, if is_called { some((old @called_at) else now) } else { none })
-  claim identical(result, @share_applied(design, now, ramp))
+pub fn Brake.command(edit self, timing: Timing, is_called: Bool, step: Size) -> F64 {
+  claim @call
+    == if not is_called {
+      Call.released
+    } else if (old @call) is :released {
+      Call.since(step)
+    } else {
+      old @call
+    }
+
+  claim identical(result, @share_applied(timing, step))
   claim identical(@temperature, old @temperature)
 
   if not is_called {
-    @called_at = none
+    @call = :released
     return 0.0
   }
 
-  called_at = @called_at else now
-  @called_at = called_at
-  pressing = now - called_at - design.delay_s
-  if pressing < 0.0 { 0.0 } else if pressing >= ramp { 1.0 } else { pressing / ramp }
+  if @call is :released { @call = :since(step) }
+  :since(first) = @call else return 1.0
+  if step - first < timing.delay_steps { return 0.0 }
+
+  // The delay is up, even if rounding makes it seem a hair short.
+  pressing = max(F64(step) * timing.step_s - F64(first) * timing.step_s - timing.delay_s, 0.0)
+  if pressing >= timing.ramp_s { 1.0 } else { pressing / timing.ramp_s }
 }
 
 // The most torque that the brake can give, at full pressure and its present temperature.

@@ -8,27 +8,36 @@ fn design(cooling_kw_per_k: NonNegative) -> Design {
   }
 }
 
+const timing = Timing { step_s: 0.5, delay_s: 0.5, delay_steps: 1, ramp_s: 2.0 }
+
 test "the brake waits out its delay, ramps up, and starts over once it's released" {
   var brake = Brake.released(10.0)
-  for (now, is_called, applied) in [
-    (1.0, true, 0.0),
-    (1.5, true, 0.0),
-    (2.0, true, 0.25),
-    (3.5, true, 1.0),
-    (9.0, true, 1.0),
-    (10.0, false, 0.0),
-    (11.0, true, 0.0),
-    (12.5, true, 0.5),
+  for (step, is_called, applied) in [
+    (2, true, 0.0),
+    (3, true, 0.0),
+    (4, true, 0.25),
+    (7, true, 1.0),
+    (18, true, 1.0),
+    (20, false, 0.0),
+    (22, true, 0.0),
+    (25, true, 0.5),
   ] {
-    expect brake.command(design(0.0), is_called, now, 2.0) == applied
+    expect brake.command(timing, is_called, step) == applied
   }
 }
 
 test "a brake with no ramp bites all at once, and a parked one is already on" {
   var brake = Brake.released(10.0), parked = Brake.applied(10.0)
-  expect brake.command(design(0.0), true, 0.0, 0.0) == 0.0
-  expect brake.command(design(0.0), true, 0.5, 0.0) == 1.0
-  expect parked.command(design(0.0), true, 0.0, 2.0) == 1.0
+  sudden = Timing { ..timing, ramp_s: 0.0 }
+  expect brake.command(sudden, true, 0) == 0.0
+  expect brake.command(sudden, true, 1) == 1.0
+  expect parked.command(timing, true, 0) == 1.0
+}
+
+test "a ramp runs from the end of the delay, even if that's inside a step" {
+  var brake = Brake.released(10.0)
+  expect [0, 1].map(step => brake.command(Timing { ..timing, delay_s: 0.25 }, true, step))
+    == [0.0, 0.125]
 }
 
 test "heat raises the temperature, and the grip fades" {

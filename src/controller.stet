@@ -43,16 +43,20 @@ pub data Window { cut_in: F64, cut_out: F64, margin: F64 }
 
 pub const any_current = Window { cut_in: -F64.infinity(), cut_out: F64.infinity(), margin: 0.0 }
 
+// The reset's two waits, in steps.
+pub data Waits { grid_up: Int, at_rest: Int }
+
 pub data Rules {
   window: Window,
   trip_rpm: Positive,
   standstill_rpm: Positive,
-  reset: Reset,
+  waits: Waits,
+  brake_at_most_c: Finite,
   downtime_steps: Int = 0,  // An overspeed fault lasts for at least this many steps.
 }
 
 pub data Readings {
-  now: F64,
+  step: Size,
   is_grid_up: Bool,
   rotor_rpm: F64,
   generator_rpm: F64,
@@ -63,9 +67,9 @@ pub data Readings {
 pub type Controller {
   pub readonly mode: Mode,
 
-  // When each condition's present unbroken run began, or none if it doesn't hold.
-  pub readonly grid_up_since: F64? = none,
-  pub readonly at_rest_since: F64? = none,
+  // The step at which each condition's present unbroken run began, or none if it doesn't hold.
+  pub readonly grid_up_since: Size? = none,
+  pub readonly at_rest_since: Size? = none,
 
   // The steps so far of the present fault, or 0 if there's none.
   pub readonly fault_steps: Size = 0,
@@ -88,11 +92,11 @@ pub fn Controller.step(edit self, rules: Rules, readings: Readings) {
   // Any break in a condition starts its wait again.
   claim identical(
     @grid_up_since,
-    if readings.is_grid_up { some((old @grid_up_since) else readings.now) } else { none },
+    if readings.is_grid_up { some((old @grid_up_since) else readings.step) } else { none },
   )
   claim identical(
     @at_rest_since,
-    if is_still { some((old @at_rest_since) else readings.now) } else { none },
+    if is_still { some((old @at_rest_since) else readings.step) } else { none },
   )
 
   // A fault that begins is an overspeed just when the rotor is at its trip speed.
@@ -115,23 +119,28 @@ pub fn Controller.step(edit self, rules: Rules, readings: Readings) {
       == (was is :locked_out(cause)
         and (if cause is :overspeed { old @fault_steps >= rules.downtime_steps })
         and @grid_up_since is some(up)
-        and readings.now - up >= rules.reset.grid_up_s
+        and readings.step - up >= rules.waits.grid_up
         and @at_rest_since is some(still)
-        and readings.now - still >= rules.reset.at_rest_s
-        and readings.brake_c <= rules.reset.brake_at_most_c)
+        and readings.step - still >= rules.waits.at_rest
+        and readings.brake_c <= rules.brake_at_most_c)
   }
 
   // It starts only from parked and with a cool brake, and never runs beyond its cut-out.
   claim if @mode is :generating and was is not :generating {
-    was is :parked and readings.brake_c <= rules.reset.brake_at_most_c
+    was is :parked and readings.brake_c <= rules.brake_at_most_c
   }
 
   claim if @mode is :generating and rules.window.margin >= 0.0 {
     readings.averaged_current <= rules.window.cut_out
   }
 
-  @grid_up_since = if readings.is_grid_up { @grid_up_since else readings.now } else { none }
-  @at_rest_since = if is_at_rest(rules, readings) { @at_rest_since else readings.now } else { none }
+  @grid_up_since = if readings.is_grid_up { @grid_up_since else readings.step } else { none }
+  @at_rest_since = if is_at_rest(rules, readings) {
+    @at_rest_since else readings.step
+  } else {
+    none
+  }
+
   @mode = @next_mode(rules, readings)
   @fault_steps = if @mode.is_faulted() { @fault_steps + 1 } else { 0 }
 }
@@ -161,7 +170,7 @@ fn Controller.next_mode(self, rules: Rules, readings: Readings) -> Mode {
       :emergency_stop(cause)  // The brake is slipping.
     } else if cause is :overspeed and @fault_steps < rules.downtime_steps {
       @mode
-    } else if @may_reset(rules.reset, readings) {
+    } else if @may_reset(rules, readings) {
       :parked
     } else {
       @mode
@@ -189,17 +198,17 @@ fn is_at_rest(rules: Rules, readings: Readings) -> Bool {
 fn may_start(rules: Rules, readings: Readings) -> Bool {
   window = rules.window
   window.cut_in + window.margin <= readings.averaged_current <= window.cut_out - window.margin
-    and readings.brake_c <= rules.reset.brake_at_most_c
+    and readings.brake_c <= rules.brake_at_most_c
 }
 
 fn must_stop(window: Window, current: F64) -> Bool {
   not (window.cut_in <= current <= window.cut_out)
 }
 
-fn Controller.may_reset(self, reset: Reset, readings: Readings) -> Bool {
+fn Controller.may_reset(self, rules: Rules, readings: Readings) -> Bool {
   @grid_up_since is some(up)
-    and readings.now - up >= reset.grid_up_s
+    and readings.step - up >= rules.waits.grid_up
     and @at_rest_since is some(still)
-    and readings.now - still >= reset.at_rest_s
-    and readings.brake_c <= reset.brake_at_most_c
+    and readings.step - still >= rules.waits.at_rest
+    and readings.brake_c <= rules.brake_at_most_c
 }

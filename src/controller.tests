@@ -2,7 +2,8 @@ const rules = Rules {
   window: Window { cut_in: 1.0, cut_out: 3.0, margin: 0.25 },
   trip_rpm: 25.0,
   standstill_rpm: 0.5,
-  reset: Reset { grid_up_s: 3.0, at_rest_s: 2.0, brake_at_most_c: 60.0 },
+  waits: Waits { grid_up: 3, at_rest: 2 },
+  brake_at_most_c: 60.0,
 }
 
 // What the controller can see for one second. Each differs in one way from a calm, parked turbine.
@@ -23,7 +24,7 @@ fn modes(take controller: Controller, scenes: [Scene], downtime_steps: Int = 0) 
     controller.step(
       Rules { ..rules, downtime_steps },
       Readings {
-        now: F64(second),
+        step: second,
         is_grid_up: scene.is_grid_up,
         rotor_rpm: scene.rpm,
         generator_rpm: scene.rpm,

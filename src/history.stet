@@ -1,5 +1,6 @@
 // What has to be true of the steps that a turbine has taken, in any water and on any grid. Only
 // claims use these rules, and they look at nothing but the samples, the study and the setting.
+import ./controller { Waits }
 import ./setting { Setting }
 import ./study { Study }
 import ./turbine { Sample }
@@ -24,42 +25,38 @@ pub spec fn trips(study: Study, setting: Setting, sample: Sample) -> Bool {
   }) and if is_fault(sample) { sample.generator_knm == 0.0 }
 }
 
-// The grid has been up at every step since one that began at `since`.
-pub spec fn has_had_grid(steps: [Sample], since: F64) -> Bool {
+// The grid has been up at every step from number `since` on.
+pub spec fn has_had_grid(steps: [Sample], since: Int) -> Bool {
   opaque
-  any first in 0..steps.size {
-    identical(steps[first].time_s, since) and every at in first..steps.size { steps[at].is_grid_up }
-  }
+  0 <= since < steps.size and every at in since..steps.size { steps[at].is_grid_up }
 }
 
-// Both ends of the shaft have been at rest at every step since one that began at `since`.
-pub spec fn has_rested(study: Study, steps: [Sample], since: F64) -> Bool {
+// Both ends of the shaft have been at rest at every step from number `since` on.
+pub spec fn has_rested(study: Study, steps: [Sample], since: Int) -> Bool {
   opaque
-  any first in 0..steps.size {
-    identical(steps[first].time_s, since)
-      and every at in first..steps.size { is_at_rest(study, steps[at]) }
-  }
+  0 <= since < steps.size and every at in since..steps.size { is_at_rest(study, steps[at]) }
 }
 
 // All three reset conditions hold at the last of these steps.
-pub spec fn may_reset(study: Study, steps: [Sample]) -> Bool {
+pub spec fn may_reset(study: Study, waits: Waits, steps: [Sample]) -> Bool {
   opaque
   latest = steps.last() else return false
-  reset = study.controller.reset
-  latest.brake_c <= reset.brake_at_most_c
-    and (any since: F64 {
-      has_had_grid(steps, since) and latest.time_s - since >= reset.grid_up_s
+  latest.brake_c <= study.controller.reset.brake_at_most_c
+    and (any since: Int {
+      has_had_grid(steps, since) and steps.size - 1 - since >= waits.grid_up
     })
-    and any since: F64 {
-      has_rested(study, steps, since) and latest.time_s - since >= reset.at_rest_s
+    and any since: Int {
+      has_rested(study, steps, since) and steps.size - 1 - since >= waits.at_rest
     }
 }
 
 // A fault ends only when the reset conditions are met, and a start needs a parked, cool turbine.
-pub spec fn restarts_safely(study: Study, steps: [Sample]) -> Bool {
+pub spec fn restarts_safely(study: Study, waits: Waits, steps: [Sample]) -> Bool {
   opaque
   every at in 1..steps.size {
-    (if is_fault(steps[at - 1]) and not is_fault(steps[at]) { may_reset(study, steps[..=at]) })
+    (if is_fault(steps[at - 1]) and not is_fault(steps[at]) {
+      may_reset(study, waits, steps[..=at])
+    })
       and if steps[at].mode is :generating and steps[at - 1].mode is not :generating {
         steps[at - 1].mode is :parked
           and steps[at].brake_c <= study.controller.reset.brake_at_most_c
@@ -68,30 +65,29 @@ pub spec fn restarts_safely(study: Study, steps: [Sample]) -> Bool {
 }
 
 // How the rules carry over from some steps to those steps and one more.
-pub proof fn one_more(study: Study, steps: [Sample], next: Sample) {
+pub proof fn one_more(study: Study, waits: Waits, steps: [Sample], next: Sample) {
   spec all = steps + [next]
 
-  claim every since: F64 {
-    if next.is_grid_up and (has_had_grid(steps, since) or identical(since, next.time_s)) {
+  claim every since: Int {
+    if next.is_grid_up and (has_had_grid(steps, since) or since == steps.size) {
       has_had_grid(all, since)
     }
   }
 
-  claim every since: F64 {
-    if is_at_rest(study, next)
-        and (has_rested(study, steps, since) or identical(since, next.time_s)) {
+  claim every since: Int {
+    if is_at_rest(study, next) and (has_rested(study, steps, since) or since == steps.size) {
       has_rested(study, all, since)
     }
   }
 
-  claim if restarts_safely(study, steps)
+  claim if restarts_safely(study, waits, steps)
       and (if steps.last() is some(latest) {
-        (if is_fault(latest) and not is_fault(next) { may_reset(study, all) })
+        (if is_fault(latest) and not is_fault(next) { may_reset(study, waits, all) })
           and if next.mode is :generating and latest.mode is not :generating {
             latest.mode is :parked and next.brake_c <= study.controller.reset.brake_at_most_c
           }
       }) {
-    restarts_safely(study, all)
+    restarts_safely(study, waits, all)
   }
 }
 

@@ -78,7 +78,7 @@ pub fn first_overlong_run(study: Study) -> Text? {
 // The fewest steps that last for `seconds`, going by the decimals as they're written. In floats,
 // two steps that are just that far apart often seem closer. If an Int can't hold the answer, this
 // is the largest Int, which no run reaches either.
-pub fn steps_to_cover(seconds: Positive, step_s: Positive) -> Int {
+pub fn steps_to_cover(seconds: NonNegative, step_s: Positive) -> Int {
   claim are_fewest_steps(result, seconds, step_s)
 
   steps = as_written(seconds).div_rounded(as_written(step_s), :ceiling)
@@ -87,7 +87,7 @@ pub fn steps_to_cover(seconds: Positive, step_s: Positive) -> Int {
 }
 
 // One step fewer wouldn't last for `seconds`, and these do, unless no more can be counted.
-pub spec fn are_fewest_steps(steps: Int, seconds: Positive, step_s: Positive) -> Bool {
+pub spec fn are_fewest_steps(steps: Int, seconds: NonNegative, step_s: Positive) -> Bool {
   opaque
   (steps - 1) * exactly(step_s) < exactly(seconds)
     and (steps * exactly(step_s) >= exactly(seconds) or steps == Int.max_value())

@@ -4,6 +4,8 @@ test "a time that ends on a step takes just that many, even where floats make it
   expect steps_to_cover(90.5, 0.01) == 9050
 }
 
+test "no time takes no steps" { expect steps_to_cover(0.0, 0.01) == 0 }
+
 test "any part of a step takes a whole one" {
   expect steps_to_cover(each(5e-324, 0.004, 0.01), 0.01) == 1
   expect steps_to_cover(0.010000000000000002, 0.01) == 2

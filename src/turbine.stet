@@ -1,6 +1,6 @@
 // The whole turbine in its water, a step at a time.
-import ./brake { Brake }
-import ./controller { Controller, Mode, Readings, Rules, Window }
+import ./brake { Brake, Call, Timing }
+import ./controller { Controller, Mode, Readings, Rules, Waits, Window }
 import ./drivetrain { Motion, Torques }
 import ./history
 import ./lookup
@@ -8,6 +8,7 @@ import ./quantity { to_rpm }
 import ./rotor { Rotor, Wake }
 import ./setting { Setting }
 import ./study { Study }
+import ./time_step { are_fewest_steps, steps_to_cover }
 import ./water { Flow }
 
 // The turbine at the start of a step, and the forces on it during that step.
@@ -52,6 +53,7 @@ pub type Turbine {
   pub readonly study: read Study,
   pub readonly setting: read Setting,
   rules: Rules,
+  brake_timing: Timing,
   rotor: Rotor,
   flow: Flow,
   wake: Wake,
@@ -59,23 +61,35 @@ pub type Turbine {
   brake: Brake,
   controller: Controller,
   averaged_current: F64,
-  pub readonly steps: Int = 0,
+  pub readonly steps: Size = 0,
   pub readonly samples: ProofOnly<List<Sample>> = proof_only([]),  // One for each step so far.
 }
   claim @samples.size == @steps
   claim every sample in @samples { history.trips(@study, @setting, sample) }
-  claim history.restarts_safely(@study, @samples)
+  claim history.restarts_safely(@study, @rules.waits, @samples)
   claim history.stays_down(@samples, @rules.downtime_steps)
 
   // The controller goes by the study and the setting, and its waits are those of the real steps.
   claim @rules.trip_rpm == @setting.trip_rpm
   claim @rules.standstill_rpm == @study.controller.standstill_rpm
-  claim @rules.reset == @study.controller.reset
+  claim @rules.brake_at_most_c == @study.controller.reset.brake_at_most_c
+  claim are_fewest_steps(
+    @rules.waits.grid_up, @study.controller.reset.grid_up_s, @study.time_step_s,
+  )
+  claim are_fewest_steps(
+    @rules.waits.at_rest, @study.controller.reset.at_rest_s, @study.time_step_s,
+  )
   claim @study.is_downtime(@rules.downtime_steps)
   claim history.has_been_faulted(@samples, @controller.fault_steps)
   claim if @samples.last() is some(latest) { @controller.mode == latest.mode }
   claim if @controller.grid_up_since is some(since) { history.has_had_grid(@samples, since) }
   claim if @controller.at_rest_since is some(since) { history.has_rested(@study, @samples, since) }
+
+  // So does the brake.
+  claim are_fewest_steps(@brake_timing.delay_steps, @study.brake.delay_s, @study.time_step_s)
+  claim identical(@brake_timing.step_s, @study.time_step_s)
+  claim identical(@brake_timing.delay_s, @study.brake.delay_s)
+  claim identical(@brake_timing.ramp_s, @setting.brake_ramp_s)
 
 spec fn Turbine.is_new(self, study: Study, setting: Setting, seed: Int) -> Bool {
   identical(@study, study)
@@ -97,6 +111,7 @@ pub fn Turbine.parked(
   claim result.motion.rotor_speed == 0.0 and result.motion.generator_speed == 0.0
   claim result.brake.temperature == study.site.temperature_c
 
+  reset = study.controller.reset
   rotor = study.build_rotor()
   steady = rotor.steady(current, 0.0)
   Turbine {
@@ -106,8 +121,18 @@ pub fn Turbine.parked(
       window,
       trip_rpm: setting.trip_rpm,
       standstill_rpm: study.controller.standstill_rpm,
-      reset: study.controller.reset,
+      waits: Waits {
+        grid_up: steps_to_cover(reset.grid_up_s, study.time_step_s),
+        at_rest: steps_to_cover(reset.at_rest_s, study.time_step_s),
+      },
+      brake_at_most_c: reset.brake_at_most_c,
       downtime_steps: study.downtime_steps(),
+    },
+    brake_timing: Timing {
+      step_s: study.time_step_s,
+      delay_s: study.brake.delay_s,
+      delay_steps: steps_to_cover(study.brake.delay_s, study.time_step_s),
+      ramp_s: setting.brake_ramp_s,
     },
     flow: Flow(study.site, rotor.radius, seed),
     rotor,
@@ -139,7 +164,7 @@ pub fn Turbine.generating(
   }
 
   claim if brake_start is :cold { result.brake.temperature == study.site.temperature_c }
-  claim result.brake.called_at is none
+  claim result.brake.call is :released
   claim identical(result.motion.rotor_speed, speed)
   claim identical(result.motion.generator_speed, speed)
 
@@ -195,7 +220,7 @@ pub fn Turbine.step(edit self, mean_current: F64, is_grid_up: Bool) -> Sample {
   // The controller reads just what the sample shows.
   claim result.mode == @controller.mode
   claim identical(@controller, was.controller.after(was.rules, Readings {
-    now: result.time_s,
+    step: was.steps,
     is_grid_up,
     rotor_rpm: result.rotor_rpm,
     generator_rpm: result.generator_rpm,
@@ -207,10 +232,14 @@ pub fn Turbine.step(edit self, mean_current: F64, is_grid_up: Bool) -> Sample {
   claim if result.mode is :emergency_stop(_) | :locked_out(_) { result.generator_knm == 0.0 }
 
   // The brake is released only to generate, and its delay runs from the first step that isn't.
-  claim identical(
-    @brake.called_at,
-    if result.mode is :generating { none } else { some(was.brake.called_at else result.time_s) },
-  )
+  claim @brake.call
+    == if result.mode is :generating {
+      Call.released
+    } else if was.brake.call is :released {
+      Call.since(was.steps)
+    } else {
+      was.brake.call
+    }
 
   // The shaft is moved by the torques that the sample shows, and by the setting's share of the
   // brake.
@@ -221,8 +250,7 @@ pub fn Turbine.step(edit self, mean_current: F64, is_grid_up: Bool) -> Sample {
       Torques {
         water: result.water_knm,
         generator: result.generator_knm,
-        grip: @brake.share_applied(was.study.brake, result.time_s, was.setting.brake_ramp_s)
-          * was.setting.brake_pressure
+        grip: @brake.share_applied(was.brake_timing, was.steps) * was.setting.brake_pressure
           * (was.study.brake.torque_knm * lookup.value_at(was.study.brake.fade, result.brake_c)),
       },
       was.study.time_step_s,
@@ -235,7 +263,7 @@ pub fn Turbine.step(edit self, mean_current: F64, is_grid_up: Bool) -> Sample {
   @averaged_current += (current - @averaged_current) * seconds
     / (@study.controller.averaging_s + seconds)
   readings = Readings {
-    now,
+    step: @steps,
     is_grid_up,
     rotor_rpm: to_rpm(@motion.rotor_speed),
     generator_rpm: to_rpm(@motion.generator_speed),
@@ -246,7 +274,7 @@ pub fn Turbine.step(edit self, mean_current: F64, is_grid_up: Bool) -> Sample {
   @controller.step(@rules, readings)
 
   mode = @controller.mode
-  applied = @brake.command(@study.brake, mode.calls_for_brake(), now, @setting.brake_ramp_s)
+  applied = @brake.command(@brake_timing, mode.calls_for_brake(), @steps)
   loads = @rotor.step(
     edit @wake,
     @motion.rotor_speed,
@@ -289,7 +317,7 @@ pub fn Turbine.step(edit self, mean_current: F64, is_grid_up: Bool) -> Sample {
     power_kw: work.generator_input / seconds * @study.generator.efficiency,
   }
 
-  proof history.one_more(@study, @samples, sample)
+  proof history.one_more(@study, @rules.waits, @samples, sample)
   proof history.one_more_down(@samples, sample, was.controller.fault_steps, @rules.downtime_steps)
   @samples = proof_only(@samples + [sample])
   sample
