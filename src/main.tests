@@ -1336,3 +1336,26 @@ test "an outage starts on time, and so does the reset after it" with scenarios {
       }
   })
 }
+
+test "compare warns if the setting that it recommends captures no energy" with scenarios {
+  set_time_limit(120s)
+  var site = blackout_study(Tide { name: "slack", seed: 1, current: [(0.0, 0.5), (100.0, 0.5)] })
+  site.cut_out.highest_m_s = 2.5
+  with_study(json.encode(site), () => {
+    expect run_command("compare study.json") == CommandResult {
+      stdout: """
+        Setting   Cut-out  Energy  Speed  Shaft  Brake  Thrust  Blade root
+                      m/s     kWh    rpm    kNm     °C      kN         kNm
+        balanced     2.50       0  19.60   1658  143.5   661.0        1084
+        (limit)                    36.00   2400  350.0
+
+        What rules out a higher cut-out
+        balanced: no cut-out was tried above 2.50 m/s
+
+        Recommended: balanced, with a cut-out of 2.50 m/s.
+
+        """,
+      stderr: "warning: balanced captures no energy\n",
+    }
+  })
+}
