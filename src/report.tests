@@ -43,3 +43,45 @@ test "a slow start is named after the seed and a cold brake" {
   expect describe_run(example(), trial)
     == `grid loss "gust" at 3.00 m/s, seed 2, cold brake, slow start`
 }
+
+table Energy | kwh: F64 {
+  negative   | -1.0
+  minus_zero | -0.0
+  zero       | 0.0
+  least      | 5e-324
+  plenty     | 100.0
+}
+
+// What a setting came to. It's none if it was rejected.
+data Rated { energy: Energy, ends_in_downtime: Bool }
+
+test "a recommendation on no energy is the last warning, and no other setting's is given" (
+  settings: [Rated?; 4],
+) {
+  study = example()
+  assessments = settings.map(rated => search.Assessment {
+    rating: rated.map(its => search.Rating {
+      cut_out: 3.0,
+      energy_kwh: its.energy.kwh,
+      peaks: Peaks {},
+      downtime_tide: if its.ends_in_downtime { 1 } else { none },
+    }),
+    obstacle: none,
+  })
+
+  recommended = search.recommend(assessments)
+  var expected = List<Text>()
+  for at, rated in settings {
+    if rated?.ends_in_downtime == true {
+      expected.push(
+        "{study.settings[at].name} ends tide \"neap\" in a downtime, so its energy may be overstated"
+      )
+    }
+  }
+
+  if recommended is some(at) and (try settings[at]).energy is :negative | :minus_zero | :zero {
+    expected.push("{study.settings[at].name} captures no energy")
+  }
+
+  expect comparison_warnings(study, Comparison { assessments, recommended }) == expected
+}
