@@ -103,6 +103,13 @@ pub fn comparison_warnings(study: Study, compared: Comparison) -> List<Text> {
     }
   }
 
+  if compared.recommended is some(at) {
+    rating = compared.assessments[at].rating else panic("a recommended setting has a rating")
+    if not (rating.energy_kwh > 0.0) {
+      warnings.push("{study.settings[at].name} captures no energy")
+    }
+  }
+
   warnings
 }
 
