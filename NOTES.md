@@ -1,12 +1,15 @@
 # Notes
 
 ## Open questions
-None is waiting on the owner. SPEC.md is a short brief, and these readings were taken, each on the safe side.
+One is for the owner.
+
+- **Does a rotor that the water can't turn forward at any speed have a held speed?** Yes, at rest. Its trials start there, and aren't failed for an overspeed that it could never reach. It captures no energy, which `compare` warns of if it's recommended.
+
+SPEC.md is a short brief, and these readings were taken too, each on the safe side.
 
 - **At what current is a scripted grid loss tried?** At every current that the setting would generate in: from the cut-in to its cut-out, and on to the fastest that a tide finds it generating in, in the study's steps. So a weak setting gets a low cut-out, and is rejected if that's below the lowest that the study accepts.
 - **Is it survival if the rotor wasn't generating when the grid first dropped, or is still braking when the script ends?** No, but for an overspeed trip from a fast start that has a slower one. The first didn't test the loss, and in the second the brake's peak heat isn't known yet. A script's later outages may find the turbine in any mode.
 - **What are a fault's reset conditions?** The grid has been back for a set time, the rotor has been at rest for a set time, and the brake has cooled to a set temperature. The study gives all three.
-- **Has a rotor that the water can't turn forward at any speed got a held speed?** Yes, at rest. Its trials start there, and it isn't reported for an overspeed that it could never reach.
 - **Do the blades pitch?** No. The brief names only generator control and a brake.
 
 ## Rules that must always hold
@@ -52,5 +55,6 @@ None is waiting on the owner. SPEC.md is a short brief, and these readings were 
 - When a grid loss fails above the range, the reason that's shown is the first run, by tide and then by seed, that generated above the last current survived, and not that grid loss.
 - Only the study's seeds are tried. One is enough, and no margin is kept below the limits.
 - An unknown field's message gives the line of its name, and not of its value.
+- A time step that's refused is given the strictest bound's reason, and a step within all of the bounds.
 - A tie in energy goes to the setting that's listed first.
 - Above its last row, the fade table holds its last value. That's only reached after the heat limit is broken.
