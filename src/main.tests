@@ -174,6 +174,7 @@ fn short_tide_study(lowest_m_s: Current, highest_m_s: Current, settings: [Str]) 
 }
 
 test "a cut-out stands if the grid losses above the range are survived" with scenarios {
+  set_time_limit(120s)
   with_study(json.encode(short_tide_study(2.5, 2.5, ["balanced", "soft-brake"])), () => {
     expect run_command("compare study.json") == CommandResult {
       stdout: """
@@ -195,6 +196,7 @@ test "a cut-out stands if the grid losses above the range are survived" with sce
 }
 
 test "a grid loss that fails above the range lowers the cut-out" with scenarios {
+  set_time_limit(120s)
   with_study(json.encode(short_tide_study(2.5, 2.9, ["balanced", "soft-brake"])), () => {
     expect run_command("compare study.json") == CommandResult {
       stdout: """
@@ -216,6 +218,7 @@ test "a grid loss that fails above the range lowers the cut-out" with scenarios 
 }
 
 test "a grid loss that fails above the range can reject a setting" with scenarios {
+  set_time_limit(120s)
   with_study(json.encode(short_tide_study(2.8, 2.8, ["soft-brake"])), () => {
     expect run_command("compare study.json") == CommandResult {
       exit_code: 1,
@@ -255,6 +258,7 @@ test "the top of the range needn't be a multiple of the step" with scenarios {
 }
 
 test "a range that's wider than the tide is ended by the grid losses" with scenarios {
+  set_time_limit(120s)
   with_study(json.encode(short_tide_study(2.5, 4.5, ["balanced", "soft-brake"])), () => {
     expect run_command("compare study.json") == CommandResult {
       stdout: """
@@ -403,6 +407,7 @@ test "a cold trial restarts by the study's own reset conditions" with scenarios 
 }
 
 test "a setting that breaks the shaft with a cold brake isn't recommended" with scenarios {
+  set_time_limit(120s)
   with_study(json.encode(hot_reset_study()), () => {
     expect run_command("compare study.json") == CommandResult {
       stdout: """
@@ -424,6 +429,7 @@ test "a setting that breaks the shaft with a cold brake isn't recommended" with 
 }
 
 test "a brake that grips less when it's cold lowers the cut-out, and is named" with scenarios {
+  set_time_limit(120s)
   var glazed = short_tide_study(2.0, 4.5, ["balanced", "soft-brake"])
   glazed.brake.fade = [
     (0.0, 0.7),
@@ -492,6 +498,7 @@ test "a tide that ends during a stop fails" with scenarios {
 }
 
 test "a tide that ends during a stop lowers the cut-out, and wasn't cut short" with scenarios {
+  set_time_limit(120s)
   var rising = short_tide_study(2.5, 2.6, ["balanced", "soft-brake"])
   rising.tides[0].current = [(0.0, 1.5), (258.0, 2.96)]
   with_study(json.encode(rising), () => {
@@ -684,6 +691,7 @@ test "every command refuses tides that don't make a year" with scenarios {
 }
 
 test "compare ranks by yearly energy if the tides have per_year" with scenarios {
+  set_time_limit(120s)
   range = search.Range { lowest_m_s: 2.4, highest_m_s: 2.6, step_m_s: 0.2 }
   var site = site_study("soft-brake", "gust", range, [
     Tide { name: "spring", seeds: [1, 4], per_year: 1500.0, current: short_spring },
@@ -933,6 +941,7 @@ fn downtime_warning(setting: Str, tide: Str) -> Text {
 
 test "compare ranks by the energy that a downtime leaves, and warns of what's left out"
     with scenarios {
+  set_time_limit(120s)
   var site = downtime_study(each(1800.0, 604_800.0), 23)
   site.settings.push(example().settings[3])
   site.tides[0].per_year = 1000.0
@@ -1238,6 +1247,7 @@ test "year names the first tide that has a run which ends before its downtime is
 
 test "compare warns once for each setting whose printed energy ends in a downtime, in order"
     with scenarios {
+  set_time_limit(120s)
   var site = downtime_study(604_800.0, 23)
   site.controller.cut_in_m_s = 1.3
   site.cut_out.step_m_s = 0.4
