@@ -136,8 +136,9 @@ test "a step ten times finer moves the peaks by under 2%" {
 
 fn water(study: Study, setting: Setting, seed: Int) -> List<F64> {
   var currents = List<F64>()
+  spin = Spin { speed: from_rpm(setting.hold_rpm) }
   _ = script(3.0, [(1.0, 5.0)])
-    .run_fast(study, setting, 2.5, seed, sample => currents.push(sample.current_m_s))
+    .run(study, setting, 2.5, seed, :warm, spin, sample => currents.push(sample.current_m_s))
   currents
 }
 

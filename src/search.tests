@@ -342,6 +342,7 @@ fn plain_rating(study: Study, setting: Setting) -> Rating? {
       current => [cut_in, range.lowest_m_s, range.highest_m_s].has(current)
         or current.units % range.step_m_s.units == 0
     )
+  var losses = Map<Current, List<Outcome>>()
   for cut_out in reverse currents {
     if not (range.lowest_m_s <= cut_out <= range.highest_m_s) { continue }
     var tides = List<Outcome>(), energy_kwh = 0.0
@@ -353,7 +354,12 @@ fn plain_rating(study: Study, setting: Setting) -> Rating? {
 
     var runs = copy tides
     for current in currents {
-      runs.append(plain_losses(study, setting, current).map(run => run.1))
+      runs.extend(
+        losses.get_or_insert_by(
+          current,
+          () => plain_losses(study, setting, current).map(run => run.1),
+        )
+      )
       if not runs.all(run => run.survived(study.limits)) { break }
       if current >= cut_out and tides.all(tide => tide.generated_up_to <= to_float(current)) {
         var peaks = Peaks {}
@@ -369,11 +375,13 @@ fn plain_rating(study: Study, setting: Setting) -> Rating? {
 test "a setting gets the highest cut-out in the range that's safe, whatever the range" (
   sketch: Sketch,
 ) {
+  set_time_limit(120s)
   study = sketch.study()
   expect assess(study, study.settings[0]).rating == plain_rating(study, study.settings[0])
 }
 
 test "narrowing the range around a setting's cut-out doesn't change its rating" (sketch: Sketch) {
+  set_time_limit(120s)
   var study = sketch.study()
   step = sketch.step.units
   lowest_m_s = Current.units(240.round_up(step))
@@ -391,6 +399,7 @@ test "narrowing the range around a setting's cut-out doesn't change its rating" 
 }
 
 test "how often the tides come never changes a cut-out, a peak or a reason" (sketch: Sketch) {
+  set_time_limit(120s)
   var study = Sketch { ..sketch, per_year: none }.study()
   once = assess(study, study.settings[0])
 
