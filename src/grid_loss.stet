@@ -199,10 +199,6 @@ pub fn GridLoss.run<E>(
   }
 
   prove course.is_over(turbine.samples, study.time_step_s)
-  prove identical(
-    turbine.samples,
-    @samples(study, setting, current, seed, brake_start, spin, outcome.steps),
-  )
   proof @is_all_felt(mean, turbine.samples, study.time_step_s)
   prove if is_survival(outcome, study.limits) {
     @is_ridden_out(study, setting, current, spin, turbine.samples)

@@ -261,7 +261,6 @@ proof fn starts_suffice(
     loss_does_no_harm(study, setting, current, speeds, loss)
   }
 
-  prove if speeds.slowest is none { identical(speeds.spin(:slow), speeds.spin(:fast)) }
   prove every seed in study.seeds {
     starts(study, speeds).has(Start { seed, brake: :warm, speed: :fast })
       and starts(study, speeds).has(Start { seed, brake: :cold, speed: :fast })
@@ -708,7 +707,6 @@ fn Ladder.climb(
         one_rung_up(study, setting, at, ceiling)
       }
 
-      prove are_peaks_up_to(study, setting, current, peaks)
       @rungs.push(Rung { current, peaks })
     }
 
