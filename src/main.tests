@@ -1369,3 +1369,246 @@ test "compare warns if the setting that it recommends captures no energy" with s
     }
   })
 }
+
+const short_ebb: Table = [(0.0, 2.2), (30.0, 2.6), (50.0, 0.0), (70.0, 0.0)]
+
+test "curve follows the study's number of blades" with scenarios {
+  var study = example()
+  study.rotor.blades = 2
+  with_study(json.encode(study), () => {
+    expect run_command("curve study.json") == CommandResult {
+      stdout: """
+        Tip speed ratio  Power coefficient  Thrust coefficient  Torque gain kNm/rpm²
+                    0.5              0.006               0.090                 28.85
+                    1.0              0.015               0.105                 8.956
+                    1.5              0.030               0.126                 5.096
+                    2.0              0.055               0.160                 3.989
+                    2.5              0.102               0.220                 3.787
+                    3.0              0.173               0.307                 3.711
+                    3.5              0.270               0.418                 3.639
+                    4.0              0.366               0.533                 3.311
+                    4.5              0.404               0.595                 2.567
+                    5.0              0.420               0.630                 1.946
+                    5.5              0.432               0.663                 1.501
+                    6.0              0.439               0.693                 1.176
+                    6.5              0.442               0.720                0.9321
+                    7.0              0.440               0.744                0.7429
+                    7.5              0.434               0.765                0.5951
+                    8.0              0.423               0.783                0.4785
+                    8.5              0.409               0.800                0.3857
+                    9.0              0.392               0.814                0.3108
+                    9.5              0.370               0.826                0.2500
+                   10.0              0.345               0.837                0.1998
+                   10.5              0.316               0.846                0.1578
+                   11.0              0.282               0.853                0.1224
+                   11.5              0.242               0.859               0.09196
+                   12.0              0.196               0.864               0.06573
+                   12.5              0.146               0.867               0.04328
+                   13.0              0.091               0.869               0.02397
+                   13.5              0.031               0.870              0.007248
+                   14.0             -0.035               0.870             -0.007304
+
+        """,
+    }
+  })
+}
+
+test "a trial that fails with --csv says so by its exit code alone" with scenarios {
+  var study = example()
+  study.grid_losses[1].duration_s = 20.0
+  with_study(json.encode(study), () => {
+    command = "trial study.json --setting soft-brake --loss gust --current 3 --seed 3 --csv 125"
+    expect run_command(command) == CommandResult {
+      exit_code: 1,
+      stdout: """
+        time_s,mode,current_m_s,rotor_rpm,generator_rpm,twist_deg,water_knm,shaft_knm,generator_knm,brake_knm,brake_c,thrust_kn,root_bending_knm,power_kw
+        0,generating,3.100,17.91,17.91,1.329,759.7,696.1,696.1,0,120.0,786.5,1193,1227
+        1.25,generating,3.098,18.13,18.12,1.391,751.0,728.8,724.3,0,119.4,789.7,1199,1292
+        2.5,generating,3.032,18.11,18.15,1.378,693.0,720.3,729.9,0,118.8,753.9,1165,1304
+        3.75,generating,3.099,18.30,18.32,1.446,744.2,756.3,760.9,0,118.3,788.0,1236,1372
+        5,generating,3.023,17.91,17.94,1.343,699.9,702.1,698.5,0,117.7,746.7,1208,1234
+        6.25,generating,3.116,18.17,18.12,1.405,768.5,737.4,725.2,0,117.1,798.3,1284,1294
+        7.5,generating,3.065,18.18,18.20,1.391,713.7,727.8,738.4,0,116.6,769.1,1249,1322
+        8.75,generating,2.964,17.69,17.68,1.289,664.5,674.8,678.6,0,116.0,718.2,1213,1181
+        10,generating,2.934,17.42,17.44,1.264,658.8,661.4,660.1,0,115.4,705.4,1162,1133
+        11.25,generating,3.265,18.71,18.62,1.588,893.9,834.1,814.5,0,114.9,886.9,1384,1493
+        12.5,generating,3.428,19.32,19.27,1.795,988.3,941.5,932.2,0,114.3,967.9,1448,1768
+        13.75,generating,3.491,21.73,21.65,1.670,953.7,876.9,844.8,0,113.8,1059,1701,1801
+        15,emergency stop (grid loss),3.778,35.01,34.28,0.7194,787.5,399.8,0,336.0,119.8,1541,2465,0
+        16.25,emergency stop (grid loss),3.766,35.83,35.71,1.609,583.1,846.2,0,936.0,170.1,1386,2240,0
+        17.5,emergency stop (grid loss),3.382,22.61,22.76,2.214,582.4,1155,0,1373,246.7,856.0,1299,0
+        18.75,emergency stop (grid loss),3.214,7.091,7.215,1.977,305.4,1031,0,1311,289.4,209.7,276.4,0
+        20,locked out (grid loss),3.244,-2.069,0,0.2857,58.14,84.57,0,84.57,291.0,103.4,101.3,0
+
+        """,
+    }
+  })
+}
+
+test "a fast start that has a slower one may trip before the grid drops" with scenarios {
+  var study = with_stall(example(), 8.0)
+  study.settings[0].trip_rpm = 14.0
+  study.grid_losses[1].duration_s = 20.0
+  study.grid_losses[1].gust = Gust { at_s: 0.0, lasts_s: 8.0, rise: 0.1 }
+  with_study(json.encode(study), () => {
+    command = "trial study.json --setting balanced --loss gust --current 2.9"
+    expect run_command(command) == CommandResult {
+      stdout: """
+        Time s  Mode                        Current m/s  Speed rpm  Brake °C
+          0.00  generating                         3.00      13.43     120.0
+          0.80  emergency stop (overspeed)         3.06      14.02     119.6
+          2.61  locked out (overspeed)             3.06       0.23     165.8
+
+        Peak speed                21.69  rpm  limit 36
+        Peak shaft torque          1788  kNm  limit 2400
+        Peak brake temperature    165.8  °C   limit 350
+        Peak thrust               947.0  kN
+        Peak blade root bending    1491  kNm
+        Energy                   0.2396  kWh
+
+        Survived.
+
+        """,
+    }
+  })
+}
+
+test "a grid loss that fails only from a cold brake and a slow start is named with both"
+    with scenarios {
+  var study = stall_study(7.0, short_ebb)
+  study.cut_out = search.Range { lowest_m_s: 2.6, highest_m_s: 3.6, step_m_s: 0.2 }
+  study.settings = [Setting { ..study.settings[0], name: "stall", brake_pressure: 0.55 }]
+  study.limits.shaft_torque_knm = 1390.0
+  study.brake.fade = [
+    (0.0, 1.1),
+    (100.0, 1.0),
+    (200.0, 1.0),
+    (300.0, 0.9),
+    (400.0, 0.7),
+    (600.0, 0.4),
+  ]
+  study.site.turbulence_intensity = 0.0
+  study.controller.cut_in_m_s = 2.0
+  study.grid_losses[0].outages[0].at_s = 2.0
+  study.grid_losses[0].duration_s = 12.0
+  with_study(json.encode(study), () => {
+    expect run_command("compare study.json") == CommandResult {
+      stdout: """
+        Setting  Cut-out  Energy  Speed  Shaft  Brake  Thrust  Blade root
+                     m/s     kWh    rpm    kNm     °C      kN         kNm
+        stall       3.00   2.198  22.38   1337  176.8   886.6        1408
+        (limit)                   36.00   1390  350.0
+
+        What rules out a higher cut-out
+        stall: grid loss "blackout" at 3.20 m/s, seed 1, cold brake, slow start: shaft torque 1396 > 1390 kNm
+
+        Recommended: stall, with a cut-out of 3.00 m/s.
+
+        """,
+    }
+  })
+}
+
+test "with no held speed, a trial starts at the trip speed, and fails at once" with scenarios {
+  var study = example()
+  study.settings[0].trip_rpm = 16.0
+  study.grid_losses[0].outages[0].at_s = 0.0
+  study.grid_losses[0].duration_s = 12.0
+  with_study(json.encode(study), () => {
+    command = "trial study.json --setting balanced --loss blackout --current 3.4 --start slow"
+    expect run_command(command) == CommandResult {
+      exit_code: 1,
+      stdout: """
+        Time s  Mode                        Current m/s  Speed rpm  Brake °C
+          0.00  emergency stop (overspeed)         3.52      16.00     120.0
+          2.16  locked out (overspeed)             3.33       0.24     196.7
+
+        Peak speed               26.19  rpm  limit 36
+        Peak shaft torque         1859  kNm  limit 2400
+        Peak brake temperature   196.7  °C   limit 350
+        Peak thrust               1278  kN
+        Peak blade root bending   1982  kNm
+        Energy                       0  kWh
+
+        Failed: tripped on overspeed before the grid was lost.
+
+        """,
+    }
+  })
+}
+
+test "a rotor that the water can't turn is safe, and the tie goes to the first setting"
+    with scenarios {
+  var study = blackout_study(Tide { name: "short", seed: 1, current: short_ebb })
+  study.cut_out = search.Range { lowest_m_s: 2.5, highest_m_s: 3.0, step_m_s: 0.5 }
+  study.settings.insert(0, example().settings[1])
+  for _, edit polar in study.rotor.foils { polar = [(-180.0, 0.0, 0.1), (180.0, 0.0, 0.1)] }
+  study.controller.cut_in_m_s = 2.0
+  study.grid_losses[0].outages[0].at_s = 2.0
+  study.grid_losses[0].duration_s = 5.0
+  with_study(json.encode(study), () => {
+    expect run_command("compare study.json") == CommandResult {
+      stdout: """
+        Setting     Cut-out  Energy  Speed  Shaft  Brake  Thrust  Blade root
+                        m/s     kWh    rpm    kNm     °C      kN         kNm
+        soft-brake     3.00       0      0      0  120.0   11.01       11.36
+        balanced       3.00       0      0      0  120.0   11.01       11.36
+        (limit)                      36.00   2400  350.0
+
+        What rules out a higher cut-out
+        soft-brake: no cut-out was tried above 3.00 m/s
+        balanced: no cut-out was tried above 3.00 m/s
+
+        Recommended: soft-brake, with a cut-out of 3.00 m/s.
+
+        """,
+      stderr: "warning: soft-brake captures no energy\n",
+    }
+  })
+}
+
+test "year warns of a downtime in a tide that never comes, if that's the first" with scenarios {
+  neap: Table = [(0.0, 1.2), (60.0, 2.2), (100.0, 0.0), (120.0, 0.0)]
+  surge: Table = [
+    (0.0, 1.5),
+    (40.0, 2.4),
+    (50.0, 2.4),
+    (55.0, 3.3),
+    (65.0, 3.3),
+    (70.0, 2.4),
+    (100.0, 0.0),
+    (120.0, 0.0),
+  ]
+  var study = downtime_study(3600.0, 1)
+  study.tides = [
+    Tide { name: "neap", seed: 6, per_year: 20000.0, current: neap },
+    Tide { name: "storm", seeds: [3, 7], per_year: 0.0, current: surge },
+    Tide { name: "spring", seed: 7, per_year: 500.0, current: surge },
+  ]
+  with_study(json.encode(study), () => {
+    expect run_command("year study.json --setting early-trip --cut-out 3") == CommandResult {
+      stdout: """
+        Tide    Energy  Generating   Idle  Faulted  Stops  Trips  Lowest  Highest
+                MWh/yr        h/yr   h/yr     h/yr    /yr    /yr     kWh      kWh
+        neap     113.6       639.3  27.44        0  20000      0   5.678    5.678
+        storm        0           0      0        0      0      0   7.323    8.042
+        spring   4.021       7.696      0    8.972      0  500.0   8.042    8.042
+        (year)   117.6       647.0  27.44    8.972  20000  500.0
+
+        Survived every tide. Grid losses weren't tried.
+
+        """,
+      stderr: downtime_warning("early-trip", "storm"),
+    }
+  })
+}
+
+test "an unknown field is refused with the line of its name" with scenarios {
+  source = json.encode(example()).replace(`"brake":{`, "\n\"brake\":\{\n\"delay_ms\":\n300,\n")
+  with_study(source, () => {
+    expect run_command("curve study.json") == CommandResult {
+      exit_code: 2,
+      stderr: "rotor-trials: study.json: line 3: brake.delay_ms: delay_ms isn't allowed here. Did you mean delay_s?\n",
+    }
+  })
+}
