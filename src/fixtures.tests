@@ -1,8 +1,8 @@
 // The example study, which tests vary.
+import ./currents { Range }
 import ./grid_loss { GridLoss, Gust, Outage }
 import ./held { Spin }
 import ./quantity { Current, Positive }
-import ./search
 import ./setting { Setting }
 import ./study { Study }
 import ./tide { Tide }
@@ -35,7 +35,7 @@ pub fn quick_example() -> Study {
   var quick = example()
   quick.controller.cut_in_m_s = 2.0
   quick.controller.averaging_s = 1.0
-  quick.cut_out = search.Range { lowest_m_s: 3.0, highest_m_s: 4.0, step_m_s: 1.0 }
+  quick.cut_out = Range { lowest_m_s: 3.0, highest_m_s: 4.0, step_m_s: 1.0 }
   quick.seeds = [1, 2]
   outages: List<Outage> = [Outage { at_s: 2.0, lasts_s: 60.0 }]
   quick.grid_losses = [

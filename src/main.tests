@@ -2,6 +2,7 @@
 import csv
 import json
 import server/scenarios { CommandResult, run_command, write_file }
+import ./currents { Range }
 import ./fixtures { example, example_text, quick_example, with_stall }
 import ./grid_loss { GridLoss, Gust, Outage }
 import ./lookup { Table }
@@ -165,7 +166,7 @@ test "a name or a current that isn't in the study exits with 2" with scenarios {
 // The example with one script and one seed, and a tide that's so short that the meter lags it.
 fn short_tide_study(lowest_m_s: Current, highest_m_s: Current, settings: [Str]) -> Study {
   var short = example()
-  short.cut_out = search.Range { lowest_m_s, highest_m_s, step_m_s: 0.1 }
+  short.cut_out = Range { lowest_m_s, highest_m_s, step_m_s: 0.1 }
   short.settings = short.settings.filter(setting => settings.any(name => name == setting.name))
   short.grid_losses = short.grid_losses.filter(loss => loss.name == "gust")
   short.seeds = [1]
@@ -623,7 +624,7 @@ test "tide runs in any seed that it's given, and otherwise in the tide's first" 
 }
 
 // The example with one setting, one short script and one seed for it.
-fn site_study(setting: Str, loss: Str, cut_out: search.Range, tides: Tides) -> Study {
+fn site_study(setting: Str, loss: Str, cut_out: Range, tides: Tides) -> Study {
   var site = Study { ..example(), cut_out, seeds: [1], tides }
   site.settings = site.settings.filter(each => each.name == setting)
   site.grid_losses = site.grid_losses.filter(each => each.name == loss)
@@ -632,7 +633,7 @@ fn site_study(setting: Str, loss: Str, cut_out: search.Range, tides: Tides) -> S
 }
 
 test "a tide's energy is its seeds' mean, and a seed that fails is named" with scenarios {
-  range = search.Range { lowest_m_s: 2.8, highest_m_s: 3.0, step_m_s: 0.2 }
+  range = Range { lowest_m_s: 2.8, highest_m_s: 3.0, step_m_s: 0.2 }
   site = site_study("fast-rotor", "blackout", range, [
     Tide { name: "neap", seeds: [4], current: short_neap },
     Tide { name: "spring", seeds: [6, 5], current: short_spring },
@@ -657,7 +658,7 @@ test "a tide's energy is its seeds' mean, and a seed that fails is named" with s
 
 // Its tides fill exactly 8784 hours, and its setting trips in the fast ones.
 fn leap_year_study() -> Study {
-  range = search.Range { lowest_m_s: 2.5, highest_m_s: 3.0, step_m_s: 0.25 }
+  range = Range { lowest_m_s: 2.5, highest_m_s: 3.0, step_m_s: 0.25 }
   var site = site_study("balanced", "gust", range, [
     Tide { name: "spring", seeds: [1, 10, 3], per_year: 18009.0, current: short_spring },
     Tide { name: "neap", seed: 6, per_year: 59826.0, current: short_neap },
@@ -692,7 +693,7 @@ test "every command refuses tides that don't make a year" with scenarios {
 
 test "compare ranks by yearly energy if the tides have per_year" with scenarios {
   set_time_limit(120s)
-  range = search.Range { lowest_m_s: 2.4, highest_m_s: 2.6, step_m_s: 0.2 }
+  range = Range { lowest_m_s: 2.4, highest_m_s: 2.6, step_m_s: 0.2 }
   var site = site_study("soft-brake", "gust", range, [
     Tide { name: "spring", seeds: [1, 4], per_year: 1500.0, current: short_spring },
     Tide { name: "neap", seeds: [1, 2], per_year: 60000.0, current: short_neap },
@@ -732,7 +733,7 @@ test "compare ranks by yearly energy if the tides have per_year" with scenarios 
 }
 
 test "a tide that never comes still has to be survived in each of its seeds" with scenarios {
-  range = search.Range { lowest_m_s: 2.6, highest_m_s: 2.8, step_m_s: 0.2 }
+  range = Range { lowest_m_s: 2.6, highest_m_s: 2.8, step_m_s: 0.2 }
   site = site_study("balanced", "gust", range, [
     Tide { name: "neap", seed: 3, per_year: 50000.0, current: short_neap },
     Tide { name: "surge", seeds: [8, 3, 2], per_year: 0.0, current: short_surge },
@@ -774,7 +775,7 @@ test "year prints a row for each tide, and adds them up" with scenarios {
 }
 
 test "year prints only the first run that failed, however seldom its tide comes" with scenarios {
-  range = search.Range { lowest_m_s: 2.5, highest_m_s: 3.0, step_m_s: 0.25 }
+  range = Range { lowest_m_s: 2.5, highest_m_s: 3.0, step_m_s: 0.25 }
   site = site_study("fast-rotor", "gust", range, [
     Tide { name: "neap", seeds: [1, 2], per_year: 40000.0, current: short_neap },
     Tide { name: "spring", seeds: [4, 5, 6], per_year: each(0.5, 0.0), current: short_spring },
@@ -840,7 +841,7 @@ const surges: Table = [
 
 // Its setting may trip in either of the tide's two surges.
 fn downtime_study(downtime_s: Positive, seed: Int) -> Study {
-  range = search.Range { lowest_m_s: 2.6, highest_m_s: 3.0, step_m_s: 0.2 }
+  range = Range { lowest_m_s: 2.6, highest_m_s: 3.0, step_m_s: 0.2 }
   var site =
     site_study("balanced", "blackout", range, [Tide { name: "surges", seed, current: surges }])
   site.controller.overspeed_downtime_s = downtime_s
@@ -1137,7 +1138,7 @@ test "a grid loss from stall that breaks the shaft lowers the cut-out" with scen
 test "a setting that's held in stall isn't rejected for an overspeed" with scenarios {
   set_time_limit(120s)
   var site = stall_study(8.0, short_flood)
-  site.cut_out = search.Range { lowest_m_s: 3.0, highest_m_s: 3.3, step_m_s: 0.1 }
+  site.cut_out = Range { lowest_m_s: 3.0, highest_m_s: 3.3, step_m_s: 0.1 }
   site.settings[0].trip_rpm = 14.0
   site.seeds = [3]
   with_study(json.encode(site), () => {
@@ -1476,7 +1477,7 @@ test "a fast start that has a slower one may trip before the grid drops" with sc
 test "a grid loss that fails only from a cold brake and a slow start is named with both"
     with scenarios {
   var study = stall_study(7.0, short_ebb)
-  study.cut_out = search.Range { lowest_m_s: 2.6, highest_m_s: 3.6, step_m_s: 0.2 }
+  study.cut_out = Range { lowest_m_s: 2.6, highest_m_s: 3.6, step_m_s: 0.2 }
   study.settings = [Setting { ..study.settings[0], name: "stall", brake_pressure: 0.55 }]
   study.limits.shaft_torque_knm = 1390.0
   study.brake.fade = [
@@ -1540,7 +1541,7 @@ test "with no held speed, a trial starts at the trip speed, and fails at once" w
 test "a rotor that the water can't turn is safe, and the tie goes to the first setting"
     with scenarios {
   var study = blackout_study(Tide { name: "short", seed: 1, current: short_ebb })
-  study.cut_out = search.Range { lowest_m_s: 2.5, highest_m_s: 3.0, step_m_s: 0.5 }
+  study.cut_out = Range { lowest_m_s: 2.5, highest_m_s: 3.0, step_m_s: 0.5 }
   study.settings.insert(0, example().settings[1])
   for _, edit polar in study.rotor.foils { polar = [(-180.0, 0.0, 0.1), (180.0, 0.0, 0.1)] }
   study.controller.cut_in_m_s = 2.0

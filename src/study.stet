@@ -4,6 +4,7 @@ import scan
 import ./brake
 import ./calendar
 import ./controller
+import ./currents { Range }
 import ./drivetrain
 import ./grid_loss { GridLoss }
 import ./lookup
@@ -53,7 +54,7 @@ pub data Study {
   brake: brake.Design,
   controller: Supervision,
   limits: Limits,
-  cut_out: search.Range,
+  cut_out: Range,
   settings: Settings,
   grid_losses: GridLosses,
   seeds: Seeds,  // Each grid loss is tried in the turbulence from each of these.
