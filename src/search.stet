@@ -4,6 +4,12 @@ import ./grid_loss { GridLoss }
 import ./held { SpeedStart, Speeds }
 import ./outcome { Outcome, Peaks, is_survival }
 import ./quantity { Current, max_current, to_float }
+import ./safety {
+  are_peaks_up_to, are_rated_peaks, does_no_harm, generates_up_to, has_right_peaks, is_highest_safe,
+  is_safe_cut_out, is_top, loss_does_no_harm, losses_do_no_harm, losses_do_no_harm_up_to,
+  losses_under, losses_under_up_to, survives_grid_losses, survives_tides, survives_up_to,
+  tides_do_no_harm, tides_under,
+}
 import ./setting { Setting }
 import ./study { Study }
 import ./tide { Tide }
@@ -14,7 +20,7 @@ pub data Start { seed: Int, brake: BrakeStart, speed: SpeedStart }
 
 // Every grid loss is tried from each of these. If several fail, the first is the one that's named.
 // With one held speed, a slow start would be the same run as a fast one.
-fn starts(study: Study, speeds: Speeds) -> List<Start> {
+pub fn starts(study: Study, speeds: Speeds) -> List<Start> {
   claim every start: Start {
     result.has(start)
       == (study.seeds.has(start.seed) and (start.speed is :fast or speeds.slowest is not none))
@@ -55,7 +61,7 @@ pub type Obstacle =
 // none if the setting passed at the top of the range.
 pub data Assessment { rating: Rating?, obstacle: Obstacle? }
 
-fn run_loss(
+pub fn run_loss(
   study: Study,
   setting: Setting,
   loss: Int,
@@ -78,107 +84,12 @@ fn run_loss(
   study.grid_losses[loss].run(study, setting, current, start.seed, start.brake, spin, _ => {})
 }
 
-fn run_tide(study: Study, setting: Setting, tide: Int, seed: Int, cut_out: Current) -> Outcome {
+pub fn run_tide(study: Study, setting: Setting, tide: Int, seed: Int, cut_out: Current) -> Outcome {
   study.tides[tide].run(study, setting, cut_out, seed, _ => {})
-}
-
-spec fn survives_grid_losses(study: Study, setting: Setting, current: Current) -> Bool {
-  opaque
-  speeds = held.speeds(study, setting, current)
-  every loss in 0..study.grid_losses.size {
-    every start in starts(study, speeds) {
-      is_survival(run_loss(study, setting, loss, current, speeds, start), study.limits)
-    }
-  }
-}
-
-pub spec fn survives_tides(study: Study, setting: Setting, cut_out: Current) -> Bool {
-  opaque
-  every tide in 0..study.tides.size {
-    every seed in study.tides[tide].all_seeds() {
-      is_survival(run_tide(study, setting, tide, seed, cut_out), study.limits)
-    }
-  }
 }
 
 spec fn all_survived(study: Study, trials: [Trial]) -> Bool {
   every trial in trials { is_survival(trial.outcome, study.limits) }
-}
-
-// Every grid loss is survived at `top`, and at each of the study's currents below it.
-spec fn survives_up_to(study: Study, setting: Setting, top: Current) -> Bool {
-  every current in study.currents() {
-    if current <= top { survives_grid_losses(study, setting, current) }
-  }
-}
-
-spec fn generates_up_to(study: Study, setting: Setting, cut_out: Current, top: Current) -> Bool {
-  opaque
-  every tide in 0..study.tides.size {
-    every seed in study.tides[tide].all_seeds() {
-      run_tide(study, setting, tide, seed, cut_out).generated_up_to <= to_float(top)
-    }
-  }
-}
-
-spec fn is_safe_cut_out(study: Study, setting: Setting, cut_out: Current) -> Bool {
-  study.cut_out.lowest_m_s <= cut_out <= study.cut_out.highest_m_s
-    and study.currents().has(cut_out)
-    and survives_tides(study, setting, cut_out)
-    and any top in study.currents() {
-      cut_out <= top
-        and generates_up_to(study, setting, cut_out, top)
-        and survives_up_to(study, setting, top)
-    }
-}
-
-// The rating's cut-out is safe, and no safe one is passed over.
-spec fn is_highest_safe(study: Study, setting: Setting, rating: Rating?) -> Bool {
-  (if rating is some(given) { is_safe_cut_out(study, setting, given.cut_out) })
-    and every safe in study.currents() {
-      if is_safe_cut_out(study, setting, safe) { rating is some(given) and safe <= given.cut_out }
-    }
-}
-
-// The harm that a cut-out must never lead to, told by the turbine's own steps: it rides out every
-// tide in every one of its seeds, and every grid loss, warm and cold and from both starts, in all
-// the currents up to the fastest that it generates in.
-spec fn does_no_harm(study: Study, setting: Setting, cut_out: Current) -> Bool {
-  opaque
-  any top in study.currents() {
-    cut_out <= top
-      and tides_do_no_harm(study, setting, cut_out, top)
-      and losses_do_no_harm_up_to(study, setting, top)
-  }
-}
-
-spec fn losses_do_no_harm_up_to(study: Study, setting: Setting, top: Current) -> Bool {
-  opaque
-  every current in study.currents() {
-    if current <= top { losses_do_no_harm(study, setting, current) }
-  }
-}
-
-spec fn losses_do_no_harm(study: Study, setting: Setting, current: Current) -> Bool {
-  opaque
-  speeds = held.speeds(study, setting, current)
-  every loss in study.grid_losses { loss_does_no_harm(study, setting, current, speeds, loss) }
-}
-
-spec fn loss_does_no_harm(
-  study: Study,
-  setting: Setting,
-  current: Current,
-  speeds: Speeds,
-  loss: GridLoss,
-) -> Bool {
-  opaque
-  every seed in study.seeds {
-    loss.does_no_harm(study, setting, current, seed, :warm, speeds.spin(:fast))
-      and loss.does_no_harm(study, setting, current, seed, :warm, speeds.spin(:slow))
-      and loss.does_no_harm(study, setting, current, seed, :cold, speeds.spin(:fast))
-      and loss.does_no_harm(study, setting, current, seed, :cold, speeds.spin(:slow))
-  }
 }
 
 // A slow start that isn't run is the same as a fast one that is.
@@ -202,15 +113,6 @@ proof fn starts_suffice(
         starts(study, speeds).has(Start { seed, brake: :warm, speed: :slow })
           and starts(study, speeds).has(Start { seed, brake: :cold, speed: :slow })
       }
-  }
-}
-
-spec fn tides_do_no_harm(study: Study, setting: Setting, cut_out: Current, top: Current) -> Bool {
-  opaque
-  every tide in study.tides {
-    every seed in tide.all_seeds() {
-      tide.does_no_harm(study, setting, cut_out, seed, to_float(top))
-    }
   }
 }
 
@@ -260,66 +162,6 @@ spec fn all_under(trials: [Trial], ceiling: Peaks) -> Bool {
 
 spec fn all_generate_within(trials: [Trial], top: Current) -> Bool {
   every trial in trials { generates_within(trial, top) }
-}
-
-spec fn losses_under(study: Study, setting: Setting, current: Current, ceiling: Peaks) -> Bool {
-  opaque
-  speeds = held.speeds(study, setting, current)
-  every loss in 0..study.grid_losses.size {
-    every start in starts(study, speeds) {
-      run_loss(study, setting, loss, current, speeds, start).peaks.are_under(ceiling)
-    }
-  }
-}
-
-spec fn tides_under(study: Study, setting: Setting, cut_out: Current, ceiling: Peaks) -> Bool {
-  opaque
-  every tide in 0..study.tides.size {
-    every seed in study.tides[tide].all_seeds() {
-      run_tide(study, setting, tide, seed, cut_out).peaks.are_under(ceiling)
-    }
-  }
-}
-
-// These are the peaks of all the grid losses at `top`, and at the study's currents below it.
-spec fn are_peaks_up_to(study: Study, setting: Setting, top: Current, peaks: Peaks) -> Bool {
-  opaque
-  every ceiling: Peaks {
-    peaks.are_under(ceiling) == losses_under_up_to(study, setting, top, ceiling)
-  }
-}
-
-spec fn losses_under_up_to(study: Study, setting: Setting, top: Current, ceiling: Peaks) -> Bool {
-  opaque
-  Peaks {}.are_under(ceiling) and every current in study.currents() {
-    if current <= top { losses_under(study, setting, current, ceiling) }
-  }
-}
-
-// The lowest of the study's currents that's at or above the cut-out and all of the generating.
-spec fn is_top(study: Study, setting: Setting, cut_out: Current, top: Current) -> Bool {
-  opaque
-  cut_out <= top
-    and generates_up_to(study, setting, cut_out, top)
-    and every lower in study.currents() {
-      if cut_out <= lower < top { not generates_up_to(study, setting, cut_out, lower) }
-    }
-}
-
-// The peaks are just those of the tides at its cut-out, and of the grid losses up to `top`.
-spec fn are_rated_peaks(study: Study, setting: Setting, rating: Rating, top: Current) -> Bool {
-  opaque
-  every ceiling: Peaks {
-    rating.peaks.are_under(ceiling)
-      == (losses_under_up_to(study, setting, top, ceiling)
-        and tides_under(study, setting, rating.cut_out, ceiling))
-  }
-}
-
-spec fn has_right_peaks(study: Study, setting: Setting, rating: Rating) -> Bool {
-  any top in study.currents() {
-    is_top(study, setting, rating.cut_out, top) and are_rated_peaks(study, setting, rating, top)
-  }
 }
 
 fn try_grid_losses(study: Study, setting: Setting, current: Current) -> List<Trial> {

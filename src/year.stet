@@ -1,5 +1,6 @@
 // Where one setting's year goes, tide by tide.
 import ./quantity { Current }
+import ./safety
 import ./search { Trial }
 import ./setting { Setting }
 import ./study { Study }
@@ -29,7 +30,7 @@ pub type Verdict = survived(Year) | failed(Trial)
 
 // Runs every tide in each of its seeds, and no grid loss.
 pub fn run(study: Study, setting: Setting, cut_out: Current) -> Verdict uses nothing {
-  claim (result is :survived(_)) == search.survives_tides(study, setting, cut_out)
+  claim (result is :survived(_)) == safety.survives_tides(study, setting, cut_out)
   claim if result is :survived(year) {
     identical(year.total.energy_kwh, search.energy_at(study, setting, cut_out))
       and search.is_downtime_tide(study, setting, cut_out, year.downtime_tide)
