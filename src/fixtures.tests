@@ -2,7 +2,8 @@
 import ./currents { Range }
 import ./grid_loss { GridLoss, Gust, Outage }
 import ./held { Spin }
-import ./quantity { Current, Positive }
+import ./lookup { Table }
+import ./quantity { Current, Name, Positive, to_float }
 import ./setting { Setting }
 import ./study { Study }
 import ./tide { Tide }
@@ -60,6 +61,24 @@ pub fn with_stall(take study: Study, hold_rpm: Positive) -> Study {
   }
 
   study
+}
+
+pub type Grip = Int where 60 <= it <= 140  // At 0 °C, in percent of a warm brake's.
+
+// The example's table, but for how it grips below 100 °C.
+pub fn fade_from(cold_grip: Grip) -> Table {
+  [
+    (0.0, F64(cold_grip) / 100.0),
+    (100.0, 1.0),
+    (200.0, 1.0),
+    (300.0, 0.9),
+    (400.0, 0.7),
+    (600.0, 0.4),
+  ]
+}
+
+pub fn short_tide(name: Name, crest: Current) -> Tide {
+  Tide { name, seed: 1, current: [(0.0, 2.2), (8.0, 2.2), (20.0, to_float(crest)), (24.0, 2.2)] }
 }
 
 pub fn fast_start(study: Study, setting: Setting, current: Current) -> Spin {

@@ -2,9 +2,10 @@
 import unicode
 import ./outcome { Limits, Outcome, Peaks, Problem }
 import ./quantity { significant, to_float, to_mwh, to_rpm }
-import ./search { Comparison, Obstacle, Trial }
+import ./search { Comparison, Obstacle }
 import ./setting { Setting }
 import ./study { Study }
+import ./trial { Trial }
 import ./turbine { Sample }
 import ./year { Figures, Verdict }
 

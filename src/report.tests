@@ -1,6 +1,6 @@
 import ./fixtures { example }
+import ./loss_trials { Start }
 import ./quantity { Current }
-import ./search { Start }
 import ./tide { Tide }
 
 type Places = Int where 0 <= it <= 12

@@ -13,11 +13,13 @@
 // `assess` claims one of each. They're kept apart so that a slip in one doesn't change the others.
 import ./grid_loss { GridLoss }
 import ./held { Speeds }
+import ./loss_trials { run_loss, starts }
 import ./outcome { Peaks, is_survival }
 import ./quantity { Current, to_float }
-import ./search { Rating, run_loss, run_tide, starts }
+import ./search { Rating }
 import ./setting { Setting }
 import ./study { Study }
+import ./tide_trials { run_tide }
 
 // Survival is the rule that the search follows, and goes by each run's Outcome. It's claimed both
 // ways, so it also says that no higher cut-out would pass.

@@ -1,47 +1,17 @@
 // Finds the current at which a setting has to stop generating.
 import parallel
-import ./grid_loss { GridLoss }
-import ./held { SpeedStart, Speeds }
-import ./outcome { Outcome, Peaks, is_survival }
-import ./quantity { Current, max_current, to_float }
+import ./loss_trials { try_grid_losses }
+import ./outcome { Peaks }
+import ./quantity { Current }
 import ./safety {
-  are_peaks_up_to, are_rated_peaks, does_no_harm, generates_up_to, has_right_peaks, is_highest_safe,
-  is_safe_cut_out, is_top, loss_does_no_harm, losses_do_no_harm, losses_do_no_harm_up_to,
-  losses_under, losses_under_up_to, survives_grid_losses, survives_tides, survives_up_to,
-  tides_do_no_harm, tides_under,
+  are_peaks_up_to, are_rated_peaks, does_no_harm, has_right_peaks, is_highest_safe, is_safe_cut_out,
+  is_top, losses_do_no_harm, losses_do_no_harm_up_to, losses_under, losses_under_up_to,
+  survives_grid_losses, survives_up_to,
 }
 import ./setting { Setting }
 import ./study { Study }
-import ./tide { Tide }
-import ./turbine { BrakeStart }
-
-// The turbulence that a grid loss is tried in, and how its brake and its rotor begin.
-pub data Start { seed: Int, brake: BrakeStart, speed: SpeedStart }
-
-// Every grid loss is tried from each of these. If several fail, the first is the one that's named.
-// With one held speed, a slow start would be the same run as a fast one.
-pub fn starts(study: Study, speeds: Speeds) -> List<Start> {
-  claim every start: Start {
-    result.has(start)
-      == (study.seeds.has(start.seed) and (start.speed is :fast or speeds.slowest is not none))
-  }
-
-  var all = List<Start>()
-  for seed in study.seeds {
-    for brake in [BrakeStart.warm, BrakeStart.cold] {
-      all.push(Start { seed, brake, speed: :fast })
-      if speeds.slowest is not none { all.push(Start { seed, brake, speed: :slow }) }
-    }
-  }
-
-  all
-}
-
-// A run, by its script's or its tide's position in the study.
-pub type Run = grid_loss(loss: Int, start: Start) | tide(tide: Int, seed: Int)
-
-// For a tide, `current` is the cut-out that it ran with.
-pub data Trial { run: Run, current: Current, outcome: Outcome }
+import ./tide_trials { energy_at, is_downtime_tide, try_tides }
+import ./trial { Trial, first_failure, generates_within, highest_peaks }
 
 // A cut-out that a setting has passed everything at. If the tides have `per_year`, the energy is a
 // year's.
@@ -60,325 +30,6 @@ pub type Obstacle =
 // `obstacle` is what ruled out the next cut-out up, or else the lowest one. There's
 // none if the setting passed at the top of the range.
 pub data Assessment { rating: Rating?, obstacle: Obstacle? }
-
-pub fn run_loss(
-  study: Study,
-  setting: Setting,
-  loss: Int,
-  current: Current,
-  speeds: Speeds,
-  start: Start,
-) -> Outcome {
-  claim if is_survival(result, study.limits) {
-    study.grid_losses[loss].does_no_harm(
-      study,
-      setting,
-      current,
-      start.seed,
-      start.brake,
-      speeds.spin(start.speed),
-    )
-  }
-
-  spin = speeds.spin(start.speed)
-  study.grid_losses[loss].run(study, setting, current, start.seed, start.brake, spin, _ => {})
-}
-
-pub fn run_tide(study: Study, setting: Setting, tide: Int, seed: Int, cut_out: Current) -> Outcome {
-  study.tides[tide].run(study, setting, cut_out, seed, _ => {})
-}
-
-spec fn all_survived(study: Study, trials: [Trial]) -> Bool {
-  every trial in trials { is_survival(trial.outcome, study.limits) }
-}
-
-// A slow start that isn't run is the same as a fast one that is.
-proof fn starts_suffice(
-  study: Study,
-  setting: Setting,
-  current: Current,
-  speeds: Speeds,
-  loss: GridLoss,
-) {
-  claim if every start in starts(study, speeds) {
-    loss.does_no_harm(study, setting, current, start.seed, start.brake, speeds.spin(start.speed))
-  } {
-    loss_does_no_harm(study, setting, current, speeds, loss)
-  }
-
-  prove every seed in study.seeds {
-    starts(study, speeds).has(Start { seed, brake: :warm, speed: :fast })
-      and starts(study, speeds).has(Start { seed, brake: :cold, speed: :fast })
-      and if speeds.slowest is not none {
-        starts(study, speeds).has(Start { seed, brake: :warm, speed: :slow })
-          and starts(study, speeds).has(Start { seed, brake: :cold, speed: :slow })
-      }
-  }
-}
-
-// The mean of what a tide captures in its seeds, for each time that it comes.
-spec fn tide_energy(study: Study, setting: Setting, tide: Int, cut_out: Current) -> F64 {
-  seeds = study.tides[tide].all_seeds()
-  mean =
-    seeds.sum(seed => run_tide(study, setting, tide, seed, cut_out).energy_kwh) / F64(seeds.size)
-  per_year = study.tides[tide].per_year else return mean
-  if per_year == 0.0 { 0.0 } else { mean * per_year }
-}
-
-// What the tides capture with this cut-out, added up in the study's order.
-pub spec fn energy_at(study: Study, setting: Setting, cut_out: Current) -> F64 {
-  opaque
-  range_list(0, study.tides.size).sum(tide => tide_energy(study, setting, tide, cut_out))
-}
-
-spec fn ends_in_downtime(study: Study, setting: Setting, tide: Int, cut_out: Current) -> Bool {
-  opaque
-  any seed in study.tides[tide].all_seeds() {
-    run_tide(study, setting, tide, seed, cut_out).ends_in_downtime
-  }
-}
-
-// `found` is the first tide that ends in a downtime in any of its seeds, or none if none does.
-pub spec fn is_downtime_tide(
-  study: Study,
-  setting: Setting,
-  cut_out: Current,
-  found: Int?,
-) -> Bool {
-  opaque
-  (if found is some(tide) {
-    0 <= tide < study.tides.size and ends_in_downtime(study, setting, tide, cut_out)
-  })
-    and every tide in 0..study.tides.size {
-      if ends_in_downtime(study, setting, tide, cut_out) { found is some(first) and first <= tide }
-    }
-}
-
-fn any_in_downtime(trials: [Trial]) -> Bool { trials.any(trial => trial.outcome.ends_in_downtime) }
-
-spec fn all_under(trials: [Trial], ceiling: Peaks) -> Bool {
-  every trial in trials { trial.outcome.peaks.are_under(ceiling) }
-}
-
-spec fn all_generate_within(trials: [Trial], top: Current) -> Bool {
-  every trial in trials { generates_within(trial, top) }
-}
-
-fn try_grid_losses(study: Study, setting: Setting, current: Current) -> List<Trial> {
-  claim all_survived(study, result) == survives_grid_losses(study, setting, current)
-  claim if all_survived(study, result) { losses_do_no_harm(study, setting, current) }
-  claim every ceiling: Peaks {
-    all_under(result, ceiling) == losses_under(study, setting, current, ceiling)
-  }
-
-  speeds = held.speeds(study, setting, current)
-  var trials = List<Trial>()
-  for loss in 0..study.grid_losses.size {
-    invariant if survives_grid_losses(study, setting, current) { all_survived(study, trials) }
-    invariant if all_survived(study, trials) {
-      every done in 0..loss {
-        every start in starts(study, speeds) {
-          is_survival(run_loss(study, setting, done, current, speeds, start), study.limits)
-        }
-      }
-    }
-
-    invariant if all_survived(study, trials) {
-      every done in 0..loss {
-        loss_does_no_harm(study, setting, current, speeds, study.grid_losses[done])
-      }
-    }
-
-    invariant every ceiling: Peaks {
-      all_under(trials, ceiling) == every done in 0..loss {
-        every start in starts(study, speeds) {
-          run_loss(study, setting, done, current, speeds, start).peaks.are_under(ceiling)
-        }
-      }
-    }
-
-    runs = parallel.map(starts(study, speeds), start => Trial {
-      run: :grid_loss(loss, start),
-      current,
-      outcome: run_loss(study, setting, loss, current, speeds, start),
-    })
-
-    prove every at, start in starts(study, speeds) {
-      if is_survival(runs[at].outcome, study.limits) {
-        study.grid_losses[loss].does_no_harm(
-          study,
-          setting,
-          current,
-          start.seed,
-          start.brake,
-          speeds.spin(start.speed),
-        )
-      }
-    }
-
-    proof starts_suffice(study, setting, current, speeds, study.grid_losses[loss])
-    trials.append(runs)
-  }
-
-  trials
-}
-
-// The tide's run in each of its seeds, in order.
-fn try_tide(study: Study, setting: Setting, tide: Int, cut_out: Current) -> List<Trial> {
-  spec seeds = study.tides[tide].all_seeds()
-
-  claim all_survived(study, result) == every seed in seeds {
-    is_survival(run_tide(study, setting, tide, seed, cut_out), study.limits)
-  }
-
-  claim every top: Current {
-    all_generate_within(result, top) == every seed in seeds {
-      run_tide(study, setting, tide, seed, cut_out).generated_up_to <= to_float(top)
-    }
-  }
-
-  claim every ceiling: Peaks {
-    all_under(result, ceiling) == every seed in seeds {
-      run_tide(study, setting, tide, seed, cut_out).peaks.are_under(ceiling)
-    }
-  }
-
-  claim every top: Current {
-    if all_survived(study, result) and all_generate_within(result, top) {
-      every seed in seeds {
-        study.tides[tide].does_no_harm(study, setting, cut_out, seed, to_float(top))
-      }
-    }
-  }
-
-  claim any_in_downtime(result) == ends_in_downtime(study, setting, tide, cut_out)
-  claim identical(
-    weighted_energy(study.tides[tide], result),
-    tide_energy(study, setting, tide, cut_out),
-  )
-
-  trials = parallel.map(study.tides[tide].all_seeds(), seed => Trial {
-    run: :tide(tide, seed),
-    current: cut_out,
-    outcome: run_tide(study, setting, tide, seed, cut_out),
-  })
-
-  // Floats are added in order, so the two sums are compared a seed at a time.
-  prove every done in 0..=trials.size {
-    identical(
-      trials[..done].sum(trial => trial.outcome.energy_kwh),
-      seeds[..done].sum(seed => run_tide(study, setting, tide, seed, cut_out).energy_kwh),
-    )
-  }
-
-  prove identical(
-    trials.sum(trial => trial.outcome.energy_kwh),
-    seeds.sum(seed => run_tide(study, setting, tide, seed, cut_out).energy_kwh),
-  )
-
-  trials
-}
-
-// Every tide's runs, in the study's order, the energy that they come to, and the first tide with a
-// run that ended in a downtime.
-pub data TideTrials { by_tide: List<List<Trial>>, energy_kwh: F64, downtime_tide: Int? }
-
-// If several fail, the first of these is the one that's named.
-pub fn TideTrials.all(self) -> List<Trial> {
-  claim every study: Study {
-    all_survived(study, result) == every trials in @by_tide { all_survived(study, trials) }
-  }
-
-  claim every top: Current {
-    all_generate_within(result, top)
-      == every trials in @by_tide { all_generate_within(trials, top) }
-  }
-
-  claim every ceiling: Peaks {
-    all_under(result, ceiling) == every trials in @by_tide { all_under(trials, ceiling) }
-  }
-
-  @by_tide.flat_map(trials => trials)
-}
-
-pub fn weighted_energy(tide: Tide, trials: [Trial]) -> F64 {
-  tide.weighted_mean(trials.sum(trial => trial.outcome.energy_kwh), trials.size)
-}
-
-pub fn try_tides(study: Study, setting: Setting, cut_out: Current) -> TideTrials {
-  claim all_survived(study, result.all()) == survives_tides(study, setting, cut_out)
-  claim every top: Current {
-    all_generate_within(result.all(), top) == generates_up_to(study, setting, cut_out, top)
-  }
-
-  claim every ceiling: Peaks {
-    all_under(result.all(), ceiling) == tides_under(study, setting, cut_out, ceiling)
-  }
-
-  claim every top: Current {
-    if all_survived(study, result.all()) and all_generate_within(result.all(), top) {
-      tides_do_no_harm(study, setting, cut_out, top)
-    }
-  }
-
-  claim identical(result.energy_kwh, energy_at(study, setting, cut_out))
-  claim is_downtime_tide(study, setting, cut_out, result.downtime_tide)
-
-  // The total may overflow, but it's a number if what each tide adds to it is finite.
-  claim if every tide in 0..study.tides.size {
-    tide_energy(study, setting, tide, cut_out).is_finite()
-  } {
-    not result.energy_kwh.is_nan()
-  }
-
-  by_tide = parallel.filled_by(study.tides.size, tide => try_tide(study, setting, tide, cut_out))
-
-  // Each claim is first shown a tide at a time, which keeps the search short.
-  prove (every tide in 0..by_tide.size { all_survived(study, by_tide[tide]) })
-    == survives_tides(study, setting, cut_out)
-  prove every ceiling: Peaks {
-    (every tide in 0..by_tide.size { all_under(by_tide[tide], ceiling) })
-      == tides_under(study, setting, cut_out, ceiling)
-  }
-
-  prove every top: Current {
-    (every tide in 0..by_tide.size { all_generate_within(by_tide[tide], top) })
-      == generates_up_to(study, setting, cut_out, top)
-  }
-
-  var energy_kwh = 0.0
-  for at, tide in study.tides {
-    invariant identical(
-      energy_kwh,
-      range_list(0, at).sum(done => tide_energy(study, setting, done, cut_out)),
-    )
-
-    energy_kwh += weighted_energy(tide, by_tide[at])
-  }
-
-  TideTrials {
-    by_tide,
-    energy_kwh,
-    downtime_tide: by_tide.find_where(trials => any_in_downtime(trials)),
-  }
-}
-
-pub fn first_failure(study: Study, trials: [Trial]) -> Trial? {
-  claim (result is none) == all_survived(study, trials)
-
-  trials.first_where(trial => not trial.outcome.survived(study.limits))
-}
-
-fn highest_peaks(so_far: Peaks, trials: [Trial]) -> Peaks {
-  claim every ceiling: Peaks {
-    result.are_under(ceiling) == (so_far.are_under(ceiling) and all_under(trials, ceiling))
-  }
-
-  var peaks = so_far
-  for trial in trials { peaks = peaks.merged(trial.outcome.peaks) }
-
-  peaks
-}
 
 // A current at which every grid loss was survived, and the peaks at it and all the currents below.
 type Rung { current: Current, peaks: Peaks }
@@ -536,10 +187,6 @@ fn overrun(tides: [Trial], survived_up_to: Current) -> Obstacle {
   tide = tides.first_where(tide => not generates_within(tide, survived_up_to))
     else panic("a tide went above the rungs")
   :overran(tide, survived_up_to)
-}
-
-fn generates_within(tide: Trial, current: Current) -> Bool {
-  tide.outcome.generated_up_to <= to_float(current)
 }
 
 // The peaks include the grid losses up to `top`.

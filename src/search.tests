@@ -1,50 +1,10 @@
-import ./controller
 import ./currents { Range }
-import ./fixtures { calm_example, fast_start, quick_example, with_stall }
-import ./grid_loss { GridLoss, Outage }
-import ./lookup { Table }
-import ./outcome { Limits }
-import ./quantity { Name, NonNegative, Speed }
-import ./tide { DistinctSeeds, Tide }
-import ./turbine { Turbine }
-
-// A tide's run in each seed that it gives.
-fn plain_runs(study: Study, setting: Setting, tide: Tide, cut_out: Current) -> List<Outcome> {
-  var runs = List<Outcome>()
-  if tide.seed is some(seed) {
-    runs.push(tide.run(study, setting, cut_out, seed, _ => {}))
-  }
-
-  if tide.seeds is some(seeds) {
-    for seed in seeds {
-      runs.push(tide.run(study, setting, cut_out, seed, _ => {}))
-    }
-  }
-
-  runs
-}
-
-// Every grid loss at one current, in the order that failures are named. Both starts are always run.
-fn plain_losses(study: Study, setting: Setting, current: Current) -> List<(Run, Outcome)> {
-  Speeds { fastest, slowest } = held.speeds(study, setting, current)
-  spins = [
-    (SpeedStart.fast, held.Spin { speed: fastest, may_trip: slowest is not none }),
-    (SpeedStart.slow, held.Spin { speed: slowest else fastest }),
-  ]
-  var runs = List<(Run, Outcome)>()
-  for loss, script in study.grid_losses {
-    for seed in study.seeds {
-      for brake in [BrakeStart.warm, BrakeStart.cold] {
-        for (speed, spin) in spins {
-          outcome = script.run(study, setting, current, seed, brake, spin, _ => {})
-          runs.push((:grid_loss(loss, Start { seed, brake, speed }), outcome))
-        }
-      }
-    }
-  }
-
-  runs
-}
+import ./fixtures { Grip, fade_from, fast_start, quick_example, short_tide, with_stall }
+import ./loss_trials { plain_losses }
+import ./outcome { Limits, Outcome }
+import ./quantity { NonNegative, Speed, to_float }
+import ./tide { Tide }
+import ./tide_trials { plain_runs }
 
 // Whether a cut-out is safe, straight from the rule's words.
 fn is_safe(study: Study, setting: Setting, cut_out: Current) -> Bool {
@@ -181,64 +141,6 @@ expect recommend([rated(none), rated(5.0), rated(7.0), rated(7.0), rated(none)])
 expect recommend([rated(none), rated(0.0)]) == 1
 expect recommend([rated(none)]) is none
 
-type SpeedLimit = Int where 24 <= it <= 33
-
-test "of the runs that fail at a current, the first by script, seed and brake is named" (
-  seeds: (u8, u8),
-  cold_grip: Grip,
-  speed_rpm: SpeedLimit,
-) {
-  var study = quick_example()
-  study.seeds = [Int(seeds.0), Int(seeds.1)]
-  study.brake.fade = fade_from(cold_grip)
-  study.limits.speed_rpm = F64(speed_rpm)
-  expect_first_named(study, study.settings[1])
-}
-
-fn expect_first_named(study: Study, setting: Setting) {
-  first = plain_losses(study, setting, 3.0).first_where(run => not run.1.survived(study.limits))?.0
-  expect first_failure(study, try_grid_losses(study, setting, 3.0))?.run == first
-}
-
-type TorqueLimit = Int where 1200 <= it <= 1700
-
-test "a slow start's failure is named after the fast one's, and before a cold brake's" (
-  cold_grip: Grip,
-  shaft_knm: TorqueLimit,
-) {
-  var study = with_stall(quick_example(), 7.0)
-  study.seeds = [1]
-  study.brake.fade = fade_from(cold_grip)
-  study.limits.shaft_torque_knm = F64(shaft_knm)
-  expect_first_named(study, Setting { ..study.settings[0], brake_pressure: 0.59 })
-}
-
-type TideSpeedLimit = Int where 14 <= it <= 22
-
-test "of the tides' runs that fail, the first by tide and then by seed as listed is named" (
-  first: u8,
-  speed_rpm: TideSpeedLimit,
-) {
-  var study = quick_example()
-  study.limits.speed_rpm = F64(speed_rpm)
-  seeds: List<Int> = [Int(first), 300, -1]
-  study.tides = [
-    Tide { ..short_tide("flood", 2.8), seed: none, seeds: try DistinctSeeds.of(seeds) },
-    Tide { ..short_tide("ebb", 3.2), seed: none, seeds: try DistinctSeeds.of(seeds.reversed()) },
-  ]
-  setting = study.settings[0]
-  var failures = List<Run>()
-  for at, tide in study.tides {
-    for seed in try tide.seeds {
-      if not tide.run(study, setting, 4.0, seed, _ => {}).survived(study.limits) {
-        failures.push(:tide(at, seed))
-      }
-    }
-  }
-
-  expect first_failure(study, try_tides(study, setting, 4.0).all())?.run == failures.first()
-}
-
 test "a setting's result doesn't depend on the others, or on their order" {
   study = quick_example()
   forward = compare(study).assessments
@@ -249,7 +151,6 @@ test "a setting's result doesn't depend on the others, or on their order" {
 type Step = Current where it == 0.2 or it == 0.25 or it == 0.4
 type NearCutOut = Current where 2.4 <= it <= 3.6
 type Lag = Int where 0 <= it <= 12
-type Grip = Int where 60 <= it <= 140  // At 0 °C, in percent of a warm brake's.
 
 // A study in which tides may outrun the meter, and grid losses start to fail near the range.
 data Sketch {
@@ -294,22 +195,6 @@ fn Sketch.study(self) -> Study {
   }
 
   study
-}
-
-// The example's table, but for how it grips below 100 °C.
-fn fade_from(cold_grip: Grip) -> Table {
-  [
-    (0.0, F64(cold_grip) / 100.0),
-    (100.0, 1.0),
-    (200.0, 1.0),
-    (300.0, 0.9),
-    (400.0, 0.7),
-    (600.0, 0.4),
-  ]
-}
-
-fn short_tide(name: Name, crest: Current) -> Tide {
-  Tide { name, seed: 1, current: [(0.0, 2.2), (8.0, 2.2), (20.0, to_float(crest)), (24.0, 2.2)] }
 }
 
 // The rating, straight from the rule's words. The range only says which cut-outs to try, and the
@@ -397,39 +282,4 @@ test "how often the tides come never changes a cut-out, a peak or a reason" (ske
   expect yearly.rating?.cut_out == once.rating?.cut_out
   expect yearly.rating?.peaks == once.rating?.peaks
   expect yearly.obstacle == once.obstacle
-}
-
-type HoldSpeed = Int where 6 <= it <= 12
-type TripSpeed = Int where 12 <= it <= 32
-type StallCurrent = Current where 2.6 <= it <= 3.5
-
-// The turbine finds its own speed here, as it does in a tide, and no search has a say in it.
-test "the grid losses cover one from the speed that the turbine settles at" (
-  hold_rpm: HoldSpeed,
-  trip_rpm: TripSpeed,
-  current: StallCurrent,
-) {
-  set_time_limit(120s)
-  var study = with_stall(calm_example(), F64(hold_rpm))
-  study.seeds = [1]
-  outages: List<Outage> = [Outage { at_s: 0.5, lasts_s: 60.0 }]
-  study.grid_losses = [GridLoss { name: "blackout", duration_s: 6.0, outages, gust: none }]
-  setting = Setting { ..study.settings[0], trip_rpm: F64(trip_rpm), brake_pressure: 0.59 }
-
-  mean = to_float(current)
-  var turbine = Turbine.parked(study, setting, controller.any_current, mean, 1)
-  for _ in 0..3500 { _ = turbine.step(mean, true) }
-
-  running = List.filled_by(500, _ => turbine.step(mean, true))
-  is_settled = running.all(
-    step => step.mode is :generating and step.rotor_rpm.is_near(running[0].rotor_rpm, 0.01)
-  )
-  if not is_settled { return }
-  var met = Peaks {}
-  for _ in 0..550 { met.record(turbine.step(mean, false)) }
-
-  trials = try_grid_losses(study, setting, current)
-  tried = highest_peaks(Peaks {}, trials)
-  expect not trials.any(trial => trial.outcome.tripped_early)
-  expect met.shaft_knm <= 1.01 * tried.shaft_knm and met.speed_rpm <= 1.01 * tried.speed_rpm
 }

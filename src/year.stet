@@ -1,10 +1,12 @@
 // Where one setting's year goes, tide by tide.
 import ./quantity { Current }
 import ./safety
-import ./search { Trial }
+import ./search
 import ./setting { Setting }
 import ./study { Study }
 import ./tide { Tide }
+import ./tide_trials
+import ./trial { Trial, first_failure }
 
 // What some tides come to in a year.
 pub data Figures {
@@ -32,12 +34,12 @@ pub type Verdict = survived(Year) | failed(Trial)
 pub fn run(study: Study, setting: Setting, cut_out: Current) -> Verdict uses nothing {
   claim (result is :survived(_)) == safety.survives_tides(study, setting, cut_out)
   claim if result is :survived(year) {
-    identical(year.total.energy_kwh, search.energy_at(study, setting, cut_out))
-      and search.is_downtime_tide(study, setting, cut_out, year.downtime_tide)
+    identical(year.total.energy_kwh, tide_trials.energy_at(study, setting, cut_out))
+      and tide_trials.is_downtime_tide(study, setting, cut_out, year.downtime_tide)
   }
 
-  tried = search.try_tides(study, setting, cut_out)
-  if search.first_failure(study, tried.all()) is some(broken) { return :failed(broken) }
+  tried = tide_trials.try_tides(study, setting, cut_out)
+  if first_failure(study, tried.all()) is some(broken) { return :failed(broken) }
   rows = List.filled_by(
     study.tides.size,
     at => row_for(study.tides[at], tried.by_tide[at], study.time_step_s),
@@ -61,7 +63,7 @@ fn row_for(tide: Tide, trials: [Trial], time_step_s: F64) -> Row {
   runs = trials.size
   Row {
     figures: Figures {
-      energy_kwh: search.weighted_energy(tide, trials),
+      energy_kwh: tide_trials.weighted_energy(tide, trials),
       generating_h: tide.weighted_mean(
         F64(usages.sum(usage => usage.generating_steps)) * step_h,
         runs,
