@@ -5,8 +5,8 @@ import system
 import ./held { SpeedStart }
 import ./outcome { Limits, Outcome }
 import ./quantity { Current }
+import ./ranking
 import ./report
-import ./search
 import ./setting { Setting }
 import ./study { Study }
 import ./turbine { BrakeStart, Sample }
@@ -163,14 +163,14 @@ fn show_year(loaded: Study, options: YearOptions) -> u8 {
 
 fn compare(loaded: Study) -> u8 {
   claim if succeeds {
-    io.printed() == report.comparison(loaded, search.compare(loaded))
+    io.printed() == report.comparison(loaded, ranking.compare(loaded))
   }
 
   claim if succeeds {
-    result == if search.compare(loaded).recommended is none { 1 } else { 0 }
+    result == if ranking.compare(loaded).recommended is none { 1 } else { 0 }
   }
 
-  compared = search.compare(loaded)
+  compared = ranking.compare(loaded)
   print(report.comparison(loaded, compared))
   for warning in report.comparison_warnings(loaded, compared) { warn(warning) }
 

@@ -2,7 +2,8 @@
 import unicode
 import ./outcome { Limits, Outcome, Peaks, Problem }
 import ./quantity { significant, to_float, to_mwh, to_rpm }
-import ./search { Comparison, Obstacle }
+import ./ranking { Comparison }
+import ./search { Obstacle }
 import ./setting { Setting }
 import ./study { Study }
 import ./trial { Trial }

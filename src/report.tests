@@ -69,7 +69,7 @@ test "a recommendation on no energy is the last warning, and no other setting's 
     obstacle: none,
   })
 
-  recommended = search.recommend(assessments)
+  recommended = ranking.recommend(assessments)
   var expected = List<Text>()
   for at, rated in settings {
     if rated?.ends_in_downtime == true {

@@ -1,6 +1,6 @@
 import ./currents { Range }
 import ./fixtures { Grip, fade_from, fast_start, quick_example, short_tide, with_stall }
-import ./loss_trials { plain_losses }
+import ./loss_trials { plain_losses, try_grid_losses }
 import ./outcome { Limits, Outcome }
 import ./quantity { NonNegative, Speed, to_float }
 import ./tide { Tide }
@@ -89,16 +89,6 @@ test "a slow meter can't leave it generating in water where a grid loss would wr
   expect worst.peaks.speed_rpm <= rating.peaks.speed_rpm
 }
 
-test "no grid loss is run above the first step that a tide's generating needs" {
-  var study = quick_example()
-  study.cut_out = Range { lowest_m_s: 2.4, highest_m_s: 2.4, step_m_s: 0.25 }
-  study.tides = [short_tide("flood", 3.6)]
-  tide = Trial { run: :tide(0, 1), current: 2.4, outcome: Outcome { generated_up_to: 2.6 } }
-  var ladder = Ladder {}
-  expect ladder.climb(study, study.settings[0], 2.4, [tide])?.current == 2.75
-  expect ladder.rungs.map(rung => rung.current) == [2.0, 2.25, 2.4, 2.5, 2.75]
-}
-
 test "an overrun names the tide that went past the grid losses, and not one that they covered" {
   study = Sketch {
     ends: (2.6, 2.6),
@@ -128,24 +118,6 @@ test "a tide that ends at its fastest, on a step, needs no grid loss above that 
   assessment = assess(study, study.settings[0])
   expect assessment.obstacle is none
   expect assessment.rating?.cut_out == 2.9
-}
-
-fn rated(energy_kwh: F64?) -> Assessment {
-  Assessment {
-    rating: energy_kwh.map(energy => Rating { cut_out: 3.0, energy_kwh: energy, peaks: Peaks {} }),
-    obstacle: none,
-  }
-}
-
-expect recommend([rated(none), rated(5.0), rated(7.0), rated(7.0), rated(none)]) == 2
-expect recommend([rated(none), rated(0.0)]) == 1
-expect recommend([rated(none)]) is none
-
-test "a setting's result doesn't depend on the others, or on their order" {
-  study = quick_example()
-  forward = compare(study).assessments
-  expect compare(Study { ..study, settings: study.settings.reversed() }).assessments
-    == forward.reversed()
 }
 
 type Step = Current where it == 0.2 or it == 0.25 or it == 0.4

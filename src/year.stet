@@ -1,7 +1,7 @@
 // Where one setting's year goes, tide by tide.
 import ./quantity { Current }
+import ./ranking
 import ./safety
-import ./search
 import ./setting { Setting }
 import ./study { Study }
 import ./tide { Tide }
@@ -82,7 +82,7 @@ fn row_for(tide: Tide, trials: [Trial], time_step_s: F64) -> Row {
 pub proof fn agrees_with_compare(study: Study, at: Int) {
   require 0 <= at < study.settings.size
 
-  claim if search.compare(study) returns compared {
+  claim if ranking.compare(study) returns compared {
     if compared.assessments[at].rating is some(rating) {
       if run(study, study.settings[at], rating.cut_out) returns verdict {
         verdict is :survived(year) and year.total.energy_kwh == rating.energy_kwh

@@ -104,7 +104,7 @@ test "a year is its runs' steps, each counted once, or else its first failed run
 
 test "year gives the energy that compare ranked by" {
   study = Sketch { seeds: (1, 2), quarters: (7, 250), trip_rpm: 22 }.study()
-  rating = try search.compare(study).assessments[0].rating
+  rating = try ranking.compare(study).assessments[0].rating
   expect run(study, study.settings[0], rating.cut_out) is :survived(year)
     and year.total.energy_kwh == rating.energy_kwh
 }

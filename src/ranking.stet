@@ -1,0 +1,77 @@
+// Assesses every setting, and picks the one to recommend.
+import parallel
+import ./safety { does_no_harm, has_right_peaks, is_highest_safe, is_safe_cut_out }
+import ./search { Assessment, assess }
+import ./study { Study }
+import ./tide_trials { energy_at, is_downtime_tide }
+
+pub data Comparison { assessments: List<Assessment>, recommended: Int? }
+
+// With no clock, file or random numbers to use, it always gives the same answer for a study.
+pub fn compare(study: Study) -> Comparison uses nothing {
+  claim is_best(result.assessments, result.recommended)
+  claim if result.recommended is some(at) {
+    at < study.settings.size
+      and result.assessments[at].rating is some(rating)
+      and is_safe_cut_out(study, study.settings[at], rating.cut_out)
+  }
+
+  claim every at, assessment in result.assessments {
+    if assessment.rating is some(rating) { does_no_harm(study, study.settings[at], rating.cut_out) }
+  }
+
+  claim result.assessments.size == study.settings.size
+  claim every at, assessment in result.assessments {
+    is_highest_safe(study, study.settings[at], assessment.rating)
+  }
+
+  claim every at, assessment in result.assessments {
+    if assessment.rating is some(rating) {
+      rating.energy_kwh == energy_at(study, study.settings[at], rating.cut_out)
+        and has_right_peaks(study, study.settings[at], rating)
+        and is_downtime_tide(study, study.settings[at], rating.cut_out, rating.downtime_tide)
+    }
+  }
+
+  assessments = parallel.map(study.settings, setting => assess(study, setting))
+  Comparison { recommended: recommend(assessments), assessments }
+}
+
+// The position of the rated setting with the most energy. A tie goes to the one that's listed
+// first.
+pub fn recommend(assessments: [Assessment]) -> Int? {
+  // A NaN that came first would never be beaten.
+  proved require every assessment in assessments {
+    if assessment.rating is some(rating) { not rating.energy_kwh.is_nan() }
+  }
+
+  claim is_best(assessments, result)
+
+  var best: Int? = none, most = 0.0
+  for at, assessment in assessments {
+    invariant if best is some(chosen) {
+      assessments[chosen].rating is some(its) and identical(its.energy_kwh, most)
+    }
+
+    rating = assessment.rating else continue
+    if best is none or rating.energy_kwh > most {
+      best = at
+      most = rating.energy_kwh
+    }
+  }
+
+  best
+}
+
+// No rated setting has more energy, and none that's listed earlier has as much.
+spec fn is_best(assessments: [Assessment], choice: Int?) -> Bool {
+  at = choice else return every other in assessments { other.rating is none }
+  0 <= at < assessments.size
+    and assessments[at].rating is some(chosen)
+    and every place, other in assessments {
+      if other.rating is some(rival) {
+        rival.energy_kwh <= chosen.energy_kwh
+          and if place < at { rival.energy_kwh < chosen.energy_kwh }
+      }
+    }
+}
