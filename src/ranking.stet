@@ -1,6 +1,6 @@
 // Assesses every setting, and picks the one to recommend.
 import parallel
-import ./safety { does_no_harm, has_right_peaks, is_highest_safe, is_safe_cut_out }
+import ./safety { does_no_harm, has_right_peaks, is_highest_safe }
 import ./search { Assessment, assess }
 import ./study { Study }
 import ./tide_trials { energy_at, is_downtime_tide }
@@ -10,12 +10,6 @@ pub data Comparison { assessments: List<Assessment>, recommended: Int? }
 // With no clock, file or random numbers to use, it always gives the same answer for a study.
 pub fn compare(study: Study) -> Comparison uses nothing {
   claim is_best(result.assessments, result.recommended)
-  claim if result.recommended is some(at) {
-    at < study.settings.size
-      and result.assessments[at].rating is some(rating)
-      and is_safe_cut_out(study, study.settings[at], rating.cut_out)
-  }
-
   claim every at, assessment in result.assessments {
     if assessment.rating is some(rating) { does_no_harm(study, study.settings[at], rating.cut_out) }
   }

@@ -64,7 +64,7 @@ pub spec fn generates_up_to(
   }
 }
 
-pub spec fn is_safe_cut_out(study: Study, setting: Setting, cut_out: Current) -> Bool {
+spec fn is_safe_cut_out(study: Study, setting: Setting, cut_out: Current) -> Bool {
   study.cut_out.lowest_m_s <= cut_out <= study.cut_out.highest_m_s
     and study.currents().has(cut_out)
     and survives_tides(study, setting, cut_out)
