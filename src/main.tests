@@ -2,8 +2,11 @@
 import csv
 import json
 import server/scenarios { CommandResult, run_command, write_file }
-import ./currents { Range }
-import ./fixtures { example, example_text, quick_example, with_stall }
+import ./commands/studies {
+  cut_outs, dip_study, downtime_study, hot_reset_study, leap_year_study, only_tide, short_crest,
+  short_ebb, short_flood, short_neap, short_spring, short_surge, small_study, stall_study, surges,
+}
+import ./fixtures { example, example_text, fade_from, quick_example, with_stall }
 import ./grid_loss { GridLoss, Gust, Outage }
 import ./lookup { Table }
 import ./quantity { NonNegative, Positive }
@@ -163,20 +166,11 @@ test "a name or a current that isn't in the study exits with 2" with scenarios {
   })
 }
 
-// The example with one script and one seed, and a tide that's so short that the meter lags it.
-fn short_tide_study(lowest_m_s: Current, highest_m_s: Current, settings: [Str]) -> Study {
-  var short = example()
-  short.cut_out = Range { lowest_m_s, highest_m_s, step_m_s: 0.1 }
-  short.settings = short.settings.filter(setting => settings.any(name => name == setting.name))
-  short.grid_losses = short.grid_losses.filter(loss => loss.name == "gust")
-  short.seeds = [1]
-  short.tides = [Tide { name: "short", seed: 1, current: [(0.0, 1.5), (300.0, 3.2), (600.0, 1.5)] }]
-  short
-}
-
 test "a cut-out stands if the grid losses above the range are survived" with scenarios {
   set_time_limit(120s)
-  with_study(json.encode(short_tide_study(2.5, 2.5, ["balanced", "soft-brake"])), () => {
+  study =
+    small_study(["balanced", "soft-brake"], "gust", only_tide(short_crest), cut_outs(2.5, 2.5))
+  with_study(json.encode(study), () => {
     expect run_command("compare study.json") == CommandResult {
       stdout: """
         Setting     Cut-out  Energy  Speed  Shaft  Brake  Thrust  Blade root
@@ -198,7 +192,9 @@ test "a cut-out stands if the grid losses above the range are survived" with sce
 
 test "a grid loss that fails above the range lowers the cut-out" with scenarios {
   set_time_limit(120s)
-  with_study(json.encode(short_tide_study(2.5, 2.9, ["balanced", "soft-brake"])), () => {
+  study =
+    small_study(["balanced", "soft-brake"], "gust", only_tide(short_crest), cut_outs(2.5, 2.9))
+  with_study(json.encode(study), () => {
     expect run_command("compare study.json") == CommandResult {
       stdout: """
         Setting     Cut-out  Energy  Speed  Shaft  Brake  Thrust  Blade root
@@ -220,7 +216,8 @@ test "a grid loss that fails above the range lowers the cut-out" with scenarios 
 
 test "a grid loss that fails above the range can reject a setting" with scenarios {
   set_time_limit(120s)
-  with_study(json.encode(short_tide_study(2.8, 2.8, ["soft-brake"])), () => {
+  study = small_study(["soft-brake"], "gust", only_tide(short_crest), cut_outs(2.8, 2.8))
+  with_study(json.encode(study), () => {
     expect run_command("compare study.json") == CommandResult {
       exit_code: 1,
       stdout: """
@@ -240,7 +237,9 @@ test "a grid loss that fails above the range can reject a setting" with scenario
 }
 
 test "the top of the range needn't be a multiple of the step" with scenarios {
-  with_study(json.encode(short_tide_study(2.5, 2.55, ["balanced"])), () => {
+  set_time_limit(120s)
+  study = small_study(["balanced"], "gust", only_tide(short_crest), cut_outs(2.5, 2.55))
+  with_study(json.encode(study), () => {
     expect run_command("compare study.json") == CommandResult {
       stdout: """
         Setting   Cut-out  Energy  Speed  Shaft  Brake  Thrust  Blade root
@@ -260,7 +259,8 @@ test "the top of the range needn't be a multiple of the step" with scenarios {
 
 test "a range that's wider than the tide is ended by the grid losses" with scenarios {
   set_time_limit(120s)
-  with_study(json.encode(short_tide_study(2.5, 4.5, ["balanced", "soft-brake"])), () => {
+  study = small_study(["balanced", "soft-brake"], "gust", only_tide(short_crest))
+  with_study(json.encode(study), () => {
     expect run_command("compare study.json") == CommandResult {
       stdout: """
         Setting     Cut-out  Energy  Speed  Shaft  Brake  Thrust  Blade root
@@ -281,7 +281,9 @@ test "a range that's wider than the tide is ended by the grid losses" with scena
 }
 
 test "trial accepts currents up to the tides' fastest, above the range" with scenarios {
-  with_study(json.encode(short_tide_study(2.5, 2.5, ["balanced", "soft-brake"])), () => {
+  study =
+    small_study(["balanced", "soft-brake"], "gust", only_tide(short_crest), cut_outs(2.5, 2.5))
+  with_study(json.encode(study), () => {
     expect run_command("trial study.json --setting balanced --loss gust --current 3.2")
       == CommandResult {
         stdout: """
@@ -323,20 +325,13 @@ test "a grid loss at time 0 isn't survived in a current that trips the turbine" 
 }
 
 test "a tide that only just overruns the grid losses is shown to be above them" with scenarios {
-  var close = short_tide_study(3.0, 3.0, ["soft-brake"])
-  close.tides[0].current = [(0.0, 2.5), (30.0, 3.0003), (31.0, 3.0003)]
+  set_time_limit(120s)
+  tides = only_tide([(0.0, 2.5), (30.0, 3.0003), (31.0, 3.0003)])
+  close = small_study(["soft-brake"], "gust", tides, cut_outs(3.0, 3.0))
   with_study(json.encode(close), () => {
     expect run_command("compare study.json").stdout
       .contains("generated at 3.0003 m/s, but grid losses were only survived up to 3.00\n")
   })
-}
-
-// The brake has faded by the time that it may be reset, so a cold one grips harder.
-fn hot_reset_study() -> Study {
-  var hot = short_tide_study(2.5, 4.5, ["balanced", "soft-brake"])
-  hot.controller.reset.brake_at_most_c = 250.0
-  hot.limits = Limits { speed_rpm: 36.0, shaft_torque_knm: 1800.0, brake_c: 500.0 }
-  hot
 }
 
 test "trial starts with a warm brake, unless it's asked for a cold one" with scenarios {
@@ -431,19 +426,11 @@ test "a setting that breaks the shaft with a cold brake isn't recommended" with 
 
 test "a brake that grips less when it's cold lowers the cut-out, and is named" with scenarios {
   set_time_limit(120s)
-  var glazed = short_tide_study(2.0, 4.5, ["balanced", "soft-brake"])
-  glazed.brake.fade = [
-    (0.0, 0.7),
-    (100.0, 1.0),
-    (200.0, 1.0),
-    (300.0, 0.9),
-    (400.0, 0.7),
-    (600.0, 0.4),
-  ]
+  tides = only_tide([(0.0, 1.5), (300.0, 2.4), (600.0, 1.5)])
+  var glazed = small_study(["balanced", "soft-brake"], "gust", tides, cut_outs(2.0, 4.5, 0.25))
+  glazed.brake.fade = fade_from(70)
   glazed.limits.speed_rpm = 35.0
-  glazed.cut_out.step_m_s = 0.25
   glazed.seeds = [1, 3]
-  glazed.tides[0].current = [(0.0, 1.5), (300.0, 2.4), (600.0, 1.5)]
   with_study(json.encode(glazed), () => {
     expect run_command("compare study.json") == CommandResult {
       stdout: """
@@ -465,9 +452,8 @@ test "a brake that grips less when it's cold lowers the cut-out, and is named" w
 }
 
 test "a tide that ends during a stop fails" with scenarios {
-  var rising = short_tide_study(2.5, 4.5, ["balanced"])
+  var rising = small_study(["balanced"], "gust", only_tide([(0.0, 1.5), (256.0, 2.95)]))
   rising.limits.shaft_torque_knm = 1500.0
-  rising.tides[0].current = [(0.0, 1.5), (256.0, 2.95)]
   with_study(json.encode(rising), () => {
     command = "tide study.json --setting balanced --tide short --cut-out 2.6"
     expect run_command(command) == CommandResult {
@@ -500,8 +486,8 @@ test "a tide that ends during a stop fails" with scenarios {
 
 test "a tide that ends during a stop lowers the cut-out, and wasn't cut short" with scenarios {
   set_time_limit(120s)
-  var rising = short_tide_study(2.5, 2.6, ["balanced", "soft-brake"])
-  rising.tides[0].current = [(0.0, 1.5), (258.0, 2.96)]
+  tides = only_tide([(0.0, 1.5), (258.0, 2.96)])
+  rising = small_study(["balanced", "soft-brake"], "gust", tides, cut_outs(2.5, 2.6))
   with_study(json.encode(rising), () => {
     expect run_command("compare study.json") == CommandResult {
       stdout: """
@@ -523,7 +509,7 @@ test "a tide that ends during a stop lowers the cut-out, and wasn't cut short" w
 }
 
 test "every command refuses a study with a run of over a billion steps" with scenarios {
-  var endless = short_tide_study(2.5, 4.5, ["balanced"])
+  var endless = small_study(["balanced"], "gust", only_tide(short_crest))
   (duration_s, tide_s, time_step_s, name) = each(
     (1e300, 600.0, 0.01, `grid loss "gust"`),
     (40.0, 10_000_001.0, 0.01, `tide "short"`),
@@ -564,35 +550,15 @@ test "--help prints the usage of the command that it follows" with scenarios {
   })
 }
 
-const short_spring: Table = [
-  (0.0, 1.5),
-  (100.0, 2.6),
-  (300.0, 3.3),
-  (400.0, 2.6),
-  (500.0, 0.5),
-  (560.0, 0.0),
-]
-
-const short_surge: Table = [
-  (0.0, 2.0),
-  (60.0, 2.6),
-  (160.0, 3.6),
-  (220.0, 3.6),
-  (300.0, 0.0),
-  (330.0, 0.0),
-]
-
-const short_neap: Table = [(0.0, 1.2), (150.0, 2.3), (300.0, 0.5), (360.0, 0.0)]
-
 test "tide runs in any seed that it's given, and otherwise in the tide's first" with scenarios {
-  var site = example()
-  site.tides = [
+  var study = example()
+  study.tides = [
     each(
       Tide { name: "spring", seed: 4, current: short_spring },
       Tide { name: "spring", seeds: [4, 5, 3], current: short_spring },
     ),
   ]
-  with_study(json.encode(site), () => {
+  with_study(json.encode(study), () => {
     command = "tide study.json --setting fast-rotor --tide spring --cut-out 3"
     expect run_command("{command} --seed 7") == CommandResult {
       stdout: """
@@ -623,22 +589,13 @@ test "tide runs in any seed that it's given, and otherwise in the tide's first" 
   })
 }
 
-// The example with one setting, one short script and one seed for it.
-fn site_study(setting: Str, loss: Str, cut_out: Range, tides: Tides) -> Study {
-  var site = Study { ..example(), cut_out, seeds: [1], tides }
-  site.settings = site.settings.filter(each => each.name == setting)
-  site.grid_losses = site.grid_losses.filter(each => each.name == loss)
-  site.grid_losses[0].duration_s = 25.0
-  site
-}
-
 test "a tide's energy is its seeds' mean, and a seed that fails is named" with scenarios {
-  range = Range { lowest_m_s: 2.8, highest_m_s: 3.0, step_m_s: 0.2 }
-  site = site_study("fast-rotor", "blackout", range, [
+  tides: Tides = [
     Tide { name: "neap", seeds: [4], current: short_neap },
     Tide { name: "spring", seeds: [6, 5], current: short_spring },
-  ])
-  with_study(json.encode(site), () => {
+  ]
+  study = small_study(["fast-rotor"], "blackout", tides, cut_outs(2.8, 3.0, 0.2), script_s: 25.0)
+  with_study(json.encode(study), () => {
     expect run_command("compare study.json") == CommandResult {
       stdout: """
         Setting     Cut-out  Energy  Speed  Shaft  Brake  Thrust  Blade root
@@ -656,28 +613,16 @@ test "a tide's energy is its seeds' mean, and a seed that fails is named" with s
   })
 }
 
-// Its tides fill exactly 8784 hours, and its setting trips in the fast ones.
-fn leap_year_study() -> Study {
-  range = Range { lowest_m_s: 2.5, highest_m_s: 3.0, step_m_s: 0.25 }
-  var site = site_study("balanced", "gust", range, [
-    Tide { name: "spring", seeds: [1, 10, 3], per_year: 18009.0, current: short_spring },
-    Tide { name: "neap", seed: 6, per_year: 59826.0, current: short_neap },
-    Tide { name: "surge", seeds: [4, 5], per_year: 0.0, current: short_surge },
-  ])
-  site.settings = [Setting { ..site.settings[0], name: "early-trip", trip_rpm: 20.0 }]
-  site
-}
-
 test "every command refuses tides that don't make a year" with scenarios {
   (per_year, message): ([NonNegative?; 3], Str) = each(
     ([18009.0, none, none], `tide "neap" needs per_year`),
     ([0.0, 0.0, 0.0], "some tide needs a per_year above 0"),
     ([18009.0, 59826.0, 0.5], "the tides fill more than 8784 hours a year"),
   )
-  var site = leap_year_study()
-  for at, edit tide in site.tides { tide.per_year = per_year[at] }
+  var study = leap_year_study()
+  for at, edit tide in study.tides { tide.per_year = per_year[at] }
 
-  with_study(json.encode(site), () => {
+  with_study(json.encode(study), () => {
     for command in [
       "curve study.json",
       "compare study.json",
@@ -693,20 +638,20 @@ test "every command refuses tides that don't make a year" with scenarios {
 
 test "compare ranks by yearly energy if the tides have per_year" with scenarios {
   set_time_limit(120s)
-  range = Range { lowest_m_s: 2.4, highest_m_s: 2.6, step_m_s: 0.2 }
-  var site = site_study("soft-brake", "gust", range, [
+  tides: Tides = [
     Tide { name: "spring", seeds: [1, 4], per_year: 1500.0, current: short_spring },
     Tide { name: "neap", seeds: [1, 2], per_year: 60000.0, current: short_neap },
-  ])
-  site.seeds = [3]
-  site.settings.insert(0, Setting {
+  ]
+  var study = small_study(["soft-brake"], "gust", tides, cut_outs(2.4, 2.6, 0.2), script_s: 25.0)
+  study.seeds = [3]
+  study.settings.insert(0, Setting {
     ..example().settings[0],
     name: "loose",
     torque_gain_knm_per_rpm2: 0.9,
     hold_rpm: 22.0,
   })
 
-  with_study(json.encode(site), () => {
+  with_study(json.encode(study), () => {
     expect run_command("compare study.json") == CommandResult {
       stdout: """
         Setting     Cut-out  Energy  Speed  Shaft  Brake  Thrust  Blade root
@@ -725,20 +670,20 @@ test "compare ranks by yearly energy if the tides have per_year" with scenarios 
     }
 
     // With each tide counted once, the other setting wins.
-    for edit tide in site.tides { tide.per_year = none }
+    for edit tide in study.tides { tide.per_year = none }
 
-    write_file("study.json", json.encode(site))
+    write_file("study.json", json.encode(study))
     expect run_command("compare study.json").stdout.contains("Recommended: loose")
   })
 }
 
 test "a tide that never comes still has to be survived in each of its seeds" with scenarios {
-  range = Range { lowest_m_s: 2.6, highest_m_s: 2.8, step_m_s: 0.2 }
-  site = site_study("balanced", "gust", range, [
+  tides: Tides = [
     Tide { name: "neap", seed: 3, per_year: 50000.0, current: short_neap },
     Tide { name: "surge", seeds: [8, 3, 2], per_year: 0.0, current: short_surge },
-  ])
-  with_study(json.encode(site), () => {
+  ]
+  study = small_study(["balanced"], "gust", tides, cut_outs(2.6, 2.8, 0.2), script_s: 25.0)
+  with_study(json.encode(study), () => {
     expect run_command("compare study.json") == CommandResult {
       stdout: """
         Setting   Cut-out  Energy  Speed  Shaft  Brake  Thrust  Blade root
@@ -775,12 +720,12 @@ test "year prints a row for each tide, and adds them up" with scenarios {
 }
 
 test "year prints only the first run that failed, however seldom its tide comes" with scenarios {
-  range = Range { lowest_m_s: 2.5, highest_m_s: 3.0, step_m_s: 0.25 }
-  site = site_study("fast-rotor", "gust", range, [
+  tides: Tides = [
     Tide { name: "neap", seeds: [1, 2], per_year: 40000.0, current: short_neap },
     Tide { name: "spring", seeds: [4, 5, 6], per_year: each(0.5, 0.0), current: short_spring },
-  ])
-  with_study(json.encode(site), () => {
+  ]
+  study = small_study(["fast-rotor"], "gust", tides, cut_outs(2.5, 3.0, 0.25), script_s: 25.0)
+  with_study(json.encode(study), () => {
     expect run_command("year study.json --setting fast-rotor --cut-out 3") == CommandResult {
       exit_code: 1,
       stdout: "Failed: tide \"spring\" (seed 5) with a cut-out of 3.00 m/s was cut short: speed 36.02 > 36 rpm.\n",
@@ -789,8 +734,8 @@ test "year prints only the first run that failed, however seldom its tide comes"
 }
 
 test "year fails a tide that ends during a stop" with scenarios {
-  var rising = short_tide_study(2.5, 2.6, ["balanced"])
-  rising.tides = [Tide { ..rising.tides[0], per_year: 1.0, current: [(0.0, 1.5), (256.0, 2.95)] }]
+  tide = Tide { name: "short", seed: 1, per_year: 1.0, current: [(0.0, 1.5), (256.0, 2.95)] }
+  rising = small_study(["balanced"], "gust", [tide], cut_outs(2.5, 2.6))
   with_study(json.encode(rising), () => {
     expect run_command("year study.json --setting balanced --cut-out 2.6") == CommandResult {
       exit_code: 1,
@@ -800,15 +745,15 @@ test "year fails a tide that ends during a stop" with scenarios {
 }
 
 test "year needs per_year and a setting, and takes the cut-outs that tide does" with scenarios {
-  var site = quick_example()
-  with_study(json.encode(site), () => {
+  var study = quick_example()
+  with_study(json.encode(study), () => {
     expect run_command("year study.json --setting balanced --cut-out 3") == CommandResult {
       exit_code: 2,
       stderr: "rotor-trials: year needs per_year for each of the study's tides\n",
     }
 
-    site.tides[0].per_year = 1.0
-    write_file("study.json", json.encode(site))
+    study.tides[0].per_year = 1.0
+    write_file("study.json", json.encode(study))
     for (options, exit_code) in [
       ("--setting x --cut-out 3", 2),
       ("--setting balanced --cut-out 0", 2),
@@ -823,37 +768,9 @@ test "year needs per_year and a setting, and takes the cut-outs that tide does" 
   })
 }
 
-const surges: Table = [
-  (0.0, 1.5),
-  (40.0, 2.4),
-  (50.0, 2.4),
-  (55.0, 3.2),
-  (65.0, 3.2),
-  (70.0, 2.4),
-  (220.0, 2.4),
-  (225.0, 3.2),
-  (235.0, 3.2),
-  (240.0, 2.4),
-  (400.0, 2.4),
-  (440.0, 0.0),
-  (520.0, 0.0),
-]
-
-// Its setting may trip in either of the tide's two surges.
-fn downtime_study(downtime_s: Positive, seed: Int) -> Study {
-  range = Range { lowest_m_s: 2.6, highest_m_s: 3.0, step_m_s: 0.2 }
-  var site =
-    site_study("balanced", "blackout", range, [Tide { name: "surges", seed, current: surges }])
-  site.controller.overspeed_downtime_s = downtime_s
-  site.settings = [Setting { ..site.settings[0], name: "early-trip", trip_rpm: 21.0 }]
-  site.grid_losses[0].duration_s = 20.0
-  site.grid_losses[0].outages = [Outage { at_s: 2.0, lasts_s: 600.0 }]
-  site
-}
-
 test "an overspeed in a tide is locked out until its downtime is up" with scenarios {
-  site = downtime_study(120.0, 7)
-  with_study(json.encode(site), () => {
+  study = downtime_study(120.0, 7)
+  with_study(json.encode(study), () => {
     expect run_command("tide study.json --setting early-trip --tide surges --cut-out 3")
       == CommandResult {
         stdout: """
@@ -881,8 +798,8 @@ test "an overspeed in a tide is locked out until its downtime is up" with scenar
 }
 
 test "a second trip has its own downtime" with scenarios {
-  site = downtime_study(90.5, 3)
-  with_study(json.encode(site), () => {
+  study = downtime_study(90.5, 3)
+  with_study(json.encode(study), () => {
     expect run_command("tide study.json --setting early-trip --tide surges --cut-out 3")
       == CommandResult {
         stdout: """
@@ -914,12 +831,12 @@ test "a second trip has its own downtime" with scenarios {
 }
 
 test "year counts a downtime as faulted, as far as its tide goes" with scenarios {
-  var site = downtime_study(300.0, 1)
-  site.tides = [
+  var study = downtime_study(300.0, 1)
+  study.tides = [
     Tide { name: "surges", seeds: [3, 5, 1], per_year: 1000.0, current: surges },
     Tide { name: "neap", seed: 6, per_year: 20000.0, current: short_neap },
   ]
-  with_study(json.encode(site), () => {
+  with_study(json.encode(study), () => {
     expect run_command("year study.json --setting early-trip --cut-out 3") == CommandResult {
       stdout: """
         Tide    Energy  Generating   Idle  Faulted  Stops  Trips  Lowest  Highest
@@ -943,11 +860,11 @@ fn downtime_warning(setting: Str, tide: Str) -> Text {
 test "compare ranks by the energy that a downtime leaves, and warns of what's left out"
     with scenarios {
   set_time_limit(120s)
-  var site = downtime_study(each(1800.0, 604_800.0), 23)
-  site.settings.push(example().settings[3])
-  site.tides[0].per_year = 1000.0
-  site.tides.push(Tide { name: "neap", seed: 6, per_year: 20000.0, current: short_neap })
-  with_study(json.encode(site), () => {
+  var study = downtime_study(each(1800.0, 604_800.0), 23)
+  study.settings.push(example().settings[3])
+  study.tides[0].per_year = 1000.0
+  study.tides.push(Tide { name: "neap", seed: 6, per_year: 20000.0, current: short_neap })
+  with_study(json.encode(study), () => {
     expect run_command("compare study.json") == CommandResult {
       stdout: """
         Setting     Cut-out  Energy  Speed  Shaft  Brake  Thrust  Blade root
@@ -968,20 +885,9 @@ test "compare ranks by the energy that a downtime leaves, and warns of what's le
   })
 }
 
-// Its grid drops for a second, and its brake cools soon enough for a restart.
-fn dip_study(downtime_s: Positive, duration_s: Positive, gust: Gust?) -> Study {
-  var site = downtime_study(downtime_s, 1)
-  site.brake.cooling_kw_per_k = 1.0
-  site.controller.reset.brake_at_most_c = 200.0
-  site.grid_losses = [
-    GridLoss { name: "dip", duration_s, outages: [Outage { at_s: 5.0, lasts_s: 1.0 }], gust },
-  ]
-  site
-}
-
 test "a grid loss has no downtime, though the rotor passes its trip speed" with scenarios {
-  site = dip_study(600.0, 60.0, none)
-  with_study(json.encode(site), () => {
+  study = dip_study(600.0, 60.0, none)
+  with_study(json.encode(study), () => {
     expect run_command("trial study.json --setting early-trip --loss dip --current 2.8")
       == CommandResult {
         stdout: """
@@ -1007,8 +913,8 @@ test "a grid loss has no downtime, though the rotor passes its trip speed" with 
 }
 
 test "an overspeed in a script has its downtime" with scenarios {
-  site = dip_study(62.0, 160.0, Gust { at_s: 60.0, lasts_s: 20.0, rise: 0.35 })
-  with_study(json.encode(site), () => {
+  study = dip_study(62.0, 160.0, Gust { at_s: 60.0, lasts_s: 20.0, rise: 0.35 })
+  with_study(json.encode(study), () => {
     expect run_command("trial study.json --setting early-trip --loss dip --current 2.8")
       == CommandResult {
         stdout: """
@@ -1038,13 +944,13 @@ test "an overspeed in a script has its downtime" with scenarios {
 }
 
 test "a brake that slips doesn't start the downtime again" with scenarios {
-  var site = downtime_study(100.0, 1)
-  site.site.turbulence_intensity = 0.0
-  site.brake.heat_capacity_kj_per_k = 600.0
-  site.controller.reset.at_rest_s = 30.0
-  site.settings = [
+  var study = downtime_study(100.0, 1)
+  study.site.turbulence_intensity = 0.0
+  study.brake.heat_capacity_kj_per_k = 600.0
+  study.controller.reset.at_rest_s = 30.0
+  study.settings = [
     Setting {
-      ..site.settings[0],
+      ..study.settings[0],
       name: "weak-brake",
       trip_rpm: 4.0,
       brake_pressure: 0.07,
@@ -1052,8 +958,8 @@ test "a brake that slips doesn't start the downtime again" with scenarios {
     },
   ]
   burst: Table = [(0.0, 1.5), (20.0, 1.5), (25.0, 4.4), (30.0, 4.4), (34.0, 0.5), (150.0, 0.0)]
-  site.tides = [Tide { name: "burst", seed: 1, current: burst }]
-  with_study(json.encode(site), () => {
+  study.tides = [Tide { name: "burst", seed: 1, current: burst }]
+  with_study(json.encode(study), () => {
     expect run_command("tide study.json --setting weak-brake --tide burst --cut-out 3")
       == CommandResult {
         stdout: """
@@ -1089,35 +995,14 @@ test "a downtime of 0 is bad input" with scenarios {
   })
 }
 
-const short_flood: Table = [(0.0, 1.5), (200.0, 3.6), (260.0, 3.6), (400.0, 0.0), (450.0, 0.0)]
-
-// The example with just its first setting, its blackout, one seed and one tide.
-fn blackout_study(tide: Tide) -> Study {
-  full = example()
-  Study {
-    ..full,
-    settings: [full.settings[0]],
-    grid_losses: [full.grid_losses[0]],
-    seeds: [1],
-    tides: [tide],
-  }
-}
-
-// Its generator can hold the rotor in stall, just above `hold_rpm`.
-fn stall_study(hold_rpm: Positive, current: Table) -> Study {
-  var site = with_stall(blackout_study(Tide { name: "short", seed: 1, current }), hold_rpm)
-  site.controller.averaging_s = 5.0
-  site
-}
-
 test "a grid loss from stall that breaks the shaft lowers the cut-out" with scenarios {
   set_time_limit(120s)
-  var site =
+  var study =
     stall_study(7.0, [(0.0, 1.5), (100.0, 3.05), (160.0, 3.05), (260.0, 0.0), (300.0, 0.0)])
-  site.site.turbulence_intensity = 0.0
-  site.limits.shaft_torque_knm = 1400.0
-  site.settings[0].brake_pressure = 0.59
-  with_study(json.encode(site), () => {
+  study.site.turbulence_intensity = 0.0
+  study.limits.shaft_torque_knm = 1400.0
+  study.settings[0].brake_pressure = 0.59
+  with_study(json.encode(study), () => {
     expect run_command("compare study.json") == CommandResult {
       stdout: """
         Setting   Cut-out  Energy  Speed  Shaft  Brake  Thrust  Blade root
@@ -1137,11 +1022,11 @@ test "a grid loss from stall that breaks the shaft lowers the cut-out" with scen
 
 test "a setting that's held in stall isn't rejected for an overspeed" with scenarios {
   set_time_limit(120s)
-  var site = stall_study(8.0, short_flood)
-  site.cut_out = Range { lowest_m_s: 3.0, highest_m_s: 3.3, step_m_s: 0.1 }
-  site.settings[0].trip_rpm = 14.0
-  site.seeds = [3]
-  with_study(json.encode(site), () => {
+  var study = stall_study(8.0, short_flood)
+  study.cut_out = cut_outs(3.0, 3.3)
+  study.settings[0].trip_rpm = 14.0
+  study.seeds = [3]
+  with_study(json.encode(study), () => {
     expect run_command("compare study.json") == CommandResult {
       stdout: """
         Setting   Cut-out  Energy  Speed  Shaft  Brake  Thrust  Blade root
@@ -1200,9 +1085,9 @@ type TideLength = Int where 20 <= it <= 40
 type Slack = Int where -2 <= it <= 2
 
 // The number of each step at which an overspeed fault begins, and of the run's last step.
-fn trips_and_end(site: Study, tide: Tide, seed: Int) -> (List<Int>, Int) {
+fn trips_and_end(study: Study, tide: Tide, seed: Int) -> (List<Int>, Int) {
   var trips = List<Int>(), steps = 0, was_faulted = false
-  _ = tide.run(site, site.settings[0], 3.0, seed, sample => {
+  _ = tide.run(study, study.settings[0], 3.0, seed, sample => {
     if sample.mode.is_faulted() and not was_faulted { trips.push(steps) }
     was_faulted = sample.mode.is_faulted()
     steps += 1
@@ -1218,27 +1103,27 @@ test "year names the first tide that has a run which ends before its downtime is
   slack: Slack,
   is_close_in_ebb: Bool,
 ) with scenarios {
-  var site = quick_example()
-  site.settings[0].trip_rpm = 4.0
-  site.controller.reset.at_rest_s = 60.0  // So it stays locked out, downtime or not.
+  var study = quick_example()
+  study.settings[0].trip_rpm = 4.0
+  study.controller.reset.at_rest_s = 60.0  // So it stays locked out, downtime or not.
   flood: Table = [(0.0, 2.4), (F64(lengths.0), 2.4)]
   ebb: Table = [(0.0, 2.4), (F64(lengths.1), 2.4)]
-  site.tides = [
+  study.tides = [
     Tide { name: "slack", seed: 1, per_year: 1.0, current: [(0.0, 0.5), (1.0, 0.5)] },
     Tide { name: "flood", seeds: [-1, Int(seed)], per_year: 0.0, current: flood },
     Tide { name: "ebb", seed: Int(seed), per_year: 1.0, current: ebb },
   ]
   (close_trips, close_end) =
-    trips_and_end(site, site.tides[if is_close_in_ebb { 2 } else { 1 }], Int(seed))
+    trips_and_end(study, study.tides[if is_close_in_ebb { 2 } else { 1 }], Int(seed))
   downtime = close_end - (close_trips.first() else return) + slack
-  site.controller.overspeed_downtime_s = F64.from_decimal(downtime, -2)
+  study.controller.overspeed_downtime_s = F64.from_decimal(downtime, -2)
 
-  first = site.tides.first_where(tide => tide.all_seeds().any(its_seed => {
-    (trips, end) = trips_and_end(site, tide, its_seed)
+  first = study.tides.first_where(tide => tide.all_seeds().any(its_seed => {
+    (trips, end) = trips_and_end(study, tide, its_seed)
     trips.any(trip => end < trip + downtime)
   }))
 
-  with_study(json.encode(site), () => {
+  with_study(json.encode(study), () => {
     result = run_command("year study.json --setting balanced --cut-out 3")
     expect result.exit_code == 0
     expect result.stderr
@@ -1249,22 +1134,22 @@ test "year names the first tide that has a run which ends before its downtime is
 test "compare warns once for each setting whose printed energy ends in a downtime, in order"
     with scenarios {
   set_time_limit(120s)
-  var site = downtime_study(604_800.0, 23)
-  site.controller.cut_in_m_s = 1.3
-  site.cut_out.step_m_s = 0.4
+  var study = downtime_study(604_800.0, 23)
+  study.controller.cut_in_m_s = 1.3
+  study.cut_out.step_m_s = 0.4
   burst: Table = surges[..6].map(row => row)
-  site.tides = [
+  study.tides = [
     Tide { name: "slack", seed: 1, current: [(0.0, 0.5), (1.0, 0.5)] },
     Tide { name: "first", seeds: [23, 3], current: burst },
     Tide { name: "second", seed: 23, current: burst },
   ]
-  trips = site.settings[0]
-  site.settings = [
+  trips = study.settings[0]
+  study.settings = [
     Setting { ..trips, name: "b" },
     Setting { ..trips, name: "too-hard", brake_pressure: 1.0, brake_ramp_s: 0.0 },
     Setting { ..trips, name: "a" },
   ]
-  with_study(json.encode(site), () => {
+  with_study(json.encode(study), () => {
     result = run_command("compare study.json")
     expect result.exit_code == 0 and result.stdout.contains("too-hard  rejected")
     expect result.stderr == downtime_warning("b", "first") + downtime_warning("a", "first")
@@ -1272,29 +1157,30 @@ test "compare warns once for each setting whose printed energy ends in a downtim
 }
 
 test "a time step that would hide a broken shaft is refused" with scenarios {
-  var site = blackout_study(Tide { name: "short", seed: 1, current: short_flood })
-  site.drivetrain.rotor_inertia_t_m2 = 790.0
-  site.drivetrain.generator_inertia_t_m2 = 880.0
-  site.drivetrain.shaft_stiffness_knm_per_rad = 4640.0
-  site.drivetrain.shaft_damping_knm_s_per_rad = 144.0
-  site.brake.delay_s = 0.05
-  site.limits.shaft_torque_knm = 1900.0
-  site.settings[0].brake_pressure = 0.91
-  with_study(json.encode(Study { ..site, time_step_s: 0.045 }), () => {
+  var study = small_study(["balanced"], "blackout", only_tide(short_flood))
+  study.drivetrain.rotor_inertia_t_m2 = 790.0
+  study.drivetrain.generator_inertia_t_m2 = 880.0
+  study.drivetrain.shaft_stiffness_knm_per_rad = 4640.0
+  study.drivetrain.shaft_damping_knm_s_per_rad = 144.0
+  study.brake.delay_s = 0.05
+  study.limits.shaft_torque_knm = 1900.0
+  study.settings[0].brake_pressure = 0.91
+  with_study(json.encode(Study { ..study, time_step_s: 0.045 }), () => {
     command = "trial study.json --setting balanced --loss blackout --current 2"
     expect run_command(command) == CommandResult {
       exit_code: 2,
       stderr: "rotor-trials: study.json: time_step_s: too long to follow a brief peak; use 0.01000 or less\n",
     }
 
-    write_file("study.json", json.encode(site))
+    write_file("study.json", json.encode(study))
     expect run_command(command).stdout.ends_with("Failed: shaft torque 2013 > 1900 kNm.\n")
   })
 }
 
 test "a tide has the step that starts as it ends, and fails if that one is braking" with scenarios {
-  site = blackout_study(Tide { name: "t", seed: 308, current: [(0.0, 2.7), (425.9, 2.7)] })
-  with_study(json.encode(site), () => {
+  tide = Tide { name: "t", seed: 308, current: [(0.0, 2.7), (425.9, 2.7)] }
+  study = small_study(["balanced"], "blackout", [tide])
+  with_study(json.encode(study), () => {
     expect run_command("tide study.json --setting balanced --tide t --cut-out 2.85")
       == CommandResult {
         exit_code: 1,
@@ -1319,11 +1205,11 @@ test "a tide has the step that starts as it ends, and fails if that one is braki
 }
 
 test "an outage starts on time, and so does the reset after it" with scenarios {
-  var site = blackout_study(Tide { name: "short", seed: 1, current: short_flood })
-  site.controller.reset.brake_at_most_c = 300.0
-  site.grid_losses[0].duration_s = 80.0
-  site.grid_losses[0].outages = [Outage { at_s: 14.2, lasts_s: 10.805 }]
-  with_study(json.encode(site), () => {
+  var study = small_study(["balanced"], "blackout", only_tide(short_flood))
+  study.controller.reset.brake_at_most_c = 300.0
+  study.grid_losses[0].duration_s = 80.0
+  study.grid_losses[0].outages = [Outage { at_s: 14.2, lasts_s: 10.805 }]
+  with_study(json.encode(study), () => {
     expect run_command("trial study.json --setting balanced --loss blackout --current 2")
       == CommandResult {
         stdout: """
@@ -1350,9 +1236,10 @@ test "an outage starts on time, and so does the reset after it" with scenarios {
 
 test "compare warns if the setting that it recommends captures no energy" with scenarios {
   set_time_limit(120s)
-  var site = blackout_study(Tide { name: "slack", seed: 1, current: [(0.0, 0.5), (100.0, 0.5)] })
-  site.cut_out.highest_m_s = 2.5
-  with_study(json.encode(site), () => {
+  tide = Tide { name: "slack", seed: 1, current: [(0.0, 0.5), (100.0, 0.5)] }
+  var study = small_study(["balanced"], "blackout", [tide])
+  study.cut_out.highest_m_s = 2.5
+  with_study(json.encode(study), () => {
     expect run_command("compare study.json") == CommandResult {
       stdout: """
         Setting   Cut-out  Energy  Speed  Shaft  Brake  Thrust  Blade root
@@ -1370,8 +1257,6 @@ test "compare warns if the setting that it recommends captures no energy" with s
     }
   })
 }
-
-const short_ebb: Table = [(0.0, 2.2), (30.0, 2.6), (50.0, 0.0), (70.0, 0.0)]
 
 test "curve follows the study's number of blades" with scenarios {
   var study = example()
@@ -1477,17 +1362,10 @@ test "a fast start that has a slower one may trip before the grid drops" with sc
 test "a grid loss that fails only from a cold brake and a slow start is named with both"
     with scenarios {
   var study = stall_study(7.0, short_ebb)
-  study.cut_out = Range { lowest_m_s: 2.6, highest_m_s: 3.6, step_m_s: 0.2 }
+  study.cut_out = cut_outs(2.6, 3.6, 0.2)
   study.settings = [Setting { ..study.settings[0], name: "stall", brake_pressure: 0.55 }]
   study.limits.shaft_torque_knm = 1390.0
-  study.brake.fade = [
-    (0.0, 1.1),
-    (100.0, 1.0),
-    (200.0, 1.0),
-    (300.0, 0.9),
-    (400.0, 0.7),
-    (600.0, 0.4),
-  ]
+  study.brake.fade = fade_from(110)
   study.site.turbulence_intensity = 0.0
   study.controller.cut_in_m_s = 2.0
   study.grid_losses[0].outages[0].at_s = 2.0
@@ -1540,8 +1418,7 @@ test "with no held speed, a trial starts at the trip speed, and fails at once" w
 
 test "a rotor that the water can't turn is safe, and the tie goes to the first setting"
     with scenarios {
-  var study = blackout_study(Tide { name: "short", seed: 1, current: short_ebb })
-  study.cut_out = Range { lowest_m_s: 2.5, highest_m_s: 3.0, step_m_s: 0.5 }
+  var study = small_study(["balanced"], "blackout", only_tide(short_ebb), cut_outs(2.5, 3.0, 0.5))
   study.settings.insert(0, example().settings[1])
   for _, edit polar in study.rotor.foils { polar = [(-180.0, 0.0, 0.1), (180.0, 0.0, 0.1)] }
   study.controller.cut_in_m_s = 2.0
