@@ -1,4 +1,5 @@
-// These tests run the real main on a simulated machine.
+// These tests run the real main on a simulated machine. They cover what the commands share, and
+// each command's own tests are in commands/.
 import csv
 import json
 import server/scenarios { CommandResult, run_command, write_file }
@@ -7,25 +8,15 @@ import ./commands/studies {
   short_ebb, short_flood, short_neap, short_spring, short_surge, small_study, stall_study, surges,
 }
 import ./fixtures { example, example_text, fade_from, quick_example, with_stall }
-import ./grid_loss { GridLoss, Gust, Outage }
+import ./grid_loss { Gust, Outage }
 import ./lookup { Table }
-import ./quantity { NonNegative, Positive }
+import ./quantity { NonNegative }
 import ./setting { Setting }
 import ./study { Tides }
 import ./tide { Tide }
 
-fn with_study(source: Str, scene: fn()) {
+pub fn with_study(source: Str, scene: fn()) {
   scenarios.run(main, autostart: false, files: [("study.json", source)], scene)
-}
-
-test "curve prints the coefficients up to the runaway speed" with scenarios {
-  with_study(example_text(), () => {
-    result = run_command("curve study.json")
-    rows = result.stdout.lines().map(line => line.words().list().join(" "))
-    expect result.exit_code == 0
-    expect rows[10] == "5.0 0.469 0.811 2.172"
-    expect rows.count(row => row.contains("-")) == 1
-  })
 }
 
 test "a study that can't be read exits with 2" with scenarios {
@@ -136,15 +127,6 @@ test "--csv prints every Nth step, with a cell for each column" with scenarios {
     expect result.exit_code == 0 and rows.size == 82 and rows.all(row => row.size == 14)
     expect rows[32].join(",")
       == "15.5,emergency stop (grid loss),3.472,18.09,18.45,3.437,904.5,1788,0,2040,172.6,877.8,1238,0"
-  })
-}
-
-test "tide runs with the cut-out that it's given" with scenarios {
-  with_study(json.encode(quick_example()), () => {
-    running = run_command("tide study.json --setting balanced --tide flood --cut-out 3")
-    expect running.exit_code == 0 and running.stdout.contains("6.064  kWh")
-    expect not run_command("tide study.json --setting balanced --tide flood --cut-out 2.1").stdout
-      .contains("generating")
   })
 }
 
@@ -451,39 +433,6 @@ test "a brake that grips less when it's cold lowers the cut-out, and is named" w
   })
 }
 
-test "a tide that ends during a stop fails" with scenarios {
-  var rising = small_study(["balanced"], "gust", only_tide([(0.0, 1.5), (256.0, 2.95)]))
-  rising.limits.shaft_torque_knm = 1500.0
-  with_study(json.encode(rising), () => {
-    command = "tide study.json --setting balanced --tide short --cut-out 2.6"
-    expect run_command(command) == CommandResult {
-      exit_code: 1,
-      stdout: """
-        Time s  Mode        Current m/s  Speed rpm  Brake °C
-          0.00  generating         1.55       0.00       8.0
-        255.96  stopping           2.82      16.76       8.0
-
-        Peak speed               18.15  rpm  limit 36
-        Peak shaft torque        734.4  kNm  limit 1500
-        Peak brake temperature   8.000  °C   limit 350
-        Peak thrust              793.1  kN
-        Peak blade root bending   1186  kNm
-        Energy                   39.73  kWh
-
-        Failed: still braking when the tide ended.
-
-        """,
-    }
-
-    expect run_command("{command} --csv 1000").exit_code == 1
-
-    // With time to go on, that stop breaks a limit, which is then the only reason.
-    rising.tides[0].current.push((260.0, 2.95))
-    write_file("study.json", json.encode(rising))
-    expect run_command(command).stdout.ends_with("Failed: shaft torque 1505 > 1500 kNm.\n")
-  })
-}
-
 test "a tide that ends during a stop lowers the cut-out, and wasn't cut short" with scenarios {
   set_time_limit(120s)
   tides = only_tide([(0.0, 1.5), (258.0, 2.96)])
@@ -547,45 +496,6 @@ test "--help prints the usage of the command that it follows" with scenarios {
     }
 
     expect run_command("--help").stdout.starts_with("usage: rotor-trials COMMAND\n")
-  })
-}
-
-test "tide runs in any seed that it's given, and otherwise in the tide's first" with scenarios {
-  var study = example()
-  study.tides = [
-    each(
-      Tide { name: "spring", seed: 4, current: short_spring },
-      Tide { name: "spring", seeds: [4, 5, 3], current: short_spring },
-    ),
-  ]
-  with_study(json.encode(study), () => {
-    command = "tide study.json --setting fast-rotor --tide spring --cut-out 3"
-    expect run_command("{command} --seed 7") == CommandResult {
-      stdout: """
-        Time s  Mode        Current m/s  Speed rpm  Brake °C
-          0.00  generating         1.59       0.00       8.0
-        298.93  stopping           3.35      24.25       8.0
-        300.70  parked             3.32       0.29      52.4
-        384.57  generating         2.62       0.01      39.3
-        535.92  stopping           0.19       1.51      24.7
-        536.49  parked             0.19       0.42      24.7
-
-        Peak speed               24.90  rpm  limit 36
-        Peak shaft torque         1778  kNm  limit 2400
-        Peak brake temperature   52.42  °C   limit 350
-        Peak thrust               1103  kN
-        Peak blade root bending   1719  kNm
-        Energy                   83.70  kWh
-
-        Survived.
-
-        """,
-    }
-
-    steps = run_command("{command} --csv 1000")
-    expect steps.exit_code == 0 and steps == run_command("{command} --csv 1000 --seed 4")
-    expect run_command("{command} --csv 1000 --seed 5").exit_code == 1
-    expect run_command("{command} --csv 1000 --seed -1").stdout.starts_with("time_s,")
   })
 }
 
@@ -701,159 +611,7 @@ test "a tide that never comes still has to be survived in each of its seeds" wit
   })
 }
 
-test "year prints a row for each tide, and adds them up" with scenarios {
-  with_study(json.encode(leap_year_study()), () => {
-    expect run_command("year study.json --setting early-trip --cut-out 3") == CommandResult {
-      stdout: """
-        Tide    Energy  Generating   Idle  Faulted  Stops  Trips  Lowest  Highest
-                MWh/yr        h/yr   h/yr     h/yr    /yr    /yr     kWh      kWh
-        spring    1047        1824  897.7    79.52  24012  12006   47.62    65.34
-        neap      1191        5222  760.5        0  59826      0   19.91    19.91
-        surge        0           0      0        0      0      0   25.79    32.74
-        (year)    2238        7047   1658    79.52  83838  12006
-
-        Survived every tide. Grid losses weren't tried.
-
-        """,
-    }
-  })
-}
-
-test "year prints only the first run that failed, however seldom its tide comes" with scenarios {
-  tides: Tides = [
-    Tide { name: "neap", seeds: [1, 2], per_year: 40000.0, current: short_neap },
-    Tide { name: "spring", seeds: [4, 5, 6], per_year: each(0.5, 0.0), current: short_spring },
-  ]
-  study = small_study(["fast-rotor"], "gust", tides, cut_outs(2.5, 3.0, 0.25), script_s: 25.0)
-  with_study(json.encode(study), () => {
-    expect run_command("year study.json --setting fast-rotor --cut-out 3") == CommandResult {
-      exit_code: 1,
-      stdout: "Failed: tide \"spring\" (seed 5) with a cut-out of 3.00 m/s was cut short: speed 36.02 > 36 rpm.\n",
-    }
-  })
-}
-
-test "year fails a tide that ends during a stop" with scenarios {
-  tide = Tide { name: "short", seed: 1, per_year: 1.0, current: [(0.0, 1.5), (256.0, 2.95)] }
-  rising = small_study(["balanced"], "gust", [tide], cut_outs(2.5, 2.6))
-  with_study(json.encode(rising), () => {
-    expect run_command("year study.json --setting balanced --cut-out 2.6") == CommandResult {
-      exit_code: 1,
-      stdout: "Failed: tide \"short\" with a cut-out of 2.60 m/s: still braking when the tide ended.\n",
-    }
-  })
-}
-
-test "year needs per_year and a setting, and takes the cut-outs that tide does" with scenarios {
-  var study = quick_example()
-  with_study(json.encode(study), () => {
-    expect run_command("year study.json --setting balanced --cut-out 3") == CommandResult {
-      exit_code: 2,
-      stderr: "rotor-trials: year needs per_year for each of the study's tides\n",
-    }
-
-    study.tides[0].per_year = 1.0
-    write_file("study.json", json.encode(study))
-    for (options, exit_code) in [
-      ("--setting x --cut-out 3", 2),
-      ("--setting balanced --cut-out 0", 2),
-      ("--setting balanced --cut-out 0.01", 0),
-      ("--setting balanced --cut-out 100", 0),
-      ("--setting balanced --cut-out 100.01", 2),
-      ("--setting hard-brake --cut-out 3", 0),  // No grid loss is tried.
-    ] {
-      expect run_command("year study.json {options}").exit_code == exit_code
-      expect run_command("tide study.json --tide flood {options}").exit_code == exit_code
-    }
-  })
-}
-
-test "an overspeed in a tide is locked out until its downtime is up" with scenarios {
-  study = downtime_study(120.0, 7)
-  with_study(json.encode(study), () => {
-    expect run_command("tide study.json --setting early-trip --tide surges --cut-out 3")
-      == CommandResult {
-        stdout: """
-          Time s  Mode                        Current m/s  Speed rpm  Brake °C
-            0.00  generating                         1.59       0.00       8.0
-           56.16  emergency stop (overspeed)         3.61      21.03       8.0
-           58.38  locked out (overspeed)             3.48       0.21      95.6
-          176.16  parked                             2.34       0.00      61.6
-          176.17  generating                         2.34       0.00      61.6
-          471.37  stopping                           0.00       0.56      23.7
-          471.79  parked                             0.00       0.48      23.6
-
-          Peak speed               29.52  rpm  limit 36
-          Peak shaft torque         1810  kNm  limit 2400
-          Peak brake temperature   95.56  °C   limit 350
-          Peak thrust               1261  kN
-          Peak blade root bending   2186  kNm
-          Energy                   49.08  kWh
-
-          Survived.
-
-          """,
-      }
-  })
-}
-
-test "a second trip has its own downtime" with scenarios {
-  study = downtime_study(90.5, 3)
-  with_study(json.encode(study), () => {
-    expect run_command("tide study.json --setting early-trip --tide surges --cut-out 3")
-      == CommandResult {
-        stdout: """
-          Time s  Mode                        Current m/s  Speed rpm  Brake °C
-            0.00  generating                         1.55       0.00       8.0
-           54.90  emergency stop (overspeed)         3.67      21.03       8.0
-           57.17  locked out (overspeed)             3.34       0.11     101.6
-          145.40  parked                             2.43      -0.02      72.8
-          145.41  generating                         2.42      -0.02      72.8
-          227.56  emergency stop (overspeed)         3.63      21.02      54.0
-          229.90  locked out (overspeed)             3.59       0.40     151.7
-          318.06  parked                             2.27       0.01     107.5
-          318.07  generating                         2.27       0.01     107.5
-          473.60  stopping                           0.00       0.54      60.1
-          474.00  parked                             0.00       0.49      60.0
-
-          Peak speed               30.84  rpm  limit 36
-          Peak shaft torque         1848  kNm  limit 2400
-          Peak brake temperature   151.7  °C   limit 350
-          Peak thrust               1379  kN
-          Peak blade root bending   2306  kNm
-          Energy                   38.61  kWh
-
-          Survived.
-
-          """,
-      }
-  })
-}
-
-test "year counts a downtime as faulted, as far as its tide goes" with scenarios {
-  var study = downtime_study(300.0, 1)
-  study.tides = [
-    Tide { name: "surges", seeds: [3, 5, 1], per_year: 1000.0, current: surges },
-    Tide { name: "neap", seed: 6, per_year: 20000.0, current: short_neap },
-  ]
-  with_study(json.encode(study), () => {
-    expect run_command("year study.json --setting early-trip --cut-out 3") == CommandResult {
-      stdout: """
-        Tide    Energy  Generating   Idle  Faulted  Stops  Trips  Lowest  Highest
-                MWh/yr        h/yr   h/yr     h/yr    /yr    /yr     kWh      kWh
-        surges   43.21       81.00  8.881    54.57  666.7  666.7   16.05    73.30
-        neap     398.3        1746  254.2        0  20000      0   19.91    19.91
-        (year)   441.5        1827  263.1    54.57  20667  666.7
-
-        Survived every tide. Grid losses weren't tried.
-
-        """,
-      stderr: downtime_warning("early-trip", "surges"),
-    }
-  })
-}
-
-fn downtime_warning(setting: Str, tide: Str) -> Text {
+pub fn downtime_warning(setting: Str, tide: Str) -> Text {
   "warning: {setting} ends tide \"{tide}\" in a downtime, so its energy may be overstated\n"
 }
 
@@ -935,48 +693,6 @@ test "an overspeed in a script has its downtime" with scenarios {
           Peak thrust               1466  kN
           Peak blade root bending   2435  kNm
           Energy                   20.93  kWh
-
-          Survived.
-
-          """,
-      }
-  })
-}
-
-test "a brake that slips doesn't start the downtime again" with scenarios {
-  var study = downtime_study(100.0, 1)
-  study.site.turbulence_intensity = 0.0
-  study.brake.heat_capacity_kj_per_k = 600.0
-  study.controller.reset.at_rest_s = 30.0
-  study.settings = [
-    Setting {
-      ..study.settings[0],
-      name: "weak-brake",
-      trip_rpm: 4.0,
-      brake_pressure: 0.07,
-      brake_ramp_s: 0.0,
-    },
-  ]
-  burst: Table = [(0.0, 1.5), (20.0, 1.5), (25.0, 4.4), (30.0, 4.4), (34.0, 0.5), (150.0, 0.0)]
-  study.tides = [Tide { name: "burst", seed: 1, current: burst }]
-  with_study(json.encode(study), () => {
-    expect run_command("tide study.json --setting weak-brake --tide burst --cut-out 3")
-      == CommandResult {
-        stdout: """
-          Time s  Mode                        Current m/s  Speed rpm  Brake °C
-            0.00  generating                         1.50       0.00       8.0
-            6.71  emergency stop (overspeed)         1.50       4.01       8.0
-            9.25  locked out (overspeed)             1.50       0.48       8.2
-           27.14  emergency stop (overspeed)         4.40       0.50       8.2
-           37.37  locked out (overspeed)             0.49       0.49       9.9
-          106.71  parked                             0.19      -0.00       9.8
-
-          Peak speed                  12.89  rpm  limit 36
-          Peak shaft torque           291.2  kNm  limit 2400
-          Peak brake temperature      9.888  °C   limit 350
-          Peak thrust                 417.9  kN
-          Peak blade root bending     617.0  kNm
-          Energy                   0.005002  kWh
 
           Survived.
 
@@ -1081,56 +797,6 @@ test "with one held speed or none, the two starts are the same run" with scenari
   })
 }
 
-type TideLength = Int where 20 <= it <= 40
-type Slack = Int where -2 <= it <= 2
-
-// The number of each step at which an overspeed fault begins, and of the run's last step.
-fn trips_and_end(study: Study, tide: Tide, seed: Int) -> (List<Int>, Int) {
-  var trips = List<Int>(), steps = 0, was_faulted = false
-  _ = tide.run(study, study.settings[0], 3.0, seed, sample => {
-    if sample.mode.is_faulted() and not was_faulted { trips.push(steps) }
-    was_faulted = sample.mode.is_faulted()
-    steps += 1
-  })
-
-  (trips, steps - 1)
-}
-
-// The downtime is made to run out within two steps of one run's end, on either side.
-test "year names the first tide that has a run which ends before its downtime is up" (
-  lengths: (TideLength, TideLength),
-  seed: u8,
-  slack: Slack,
-  is_close_in_ebb: Bool,
-) with scenarios {
-  var study = quick_example()
-  study.settings[0].trip_rpm = 4.0
-  study.controller.reset.at_rest_s = 60.0  // So it stays locked out, downtime or not.
-  flood: Table = [(0.0, 2.4), (F64(lengths.0), 2.4)]
-  ebb: Table = [(0.0, 2.4), (F64(lengths.1), 2.4)]
-  study.tides = [
-    Tide { name: "slack", seed: 1, per_year: 1.0, current: [(0.0, 0.5), (1.0, 0.5)] },
-    Tide { name: "flood", seeds: [-1, Int(seed)], per_year: 0.0, current: flood },
-    Tide { name: "ebb", seed: Int(seed), per_year: 1.0, current: ebb },
-  ]
-  (close_trips, close_end) =
-    trips_and_end(study, study.tides[if is_close_in_ebb { 2 } else { 1 }], Int(seed))
-  downtime = close_end - (close_trips.first() else return) + slack
-  study.controller.overspeed_downtime_s = F64.from_decimal(downtime, -2)
-
-  first = study.tides.first_where(tide => tide.all_seeds().any(its_seed => {
-    (trips, end) = trips_and_end(study, tide, its_seed)
-    trips.any(trip => end < trip + downtime)
-  }))
-
-  with_study(json.encode(study), () => {
-    result = run_command("year study.json --setting balanced --cut-out 3")
-    expect result.exit_code == 0
-    expect result.stderr
-      == if first is some(tide) { downtime_warning("balanced", tide.name) } else { "" }
-  })
-}
-
 test "compare warns once for each setting whose printed energy ends in a downtime, in order"
     with scenarios {
   set_time_limit(120s)
@@ -1174,33 +840,6 @@ test "a time step that would hide a broken shaft is refused" with scenarios {
 
     write_file("study.json", json.encode(study))
     expect run_command(command).stdout.ends_with("Failed: shaft torque 2013 > 1900 kNm.\n")
-  })
-}
-
-test "a tide has the step that starts as it ends, and fails if that one is braking" with scenarios {
-  tide = Tide { name: "t", seed: 308, current: [(0.0, 2.7), (425.9, 2.7)] }
-  study = small_study(["balanced"], "blackout", [tide])
-  with_study(json.encode(study), () => {
-    expect run_command("tide study.json --setting balanced --tide t --cut-out 2.85")
-      == CommandResult {
-        exit_code: 1,
-        stdout: """
-          Time s  Mode        Current m/s  Speed rpm  Brake °C
-            0.00  parked             2.82       0.00       8.0
-          111.11  generating         2.59      -0.00       8.0
-          425.90  stopping           2.88      17.13       8.0
-
-          Peak speed               18.81  rpm  limit 36
-          Peak shaft torque        852.2  kNm  limit 2400
-          Peak brake temperature   8.000  °C   limit 350
-          Peak thrust              886.6  kN
-          Peak blade root bending   1327  kNm
-          Energy                   78.42  kWh
-
-          Failed: still braking when the tide ended.
-
-          """,
-      }
   })
 }
 
@@ -1254,47 +893,6 @@ test "compare warns if the setting that it recommends captures no energy" with s
 
         """,
       stderr: "warning: balanced captures no energy\n",
-    }
-  })
-}
-
-test "curve follows the study's number of blades" with scenarios {
-  var study = example()
-  study.rotor.blades = 2
-  with_study(json.encode(study), () => {
-    expect run_command("curve study.json") == CommandResult {
-      stdout: """
-        Tip speed ratio  Power coefficient  Thrust coefficient  Torque gain kNm/rpm²
-                    0.5              0.006               0.090                 28.85
-                    1.0              0.015               0.105                 8.956
-                    1.5              0.030               0.126                 5.096
-                    2.0              0.055               0.160                 3.989
-                    2.5              0.102               0.220                 3.787
-                    3.0              0.173               0.307                 3.711
-                    3.5              0.270               0.418                 3.639
-                    4.0              0.366               0.533                 3.311
-                    4.5              0.404               0.595                 2.567
-                    5.0              0.420               0.630                 1.946
-                    5.5              0.432               0.663                 1.501
-                    6.0              0.439               0.693                 1.176
-                    6.5              0.442               0.720                0.9321
-                    7.0              0.440               0.744                0.7429
-                    7.5              0.434               0.765                0.5951
-                    8.0              0.423               0.783                0.4785
-                    8.5              0.409               0.800                0.3857
-                    9.0              0.392               0.814                0.3108
-                    9.5              0.370               0.826                0.2500
-                   10.0              0.345               0.837                0.1998
-                   10.5              0.316               0.846                0.1578
-                   11.0              0.282               0.853                0.1224
-                   11.5              0.242               0.859               0.09196
-                   12.0              0.196               0.864               0.06573
-                   12.5              0.146               0.867               0.04328
-                   13.0              0.091               0.869               0.02397
-                   13.5              0.031               0.870              0.007248
-                   14.0             -0.035               0.870             -0.007304
-
-        """,
     }
   })
 }
@@ -1441,42 +1039,6 @@ test "a rotor that the water can't turn is safe, and the tie goes to the first s
 
         """,
       stderr: "warning: soft-brake captures no energy\n",
-    }
-  })
-}
-
-test "year warns of a downtime in a tide that never comes, if that's the first" with scenarios {
-  neap: Table = [(0.0, 1.2), (60.0, 2.2), (100.0, 0.0), (120.0, 0.0)]
-  surge: Table = [
-    (0.0, 1.5),
-    (40.0, 2.4),
-    (50.0, 2.4),
-    (55.0, 3.3),
-    (65.0, 3.3),
-    (70.0, 2.4),
-    (100.0, 0.0),
-    (120.0, 0.0),
-  ]
-  var study = downtime_study(3600.0, 1)
-  study.tides = [
-    Tide { name: "neap", seed: 6, per_year: 20000.0, current: neap },
-    Tide { name: "storm", seeds: [3, 7], per_year: 0.0, current: surge },
-    Tide { name: "spring", seed: 7, per_year: 500.0, current: surge },
-  ]
-  with_study(json.encode(study), () => {
-    expect run_command("year study.json --setting early-trip --cut-out 3") == CommandResult {
-      stdout: """
-        Tide    Energy  Generating   Idle  Faulted  Stops  Trips  Lowest  Highest
-                MWh/yr        h/yr   h/yr     h/yr    /yr    /yr     kWh      kWh
-        neap     113.6       639.3  27.44        0  20000      0   5.678    5.678
-        storm        0           0      0        0      0      0   7.323    8.042
-        spring   4.021       7.696      0    8.972      0  500.0   8.042    8.042
-        (year)   117.6       647.0  27.44    8.972  20000  500.0
-
-        Survived every tide. Grid losses weren't tried.
-
-        """,
-      stderr: downtime_warning("early-trip", "storm"),
     }
   })
 }
