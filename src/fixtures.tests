@@ -85,6 +85,12 @@ pub fn fast_start(study: Study, setting: Setting, current: Current) -> Spin {
   held.speeds(study, setting, current).spin(:fast)
 }
 
+// A step that's half as long again as the program accepts, so drawn tests take a third fewer. Those
+// that use it compare the code with a plain model, or with itself, at the same step, and so don't
+// depend on its accuracy. It also shows up code that takes the step to be the example's.
+pub const coarse_step_s = 0.015
+
+// A time step that the program accepts for the example.
 pub type StepMicros = Int where 5000 <= it <= 10_000
 type WholeSteps = Int where 1 <= it <= 300
 

@@ -1,5 +1,7 @@
 import ./currents { Range }
-import ./fixtures { Grip, fade_from, fast_start, quick_example, short_tide, with_stall }
+import ./fixtures {
+  Grip, coarse_step_s, fade_from, fast_start, quick_example, short_tide, with_stall,
+}
 import ./loss_trials { plain_losses, try_grid_losses }
 import ./outcome { Limits, Outcome }
 import ./quantity { NonNegative, Speed, to_float }
@@ -151,7 +153,7 @@ fn Sketch.study(self) -> Study {
   if @can_stall { study = with_stall(study, 8.0) }
   study.grid_losses = [study.grid_losses[1]]
   study.seeds = [1]
-  study.time_step_s = 0.015
+  study.time_step_s = coarse_step_s
   study.tides = [short_tide("flood", @crests.0), short_tide("ebb", @crests.1)]
   if @ebb_seeds is some((first, gap)) {
     study.tides[1] = Tide {

@@ -292,13 +292,13 @@ test "an overspeed's downtime has to be above 0" {
   }
 }
 
-type Scale = Int where 1 <= it <= 40  // In quarters.
-type StepMicros = Int where 1000 <= it <= 60_000
+type Scale = Int where 1 <= it <= 40                  // In quarters.
+type ProposedMicros = Int where 1000 <= it <= 60_000  // A time step, which may be too long.
 
 test "no turbine is run in steps over 0.01 s, and the step that a refusal gives will do" (
   heaviness: Scale,
   softness: Scale,
-  step_us: StepMicros,
+  step_us: ProposedMicros,
 ) {
   var study = example()
   study.drivetrain.rotor_inertia_t_m2 *= F64(heaviness) / 4.0

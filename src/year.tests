@@ -1,5 +1,5 @@
 import ./controller { Mode }
-import ./fixtures { quick_example }
+import ./fixtures { coarse_step_s, quick_example }
 
 type TripSpeed = Int where 14 <= it <= 22
 type CutOut = Current where 2.3 <= it <= 3.4
@@ -12,7 +12,7 @@ fn Sketch.study(self) -> Study {
   study.settings = [Setting { ..study.settings[0], trip_rpm: F64(@trip_rpm) }]
   study.controller.reset.at_rest_s = 1.0
   study.controller.reset.grid_up_s = 1.0
-  study.time_step_s = 0.015
+  study.time_step_s = coarse_step_s
   study.tides = [
     Tide {
       name: "flood",
@@ -30,7 +30,8 @@ fn Sketch.study(self) -> Study {
   study
 }
 
-// What a step's mode is called in the ticket's words, where a fault is one stretch.
+// A step's mode in words. Both of a fault's modes have the same one, so that a fault is one
+// stretch.
 fn plain_state(mode: Mode) -> Text {
   if mode is :emergency_stop(_) | :locked_out(_) { "faulted" } else { mode.words() }
 }
