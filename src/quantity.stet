@@ -10,9 +10,9 @@ pub type NonNegative = F64 where it.is_finite() and it >= 0.0, "must be 0 or mor
 pub type Share = F64 where 0.0 < it <= 1.0, "must be above 0 and at most 1"
 
 // A current that's printed as a result is a whole number of cm/s, so rounding can't overstate it.
-pub type Speed = Decimal(2)
-pub const max_current: Speed = 100
-pub type Current = Speed where 0 < it <= max_current, "must be from 0.01 to 100"
+pub type WaterSpeed = Decimal(2)
+pub const max_current: WaterSpeed = 100
+pub type Current = WaterSpeed where 0 < it <= max_current, "must be from 0.01 to 100"
 
 pub type Name = Text
   where not it.is_blank() and not it.chars.any(c => c.is_unsafe_to_print()),

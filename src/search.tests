@@ -4,7 +4,7 @@ import ./fixtures {
 }
 import ./loss_trials { plain_losses, try_grid_losses }
 import ./outcome { Limits, Outcome }
-import ./quantity { NonNegative, Speed, to_float }
+import ./quantity { NonNegative, WaterSpeed, to_float }
 import ./tide { Tide }
 import ./tide_trials { plain_runs }
 
@@ -84,7 +84,7 @@ test "a slow meter can't leave it generating in water where a grid loss would wr
     if sample.mode is :generating { fastest = max(fastest, sample.current_m_s) }
   })
 
-  current = try Current.of(try Speed.from_float(fastest, :up))
+  current = try Current.of(try WaterSpeed.from_float(fastest, :up))
   spin = fast_start(study, setting, current)
   worst = study.grid_losses[1].run(study, setting, current, 1, :warm, spin, _ => {})
   expect current > rating.cut_out and worst.survived(study.limits)
