@@ -1,10 +1,11 @@
 // The example study, which tests vary.
 import ./currents { Range }
 import ./grid_loss { GridLoss, Gust, Outage }
-import ./held { Spin }
+import ./held
 import ./lookup { Table }
 import ./quantity { Current, Name, Positive, to_float }
 import ./setting { Setting }
+import ./start { Start }
 import ./study { Study }
 import ./tide { Tide }
 
@@ -81,8 +82,9 @@ pub fn short_tide(name: Name, crest: Current) -> Tide {
   Tide { name, seed: 1, current: [(0.0, 2.2), (8.0, 2.2), (20.0, to_float(crest)), (24.0, 2.2)] }
 }
 
-pub fn fast_start(study: Study, setting: Setting, current: Current) -> Spin {
-  held.speeds(study, setting, current).spin(:fast)
+// From a warm brake and the fastest held speed.
+pub fn fast_start(study: Study, setting: Setting, current: Current, seed: Int = 1) -> Start {
+  Start { seed, held: held.speeds(study, setting, current) }
 }
 
 // A step that's half as long again as the program accepts, so drawn tests take a third fewer. Those

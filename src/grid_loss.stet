@@ -1,15 +1,15 @@
 // Scripted losses of the grid, and trials of a setting against them.
 import math { tau }
-import ./held { Spin }
 import ./history { ends_braking, is_fault }
 import ./lookup
 import ./outcome { Outcome, is_survival, is_within }
 import ./quantity { Current, Name, NonNegative, Positive, to_float }
 import ./replay { Course }
 import ./setting { Setting }
+import ./start { Start }
 import ./study { Study }
 import ./time_step { exactly, step_of }
-import ./turbine { BrakeStart, Sample, Turbine }
+import ./turbine { Sample, Turbine }
 
 pub data Outage { at_s: NonNegative, lasts_s: Positive }
 
@@ -45,15 +45,12 @@ pub spec fn GridLoss.samples(
   study: Study,
   setting: Setting,
   current: Current,
-  seed: Int,
-  brake_start: BrakeStart,
-  spin: Spin,
+  start: Start,
   count: Int,
 ) -> [Sample] {
   opaque
-  start = replay.generating(study, setting, to_float(current), seed, brake_start, spin.speed)
-    else return []
-  Course.script(self, to_float(current)).follow(start, count).samples
+  initial = replay.generating(study, setting, to_float(current), start) else return []
+  Course.script(self, to_float(current)).follow(initial, count).samples
 }
 
 // It had stopped generating, or had reached its trip speed, by the time that the grid first
@@ -79,7 +76,7 @@ spec fn GridLoss.is_ridden_out(
   study: Study,
   setting: Setting,
   current: Current,
-  spin: Spin,
+  start: Start,
   samples: [Sample],
 ) -> Bool {
   opaque
@@ -88,7 +85,7 @@ spec fn GridLoss.is_ridden_out(
     and course.is_over(samples, study.time_step_s)
     and (every outage in @outages { is_felt(outage, samples, study.time_step_s) })
     and (every sample in samples { sample.is_finite() and is_within(sample, study.limits) })
-    and (spin.may_trip or not trips_early(setting, samples))
+    and (start.may_trip() or not trips_early(setting, samples))
     and not ends_braking(samples)
 }
 
@@ -98,18 +95,36 @@ pub spec fn GridLoss.does_no_harm(
   study: Study,
   setting: Setting,
   current: Current,
-  seed: Int,
-  brake_start: BrakeStart,
-  spin: Spin,
+  start: Start,
 ) -> Bool {
   opaque
   any count: Size {
-    @is_ridden_out(
-      study,
-      setting,
-      current,
-      spin,
-      @samples(study, setting, current, seed, brake_start, spin, count),
+    @is_ridden_out(study, setting, current, start, @samples(study, setting, current, start, count))
+  }
+}
+
+// Two starts that give the same turbine, and are let off the same trips, come to the same harm.
+pub proof fn GridLoss.is_same_run(
+  self,
+  study: Study,
+  setting: Setting,
+  current: Current,
+  one: Start,
+  other: Start,
+) {
+  spec are_alike = one.seed == other.seed
+    and one.brake == other.brake
+    and identical(one.rotor_speed(), other.rotor_speed())
+    and one.may_trip() == other.may_trip()
+
+  claim if are_alike and @does_no_harm(study, setting, current, one) {
+    @does_no_harm(study, setting, current, other)
+  }
+
+  prove if are_alike {
+    identical(
+      replay.generating(study, setting, to_float(current), one),
+      replay.generating(study, setting, to_float(current), other),
     )
   }
 }
@@ -135,24 +150,22 @@ pub fn GridLoss.run<E>(
   study: Study,
   setting: Setting,
   current: Current,
-  seed: Int,
-  brake_start: BrakeStart,
-  spin: Spin,
+  start: Start,
   watch: fn(Sample) fails E,
 ) -> Outcome {
   // The outcome is that of every step of the whole script.
   claim if succeeds {
     course = Course.script(self, to_float(current))
-    samples = @samples(study, setting, current, seed, brake_start, spin, result.steps)
+    samples = @samples(study, setting, current, start, result.steps)
     course.is_met_by(samples, study.time_step_s)
       and course.is_over(samples, study.time_step_s)
       and result.sums_up(samples, study.time_step_s)
-      and result.tripped_early == (not spin.may_trip and trips_early(setting, samples))
+      and result.tripped_early == (not start.may_trip() and trips_early(setting, samples))
       and result.is_still_braking == ends_braking(samples)
   }
 
   claim if succeeds and is_survival(result, study.limits) {
-    @does_no_harm(study, setting, current, seed, brake_start, spin)
+    @does_no_harm(study, setting, current, start)
   }
 
   last_step = time_step.step_at(@duration_s, study.time_step_s)
@@ -160,23 +173,21 @@ pub fn GridLoss.run<E>(
   if spans.any(span => span.first > last_step) { panic("an outage starts before its script ends") }
 
   mean = to_float(current)
-  var turbine = Turbine.generating(study, setting, mean, seed, brake_start, spin.speed)
+  var turbine = Turbine.generating(study, setting, mean, start)
   var outcome = Outcome {}, has_lost_grid = false
   spec course = Course.script(self, mean)
-  spec start = turbine
-  prove identical(
-    replay.generating(study, setting, mean, seed, brake_start, spin.speed),
-    some(start),
-  )
+  spec initial = turbine
+  prove identical(replay.generating(study, setting, mean, start), some(initial))
   while turbine.steps <= last_step {
-    invariant course.has_led(start, turbine) and identical(turbine.study, study)
+    invariant course.has_led(initial, turbine) and identical(turbine.study, study)
     invariant outcome.sums_up(turbine.samples, study.time_step_s)
     invariant if outcome.peaks.are_within(study.limits) {
       every sample in turbine.samples { is_within(sample, study.limits) }
     }
 
     invariant has_lost_grid == any sample in turbine.samples { not sample.is_grid_up }
-    invariant outcome.tripped_early == (not spin.may_trip and trips_early(setting, turbine.samples))
+    invariant outcome.tripped_early
+      == (not start.may_trip() and trips_early(setting, turbine.samples))
     invariant outcome.is_still_braking == ends_braking(turbine.samples)
 
     spec before = turbine
@@ -184,12 +195,12 @@ pub fn GridLoss.run<E>(
     sample = turbine.step(mean * @swell(turbine.now()), is_grid_up)
     prove is_grid_up == course.is_grid_up(before.steps, study.time_step_s)
     prove identical(replay.stepped(before, mean * @swell(before.now()), is_grid_up), some(turbine))
-    proof course.goes_on(start, before, turbine)
+    proof course.goes_on(initial, before, turbine)
 
     // In the outage's own step it's in a fault either way, and only its speed shows a trip.
     has_tripped =
       is_grid_up and sample.mode is not :generating or sample.rotor_rpm.abs() >= setting.trip_rpm
-    if has_tripped and not has_lost_grid and not spin.may_trip { outcome.tripped_early = true }
+    if has_tripped and not has_lost_grid and not start.may_trip() { outcome.tripped_early = true }
     if not is_grid_up { has_lost_grid = true }
     outcome.is_still_braking = sample.mode.is_braking()
     spec so_far = outcome
@@ -201,7 +212,7 @@ pub fn GridLoss.run<E>(
   prove course.is_over(turbine.samples, study.time_step_s)
   proof @is_all_felt(mean, turbine.samples, study.time_step_s)
   prove if is_survival(outcome, study.limits) {
-    @is_ridden_out(study, setting, current, spin, turbine.samples)
+    @is_ridden_out(study, setting, current, start, turbine.samples)
   }
 
   outcome

@@ -1,8 +1,9 @@
 import ./controller { Mode }
 import ./fixtures { Instant, StepMicros, calm_example, example, fast_start, seconds, with_stall }
-import ./held { SpeedStart }
+import ./held
 import ./outcome { Problem }
 import ./quantity { from_rpm, to_rpm }
+import ./start { SpeedStart }
 
 fn script(duration_s: Positive, outages: [(NonNegative, Positive)]) -> GridLoss {
   GridLoss {
@@ -22,7 +23,7 @@ fn GridLoss.run_fast(
   seed: Int,
   watch: fn(Sample),
 ) -> Outcome {
-  @run(study, setting, current, seed, :warm, fast_start(study, setting, current), watch)
+  @run(study, setting, current, fast_start(study, setting, current, seed), watch)
 }
 
 fn trial(study: Study, loss: GridLoss, current: Current) -> Outcome {
@@ -136,9 +137,9 @@ test "a step ten times finer moves the peaks by under 2%" {
 
 fn water(study: Study, setting: Setting, seed: Int) -> List<F64> {
   var currents = List<F64>()
-  spin = Spin { speed: from_rpm(setting.hold_rpm) }
+  start = Start { seed, held: :one(from_rpm(setting.hold_rpm)) }
   _ = script(3.0, [(1.0, 5.0)])
-    .run(study, setting, 2.5, seed, :warm, spin, sample => currents.push(sample.current_m_s))
+    .run(study, setting, 2.5, start, sample => currents.push(sample.current_m_s))
   currents
 }
 
@@ -172,22 +173,20 @@ test "a gust swells and falls back along a cosine" {
 // held at 8.66 rpm in stall, and at 13.43 rpm out of it.
 fn after_early_trip(
   trip_rpm: Positive,
-  start: SpeedStart,
+  speed: SpeedStart,
   rise: Positive,
   duration_s: Positive,
 ) -> List<Problem> {
   study = with_stall(example(), 8.0)
   setting = Setting { ..study.settings[0], trip_rpm }
   gust = Gust { at_s: 0.0, lasts_s: 8.0, rise }
-  spin = held.speeds(study, setting, 2.9).spin(start)
+  start = Start { seed: 1, speed, held: held.speeds(study, setting, 2.9) }
   var has_tripped = false
   outcome = GridLoss { ..script(duration_s, [(duration_s - 0.1, 20.0)]), gust }.run(
     study,
     setting,
     2.9,
-    1,
-    :warm,
-    spin,
+    start,
     sample => {
       if sample.is_grid_up and sample.mode is :emergency_stop(:overspeed) { has_tripped = true }
     },
@@ -212,9 +211,10 @@ test "a slow start may not trip before the outage, and nor may a start from the 
 // The steps of a script with one outage, from a cold brake that has no ramp.
 fn timed_steps(study: Study, duration_us: Int, at_us: Int, lasts_us: Int) -> List<Sample> {
   setting = Setting { ..study.settings[0], brake_ramp_s: 0.0 }
+  start = Start { seed: 1, brake: :cold, held: :one(1.25) }
   var steps = List<Sample>()
   _ = script(seconds(duration_us), [(seconds(at_us), seconds(lasts_us))])
-    .run(study, setting, 2.0, 1, :cold, Spin { speed: 1.25 }, sample => steps.push(sample))
+    .run(study, setting, 2.0, start, sample => steps.push(sample))
   steps
 }
 

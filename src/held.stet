@@ -6,25 +6,11 @@ import ./rotor { Rotor }
 import ./setting { Generator, Setting }
 import ./study { Study }
 
-// In rad/s. `slowest` is none unless there's more than one.
-pub data Speeds { fastest: F64, slowest: F64? = none }
-
-pub type SpeedStart = fast | slow
-
-// The speed that a trial starts at, and whether it may trip on overspeed before the grid is lost.
-pub data Spin { speed: F64, may_trip: Bool = false }
-
-// A turbine that can run at a slower speed isn't failed just for tripping from its fastest.
-pub fn Speeds.spin(self, start: SpeedStart) -> Spin {
-  claim identical(result.speed, if start is :slow { @slowest else @fastest } else { @fastest })
-  claim result.may_trip == (start is :fast and @slowest is not none)
-
-  slowest = @slowest else return Spin { speed: @fastest }
-  match start {
-    :fast => Spin { speed: @fastest, may_trip: true }
-    :slow => Spin { speed: slowest }
-  }
-}
+// What's held below the trip speed and the speed limit, in rad/s.
+pub type Speeds =
+  | one(F64)
+  | several(fastest: F64, slowest: F64)
+  | none_below(top: F64)  // The rotor is still speeding up at the lower of those two.
 
 // The search goes in strides, and may miss a hold that's narrower than one. It then halves a stride
 // until the speed is known to one part in `resolution` of the range.
@@ -32,8 +18,6 @@ const fewest_strides = 256
 const widest_stride_rpm = 0.25
 const resolution = 131_072
 
-// If none is held below the trip speed and the speed limit, the one speed is just past the lower of
-// those, so that the trial fails at once. But a rotor that the water can't turn is held at rest.
 pub fn speeds(study: Study, setting: Setting, current: Current) -> Speeds {
   top_rpm = min(setting.trip_rpm, study.limits.speed_rpm)
   var strides = fewest_strides
@@ -50,12 +34,12 @@ pub fn speeds(study: Study, setting: Setting, current: Current) -> Speeds {
     }
   }
 
-  // The margin is more than the conversion to rad/s and back can lose.
-  fastest = held.pop() else return Speeds {
-    fastest: if gains[strides] { top * (1.0 + 8.0 * F64.epsilon()) } else { 0.0 },
+  match held {
+    [] if gains[strides] => :none_below(top)
+    [] => :one(0.0)  // A rotor that the water can't turn is held at rest.
+    [only] => :one(only)
+    else => :several(fastest: held[held.size - 1], slowest: held[0])
   }
-
-  Speeds { fastest, slowest: held.first() }
 }
 
 // The water's torque against the generator's, in one steady current.

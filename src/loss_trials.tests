@@ -2,23 +2,20 @@ import ./controller
 import ./fixtures { Grip, calm_example, fade_from, quick_example, with_stall }
 import ./grid_loss { Outage }
 import ./quantity { to_float }
+import ./start { BrakeStart, SpeedStart }
 import ./trial { Run, first_failure, highest_peaks }
 import ./turbine { Turbine }
 
 // Every grid loss at one current, in the order that failures are named. Both starts are always run.
 pub fn plain_losses(study: Study, setting: Setting, current: Current) -> List<(Run, Outcome)> {
-  Speeds { fastest, slowest } = held.speeds(study, setting, current)
-  spins = [
-    (SpeedStart.fast, held.Spin { speed: fastest, may_trip: slowest is not none }),
-    (SpeedStart.slow, held.Spin { speed: slowest else fastest }),
-  ]
+  speeds = held.speeds(study, setting, current)
   var runs = List<(Run, Outcome)>()
   for loss, script in study.grid_losses {
     for seed in study.seeds {
       for brake in [BrakeStart.warm, BrakeStart.cold] {
-        for (speed, spin) in spins {
-          outcome = script.run(study, setting, current, seed, brake, spin, _ => {})
-          runs.push((:grid_loss(loss, Start { seed, brake, speed }), outcome))
+        for speed in [SpeedStart.fast, SpeedStart.slow] {
+          start = Start { seed, brake, speed, held: speeds }
+          runs.push((:grid_loss(loss, start), script.run(study, setting, current, start, _ => {})))
         }
       }
     }

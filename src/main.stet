@@ -2,14 +2,15 @@
 import cli
 import io
 import system
-import ./held { SpeedStart }
+import ./held
 import ./outcome { Limits, Outcome }
 import ./quantity { Current }
 import ./ranking
 import ./report
 import ./setting { Setting }
+import ./start { BrakeStart, SpeedStart, Start }
 import ./study { Study }
-import ./turbine { BrakeStart, Sample }
+import ./turbine { Sample }
 import ./year
 
 // Tests a tidal turbine's control settings and emergency brake against losses of the grid.
@@ -126,13 +127,18 @@ fn trial(loaded: Study, options: TrialOptions) -> u8 {
     fail bad_input("--current is above {fastest} m/s, the fastest that the study may try")
   }
 
-  seed = options.seed else loaded.seeds[0]
-  spin = held.speeds(loaded, setting, options.current).spin(options.start)
+  start = Start {
+    seed: options.seed else loaded.seeds[0],
+    brake: options.brake,
+    speed: options.start,
+    held: held.speeds(loaded, setting, options.current),
+  }
+
   show_run(
     :script,
     options.csv,
     loaded.limits,
-    watch => loss.run(loaded, setting, options.current, seed, options.brake, spin, watch),
+    watch => loss.run(loaded, setting, options.current, start, watch),
   )
 }
 

@@ -4,10 +4,11 @@ import ./grid_loss { GridLoss }
 import ./lookup
 import ./quantity { Positive }
 import ./setting { Setting }
+import ./start { Start }
 import ./study { Study }
 import ./tide { Tide }
 import ./time_step { exactly, step_of }
-import ./turbine { BrakeStart, Sample, Turbine }
+import ./turbine { Sample, Turbine }
 
 // What a run puts the turbine through.
 pub spec type Course = script(GridLoss, mean: F64) | tide(Tide)
@@ -44,15 +45,8 @@ pub fn parked(study: Study, setting: Setting, window: Window, current: F64, seed
   Turbine.parked(study, setting, window, current, seed)
 }
 
-pub fn generating(
-  study: Study,
-  setting: Setting,
-  current: F64,
-  seed: Int,
-  brake_start: BrakeStart,
-  speed: F64,
-) -> Turbine? {
-  Turbine.generating(study, setting, current, seed, brake_start, speed)
+pub fn generating(study: Study, setting: Setting, current: F64, start: Start) -> Turbine? {
+  Turbine.generating(study, setting, current, start)
 }
 
 // The turbine after one more step. To a proof, it's none if that step would panic or never end.
@@ -72,9 +66,9 @@ pub fn stepped(turbine: Turbine, mean: F64, is_grid_up: Bool) -> Turbine? {
 }
 
 // The turbine after `count` steps of this course.
-pub spec fn Course.follow(self, start: Turbine, count: Int) -> Turbine {
-  if count <= 0 { return start }
-  before = @follow(start, count - 1)
+pub spec fn Course.follow(self, initial: Turbine, count: Int) -> Turbine {
+  if count <= 0 { return initial }
+  before = @follow(initial, count - 1)
   stepped(before, @mean(before.now()), @is_grid_up(before.steps, before.study.time_step_s))
     else before
 }
@@ -103,19 +97,19 @@ pub spec fn Course.is_over(self, samples: [Sample], seconds: Positive) -> Bool {
   samples.size > @last_step(seconds)
 }
 
-pub spec fn Course.has_led(self, start: Turbine, turbine: Turbine) -> Bool {
-  identical(turbine, @follow(start, turbine.samples.size))
+pub spec fn Course.has_led(self, initial: Turbine, turbine: Turbine) -> Bool {
+  identical(turbine, @follow(initial, turbine.samples.size))
     and @is_met_by(turbine.samples, turbine.study.time_step_s)
 }
 
-pub proof fn Course.goes_on(self, start: Turbine, before: Turbine, after: Turbine) {
-  require @has_led(start, before), before.steps <= @last_step(before.study.time_step_s)
+pub proof fn Course.goes_on(self, initial: Turbine, before: Turbine, after: Turbine) {
+  require @has_led(initial, before), before.steps <= @last_step(before.study.time_step_s)
   require identical(
     stepped(before, @mean(before.now()), @is_grid_up(before.steps, before.study.time_step_s)),
     some(after),
   )
 
-  claim @has_led(start, after)
+  claim @has_led(initial, after)
 
   prove @is_step(before.samples.size, after.samples[before.samples.size], before.study.time_step_s)
 }

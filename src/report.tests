@@ -1,6 +1,6 @@
 import ./fixtures { example }
-import ./loss_trials { Start }
 import ./quantity { Current }
+import ./start { Start }
 import ./tide { Tide }
 
 type Places = Int where 0 <= it <= 12
@@ -38,7 +38,7 @@ test "a tide is named with its seed just when it gives seeds, even if there's on
 }
 
 test "a slow start is named after the seed and a cold brake" {
-  start = Start { seed: 2, brake: :cold, speed: :slow }
+  start = Start { seed: 2, brake: :cold, speed: :slow, held: :several(fastest: 2.0, slowest: 1.0) }
   trial = Trial { run: :grid_loss(1, start), current: 3.0, outcome: Outcome {} }
   expect describe_run(example(), trial)
     == `grid loss "gust" at 3.00 m/s, seed 2, cold brake, slow start`

@@ -13,11 +13,12 @@
 // `assess` claims one of each. They're kept apart so that a slip in one doesn't change the others.
 import ./grid_loss { GridLoss }
 import ./held { Speeds }
-import ./loss_trials { run_loss, starts }
+import ./loss_trials { run_loss }
 import ./outcome { Peaks, is_survival }
 import ./quantity { Current, to_float }
 import ./search { Rating }
 import ./setting { Setting }
+import ./start { Start, starts }
 import ./study { Study }
 import ./tide_trials { run_tide }
 
@@ -38,7 +39,7 @@ pub spec fn survives_grid_losses(study: Study, setting: Setting, current: Curren
   speeds = held.speeds(study, setting, current)
   every loss in 0..study.grid_losses.size {
     every start in starts(study, speeds) {
-      is_survival(run_loss(study, setting, loss, current, speeds, start), study.limits)
+      is_survival(run_loss(study, setting, loss, current, start), study.limits)
     }
   }
 }
@@ -83,9 +84,9 @@ pub spec fn is_highest_safe(study: Study, setting: Setting, rating: Rating?) -> 
     }
 }
 
-// No harm is what survival is for. It goes by the turbine's own steps, and names each start itself,
-// so it would catch an Outcome that missed something, or a start that was never run. It's only
-// claimed of the cut-out that's given.
+// No harm is what survival is for. It goes by the turbine's own steps, and covers every kind of
+// start, so it would catch an Outcome that missed something, or a start that was never run. It's
+// only claimed of the cut-out that's given.
 
 pub spec fn tides_do_no_harm(
   study: Study,
@@ -101,6 +102,7 @@ pub spec fn tides_do_no_harm(
   }
 }
 
+// That's from a warm brake and a cold one, and from a fast start and a slow one, in every seed.
 pub spec fn loss_does_no_harm(
   study: Study,
   setting: Setting,
@@ -109,11 +111,10 @@ pub spec fn loss_does_no_harm(
   loss: GridLoss,
 ) -> Bool {
   opaque
-  every seed in study.seeds {
-    loss.does_no_harm(study, setting, current, seed, :warm, speeds.spin(:fast))
-      and loss.does_no_harm(study, setting, current, seed, :warm, speeds.spin(:slow))
-      and loss.does_no_harm(study, setting, current, seed, :cold, speeds.spin(:fast))
-      and loss.does_no_harm(study, setting, current, seed, :cold, speeds.spin(:slow))
+  every start: Start {
+    if study.seeds.has(start.seed) and identical(start.held, speeds) {
+      loss.does_no_harm(study, setting, current, start)
+    }
   }
 }
 
@@ -158,7 +159,7 @@ pub spec fn losses_under(study: Study, setting: Setting, current: Current, ceili
   speeds = held.speeds(study, setting, current)
   every loss in 0..study.grid_losses.size {
     every start in starts(study, speeds) {
-      run_loss(study, setting, loss, current, speeds, start).peaks.are_under(ceiling)
+      run_loss(study, setting, loss, current, start).peaks.are_under(ceiling)
     }
   }
 }

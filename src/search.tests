@@ -85,8 +85,8 @@ test "a slow meter can't leave it generating in water where a grid loss would wr
   })
 
   current = try Current.of(try WaterSpeed.from_float(fastest, :up))
-  spin = fast_start(study, setting, current)
-  worst = study.grid_losses[1].run(study, setting, current, 1, :warm, spin, _ => {})
+  start = fast_start(study, setting, current)
+  worst = study.grid_losses[1].run(study, setting, current, start, _ => {})
   expect current > rating.cut_out and worst.survived(study.limits)
   expect worst.peaks.speed_rpm <= rating.peaks.speed_rpm
 }

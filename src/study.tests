@@ -1,6 +1,6 @@
 import ./fixtures { example, example_text, example_with }
 import ./grid_loss { Outage }
-import ./held { Spin }
+import ./start { Start }
 
 fn refusal(part: Str, replacement: Str) -> Text {
   _ = parse(example_with(part, replacement)) catch e { return e.message }
@@ -175,9 +175,7 @@ test "a script is accepted just when its outage and its gust both happen in it" 
     study,
     study.settings[0],
     2.0,
-    1,
-    :warm,
-    Spin { speed: 1.25 },
+    Start { seed: 1, held: :one(1.25) },
     sample => {
       if not sample.is_grid_up { has_outage = true }
       if sample.mean_m_s > 2.0 { has_gust = true }

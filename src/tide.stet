@@ -59,8 +59,9 @@ pub spec fn Tide.samples(
     margin: study.controller.restart_margin_m_s,
   }
 
-  start = replay.parked(study, setting, window, lookup.value_at(@current, 0.0), seed) else return []
-  Course.tide(self).follow(start, count).samples
+  initial =
+    replay.parked(study, setting, window, lookup.value_at(@current, 0.0), seed) else return []
+  Course.tide(self).follow(initial, count).samples
 }
 
 // `fastest` is the fastest mean current at a step that was generating, or 0 if none was.
@@ -151,14 +152,14 @@ pub fn Tide.run<E>(
   var turbine = Turbine.parked(study, setting, window, lookup.value_at(@current, 0.0), seed)
   var outcome = Outcome {}
   spec course = Course.tide(self)
-  spec start = turbine
+  spec initial = turbine
   prove identical(
     replay.parked(study, setting, window, lookup.value_at(@current, 0.0), seed),
-    some(start),
+    some(initial),
   )
   last_step = time_step.step_at(lookup.end(@current), study.time_step_s)
   while turbine.steps <= last_step {
-    invariant course.has_led(start, turbine) and identical(turbine.study, study)
+    invariant course.has_led(initial, turbine) and identical(turbine.study, study)
     invariant outcome.sums_up(turbine.samples, study.time_step_s)
     invariant is_fastest_generating(outcome.generated_up_to, turbine.samples)
     invariant not outcome.tripped_early
@@ -170,7 +171,7 @@ pub fn Tide.run<E>(
     mean = lookup.value_at(@current, turbine.now())
     sample = turbine.step(mean, true)
     prove identical(replay.stepped(before, mean, true), some(turbine))
-    proof course.goes_on(start, before, turbine)
+    proof course.goes_on(initial, before, turbine)
     if sample.mode is :generating { outcome.generated_up_to = max(outcome.generated_up_to, mean) }
     prove is_fastest_generating(outcome.generated_up_to, turbine.samples)
     spec so_far = outcome
@@ -184,7 +185,7 @@ pub fn Tide.run<E>(
   }
 
   outcome.ends_in_downtime = turbine.is_in_downtime()
-  prove course.has_led(start, turbine) and identical(turbine.study, study)
+  prove course.has_led(initial, turbine) and identical(turbine.study, study)
   prove identical(turbine.samples, @samples(study, setting, cut_out, seed, outcome.steps))
   prove every at in 0..turbine.samples.size - 1 { is_within(turbine.samples[at], study.limits) }
   prove course.is_over(turbine.samples, study.time_step_s)

@@ -1,7 +1,7 @@
 // One run of a setting, through a grid loss or a tide, and what a list of runs comes to.
-import ./loss_trials { Start }
 import ./outcome { Outcome, Peaks, is_survival }
 import ./quantity { Current, to_float }
+import ./start { Start }
 import ./study { Study }
 
 // A run, by its script's or its tide's position in the study.

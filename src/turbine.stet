@@ -7,6 +7,7 @@ import ./lookup
 import ./quantity { to_rpm }
 import ./rotor { Rotor, Wake }
 import ./setting { Setting }
+import ./start { Start }
 import ./study { Study }
 import ./time_step { are_fewest_steps, steps_to_cover }
 import ./water { Flow }
@@ -144,31 +145,21 @@ pub fn Turbine.parked(
   }
 }
 
-// A warm brake is as hot as a start permits, which is the worst case for heat. A cold one is at the
-// water's temperature, as after hours of generating, and may grip harder or less.
-pub type BrakeStart = warm | cold
-
-// Turning steadily at `speed`, and no gust makes it cut out.
-pub fn Turbine.generating(
-  study: Study,
-  setting: Setting,
-  current: F64,
-  seed: Int,
-  brake_start: BrakeStart,
-  speed: F64,
-) -> Turbine {
-  claim result.is_new(study, setting, seed)
+// Turning steadily at the start's speed, and no gust makes it cut out.
+pub fn Turbine.generating(study: Study, setting: Setting, current: F64, start: Start) -> Turbine {
+  claim result.is_new(study, setting, start.seed)
   claim result.controller.mode is :generating and result.rules.window == controller.any_current
-  claim if brake_start is :warm {
+  claim if start.brake is :warm {
     result.brake.temperature == study.controller.reset.brake_at_most_c
   }
 
-  claim if brake_start is :cold { result.brake.temperature == study.site.temperature_c }
+  claim if start.brake is :cold { result.brake.temperature == study.site.temperature_c }
   claim result.brake.call is :released
-  claim identical(result.motion.rotor_speed, speed)
-  claim identical(result.motion.generator_speed, speed)
+  claim identical(result.motion.rotor_speed, start.rotor_speed())
+  claim identical(result.motion.generator_speed, start.rotor_speed())
 
-  var turbine = Turbine.parked(study, setting, controller.any_current, current, seed)
+  speed = start.rotor_speed()
+  var turbine = Turbine.parked(study, setting, controller.any_current, current, start.seed)
   steady = turbine.rotor.steady(current, speed)
   turbine.wake = steady.wake
   turbine.motion = Motion {
@@ -177,7 +168,7 @@ pub fn Turbine.generating(
     twist: steady.loads.torque / study.drivetrain.shaft_stiffness_knm_per_rad,
   }
 
-  turbine.brake = Brake.released(match brake_start {
+  turbine.brake = Brake.released(match start.brake {
     :warm => study.controller.reset.brake_at_most_c
     :cold => study.site.temperature_c
   })

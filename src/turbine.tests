@@ -2,8 +2,7 @@ import ./fixtures { calm_example, example, fast_start }
 import ./quantity { Current, from_rpm, to_float }
 
 fn up_to_speed(study: Study, setting: Setting, current: Current) -> Turbine {
-  speed = fast_start(study, setting, current).speed
-  Turbine.generating(study, setting, to_float(current), 1, :warm, speed)
+  Turbine.generating(study, setting, to_float(current), fast_start(study, setting, current))
 }
 
 test "in calm water, a generating turbine stays at the power curve's operating point" {
