@@ -1,4 +1,4 @@
-import ./quantity { NonNegative }
+import ./quantity { Finite, NonNegative }
 
 const too_full = "the tides fill more than 8784 hours a year"
 

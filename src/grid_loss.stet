@@ -1,5 +1,6 @@
 // Scripted losses of the grid, and trials of a setting against them.
 import math { tau }
+import ./exact { exactly }
 import ./history { ends_braking, is_fault }
 import ./lookup
 import ./outcome { Outcome, is_survival, is_within }
@@ -7,8 +8,8 @@ import ./quantity { Current, Name, NonNegative, Positive, to_float }
 import ./replay { Course }
 import ./setting { Setting }
 import ./start { Start }
+import ./step_count { step_of }
 import ./study { Study }
-import ./time_step { exactly, step_of }
 import ./turbine { Sample, Turbine }
 
 pub data Outage { at_s: NonNegative, lasts_s: Positive }
@@ -28,8 +29,8 @@ data Span { first: Int, last: Int }
 
 fn Outage.span(self, seconds: Positive) -> Span {
   Span {
-    first: time_step.step_at(@at_s, seconds),
-    last: time_step.step_at_end(@at_s, @lasts_s, seconds),
+    first: step_count.step_at(@at_s, seconds),
+    last: step_count.step_at_end(@at_s, @lasts_s, seconds),
   }
 }
 
@@ -168,7 +169,7 @@ pub fn GridLoss.run<E>(
     @does_no_harm(study, setting, current, start)
   }
 
-  last_step = time_step.step_at(@duration_s, study.time_step_s)
+  last_step = step_count.step_at(@duration_s, study.time_step_s)
   spans = @outages.map(outage => outage.span(study.time_step_s))
   if spans.any(span => span.first > last_step) { panic("an outage starts before its script ends") }
 

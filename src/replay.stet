@@ -1,13 +1,14 @@
 // Says what the steps of a run are, with no Outcome in between. Only claims use this.
 import ./controller { Window }
+import ./exact { exactly }
 import ./grid_loss { GridLoss }
 import ./lookup
 import ./quantity { Positive }
 import ./setting { Setting }
 import ./start { Start }
+import ./step_count { step_of }
 import ./study { Study }
 import ./tide { Tide }
-import ./time_step { exactly, step_of }
 import ./turbine { Sample, Turbine }
 
 // What a run puts the turbine through.

@@ -13,6 +13,7 @@ import ./quantity { Current, Name, NonNegative, Positive, significant, to_float 
 import ./rotor { Rotor }
 import ./search
 import ./setting { Generator, Setting }
+import ./step_count
 import ./tide { Tide }
 import ./time_step
 import ./water
@@ -97,8 +98,8 @@ pub fn parse(source: Str) -> Study {
     fail Invalid { message: describe_mistake(source, e) }
   }
 
-  if time_step.first_overlong_run(study) is some(run) {
-    fail Invalid { message: "{run} needs more than {time_step.max_steps} time steps" }
+  if step_count.first_overlong_run(study) is some(run) {
+    fail Invalid { message: "{run} needs more than {step_count.max_steps} time steps" }
   }
 
   bound = time_step.longest(study)
@@ -122,13 +123,13 @@ pub fn Study.downtime_steps(self) -> Int {
   claim @is_downtime(result)
 
   seconds = @controller.overspeed_downtime_s else return 0
-  time_step.steps_to_cover(seconds, @time_step_s)
+  step_count.steps_to_cover(seconds, @time_step_s)
 }
 
 pub spec fn Study.is_downtime(self, steps: Int) -> Bool {
   opaque
   seconds = @controller.overspeed_downtime_s else return steps == 0
-  time_step.are_fewest_steps(steps, seconds, @time_step_s)
+  step_count.are_fewest_steps(steps, seconds, @time_step_s)
 }
 
 // The mean currents at which the grid losses may be tried.

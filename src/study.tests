@@ -230,6 +230,13 @@ test "exactly a billion steps are accepted, even where dividing floats makes it 
   expect_step_limit(9000, 6, [false; 5])
 }
 
+test "exactly a billion steps are accepted, even if the length has more digits than a float keeps" {
+  source = example_with(`"time_step_s": 0.01`, `"time_step_s": 0.0022092781970116113`)
+  expect parse(source.replace("[22320,", "[2209278.1970116113,")) succeeds
+  expect parse(source.replace("[22320,", "[2209278.197011612,")) fails Invalid { message }
+    and message == `tide "spring" needs more than 1000000000 time steps`
+}
+
 test "any misspelled field is refused with one line number, which is its name's" {
   gap = each(" ", "\n\n")
   lines = example_text().lines()

@@ -6,8 +6,8 @@ import ./outcome { Outcome, is_survival, is_within }
 import ./quantity { Current, Name, NonNegative, to_float }
 import ./replay { Course }
 import ./setting { Setting }
+import ./step_count
 import ./study { Study }
-import ./time_step
 import ./turbine { Sample, Turbine }
 
 pub type DistinctSeeds = List<Int>
@@ -157,7 +157,7 @@ pub fn Tide.run<E>(
     replay.parked(study, setting, window, lookup.value_at(@current, 0.0), seed),
     some(initial),
   )
-  last_step = time_step.step_at(lookup.end(@current), study.time_step_s)
+  last_step = step_count.step_at(lookup.end(@current), study.time_step_s)
   while turbine.steps <= last_step {
     invariant course.has_led(initial, turbine) and identical(turbine.study, study)
     invariant outcome.sums_up(turbine.samples, study.time_step_s)

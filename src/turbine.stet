@@ -8,8 +8,8 @@ import ./quantity { to_rpm }
 import ./rotor { Rotor, Wake }
 import ./setting { Setting }
 import ./start { Start }
+import ./step_count { are_fewest_steps, steps_to_cover }
 import ./study { Study }
-import ./time_step { are_fewest_steps, steps_to_cover }
 import ./water { Flow }
 
 // The turbine at the start of a step, and the forces on it during that step.
