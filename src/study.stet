@@ -105,7 +105,7 @@ pub fn parse(source: Str) -> Study {
   bound = time_step.longest(study)
   if not (study.time_step_s <= bound.seconds) {
     fail Invalid {
-      message: "time_step_s: too long to follow {bound.reason}; use {significant(bound.advice())} or less",
+      message: "time_step_s: too long to follow {bound.reason}; use {significant(bound.advised_s)} or less",
     }
   }
 

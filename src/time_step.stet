@@ -3,15 +3,15 @@ import math { tau }
 import ./quantity { from_rpm, to_float }
 import ./study { Study }
 
-pub data Bound { seconds: F64, reason: Text }
+// `advised_s` is a step to suggest, which is still within the bound once it's rounded for printing.
+pub data Bound { seconds: F64, advised_s: F64, reason: Text }
 
 // However slowly the turbine's parts move, no step may be longer than this.
-const max_step_s = 0.01
+const fixed_limit = Bound { seconds: 0.01, advised_s: 0.01, reason: "a brief peak" }
 
-// A step that's within the bound. One that's worked out is shaved by 1%, so that the rounded figure
-// is still short enough.
-pub fn Bound.advice(self) -> F64 {
-  if @seconds == max_step_s { @seconds } else { 0.99 * @seconds }
+// A bound that's worked out isn't a round figure, so its advice is shaved by 1%.
+fn worked_out(seconds: F64, reason: Str) -> Bound {
+  Bound { seconds, advised_s: 0.99 * seconds, reason }
 }
 
 // The strictest of that limit and the bounds from each part of the turbine.
@@ -21,22 +21,24 @@ pub fn longest(study: Study) -> Bound {
   speed = from_rpm(study.limits.speed_rpm)
   masses = study.drivetrain
   var bounds: List<Bound> = [
-    Bound { seconds: max_step_s, reason: "a brief peak" },
-    Bound { seconds: masses.longest_step(), reason: "the shaft's ringing" },
-    Bound { seconds: tau / 36.0 / speed, reason: "a blade's turn at the speed limit" },
-    Bound { seconds: 0.5 * rotor.wake_response_time(current, speed), reason: "the wake" },
-    Bound {
-      seconds: 0.5 * masses.rotor_inertia_t_m2 / rotor.steepest_slope(current),
-      reason: "the water's pull on the rotor",
-    },
-    Bound { seconds: 0.1 * study.site.eddy_length_m / current, reason: "a passing eddy" },
+    fixed_limit,
+    worked_out(masses.longest_step(), "the shaft's ringing"),
+    worked_out(tau / 36.0 / speed, "a blade's turn at the speed limit"),
+    worked_out(0.5 * rotor.wake_response_time(current, speed), "the wake"),
+    worked_out(
+      0.5 * masses.rotor_inertia_t_m2 / rotor.steepest_slope(current),
+      "the water's pull on the rotor",
+    ),
+    worked_out(0.1 * study.site.eddy_length_m / current, "a passing eddy"),
   ]
 
   for setting in study.settings {
-    bounds.push(Bound {
-      seconds: 0.5 * masses.generator_inertia_t_m2 / setting.steepest_slope(study.generator),
-      reason: "the generator's gains in {setting.name}",
-    })
+    bounds.push(
+      worked_out(
+        0.5 * masses.generator_inertia_t_m2 / setting.steepest_slope(study.generator),
+        "the generator's gains in {setting.name}",
+      )
+    )
   }
 
   bounds.min_by(bound => bound.seconds) else panic("there are always bounds")
