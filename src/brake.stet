@@ -1,6 +1,9 @@
 // A friction brake on the generator's end of the shaft, which fades as it heats.
 import ./lookup { Table }
 import ./quantity { NonNegative, Positive }
+import ./setting { Setting }
+import ./step_count { are_fewest_steps, steps_to_cover }
+import ./study { Study }
 
 pub data Design {
   torque_knm: Positive,
@@ -10,8 +13,27 @@ pub data Design {
   fade: Table,  // The share of torque_knm that's left at each temperature.
 }
 
-// How a setting's brake comes on. `delay_steps` are the fewest that last for `delay_s`.
+// How a setting's brake comes on.
 pub data Timing { step_s: F64, delay_s: F64, delay_steps: Int, ramp_s: F64 }
+
+pub fn Timing.new(study: Study, setting: Setting) -> Timing {
+  claim result.is_that_of(study, setting)
+
+  Timing {
+    step_s: study.time_step_s,
+    delay_s: study.brake.delay_s,
+    delay_steps: steps_to_cover(study.brake.delay_s, study.time_step_s),
+    ramp_s: setting.brake_ramp_s,
+  }
+}
+
+// The times are the study's and the setting's, and the delay is the fewest steps that cover it.
+pub spec fn Timing.is_that_of(self, study: Study, setting: Setting) -> Bool {
+  are_fewest_steps(@delay_steps, study.brake.delay_s, study.time_step_s)
+    and identical(@step_s, study.time_step_s)
+    and identical(@delay_s, study.brake.delay_s)
+    and identical(@ramp_s, setting.brake_ramp_s)
+}
 
 pub type Call = released | since(step: Size) | since_before_the_run
 

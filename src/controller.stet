@@ -1,5 +1,8 @@
 // The supervisory controller, which decides when to generate and when to brake.
-import ./quantity { Finite, NonNegative, Positive }
+import ./quantity { Finite, Positive }
+import ./setting { Setting }
+import ./step_count { are_fewest_steps, steps_to_cover }
+import ./study { Study }
 
 pub table Fault | words: Str {
   grid_loss     | "grid loss"
@@ -34,25 +37,49 @@ pub fn Mode.words(self) -> Text {
   }
 }
 
-// All of these must hold at once before a fault clears.
-pub data Reset { grid_up_s: NonNegative, at_rest_s: NonNegative, brake_at_most_c: Finite }
-
 // The averaged currents in which to generate. The turbine starts only when the current is inside
 // them by the margin, so that it doesn't stop and start with every eddy.
 pub data Window { cut_in: F64, cut_out: F64, margin: F64 }
 
 pub const any_current = Window { cut_in: -F64.infinity(), cut_out: F64.infinity(), margin: 0.0 }
 
-// The reset's two waits, in steps.
-pub data Waits { grid_up: Int, at_rest: Int }
-
-pub data Rules {
-  window: Window,
-  trip_rpm: Positive,
-  standstill_rpm: Positive,
-  waits: Waits,
+// All that a fault waits for before it clears, timed in whole steps.
+pub data Reset {
+  grid_up_steps: Int,
+  at_rest_steps: Int,
   brake_at_most_c: Finite,
   downtime_steps: Int = 0,  // An overspeed fault lasts for at least this many steps.
+}
+
+pub data Rules { window: Window, trip_rpm: Positive, standstill_rpm: Positive, reset: Reset }
+
+pub fn Rules.new(study: Study, setting: Setting, window: Window) -> Rules {
+  claim result.are_those_of(study, setting) and identical(result.window, window)
+
+  conditions = study.controller.reset
+  Rules {
+    window,
+    trip_rpm: setting.trip_rpm,
+    standstill_rpm: study.controller.standstill_rpm,
+    reset: Reset {
+      grid_up_steps: steps_to_cover(conditions.grid_up_s, study.time_step_s),
+      at_rest_steps: steps_to_cover(conditions.at_rest_s, study.time_step_s),
+      brake_at_most_c: conditions.brake_at_most_c,
+      downtime_steps: study.downtime_steps(),
+    },
+  }
+}
+
+// The thresholds are the study's and the setting's, and each wait is the fewest steps that cover
+// it.
+pub spec fn Rules.are_those_of(self, study: Study, setting: Setting) -> Bool {
+  conditions = study.controller.reset
+  @trip_rpm == setting.trip_rpm
+    and @standstill_rpm == study.controller.standstill_rpm
+    and @reset.brake_at_most_c == conditions.brake_at_most_c
+    and are_fewest_steps(@reset.grid_up_steps, conditions.grid_up_s, study.time_step_s)
+    and are_fewest_steps(@reset.at_rest_steps, conditions.at_rest_s, study.time_step_s)
+    and study.is_downtime(@reset.downtime_steps)
 }
 
 pub data Readings {
@@ -117,17 +144,17 @@ pub fn Controller.step(edit self, rules: Rules, readings: Readings) {
   claim if was is :emergency_stop(_) | :locked_out(_) {
     (@mode is not :emergency_stop(_) | :locked_out(_))
       == (was is :locked_out(cause)
-        and (if cause is :overspeed { old @fault_steps >= rules.downtime_steps })
+        and (if cause is :overspeed { old @fault_steps >= rules.reset.downtime_steps })
         and @grid_up_since is some(up)
-        and readings.step - up >= rules.waits.grid_up
+        and readings.step - up >= rules.reset.grid_up_steps
         and @at_rest_since is some(still)
-        and readings.step - still >= rules.waits.at_rest
-        and readings.brake_c <= rules.brake_at_most_c)
+        and readings.step - still >= rules.reset.at_rest_steps
+        and readings.brake_c <= rules.reset.brake_at_most_c)
   }
 
   // It starts only from parked and with a cool brake, and never runs beyond its cut-out.
   claim if @mode is :generating and was is not :generating {
-    was is :parked and readings.brake_c <= rules.brake_at_most_c
+    was is :parked and readings.brake_c <= rules.reset.brake_at_most_c
   }
 
   claim if @mode is :generating and rules.window.margin >= 0.0 {
@@ -168,7 +195,7 @@ fn Controller.next_mode(self, rules: Rules, readings: Readings) -> Mode {
     :emergency_stop(cause) => if is_at_rest(rules, readings) { :locked_out(cause) } else { @mode }
     :locked_out(cause) => if readings.generator_rpm.abs() > rules.standstill_rpm {
       :emergency_stop(cause)  // The brake is slipping.
-    } else if cause is :overspeed and @fault_steps < rules.downtime_steps {
+    } else if cause is :overspeed and @fault_steps < rules.reset.downtime_steps {
       @mode
     } else if @may_reset(rules, readings) {
       :parked
@@ -198,7 +225,7 @@ fn is_at_rest(rules: Rules, readings: Readings) -> Bool {
 fn may_start(rules: Rules, readings: Readings) -> Bool {
   window = rules.window
   window.cut_in + window.margin <= readings.averaged_current <= window.cut_out - window.margin
-    and readings.brake_c <= rules.brake_at_most_c
+    and readings.brake_c <= rules.reset.brake_at_most_c
 }
 
 fn must_stop(window: Window, current: F64) -> Bool {
@@ -207,8 +234,8 @@ fn must_stop(window: Window, current: F64) -> Bool {
 
 fn Controller.may_reset(self, rules: Rules, readings: Readings) -> Bool {
   @grid_up_since is some(up)
-    and readings.step - up >= rules.waits.grid_up
+    and readings.step - up >= rules.reset.grid_up_steps
     and @at_rest_since is some(still)
-    and readings.step - still >= rules.waits.at_rest
-    and readings.brake_c <= rules.brake_at_most_c
+    and readings.step - still >= rules.reset.at_rest_steps
+    and readings.brake_c <= rules.reset.brake_at_most_c
 }

@@ -2,8 +2,7 @@ const rules = Rules {
   window: Window { cut_in: 1.0, cut_out: 3.0, margin: 0.25 },
   trip_rpm: 25.0,
   standstill_rpm: 0.5,
-  waits: Waits { grid_up: 3, at_rest: 2 },
-  brake_at_most_c: 60.0,
+  reset: Reset { grid_up_steps: 3, at_rest_steps: 2, brake_at_most_c: 60.0 },
 }
 
 // What the controller can see for one second. Each differs in one way from a calm, parked turbine.
@@ -22,7 +21,7 @@ fn modes(take controller: Controller, scenes: [Scene], downtime_steps: Int = 0) 
   var seen = List<Mode>()
   for second, scene in scenes {
     controller.step(
-      Rules { ..rules, downtime_steps },
+      Rules { ..rules, reset: Reset { ..rules.reset, downtime_steps } },
       Readings {
         step: second,
         is_grid_up: scene.is_grid_up,

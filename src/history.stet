@@ -1,6 +1,6 @@
 // What has to be true of the steps that a turbine has taken, in any water and on any grid. Only
 // claims use these rules, and they look at nothing but the samples, the study and the setting.
-import ./controller { Waits }
+import ./controller { Reset }
 import ./setting { Setting }
 import ./study { Study }
 import ./turbine { Sample }
@@ -38,24 +38,24 @@ pub spec fn has_rested(study: Study, steps: [Sample], since: Int) -> Bool {
 }
 
 // All three reset conditions hold at the last of these steps.
-pub spec fn may_reset(study: Study, waits: Waits, steps: [Sample]) -> Bool {
+pub spec fn may_reset(study: Study, reset: Reset, steps: [Sample]) -> Bool {
   opaque
   latest = steps.last() else return false
   latest.brake_c <= study.controller.reset.brake_at_most_c
     and (any since: Int {
-      has_had_grid(steps, since) and steps.size - 1 - since >= waits.grid_up
+      has_had_grid(steps, since) and steps.size - 1 - since >= reset.grid_up_steps
     })
     and any since: Int {
-      has_rested(study, steps, since) and steps.size - 1 - since >= waits.at_rest
+      has_rested(study, steps, since) and steps.size - 1 - since >= reset.at_rest_steps
     }
 }
 
 // A fault ends only when the reset conditions are met, and a start needs a parked, cool turbine.
-pub spec fn restarts_safely(study: Study, waits: Waits, steps: [Sample]) -> Bool {
+pub spec fn restarts_safely(study: Study, reset: Reset, steps: [Sample]) -> Bool {
   opaque
   every at in 1..steps.size {
     (if is_fault(steps[at - 1]) and not is_fault(steps[at]) {
-      may_reset(study, waits, steps[..=at])
+      may_reset(study, reset, steps[..=at])
     })
       and if steps[at].mode is :generating and steps[at - 1].mode is not :generating {
         steps[at - 1].mode is :parked
@@ -65,7 +65,7 @@ pub spec fn restarts_safely(study: Study, waits: Waits, steps: [Sample]) -> Bool
 }
 
 // How the rules carry over from some steps to those steps and one more.
-pub proof fn one_more(study: Study, waits: Waits, steps: [Sample], next: Sample) {
+pub proof fn one_more(study: Study, reset: Reset, steps: [Sample], next: Sample) {
   spec all = steps + [next]
 
   claim every since: Int {
@@ -80,14 +80,14 @@ pub proof fn one_more(study: Study, waits: Waits, steps: [Sample], next: Sample)
     }
   }
 
-  claim if restarts_safely(study, waits, steps)
+  claim if restarts_safely(study, reset, steps)
       and (if steps.last() is some(latest) {
-        (if is_fault(latest) and not is_fault(next) { may_reset(study, waits, all) })
+        (if is_fault(latest) and not is_fault(next) { may_reset(study, reset, all) })
           and if next.mode is :generating and latest.mode is not :generating {
             latest.mode is :parked and next.brake_c <= study.controller.reset.brake_at_most_c
           }
       }) {
-    restarts_safely(study, waits, all)
+    restarts_safely(study, reset, all)
   }
 }
 

@@ -3,13 +3,12 @@ import json { Json }
 import scan
 import ./brake
 import ./calendar
-import ./controller
 import ./currents { Range }
 import ./drivetrain
 import ./grid_loss { GridLoss }
 import ./lookup
 import ./outcome { Limits }
-import ./quantity { Current, Name, NonNegative, Positive, significant, to_float }
+import ./quantity { Current, Finite, Name, NonNegative, Positive, significant, to_float }
 import ./rotor { Rotor }
 import ./search
 import ./setting { Generator, Setting }
@@ -18,13 +17,16 @@ import ./tide { Tide }
 import ./time_step
 import ./water
 
+// All of these must hold at once before a fault clears.
+pub data ResetConditions { grid_up_s: NonNegative, at_rest_s: NonNegative, brake_at_most_c: Finite }
+
 // The parts of the controller that every setting shares.
 pub data Supervision {
   cut_in_m_s: Current,
   restart_margin_m_s: NonNegative,
   averaging_s: NonNegative,  // The time constant of the filter on the hub's current meter.
   standstill_rpm: Positive,
-  reset: controller.Reset,
+  reset: ResetConditions,
   overspeed_downtime_s: Positive? = none,  // How long an overspeed trip keeps it out of service.
 }
 

@@ -1,6 +1,6 @@
 // The whole turbine in its water, a step at a time.
 import ./brake { Brake, Call, Timing }
-import ./controller { Controller, Mode, Readings, Rules, Waits, Window }
+import ./controller { Controller, Mode, Readings, Rules, Window }
 import ./drivetrain { Motion, Torques }
 import ./history
 import ./lookup
@@ -8,7 +8,6 @@ import ./quantity { to_rpm }
 import ./rotor { Rotor, Wake }
 import ./setting { Setting }
 import ./start { Start }
-import ./step_count { are_fewest_steps, steps_to_cover }
 import ./study { Study }
 import ./water { Flow }
 
@@ -67,30 +66,18 @@ pub type Turbine {
 }
   claim @samples.size == @steps
   claim every sample in @samples { history.trips(@study, @setting, sample) }
-  claim history.restarts_safely(@study, @rules.waits, @samples)
-  claim history.stays_down(@samples, @rules.downtime_steps)
+  claim history.restarts_safely(@study, @rules.reset, @samples)
+  claim history.stays_down(@samples, @rules.reset.downtime_steps)
 
-  // The controller goes by the study and the setting, and its waits are those of the real steps.
-  claim @rules.trip_rpm == @setting.trip_rpm
-  claim @rules.standstill_rpm == @study.controller.standstill_rpm
-  claim @rules.brake_at_most_c == @study.controller.reset.brake_at_most_c
-  claim are_fewest_steps(
-    @rules.waits.grid_up, @study.controller.reset.grid_up_s, @study.time_step_s,
-  )
-  claim are_fewest_steps(
-    @rules.waits.at_rest, @study.controller.reset.at_rest_s, @study.time_step_s,
-  )
-  claim @study.is_downtime(@rules.downtime_steps)
+  // The controller and the brake go by the study and the setting.
+  claim @rules.are_those_of(@study, @setting)
+  claim @brake_timing.is_that_of(@study, @setting)
+
+  // The controller's waits are those of the real steps.
   claim history.has_been_faulted(@samples, @controller.fault_steps)
   claim if @samples.last() is some(latest) { @controller.mode == latest.mode }
   claim if @controller.grid_up_since is some(since) { history.has_had_grid(@samples, since) }
   claim if @controller.at_rest_since is some(since) { history.has_rested(@study, @samples, since) }
-
-  // So does the brake.
-  claim are_fewest_steps(@brake_timing.delay_steps, @study.brake.delay_s, @study.time_step_s)
-  claim identical(@brake_timing.step_s, @study.time_step_s)
-  claim identical(@brake_timing.delay_s, @study.brake.delay_s)
-  claim identical(@brake_timing.ramp_s, @setting.brake_ramp_s)
 
 spec fn Turbine.is_new(self, study: Study, setting: Setting, seed: Int) -> Bool {
   identical(@study, study)
@@ -112,29 +99,13 @@ pub fn Turbine.parked(
   claim result.motion.rotor_speed == 0.0 and result.motion.generator_speed == 0.0
   claim result.brake.temperature == study.site.temperature_c
 
-  reset = study.controller.reset
   rotor = study.build_rotor()
   steady = rotor.steady(current, 0.0)
   Turbine {
     study,
     setting,
-    rules: Rules {
-      window,
-      trip_rpm: setting.trip_rpm,
-      standstill_rpm: study.controller.standstill_rpm,
-      waits: Waits {
-        grid_up: steps_to_cover(reset.grid_up_s, study.time_step_s),
-        at_rest: steps_to_cover(reset.at_rest_s, study.time_step_s),
-      },
-      brake_at_most_c: reset.brake_at_most_c,
-      downtime_steps: study.downtime_steps(),
-    },
-    brake_timing: Timing {
-      step_s: study.time_step_s,
-      delay_s: study.brake.delay_s,
-      delay_steps: steps_to_cover(study.brake.delay_s, study.time_step_s),
-      ramp_s: setting.brake_ramp_s,
-    },
+    rules: Rules(study, setting, window),
+    brake_timing: Timing(study, setting),
     flow: Flow(study.site, rotor.radius, seed),
     rotor,
     wake: steady.wake,
@@ -184,7 +155,7 @@ pub fn Turbine.is_in_downtime(self) -> Bool {
   }
 
   @controller.mode is :emergency_stop(:overspeed) | :locked_out(:overspeed)
-    and 0 < @controller.fault_steps <= @rules.downtime_steps
+    and 0 < @controller.fault_steps <= @rules.reset.downtime_steps
 }
 
 pub fn Turbine.now(self) -> F64 { F64(@steps) * @study.time_step_s }
@@ -308,8 +279,10 @@ pub fn Turbine.step(edit self, mean_current: F64, is_grid_up: Bool) -> Sample {
     power_kw: work.generator_input / seconds * @study.generator.efficiency,
   }
 
-  proof history.one_more(@study, @rules.waits, @samples, sample)
-  proof history.one_more_down(@samples, sample, was.controller.fault_steps, @rules.downtime_steps)
+  proof history.one_more(@study, @rules.reset, @samples, sample)
+  proof history.one_more_down(
+    @samples, sample, was.controller.fault_steps, @rules.reset.downtime_steps,
+  )
   @samples = proof_only(@samples + [sample])
   sample
 }
