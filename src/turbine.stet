@@ -1,6 +1,6 @@
 // The whole turbine in its water, a step at a time.
 import ./brake { Brake, Call, Timing }
-import ./controller { Controller, Mode, Readings, Rules, Window }
+import ./controller { Controller, Mode, Readings, Rules, Window, any_current }
 import ./drivetrain { Motion, Torques }
 import ./history
 import ./lookup
@@ -99,27 +99,14 @@ pub fn Turbine.parked(
   claim result.motion.rotor_speed == 0.0 and result.motion.generator_speed == 0.0
   claim result.brake.temperature == study.site.temperature_c
 
-  rotor = study.build_rotor()
-  steady = rotor.steady(current, 0.0)
-  Turbine {
-    study,
-    setting,
-    rules: Rules(study, setting, window),
-    brake_timing: Timing(study, setting),
-    flow: Flow(study.site, rotor.radius, seed),
-    rotor,
-    wake: steady.wake,
-    motion: Motion { twist: steady.loads.torque / study.drivetrain.shaft_stiffness_knm_per_rad },
-    brake: Brake.applied(study.site.temperature_c),
-    controller: Controller.parked(),
-    averaged_current: current,
-  }
+  brake = Brake.applied(study.site.temperature_c)
+  Turbine.settled(study, setting, window, current, seed, 0.0, brake, Controller.parked())
 }
 
 // Turning steadily at the start's speed, and no gust makes it cut out.
 pub fn Turbine.generating(study: Study, setting: Setting, current: F64, start: Start) -> Turbine {
   claim result.is_new(study, setting, start.seed)
-  claim result.controller.mode is :generating and result.rules.window == controller.any_current
+  claim result.controller.mode is :generating and result.rules.window == any_current
   claim if start.brake is :warm {
     result.brake.temperature == study.controller.reset.brake_at_most_c
   }
@@ -129,23 +116,55 @@ pub fn Turbine.generating(study: Study, setting: Setting, current: F64, start: S
   claim identical(result.motion.rotor_speed, start.rotor_speed())
   claim identical(result.motion.generator_speed, start.rotor_speed())
 
-  speed = start.rotor_speed()
-  var turbine = Turbine.parked(study, setting, controller.any_current, current, start.seed)
-  steady = turbine.rotor.steady(current, speed)
-  turbine.wake = steady.wake
-  turbine.motion = Motion {
-    rotor_speed: speed,
-    generator_speed: speed,
-    twist: steady.loads.torque / study.drivetrain.shaft_stiffness_knm_per_rad,
-  }
-
-  turbine.brake = Brake.released(match start.brake {
+  brake = Brake.released(match start.brake {
     :warm => study.controller.reset.brake_at_most_c
     :cold => study.site.temperature_c
   })
 
-  turbine.controller = Controller.generating()
-  turbine
+  Turbine.settled(
+    study,
+    setting,
+    any_current,
+    current,
+    start.seed,
+    start.rotor_speed(),
+    brake,
+    Controller.generating(),
+  )
+}
+
+// A new turbine, whose wake and shaft have settled at `speed` in a mean current of `current`.
+fn Turbine.settled(
+  study: Study,
+  setting: Setting,
+  window: Window,
+  current: F64,
+  seed: Int,
+  speed: F64,
+  brake: Brake,
+  controller: Controller,
+) -> Turbine {
+  proved require controller == Controller.parked() or controller == Controller.generating()
+
+  rotor = study.build_rotor()
+  steady = rotor.steady(current, speed)
+  Turbine {
+    study,
+    setting,
+    rules: Rules(study, setting, window),
+    brake_timing: Timing(study, setting),
+    flow: Flow(study.site, rotor.radius, seed),
+    rotor,
+    wake: steady.wake,
+    motion: Motion {
+      rotor_speed: speed,
+      generator_speed: speed,
+      twist: steady.loads.torque / study.drivetrain.shaft_stiffness_knm_per_rad,
+    },
+    brake,
+    controller,
+    averaged_current: current,
+  }
 }
 
 // True if an overspeed's downtime wasn't yet up at the latest step.
