@@ -97,9 +97,7 @@ pub type Controller {
   // The step at which each condition's present unbroken run began, or none if it doesn't hold.
   pub readonly grid_up_since: Size? = none,
   pub readonly at_rest_since: Size? = none,
-
-  // The steps so far of the present fault, or 0 if there's none.
-  pub readonly fault_steps: Size = 0,
+  pub readonly faulted_since: Size? = none,
 }
 
 pub fn Controller.parked() -> Controller { Controller { mode: :parked } }
@@ -133,8 +131,14 @@ pub fn Controller.step(edit self, rules: Rules, readings: Readings) {
   }
 
   // Each fault is timed from its own first step, and keeps its cause, even if the brake slips.
-  claim @fault_steps
-    == if @mode is :emergency_stop(_) | :locked_out(_) { old @fault_steps + 1 } else { 0 }
+  claim identical(
+    @faulted_since,
+    if @mode is :emergency_stop(_) | :locked_out(_) {
+      some((old @faulted_since) else readings.step)
+    } else {
+      none
+    },
+  )
   claim if was is :emergency_stop(cause) | :locked_out(cause) {
     @mode == :emergency_stop(cause) or @mode == :locked_out(cause) or @mode == :parked
   }
@@ -144,7 +148,9 @@ pub fn Controller.step(edit self, rules: Rules, readings: Readings) {
   claim if was is :emergency_stop(_) | :locked_out(_) {
     (@mode is not :emergency_stop(_) | :locked_out(_))
       == (was is :locked_out(cause)
-        and (if cause is :overspeed { old @fault_steps >= rules.reset.downtime_steps })
+        and (if cause is :overspeed and (old @faulted_since) is some(began) {
+          readings.step - began >= rules.reset.downtime_steps
+        })
         and @grid_up_since is some(up)
         and readings.step - up >= rules.reset.grid_up_steps
         and @at_rest_since is some(still)
@@ -169,7 +175,7 @@ pub fn Controller.step(edit self, rules: Rules, readings: Readings) {
   }
 
   @mode = @next_mode(rules, readings)
-  @fault_steps = if @mode.is_faulted() { @fault_steps + 1 } else { 0 }
+  @faulted_since = if @mode.is_faulted() { @faulted_since else readings.step } else { none }
 }
 
 // What `step` makes of this controller.
@@ -195,8 +201,6 @@ fn Controller.next_mode(self, rules: Rules, readings: Readings) -> Mode {
     :emergency_stop(cause) => if is_at_rest(rules, readings) { :locked_out(cause) } else { @mode }
     :locked_out(cause) => if readings.generator_rpm.abs() > rules.standstill_rpm {
       :emergency_stop(cause)  // The brake is slipping.
-    } else if cause is :overspeed and @fault_steps < rules.reset.downtime_steps {
-      @mode
     } else if @may_reset(rules, readings) {
       :parked
     } else {
@@ -233,9 +237,17 @@ fn must_stop(window: Window, current: F64) -> Bool {
 }
 
 fn Controller.may_reset(self, rules: Rules, readings: Readings) -> Bool {
-  @grid_up_since is some(up)
+  not @is_in_downtime(rules, readings.step)
+    and @grid_up_since is some(up)
     and readings.step - up >= rules.reset.grid_up_steps
     and @at_rest_since is some(still)
     and readings.step - still >= rules.reset.at_rest_steps
     and readings.brake_c <= rules.reset.brake_at_most_c
+}
+
+// True if the fault is an overspeed, and its downtime isn't yet up at `step`.
+pub fn Controller.is_in_downtime(self, rules: Rules, step: Int) -> Bool {
+  @mode is :emergency_stop(:overspeed) | :locked_out(:overspeed)
+    and @faulted_since is some(began)
+    and step - began < rules.reset.downtime_steps
 }

@@ -74,7 +74,7 @@ pub type Turbine {
   claim @brake_timing.is_that_of(@study, @setting)
 
   // The controller's waits are those of the real steps.
-  claim history.has_been_faulted(@samples, @controller.fault_steps)
+  claim history.has_been_faulted(@samples, @steps - (@controller.faulted_since else @steps))
   claim if @samples.last() is some(latest) { @controller.mode == latest.mode }
   claim if @controller.grid_up_since is some(since) { history.has_had_grid(@samples, since) }
   claim if @controller.at_rest_since is some(since) { history.has_rested(@study, @samples, since) }
@@ -173,8 +173,7 @@ pub fn Turbine.is_in_downtime(self) -> Bool {
     @study.is_downtime(downtime) and result == history.ends_in_downtime(@samples, downtime)
   }
 
-  @controller.mode is :emergency_stop(:overspeed) | :locked_out(:overspeed)
-    and 0 < @controller.fault_steps <= @rules.reset.downtime_steps
+  @controller.is_in_downtime(@rules, @steps - 1)
 }
 
 pub fn Turbine.now(self) -> F64 { F64(@steps) * @study.time_step_s }
@@ -300,7 +299,10 @@ pub fn Turbine.step(edit self, mean_current: F64, is_grid_up: Bool) -> Sample {
 
   proof history.one_more(@study, @rules.reset, @samples, sample)
   proof history.one_more_down(
-    @samples, sample, was.controller.fault_steps, @rules.reset.downtime_steps,
+    @samples,
+    sample,
+    was.steps - (was.controller.faulted_since else was.steps),
+    @rules.reset.downtime_steps,
   )
   @samples = proof_only(@samples + [sample])
   sample
