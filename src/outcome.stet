@@ -81,6 +81,7 @@ pub data Outcome {
   generated_up_to: F64 = 0.0,      // The fastest mean current that a tide found it generating in.
   tripped_early: Bool = false,     // It stopped generating before a scripted loss could test it.
   is_still_braking: Bool = false,  // The script or the tide ended in the middle of a stop.
+  is_cut_short: Bool = false,      // A tide broke a limit or broke down, even at its last step.
   ends_in_downtime: Bool = false,  // A tide ended before an overspeed's downtime was up.
   has_diverged: Bool = false,      // Some number at some step was infinite or NaN.
 }
@@ -146,17 +147,20 @@ pub proof fn Outcome.goes_on(self, before: Outcome, samples: [Sample], next: Sam
 
 pub type Problem = diverged | too_fast | too_much_torque | too_hot | tripped_early | still_braking
 
+// A step's numbers weren't all finite, or the totals that the verdict goes by aren't.
+pub fn Outcome.has_broken_down(self) -> Bool {
+  @has_diverged
+    or not (@peaks.speed_rpm.is_finite()
+      and @peaks.shaft_knm.is_finite()
+      and @peaks.brake_c.is_finite()
+      and @energy_kwh.is_finite())
+}
+
 // The turbine survived if this is empty.
 pub fn Outcome.problems(self, limits: Limits) -> List<Problem> {
-  peaks = @peaks
-  if @has_diverged
-      or not (peaks.speed_rpm.is_finite()
-        and peaks.shaft_knm.is_finite()
-        and peaks.brake_c.is_finite()
-        and @energy_kwh.is_finite()) {
-    return [:diverged]
-  }
+  if @has_broken_down() { return [:diverged] }
 
+  peaks = @peaks
   var problems = List<Problem>()
   if peaks.speed_rpm > limits.speed_rpm { problems.push(:too_fast) }
   if peaks.shaft_knm > limits.shaft_torque_knm { problems.push(:too_much_torque) }

@@ -123,7 +123,7 @@ pub fn downtime_warning(study: Study, setting: Setting, tide: Int) -> Text {
 pub fn year_summary(study: Study, verdict: Verdict) -> Text {
   year = match verdict {
     :survived(survived) => survived
-    :failed(trial) => return "Failed: {describe_obstacle(study, Obstacle.failed(trial))}.\n"
+    :failed(trial) => return "Failed: {describe_failure(study, trial)}.\n"
   }
 
   var rows: List<List<Text>> = [
@@ -165,17 +165,18 @@ fn yearly_cells(name: Str, figures: Figures) -> List<Text> {
 fn describe_obstacle(study: Study, obstacle: Obstacle?) -> Text {
   found = obstacle else return "no cut-out was tried above {study.cut_out.highest_m_s} m/s"
   match found {
-    :failed(trial) => {
-      kind: RunKind = if trial.run is :tide(_, _) { :tide } else { :script }
-      is_cut_short = kind is :tide and trial.outcome.problems(study.limits) != [:still_braking]
-      ending: Str = if is_cut_short { " was cut short" } else { "" }
-      "{describe_run(study, trial)}{ending}: {describe_problems(kind, trial.outcome, study.limits)}"
-    }
+    :failed(trial) => describe_failure(study, trial)
     :overran(trial, survived_up_to) => {
       fastest = shown_above(trial.outcome.generated_up_to, to_float(survived_up_to))
       "{describe_run(study, trial)}: generated at {fastest} m/s, but grid losses were only survived up to {survived_up_to}"
     }
   }
+}
+
+fn describe_failure(study: Study, trial: Trial) -> Text {
+  kind: RunKind = if trial.run is :tide(_, _) { :tide } else { :script }
+  ending: Str = if trial.outcome.is_cut_short { " was cut short" } else { "" }
+  "{describe_run(study, trial)}{ending}: {describe_problems(kind, trial.outcome, study.limits)}"
 }
 
 fn describe_run(study: Study, trial: Trial) -> Text {

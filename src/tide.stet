@@ -184,6 +184,7 @@ pub fn Tide.run<E>(
     if not is_intact { break }
   }
 
+  outcome.is_cut_short = not outcome.peaks.are_within(study.limits) or outcome.has_broken_down()
   outcome.ends_in_downtime = turbine.is_in_downtime()
   prove course.has_led(initial, turbine) and identical(turbine.study, study)
   prove identical(turbine.samples, @samples(study, setting, cut_out, seed, outcome.steps))

@@ -42,6 +42,7 @@ test "a run ends at the step that breaks a limit" {
   study.limits.speed_rpm = 10.0
   outcome = tide([(0.0, 2.0), (100.0, 2.0)]).run(study, study.settings[0], 3.0, 1, _ => {})
   expect outcome.problems(study.limits) == [:too_fast] and outcome.peaks.speed_rpm < 10.2
+  expect outcome.is_cut_short
 }
 
 // The last step's forces move nothing that's recorded, so only they can show that it broke down.
@@ -50,7 +51,7 @@ test "a run whose forces overflow at its last step has diverged" {
   (lift, drag) = each((1.7e308, 1.0), (1.0, 1.7e308))
   study.rotor.foils["thin"] = [(-180.0, lift, drag), (180.0, lift, drag)]
   outcome = tide([(0.0, 0.0), (0.01, 3.0)]).run(study, study.settings[0], 3.0, 1, _ => {})
-  expect outcome.problems(study.limits) == [:diverged]
+  expect outcome.problems(study.limits) == [:diverged] and outcome.is_cut_short
 }
 
 test "every step is shown once, in the tide's current at its start" {
@@ -82,7 +83,7 @@ test "a tide within the limits is survived just when it doesn't end during a sto
     var last = Mode.parked
     outcome = tide(rows.filter(row => row.0 < end_s) + [(end_s, lookup.value_at(rows, end_s))])
       .run(study, setting, cut_out, 1, sample => { last = sample.mode })
-    expect outcome.peaks.are_within(study.limits)
+    expect outcome.peaks.are_within(study.limits) and not outcome.is_cut_short
     expect outcome.survived(study.limits) == (last is :parked | :generating | :locked_out(_))
     verdicts.push(outcome.survived(study.limits))
   }
@@ -103,6 +104,7 @@ test "a limit that's broken during a stop is the only problem, even at the tide'
   study.limits.brake_c = braking.peaks.brake_c - 1e-6
   broken = tide(rows).run(study, study.settings[1], 2.5, 1, _ => {})
   expect broken.steps == braking.steps and broken.problems(study.limits) == [:too_hot]
+  expect broken.is_cut_short and not braking.is_cut_short
 }
 
 test "a tide's mean counts once without per_year, and not at all if it never comes" {
