@@ -1,11 +1,14 @@
 // Assesses every setting, and picks the one to recommend.
 import parallel
 import ./safety { does_no_harm, has_right_peaks, is_highest_safe }
-import ./search { Assessment, assess }
+import ./search { Assessment, Rating, assess }
 import ./study { Study }
 import ./tide_trials { energy_at, is_downtime_tide }
 
-pub data Comparison { assessments: List<Assessment>, recommended: Int? }
+// The setting, by its position in the study, and the rating that it was chosen for.
+pub data Recommendation { setting: Int, rating: Rating }
+
+pub data Comparison { assessments: List<Assessment>, recommended: Recommendation? }
 
 // With no clock, file or random numbers to use, it always gives the same answer for a study.
 pub fn compare(study: Study) -> Comparison uses nothing {
@@ -31,9 +34,8 @@ pub fn compare(study: Study) -> Comparison uses nothing {
   Comparison { recommended: recommend(assessments), assessments }
 }
 
-// The position of the rated setting with the most energy. A tie goes to the one that's listed
-// first.
-pub fn recommend(assessments: [Assessment]) -> Int? {
+// The rated setting with the most energy. A tie goes to the one that's listed first.
+pub fn recommend(assessments: [Assessment]) -> Recommendation? {
   // A NaN that came first would never be beaten.
   proved require every assessment in assessments {
     if assessment.rating is some(rating) { not rating.energy_kwh.is_nan() }
@@ -41,31 +43,28 @@ pub fn recommend(assessments: [Assessment]) -> Int? {
 
   claim is_best(assessments, result)
 
-  var best: Int? = none, most = 0.0
+  var best: Recommendation? = none
   for at, assessment in assessments {
-    invariant if best is some(chosen) {
-      assessments[chosen].rating is some(its) and identical(its.energy_kwh, most)
-    }
+    invariant is_best(assessments[..at], best)
 
     rating = assessment.rating else continue
-    if best is none or rating.energy_kwh > most {
-      best = at
-      most = rating.energy_kwh
-    }
+    if best is some(leader) and rating.energy_kwh <= leader.rating.energy_kwh { continue }
+    best = Recommendation { setting: at, rating }
   }
 
   best
 }
 
-// No rated setting has more energy, and none that's listed earlier has as much.
-spec fn is_best(assessments: [Assessment], choice: Int?) -> Bool {
-  at = choice else return every other in assessments { other.rating is none }
-  0 <= at < assessments.size
-    and assessments[at].rating is some(chosen)
+// The choice has its own setting's rating. No rated setting has more energy, and none that's listed
+// earlier has as much.
+spec fn is_best(assessments: [Assessment], choice: Recommendation?) -> Bool {
+  chosen = choice else return every other in assessments { other.rating is none }
+  0 <= chosen.setting < assessments.size
+    and identical(assessments[chosen.setting].rating, some(chosen.rating))
     and every place, other in assessments {
       if other.rating is some(rival) {
-        rival.energy_kwh <= chosen.energy_kwh
-          and if place < at { rival.energy_kwh < chosen.energy_kwh }
+        rival.energy_kwh <= chosen.rating.energy_kwh
+          and if place < chosen.setting { rival.energy_kwh < chosen.rating.energy_kwh }
       }
     }
 }

@@ -1,6 +1,5 @@
 import ./fixtures { quick_example }
 import ./outcome { Peaks }
-import ./search { Rating }
 
 fn rated(energy_kwh: F64?) -> Assessment {
   Assessment {
@@ -9,8 +8,8 @@ fn rated(energy_kwh: F64?) -> Assessment {
   }
 }
 
-expect recommend([rated(none), rated(5.0), rated(7.0), rated(7.0), rated(none)]) == 2
-expect recommend([rated(none), rated(0.0)]) == 1
+expect recommend([rated(none), rated(5.0), rated(7.0), rated(7.0), rated(none)])?.setting == 2
+expect recommend([rated(none), rated(0.0)])?.setting == 1
 expect recommend([rated(none)]) is none
 
 test "a setting's result doesn't depend on the others, or on their order" {

@@ -39,11 +39,10 @@ pub fn power_curve(study: Study) -> Text {
 
 pub fn comparison(study: Study, compared: Comparison) -> Text {
   // It ends by naming the setting that was chosen, with that setting's cut-out.
-  claim if compared.recommended is some(at) {
-    0 <= at < min(study.settings.size, compared.assessments.size)
-      and compared.assessments[at].rating is some(rating)
+  claim if compared.recommended is some(chosen) {
+    0 <= chosen.setting < study.settings.size
       and result.ends_with(
-        "Recommended: {study.settings[at].name}, with a cut-out of {rating.cut_out} m/s.\n"
+        "Recommended: {study.settings[chosen.setting].name}, with a cut-out of {chosen.rating.cut_out} m/s.\n"
       )
   }
 
@@ -91,10 +90,9 @@ pub fn comparison(study: Study, compared: Comparison) -> Text {
 }
 
 fn recommendation(study: Study, compared: Comparison) -> Text {
-  at = compared.recommended
+  chosen = compared.recommended
     else return "No setting is recommended: none is safe with a cut-out of {study.cut_out.lowest_m_s} m/s or more."
-  rating = compared.assessments[at].rating else panic("a recommended setting has a rating")
-  "Recommended: {study.settings[at].name}, with a cut-out of {rating.cut_out} m/s."
+  "Recommended: {study.settings[chosen.setting].name}, with a cut-out of {chosen.rating.cut_out} m/s."
 }
 
 pub fn comparison_warnings(study: Study, compared: Comparison) -> List<Text> {
@@ -105,11 +103,8 @@ pub fn comparison_warnings(study: Study, compared: Comparison) -> List<Text> {
     }
   }
 
-  if compared.recommended is some(at) {
-    rating = compared.assessments[at].rating else panic("a recommended setting has a rating")
-    if not (rating.energy_kwh > 0.0) {
-      warnings.push("{study.settings[at].name} captures no energy")
-    }
+  if compared.recommended is some(chosen) and not (chosen.rating.energy_kwh > 0.0) {
+    warnings.push("{study.settings[chosen.setting].name} captures no energy")
   }
 
   warnings

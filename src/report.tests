@@ -79,7 +79,8 @@ test "a recommendation on no energy is the last warning, and no other setting's 
     }
   }
 
-  if recommended is some(at) and (try settings[at]).energy is :negative | :minus_zero | :zero {
+  if recommended?.setting is some(at)
+      and (try settings[at]).energy is :negative | :minus_zero | :zero {
     expected.push("{study.settings[at].name} captures no energy")
   }
 
