@@ -36,7 +36,10 @@ pub fn Start.rotor_speed(self) -> F64 {
 pub fn Start.may_trip(self) -> Bool {
   claim result == (@speed is :fast and @held is :several(_, _))
 
-  @speed is :fast and @held is :several(_, _)
+  match @held {
+    :several(_, _) => @speed is :fast
+    :one(_) | :none_below(_) => false
+  }
 }
 
 // Every grid loss is tried from each of these. If several fail, the first is the one that's named.

@@ -75,6 +75,7 @@ pub type Turbine {
 
   // The controller's waits are those of the real steps.
   claim history.has_been_faulted(@samples, @steps - (@controller.faulted_since else @steps))
+  claim if @controller.faulted_since is some(since) { since < @steps }
   claim if @samples.last() is some(latest) { @controller.mode == latest.mode }
   claim if @controller.grid_up_since is some(since) { history.has_had_grid(@samples, since) }
   claim if @controller.at_rest_since is some(since) { history.has_rested(@study, @samples, since) }
@@ -173,6 +174,8 @@ pub fn Turbine.is_in_downtime(self) -> Bool {
     @study.is_downtime(downtime) and result == history.ends_in_downtime(@samples, downtime)
   }
 
+  prove @controller.is_in_downtime(@rules, @steps - 1)
+    == history.ends_in_downtime(@samples, @rules.reset.downtime_steps)
   @controller.is_in_downtime(@rules, @steps - 1)
 }
 
