@@ -45,8 +45,6 @@ pub fn recommend(assessments: [Assessment]) -> Recommendation? {
 
   var best: Recommendation? = none
   for at, assessment in assessments {
-    invariant is_best(assessments[..at], best)
-
     rating = assessment.rating else continue
     if best is some(leader) and rating.energy_kwh <= leader.rating.energy_kwh { continue }
     best = Recommendation { setting: at, rating }

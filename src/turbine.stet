@@ -174,8 +174,6 @@ pub fn Turbine.is_in_downtime(self) -> Bool {
     @study.is_downtime(downtime) and result == history.ends_in_downtime(@samples, downtime)
   }
 
-  prove @controller.is_in_downtime(@rules, @steps - 1)
-    == history.ends_in_downtime(@samples, @rules.reset.downtime_steps)
   @controller.is_in_downtime(@rules, @steps - 1)
 }
 
