@@ -10,7 +10,6 @@ import ./lookup
 import ./outcome { Limits }
 import ./quantity { Current, Finite, Name, NonNegative, Positive, significant, to_float }
 import ./rotor { Rotor }
-import ./search
 import ./setting { Generator, Setting }
 import ./step_count
 import ./tide { Tide }
