@@ -16,9 +16,21 @@ pub spec fn exactly(number: F64) -> Int {
 pub fn as_written(number: NonNegative) -> Integer {
   claim result.value() == exactly(number) >= 0
 
+  (digits, exponent) = digits_of(number)
+  Integer.from_int(10).pow(places + exponent).mul_int(digits)
+}
+
+// This is `as_written` of one times that of the other, but works out one power of ten and not two.
+pub fn product(a: NonNegative, b: NonNegative) -> Integer {
+  (a_digits, a_exponent) = digits_of(a)
+  (b_digits, b_exponent) = digits_of(b)
+  Integer.from_int(10).pow(2 * places + a_exponent + b_exponent).mul_int(a_digits).mul_int(b_digits)
+}
+
+fn digits_of(number: NonNegative) -> (Int, Int) {
   (digits, exponent) = number.decimal_digits() else panic("it's finite")
   if digits < 0 { panic("it's 0 or more") }
-  Integer.from_int(10).pow(places + exponent).mul_int(digits)
+  (digits, exponent)
 }
 
 // The float that a study would hold if it gave this many units, or infinity if none is so large.

@@ -11,3 +11,9 @@ test "a billion times a number is read as if its decimal point had moved" (numbe
       == F64.from_decimal(digits, exponent + 9)
   }
 }
+
+test "a product is that of the two numbers as written" (a: NonNegative, b: NonNegative) {
+  for other in [b, 0.0, 5e-324, F64.max_value()] {
+    expect product(a, other) == as_written(a).mul(as_written(other))
+  }
+}
